@@ -3,9 +3,13 @@
 
 pub module
 
+import ./core/layout
 import ./core/photo
 
 pub type Side = photo.Side
 
 pub type Photo = photo.Photo
 pub type PhotoError = photo.PhotoError
+pub type Guide = layout.Guide
+pub type Point = layout.Point
+pub type GuideError = layout.GuideError

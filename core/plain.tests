@@ -1,0 +1,35 @@
+// The plain version, which looks at one pixel at a time. It shares the package's types and none of
+// its code, so that one slip can't change both.
+
+import ./layout { Guide, Point, Region }
+
+fn share(length: Int, percent: Int) -> Int { (length * percent + 99) / 100 }
+
+fn is_in_oval(x: Int, y: Int, center: Point, radius_x: Int, radius_y: Int) -> Bool {
+  across = i128(x - center.x) * radius_y
+  down = i128(y - center.y) * radius_x
+  edge = i128(radius_x) * radius_y
+  across * across + down * down <= edge * edge
+}
+
+fn is_in_head(x: Int, y: Int, guide: Guide, percent: Int) -> Bool {
+  radius_x = share(guide.head_radius_x, percent)
+  radius_y = share(guide.head_radius_y, percent)
+  is_in_oval(x, y, guide.head_center, radius_x, radius_y)
+}
+
+pub fn region_at(x: Int, y: Int, guide: Guide, hair_margin: Int) -> Region? {
+  crown = guide.head_center.y - guide.head_radius_y
+  chin = guide.head_center.y + guide.head_radius_y
+  hairline = (crown + min(guide.eyes[0].y, guide.eyes[1].y)) / 2
+  if y >= hairline and is_in_head(x, y, guide, 80) {
+    apart = (guide.eyes[0].x - guide.eyes[1].x).abs()
+    is_eye = guide.eyes.any(eye => is_in_oval(x, y, eye, share(apart, 40), share(apart, 30)))
+    return if is_eye { :eyes } else { :face }
+  }
+
+  is_below_ears = y >= guide.head_center.y
+    and (x - guide.head_center.x).abs() <= share(guide.head_radius_x, 100 + hair_margin)
+  if y >= chin or is_below_ears or is_in_head(x, y, guide, 100 + hair_margin) { return none }
+  :wall
+}

@@ -1,0 +1,38 @@
+// Inputs that several test files share.
+
+import sim
+import ./layout { Guide, Point }
+
+pub fn between(low: Int, high: Int) -> Int { low + Sim.below(high - low + 1) }
+
+// Returns a valid guide for a picture of at least 3 by 3, from a tiny head to one that fills it.
+pub fn any_guide(width: Int, height: Int) -> Guide {
+  radius_x = between(1, (width - 1) / 2)
+  radius_y = between(1, (height - 1) / 2)
+  x = between(radius_x, width - 1 - radius_x)
+  y = between(radius_y, height - 1 - radius_y)
+  (reach_x, reach_y) = if radius_x == 1 { (1, 0) } else { (radius_x / 2, radius_y / 2) }
+  first = Point { x: x + between(-reach_x, reach_x), y: y + between(-reach_y, reach_y) }
+  var second = Point { x: x + between(-reach_x, reach_x - 1), y: y + between(-reach_y, reach_y) }
+  if second.x >= first.x { second.x += 1 }
+  Guide {
+    head_center: Point { x, y },
+    head_radius_x: radius_x,
+    head_radius_y: radius_y,
+    eyes: [first, second],
+  }
+}
+
+// Returns the guide of a passport photo: a head in the middle, with level eyes.
+pub fn centered_guide(width: Int, height: Int) -> Guide {
+  center = Point { x: width / 2, y: height * 9 / 20 }
+  Guide {
+    head_center: center,
+    head_radius_x: width / 4,
+    head_radius_y: height / 3,
+    eyes: [
+      Point { ..center, x: center.x - width / 10 },
+      Point { ..center, x: center.x + width / 10 },
+    ],
+  }
+}
