@@ -1,6 +1,7 @@
 // The plain version, which looks at one pixel at a time. It shares the package's types and none of
 // its code, so that one slip can't change both.
 
+import ./faults { Color, Fault, Levels }
 import ./layout { Guide, Point, Region }
 
 fn share(length: Int, percent: Int) -> Int { (length * percent + 99) / 100 }
@@ -32,4 +33,17 @@ pub fn region_at(x: Int, y: Int, guide: Guide, hair_margin: Int) -> Region? {
     and (x - guide.head_center.x).abs() <= share(guide.head_radius_x, 100 + hair_margin)
   if y >= chin or is_below_ears or is_in_head(x, y, guide, 100 + hair_margin) { return none }
   :wall
+}
+
+pub fn is_faulty(color: Color, region: Region?, fault: Fault, levels: Levels) -> Bool {
+  channels = [Int(color.red), Int(color.green), Int(color.blue)]
+  match fault {
+    :eye_glare => region == :eyes and channels.all(c => c >= levels.eye_glare)
+    :face_glare => region == :face and channels.all(c => c >= levels.face_glare)
+    :washed_out => region == :face and channels.any(c => c >= levels.washed_out)
+    :blacked_out => region == :face and channels.all(c => c <= levels.blacked_out)
+    :shadow => region == :wall and channels.all(c => c < levels.shadow)
+    :color_cast =>
+      region == :wall and channels.any(a => channels.any(b => a - b > levels.color_cast))
+  }
 }
