@@ -3,6 +3,8 @@
 
 import ./faults { Color, Fault, Levels }
 import ./layout { Guide, Point, Region }
+import ./photo { Photo }
+import ./scan { Counts }
 
 fn share(length: Int, percent: Int) -> Int { (length * percent + 99) / 100 }
 
@@ -46,4 +48,25 @@ pub fn is_faulty(color: Color, region: Region?, fault: Fault, levels: Levels) ->
     :color_cast =>
       region == :wall and channels.any(a => channels.any(b => a - b > levels.color_cast))
   }
+}
+
+pub fn color_at(photo: Photo, x: Int, y: Int) -> Color {
+  at = (y * photo.width + x) * 3
+  Color { red: photo.rgb[at], green: photo.rgb[at + 1], blue: photo.rgb[at + 2] }
+}
+
+pub fn counts(photo: Photo, guide: Guide, hair_margin: Int, levels: Levels) -> Counts {
+  regions: [Region; 6] = [:eyes, :face, :face, :face, :wall, :wall]
+  var totals = Counts {}
+  for y in 0..photo.height {
+    for x in 0..photo.width {
+      region = region_at(x, y, guide, hair_margin)
+      for i, fault in Fault.all {
+        if region == regions[i] { totals.tallies[i].tested += 1 }
+        if is_faulty(color_at(photo, x, y), region, fault, levels) { totals.tallies[i].faulty += 1 }
+      }
+    }
+  }
+
+  totals
 }

@@ -1,6 +1,8 @@
 // Inputs that several test files share.
 
+import random
 import sim
+import ./faults { Levels }
 import ./layout { Guide, Point }
 
 pub fn between(low: Int, high: Int) -> Int { low + Sim.below(high - low + 1) }
@@ -35,4 +37,30 @@ pub fn centered_guide(width: Int, height: Int) -> Guide {
       Point { ..center, x: center.x + width / 10 },
     ],
   }
+}
+
+// Returns pixels that crowd around the levels, where a test that's off by one would show. Some rows
+// are one flat color, so that a fault can be missing from a whole row.
+pub fn any_pixels(width: Int, height: Int, levels: Levels) -> List<u8> {
+  var rng = random.new(Sim.below(1_000_000)), rgb = List<u8>()
+  centers = [
+    levels.eye_glare,
+    levels.face_glare,
+    levels.washed_out,
+    levels.blacked_out,
+    levels.shadow,
+  ]
+  offsets = [-1, 0, 0, 1, Int(levels.color_cast), levels.color_cast + Int(1)]
+  for _ in 0..height {
+    is_flat = rng.below(4) == 0
+    for x in 0..width {
+      center = centers[rng.below(centers.size)]
+      for _ in 0..3 {
+        near = u8.wrap(center + offsets[rng.below(offsets.size)])
+        rgb.push(if is_flat and x > 0 { rgb[rgb.size - 3] } else { near })
+      }
+    }
+  }
+
+  rgb
 }
