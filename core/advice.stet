@@ -1,0 +1,158 @@
+// Turns the pixel counts into a pass, or into the one instruction to follow first.
+
+import ./faults { Fault }
+import ./scan { Counts, Tally }
+
+// Tenths of a percent.
+pub type PerMille = Int where 0 <= it <= 1000
+
+// How much of its region each fault may cover. `none` turns that check off.
+pub data Allowances {
+  eye_glare: PerMille? = 20,  // This leaves room for the lamp's reflection in a bare eye.
+  face_glare: PerMille? = 20,
+  washed_out: PerMille? = 100,
+  blacked_out: PerMille? = 100,  // This leaves room for eyebrows, nostrils and a short fringe.
+  shadow: PerMille? = 50,
+  color_cast: PerMille? = 250,  // A shadow is often tinted too, and that isn't the lamps' fault.
+}
+
+pub fn Allowances.get(self, fault: Fault) -> PerMille? {
+  match fault {
+    :eye_glare => @eye_glare
+    :face_glare => @face_glare
+    :washed_out => @washed_out
+    :blacked_out => @blacked_out
+    :shadow => @shadow
+    :color_cast => @color_cast
+  }
+}
+
+pub type Instruction =
+  | call_staff_about_color
+  | call_staff_about_lamps
+  | sit_back
+  | uncover_face
+  | sit_forward
+  | tilt_glasses
+  | blot_skin
+
+pub table Instruction.vietnamese(self) -> Str {
+  :call_staff_about_color => "Màu ảnh bị lệch. Vui lòng gọi nhân viên."
+  :call_staff_about_lamps => "Đèn cần được chỉnh lại. Vui lòng gọi nhân viên."
+  :sit_back               => "Vui lòng ngồi lùi lại một chút, xa đèn hơn."
+  :uncover_face           => "Vui lòng vén tóc, bỏ vật che mặt và hướng mặt về phía đèn."
+  :sit_forward            => "Vui lòng ngồi nhích lên phía trước, xa phông nền hơn."
+  :tilt_glasses           => "Vui lòng nghiêng kính xuống một chút hoặc tháo kính ra."
+  :blot_skin              => "Vui lòng dùng khăn giấy thấm nhẹ chỗ bóng trên mặt."
+}
+
+pub table Instruction.english(self) -> Str {
+  :call_staff_about_color => "The colors are off. Please call a member of staff."
+  :call_staff_about_lamps => "The lamps need adjusting. Please call a member of staff."
+  :sit_back               => "Please sit a little farther back from the lamp."
+  :uncover_face           => "Please move hair or anything else off your face, and face the lamp."
+  :sit_forward            => "Please sit farther forward, away from the background."
+  :tilt_glasses           => "Please tilt your glasses down a little, or take them off."
+  :blot_skin              => "Please blot the shine on your face with a tissue."
+}
+
+pub type Verdict = pass | retake(Instruction)
+
+// A check is turned on, but its region has no pixels, as when the head hides all of the wall.
+pub data NothingToCheck { fault: Fault }
+
+NothingToCheck is Shown {
+  fn text(self) -> Text { "the guide leaves no pixels for the {@fault.name} check" }
+}
+
+pub fn decide(counts: Counts, allowances: Allowances) -> Verdict fails NothingToCheck {
+  claim fails
+    == Fault.all.any(fault => allowances.get(fault) is not none and counts.get(fault).tested == 0)
+  claim (succeeds and result == :pass)
+    == every fault: Fault { is_satisfied(fault, counts, allowances) }
+
+  // The customer is never sent to mend what's fine, or to make a failed check worse.
+  claim if succeeds and result is :retake(instruction) {
+    Fault.all.any(
+      fault => mends(instruction, fault) and not is_satisfied(fault, counts, allowances)
+    )
+  }
+
+  claim if succeeds and result == :retake(:sit_back) { is_satisfied(:shadow, counts, allowances) }
+  claim if succeeds and result == :retake(:sit_forward) {
+    is_satisfied(:washed_out, counts, allowances)
+  }
+
+  for fault in Fault.all {
+    if allowances.get(fault) is not none and counts.get(fault).tested == 0 {
+      fail NothingToCheck { fault }
+    }
+  }
+
+  if has_failed(:color_cast, counts, allowances) { return :retake(:call_staff_about_color) }
+  if are_lamps_at_fault(counts, allowances) { return :retake(:call_staff_about_lamps) }
+
+  // Moving shifts the reflections, so the customer finds a seat before working on those.
+  if has_failed(:washed_out, counts, allowances) { return :retake(:sit_back) }
+  if has_failed(:blacked_out, counts, allowances) { return :retake(:uncover_face) }
+  if has_failed(:shadow, counts, allowances) { return :retake(:sit_forward) }
+  if has_failed(:eye_glare, counts, allowances) { return :retake(:tilt_glasses) }
+  if has_failed(:face_glare, counts, allowances) { return :retake(:blot_skin) }
+  :pass
+}
+
+pub fn has_failed(fault: Fault, counts: Counts, allowances: Allowances) -> Bool {
+  allowance = allowances.get(fault) else return false
+  tally = counts.get(fault)
+  tally.faulty * 1000 > tally.tested * allowance
+}
+
+// No way of sitting helps if a lamp is out, or if one fault needs the customer farther back and
+// another needs them farther forward.
+fn are_lamps_at_fault(counts: Counts, allowances: Allowances) -> Bool {
+  is_lamp_out(:shadow, counts, allowances)
+    or is_lamp_out(:blacked_out, counts, allowances)
+    or (has_failed(:washed_out, counts, allowances) and has_failed(:shadow, counts, allowances))
+}
+
+// A head's shadow or a fringe darkens part of a region. Over three quarters of it takes a dead
+// lamp.
+fn is_lamp_out(darkness: Fault, counts: Counts, allowances: Allowances) -> Bool {
+  tally = counts.get(darkness)
+  has_failed(darkness, counts, allowances) and tally.faulty * 4 > tally.tested * 3
+}
+
+// The rest of this file states the rules for the claims. It reads each allowance by its name, and
+// doesn't call the code above, so that a slip there can't change the rules too.
+
+spec fn is_within(tally: Tally, allowance: PerMille?) -> Bool {
+  if allowance is some(limit) {
+    tally.tested > 0 and tally.faulty * 1000 <= tally.tested * limit
+  } else {
+    true
+  }
+}
+
+// Whether a check is off, or was made and found no more than its allowance.
+pub spec fn is_satisfied(fault: Fault, counts: Counts, allowances: Allowances) -> Bool {
+  is_within(counts.get(fault), match fault {
+    :eye_glare => allowances.eye_glare
+    :face_glare => allowances.face_glare
+    :washed_out => allowances.washed_out
+    :blacked_out => allowances.blacked_out
+    :shadow => allowances.shadow
+    :color_cast => allowances.color_cast
+  })
+}
+
+spec fn mends(instruction: Instruction, fault: Fault) -> Bool {
+  match instruction {
+    :call_staff_about_color => fault == :color_cast
+    :call_staff_about_lamps => fault == :shadow or fault == :blacked_out
+    :sit_back => fault == :washed_out
+    :uncover_face => fault == :blacked_out
+    :sit_forward => fault == :shadow
+    :tilt_glasses => fault == :eye_glare
+    :blot_skin => fault == :face_glare
+  }
+}

@@ -1,0 +1,61 @@
+// Every region has 1,000 pixels, so that a count is also a share in tenths of a percent.
+fn counts_with(faulty: [(Fault, Size)]) -> Counts {
+  var counts = Counts { tallies: [Tally { faulty: 0, tested: 1000 }; 6] }
+  for (fault, pixels) in faulty { counts.tallies[Int(fault)].faulty = pixels }
+  counts
+}
+
+fn verdict_on(faulty: [(Fault, Size)]) -> Verdict { decide(counts_with(faulty), Allowances {}) }
+
+test "a fault may use up its allowance, and one more pixel brings its instruction" {
+  cases: List<(Fault, Size, Instruction)> = [
+    (:eye_glare, 20, :tilt_glasses),
+    (:face_glare, 20, :blot_skin),
+    (:washed_out, 100, :sit_back),
+    (:blacked_out, 100, :uncover_face),
+    (:shadow, 50, :sit_forward),
+    (:color_cast, 250, :call_staff_about_color),
+  ]
+
+  for (fault, allowed, instruction) in cases {
+    expect verdict_on([(fault, allowed)]) == :pass
+    expect verdict_on([(fault, allowed + 1)]) == :retake(instruction)
+  }
+}
+
+test "the booth's faults come first, then the seat, then the glasses, then the skin" {
+  expect verdict_on([(:color_cast, 300), (:shadow, 1000)]) == :retake(:call_staff_about_color)
+  expect verdict_on([(:washed_out, 200), (:blacked_out, 300)]) == :retake(:sit_back)
+  expect verdict_on([(:blacked_out, 200), (:shadow, 300)]) == :retake(:uncover_face)
+  expect verdict_on([(:shadow, 60), (:eye_glare, 900)]) == :retake(:sit_forward)
+  expect verdict_on([(:eye_glare, 30), (:face_glare, 90)]) == :retake(:tilt_glasses)
+}
+
+test "a customer isn't sent back and forth" {
+  expect verdict_on([(:washed_out, 200), (:shadow, 200)]) == :retake(:call_staff_about_lamps)
+}
+
+test "a customer isn't blamed for a dead lamp" {
+  expect verdict_on([(:shadow, 750)]) == :retake(:sit_forward)
+  expect verdict_on([(:shadow, 751)]) == :retake(:call_staff_about_lamps)
+  expect verdict_on([(:blacked_out, 750)]) == :retake(:uncover_face)
+  expect verdict_on([(:blacked_out, 751)]) == :retake(:call_staff_about_lamps)
+}
+
+test "a check that's off fails nothing, and an allowance of zero allows nothing" {
+  expect decide(counts_with([(:shadow, 1000)]), Allowances { shadow: none }) == :pass
+  expect decide(counts_with([]), Allowances { shadow: 0 }) == :pass
+  expect decide(counts_with([(:shadow, 1)]), Allowances { shadow: 0 }) == :retake(:sit_forward)
+}
+
+test "a check that has no pixels to look at isn't a pass" {
+  var counts = counts_with([])
+  counts.tallies[Int(Fault.shadow)] = Tally {}
+  expect decide(counts, Allowances {}) fails NothingToCheck { fault: :shadow }
+  expect decide(counts, Allowances { shadow: none }) == :pass
+}
+
+test "each instruction has its own words in both languages" {
+  expect Set.of(Instruction.all.map(it => it.vietnamese())).size == Instruction.all.size
+  expect Set.of(Instruction.all.map(it => it.english())).size == Instruction.all.size
+}
