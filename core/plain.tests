@@ -70,3 +70,36 @@ pub fn counts(photo: Photo, guide: Guide, hair_margin: Int, levels: Levels) -> C
 
   totals
 }
+
+fn mark_of(fault: Fault) -> [u8; 3] {
+  match fault {
+    :eye_glare => [255, 0, 0]
+    :face_glare => [255, 0, 255]
+    :washed_out => [255, 128, 0]
+    :blacked_out => [0, 200, 0]
+    :shadow => [0, 96, 255]
+    :color_cast => [128, 0, 255]
+  }
+}
+
+pub fn preview(
+  photo: Photo,
+  guide: Guide,
+  hair_margin: Int,
+  levels: Levels,
+  marked: [Fault],
+) -> List<u8> {
+  var rgb = List<u8>()
+  for y in 0..photo.height {
+    for x in 0..photo.width {
+      color = color_at(photo, x, y)
+      region = region_at(x, y, guide, hair_margin)
+      shown = marked.last_where(fault => is_faulty(color, region, fault, levels))
+      rgb.extend(
+        if shown is some(fault) { mark_of(fault) } else { [color.red, color.green, color.blue] }
+      )
+    }
+  }
+
+  rgb
+}
