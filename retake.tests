@@ -1,0 +1,55 @@
+import ./core/plain
+import ./core/samples { any_guide, any_pixels, between, centered_guide }
+
+fn gray_picture(level: u8) -> List<u8> { List.filled(3 * 30 * 20, level) }
+
+test "a passing photo's preview has no marks, even on faults that were allowed" {
+  var rgb = gray_picture(220)
+  rgb[..3].fill(100)
+  report = advise(Photo.new(30, 20, rgb), centered_guide(30, 20), Limits {})
+  expect report.verdict == :pass and report.failed == []
+  expect report.counts.get(:shadow).faulty == 1
+  expect report.preview == rgb
+}
+
+test "a failing photo is marked in the preview, and left as it was" {
+  rgb = gray_picture(0)
+  report = advise(Photo.new(30, 20, rgb), centered_guide(30, 20), Limits {})
+  expect report.verdict == :retake(:call_staff_about_lamps)
+  expect report.failed == [:blacked_out, :shadow]
+  expect plain.color_at(Photo.new(30, 20, report.preview), 0, 0) == mark_color(:shadow)
+  expect rgb == gray_picture(0)
+}
+
+test "a head that hides the whole wall can't pass the wall's checks" {
+  rgb = gray_picture(220)
+  guide = Guide { ..centered_guide(30, 20), head_radius_x: 14, head_radius_y: 9 }
+  expect advise(Photo.new(30, 20, rgb), guide, Limits { hair_margin: 50 }) fails NothingToCheck {
+    fault: :shadow,
+  }
+}
+
+test "a guide for another picture is refused" {
+  rgb = gray_picture(220)
+  expect advise(
+    Photo.new(30, 20, rgb),
+    centered_guide(60, 40),
+    Limits {},
+  ) fails GuideError.head_outside_photo
+}
+
+test "a report agrees with the plain version, under any limits" (limits: Limits) {
+  (width, height) = (between(3, 70), between(3, 24))
+  rgb = any_pixels(width, height, limits.levels)
+  photo = Photo.new(width, height, rgb)
+  guide = any_guide(width, height)
+  counts = plain.counts(photo, guide, limits.hair_margin, limits.levels)
+  report = advise(photo, guide, limits) catch NothingToCheck(e) {
+    expect counts.get(e.fault).tested == 0 and limits.allowances.get(e.fault) is not none
+    return
+  }
+
+  expect report.counts == counts
+  expect report.preview
+    == plain.preview(photo, guide, limits.hair_margin, limits.levels, report.failed)
+}
