@@ -1,0 +1,56 @@
+import retake { Instruction, Levels, Limits, Photo, Report }
+
+fn small_shot(skin: Color, mishaps: [Mishap]) -> Shot {
+  Shot { width: 80, height: 120, skin, mishaps }
+}
+
+fn report_on(shot: Shot, limits: Limits = Limits {}) -> Report {
+  rgb = shot.rgb()
+  retake.advise(Photo.new(shot.width, shot.height, rgb), shot.guide(), limits)
+}
+
+test "a good shot passes with every skin tone" {
+  expect report_on(small_shot(skin_tones[each(0..10)], [])).verdict == :pass
+}
+
+test "the darkest skin passes at the strictest black level, even with half the light" {
+  limits = Limits { levels: Levels { blacked_out: 15 } }
+  expect report_on(small_shot(lit(skin_tones[9], each(1.0, 0.5)), []), limits).verdict == :pass
+}
+
+test "each mishap brings the same instruction with every skin tone" {
+  cases: List<(Mishap, Instruction)> = [
+    (:glasses_glare, :tilt_glasses),
+    (:shiny_forehead, :blot_skin),
+    (:hair_over_face, :uncover_face),
+    (:close_to_wall, :sit_forward),
+    (:yellow_lamp, :call_staff_about_color),
+    (:wall_lamp_out, :call_staff_about_lamps),
+  ]
+
+  skin = skin_tones[each(0..10)]
+  for (mishap, instruction) in cases {
+    expect report_on(small_shot(skin, [mishap])).verdict == :retake(instruction)
+  }
+}
+
+test "a strong lamp fails only the skin that it washes out" {
+  expect report_on(small_shot(skin_tones[4], [:close_to_lamp])).verdict == :retake(:sit_back)
+  expect report_on(small_shot(skin_tones[9], [:close_to_lamp])).verdict == :pass
+}
+
+test "following the instructions one at a time leads to a pass" {
+  steps: List<(Mishap, Instruction)> = [
+    (:close_to_wall, :sit_forward),
+    (:glasses_glare, :tilt_glasses),
+    (:shiny_forehead, :blot_skin),
+  ]
+
+  var shot = small_shot(skin_tones[5], steps.map(step => step.0))
+  for (mended, instruction) in steps {
+    expect report_on(shot).verdict == :retake(instruction)
+    shot.mishaps.retain(mishap => mishap != mended)
+  }
+
+  expect report_on(shot).verdict == :pass
+}
