@@ -24,6 +24,7 @@ pub type Levels = faults.Levels
 pub type BlackLevel = faults.BlackLevel
 pub type Allowances = advice.Allowances
 pub type PerMille = advice.PerMille
+pub type BlackAllowance = advice.BlackAllowance
 pub type HairMargin = layout.HairMargin
 
 // What comes back.

@@ -53,3 +53,32 @@ test "a report agrees with the plain version, under any limits" (limits: Limits)
   expect report.preview
     == plain.preview(photo, guide, limits.hair_margin, limits.levels, report.failed)
 }
+
+test "darkening the whole person, short of black, adds to no count and fails no check" (
+  limits: Limits,
+) {
+  (width, height) = (between(3, 70), between(3, 24))
+  guide = any_guide(width, height)
+  lighter = any_pixels(width, height, limits.levels)
+  percent = between(1, 99)
+  var darker = copy lighter
+  for pixel in 0..width * height {
+    if plain.region_at(pixel % width, pixel / width, guide, limits.hair_margin) == :wall {
+      continue
+    }
+
+    color = lighter[3 * pixel..3 * pixel + 3].map(channel => u8(channel * percent / 100))
+    if color.any(channel => channel > 15) { darker[3 * pixel..3 * pixel + 3].copy_from(color) }
+  }
+
+  before = advise(Photo.new(width, height, lighter), guide, limits) catch NothingToCheck(_) {
+    return
+  }
+
+  after = advise(Photo.new(width, height, darker), guide, limits)
+  for fault in Fault.all {
+    expect after.counts.get(fault).faulty <= before.counts.get(fault).faulty
+  }
+
+  expect after.failed.all(fault => before.failed.has(fault))
+}

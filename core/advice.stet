@@ -6,12 +6,17 @@ import ./scan { Counts, Tally }
 // Tenths of a percent.
 pub type PerMille = Int where 0 <= it <= 1000
 
+// Nostrils and creases reach black sooner on dark skin than on light skin. So the operator can't
+// allow less than 5% for them, which would fail people by their color.
+pub type BlackAllowance = Int where 50 <= it <= 1000
+
 // How much of its region each fault may cover. `none` turns that check off.
 pub data Allowances {
   eye_glare: PerMille? = 20,  // This leaves room for the lamp's reflection in a bare eye.
   face_glare: PerMille? = 20,
   washed_out: PerMille? = 100,
-  blacked_out: PerMille? = 100,  // This leaves room for eyebrows, nostrils and a short fringe.
+  // This leaves room for eyebrows, nostrils and a short fringe.
+  blacked_out: BlackAllowance? = 100,
   shadow: PerMille? = 50,
   color_cast: PerMille? = 250,  // A shadow is often tinted too, and that isn't the lamps' fault.
 }

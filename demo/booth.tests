@@ -1,4 +1,4 @@
-import retake { Instruction, Levels, Limits, Photo, Report }
+import retake { Allowances, Instruction, Levels, Limits, Photo, Report }
 
 fn small_shot(skin: Color, mishaps: [Mishap]) -> Shot {
   Shot { width: 80, height: 120, skin, mishaps }
@@ -16,6 +16,15 @@ test "a good shot passes with every skin tone" {
 test "the darkest skin passes at the strictest black level, even with half the light" {
   limits = Limits { levels: Levels { blacked_out: 15 } }
   expect report_on(small_shot(lit(skin_tones[9], each(1.0, 0.5)), []), limits).verdict == :pass
+}
+
+test "no skin tone fails the strictest limits on darkness that an operator can set" {
+  limits = Limits {
+    levels: Levels { blacked_out: 15 },
+    allowances: Allowances { blacked_out: 50, shadow: 0, color_cast: 0 },
+  }
+
+  expect report_on(small_shot(skin_tones[each(0..10)], []), limits).verdict == :pass
 }
 
 test "each mishap brings the same instruction with every skin tone" {
