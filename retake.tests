@@ -1,4 +1,4 @@
-import ./core/plain
+import ./test/plain
 import ./core/samples { any_guide, any_pixels, between, centered_guide }
 
 fn gray_picture(level: u8) -> List<u8> { List.filled(3 * 30 * 20, level) }

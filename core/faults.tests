@@ -1,4 +1,4 @@
-import ./plain
+import ../test/plain
 
 fn faults_of(region: Region, red: u8, green: u8, blue: u8) -> List<Fault> {
   found = pixel_faults(Color { red, green, blue }, tested_in(region), Levels {})

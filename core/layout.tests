@@ -1,4 +1,4 @@
-import ./plain
+import ../test/plain
 import ./samples { any_guide, between, centered_guide }
 
 fn Layout.regions(self, y: Int) -> List<Region?> {

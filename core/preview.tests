@@ -1,5 +1,5 @@
 import ./layout { HairMargin }
-import ./plain
+import ../test/plain
 import ./samples { any_guide, any_pixels, between, centered_guide }
 
 test "the preview is the plain version's" (margin: HairMargin, levels: Levels) {

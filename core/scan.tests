@@ -1,5 +1,5 @@
 import ./layout { Guide, HairMargin }
-import ./plain
+import ../test/plain
 import ./samples { any_guide, any_pixels, between, centered_guide }
 
 fn checked_counts(photo: Photo, guide: Guide, margin: HairMargin, levels: Levels) -> Counts {

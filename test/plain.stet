@@ -1,10 +1,10 @@
 // The plain version, which looks at one pixel at a time. It shares the package's types and none of
 // its code, so that one slip can't change both.
 
-import ./faults { Color, Fault, Levels }
-import ./layout { Guide, Point, Region }
-import ./photo { Photo }
-import ./scan { Counts }
+import ../core/faults { Color, Fault, Levels }
+import ../core/layout { Guide, Point, Region }
+import ../core/photo { Photo }
+import ../core/scan { Counts }
 
 fn share(length: Int, percent: Int) -> Int { (length * percent + 99) / 100 }
 

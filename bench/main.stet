@@ -1,0 +1,52 @@
+// Times the package beside the plain version, and fails if their answers differ.
+
+import random
+import retake { Guide, Limits, Photo }
+import ../demo/booth { Shot }
+import ../test/plain
+
+data Mismatch { shot: Text, part: Text }
+
+fn compare(name: Str, photo: Photo, guide: Guide) {
+  limits = Limits {}
+  start = Clock.monotonic()
+  report = retake.advise(photo, guide, limits)
+  middle = Clock.monotonic()
+  counts = plain.counts(photo, guide, limits.hair_margin, limits.levels)
+  preview = plain.preview(photo, guide, limits.hair_margin, limits.levels, report.failed)
+  end = Clock.monotonic()
+
+  if report.counts != counts { fail Mismatch { shot: name, part: "counts" } }
+  if report.preview != preview { fail Mismatch { shot: name, part: "preview" } }
+  Console.print(
+    "{photo.width} x {photo.height}, {name}: {middle - start}, and plain {end - middle}"
+  )
+}
+
+fn compare_shot(name: Str, shot: Shot) {
+  rgb = shot.rgb()
+  compare(name, Photo.new(shot.width, shot.height, rgb), shot.guide())
+}
+
+// Every row has every fault of its regions, which is the slowest case.
+fn compare_noise(width: Int, height: Int) {
+  values: [u8; 12] = [0, 8, 8, 9, 189, 190, 219, 239, 240, 253, 254, 255]
+  var rng = random.new(width)
+  rgb = List.filled_by(3 * width * height, _ => values[rng.below(values.size)])
+  guide = Shot { width, height, skin: booth.skin_tones[0] }.guide()
+  compare("noise", Photo.new(width, height, rgb), guide)
+}
+
+fn main() {
+  // These widths leave every number of pixels over at the end of a row's vectors.
+  for width in 10..140 { compare_noise(width, 40) }
+  compare_noise(65_535, 40)
+  compare_noise(40, 65_535)
+
+  for (width, height) in [(1200, 1800), (4000, 6000)] {
+    good = Shot { width, height, skin: booth.skin_tones[4] }
+    compare_shot("a good shot", good)
+    compare_shot("glare and shadow", Shot { ..good, mishaps: [:glasses_glare, :close_to_wall] })
+    compare_noise(width, height)
+  }
+}
