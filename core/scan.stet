@@ -1,5 +1,6 @@
 // Tests whole rows of pixels with vector instructions, and counts what it finds.
 
+import cpu/simd512
 import ./faults { Color, Fault, FaultSet, Levels, has_fault, pixel_faults, region_of, tested_in }
 import ./layout { Layout, Run }
 import ./photo { Photo, max_side }
@@ -58,6 +59,7 @@ simd fn find_faults(
 ) -> FaultSet {
   require rgb.size == 3 * tested.size, found.size == tested.size
 
+  simd512.enable()  // A processor without AVX-512 still gets the version for AVX2.
   var present: FaultSet = 0
   for x in 0..tested.size {
     color = Color { red: rgb[3 * x], green: rgb[3 * x + 1], blue: rgb[3 * x + 2] }

@@ -4,3 +4,5 @@
 set -e
 stet build bench/main.stet -o tmp/bench
 tmp/bench
+stet build bench/main.stet --no-avx512 -o tmp/bench-no-avx512
+tmp/bench-no-avx512
