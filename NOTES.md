@@ -19,3 +19,15 @@
 4. The pixel count for each fault is exactly what a plain, pixel-by-pixel version finds.
 5. If my photo fails, I get one instruction. It's about a check that really failed, and it never
    tells me to move in a way that makes another failed check worse.
+
+## Other rules
+- The lenses' radii are 40% and 30% of the distance across between the eyes. They stay upright when
+  the head tilts. Every scaled radius is rounded up, and a pixel on an oval's edge is inside it.
+- The two eyes share one count and one allowance. They're tested only for glare, since pupils and
+  frames may be black.
+- The wall may be pure white. Hair, ears, the neck and all that's below the chin are never faulty.
+- The guide is trusted. Hair or a hand that reaches past the hair margin is judged as wall, and
+  nothing checks that anyone is sitting there.
+- A pixel with two faults counts for both. In the preview, `washed_out` covers `face_glare`, and
+  `color_cast` covers `shadow`.
+- A check that's off is still counted, but never marked. With every check off, any photo passes.
