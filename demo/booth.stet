@@ -12,7 +12,13 @@ pub type Mishap =
   | yellow_lamp
   | wall_lamp_out
 
-pub data Shot { width: Int, height: Int, skin: Color, mishaps: List<Mishap> = [] }
+pub data Shot {
+  width: Int,
+  height: Int,
+  skin: Color,
+  mishaps: List<Mishap> = [],
+  shift: Point = Point { x: 0, y: 0 },  // How far the head is from its usual place.
+}
 
 // The ten tones of the Monk Skin Tone Scale, from the lightest to the darkest.
 pub const skin_tones: List<Color> = [
@@ -21,7 +27,7 @@ pub const skin_tones: List<Color> = [
 ].map(hex_color)
 
 pub fn Shot.guide(self) -> Guide {
-  center = Point { x: @width / 2, y: @height * 9 / 20 }
+  center = Point { x: @width / 2 + @shift.x, y: @height * 9 / 20 + @shift.y }
   radius_x = @width * 3 / 10
   eye_offset = radius_x * 2 / 5
   Guide {
