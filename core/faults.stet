@@ -4,9 +4,6 @@ import ./layout { Region }
 
 pub type Fault = eye_glare | face_glare | washed_out | blacked_out | shadow | color_cast
 
-// A set of faults, with a bit for each, so that it fills one lane of a vector.
-pub type FaultSet = u8
-
 pub data Color { red: u8, green: u8, blue: u8 }
 
 // The darkest skin is well above 15 in its red channel when it's lit. The operator can't go higher,
@@ -31,49 +28,42 @@ pub table region_of(fault: Fault) -> Region {
   :shadow or :color_cast                     => :wall
 }
 
-pub inline fn Fault.bit(self) -> FaultSet { u8(1) << Int(self) }
-
-pub inline fn has_fault(faults: FaultSet, fault: Fault) -> Bool { (faults & fault.bit()) != 0 }
-
-// Returns the faults that a pixel of this region is tested for.
-pub fn tested_in(region: Region) -> FaultSet {
-  var tested: FaultSet = 0
-  for fault in Fault.all { tested |= bit_if(fault, region_of(fault) == region) }
-  tested
+// Calls `visit` for each of a region's faults, in order. It isn't a loop, so that each call is
+// compiled for its own fault.
+pub inline fn each_fault_of(region: Region, visit: fn(Fault)) {
+  if region_of(:eye_glare) == region { visit(:eye_glare) }
+  if region_of(:face_glare) == region { visit(:face_glare) }
+  if region_of(:washed_out) == region { visit(:washed_out) }
+  if region_of(:blacked_out) == region { visit(:blacked_out) }
+  if region_of(:shadow) == region { visit(:shadow) }
+  if region_of(:color_cast) == region { visit(:color_cast) }
 }
 
-// Returns those of the `tested` faults that a pixel has. This runs in each lane of a vector, so it
-// works on bytes alone and never branches.
-pub inline fn pixel_faults(color: Color, tested: FaultSet, levels: Levels) -> FaultSet {
+// Whether a pixel of this color has `fault`, if it's in that fault's region. This runs in each lane
+// of a vector, so it works on bytes alone.
+pub inline fn looks_faulty(color: Color, fault: Fault, levels: Levels) -> Bool {
   dimmest = min(color.red, min(color.green, color.blue))
   brightest = max(color.red, max(color.green, color.blue))
-  found = bit_if(:eye_glare, dimmest >= levels.eye_glare)
-    | bit_if(:face_glare, dimmest >= levels.face_glare)
-    | bit_if(:washed_out, brightest >= levels.washed_out)
-    | bit_if(:blacked_out, brightest <= levels.blacked_out)
-    | bit_if(:shadow, brightest < levels.shadow)
-    | bit_if(:color_cast, brightest - dimmest > levels.color_cast)
-
-  found & tested
-}
-
-inline fn bit_if(fault: Fault, is_present: Bool) -> FaultSet {
-  if is_present { fault.bit() } else { 0 }
+  match fault {
+    :eye_glare => dimmest >= levels.eye_glare
+    :face_glare => dimmest >= levels.face_glare
+    :washed_out => brightest >= levels.washed_out
+    :blacked_out => brightest <= levels.blacked_out
+    :shadow => brightest < levels.shadow
+    :color_cast => brightest - dimmest > levels.color_cast
+  }
 }
 
 // Darkening a pixel of the eyes or the face gives it no new fault, unless it becomes nearly black.
 pub proof fn darker_skin_adds_no_fault(
   lighter: Color,
   darker: Color,
-  region: Region,
   levels: Levels,
   fault: Fault,
 ) {
-  require region != :wall
+  require region_of(fault) != :wall
   require darker.red <= lighter.red, darker.green <= lighter.green, darker.blue <= lighter.blue
   require darker.red > 15 or darker.green > 15 or darker.blue > 15
 
-  claim if has_fault(pixel_faults(darker, tested_in(region), levels), fault) {
-    has_fault(pixel_faults(lighter, tested_in(region), levels), fault)
-  }
+  claim if looks_faulty(darker, fault, levels) { looks_faulty(lighter, fault, levels) }
 }

@@ -1,8 +1,11 @@
 import ../test/plain
 
+fn has_fault(color: Color, region: Region, fault: Fault, levels: Levels) -> Bool {
+  region_of(fault) == region and looks_faulty(color, fault, levels)
+}
+
 fn faults_of(region: Region, red: u8, green: u8, blue: u8) -> List<Fault> {
-  found = pixel_faults(Color { red, green, blue }, tested_in(region), Levels {})
-  Fault.all.filter(fault => has_fault(found, fault))
+  Fault.all.filter(fault => has_fault(Color { red, green, blue }, region, fault, Levels {}))
 }
 
 test "glare is white, so skin that's only bright isn't glare" {
@@ -32,8 +35,7 @@ test "the wall has to be bright and neutral" {
 }
 
 test "a pixel has the plain version's faults" (color: Color, region: Region, levels: Levels) {
-  found = pixel_faults(color, tested_in(region), levels)
   for fault in Fault.all {
-    expect has_fault(found, fault) == plain.is_faulty(color, region, fault, levels)
+    expect has_fault(color, region, fault, levels) == plain.is_faulty(color, region, fault, levels)
   }
 }

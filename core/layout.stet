@@ -27,7 +27,7 @@ pub type HairMargin = Int where 0 <= it <= 50
 // A pixel that's in none of these is hair, an ear, the neck or clothing, and may be any color.
 pub type Region = eyes | face | wall
 
-// The columns from `start` up to, but not including, `end`.
+// The pixels of a row, or of the whole picture, from `start` up to, but not including, `end`.
 pub data Span { start: Int, end: Int } where start <= end
 
 // Part of one row, all in one region.
@@ -132,6 +132,10 @@ fn Oval.span(self, y: Int) -> Span {
 fn Oval.no_span(self) -> Span { Span { start: @center.x, end: @center.x } }
 
 pub fn Span.size(self) -> Int { @end - @start }
+
+pub fn Span.shifted(self, offset: Int) -> Span {
+  Span { start: @start + offset, end: @end + offset }
+}
 
 fn Span.has(self, x: Int) -> Bool { @start <= x < @end }
 

@@ -1,9 +1,10 @@
 // Marks faulty pixels on a copy of the photo.
 
-import ./faults { Color, Fault, FaultSet, Levels, has_fault }
-import ./layout { Layout }
+import cpu/simd512
+import ./blocks { Planes, block_bytes, each_block, paint }
+import ./faults { Color, Fault, Levels, region_of }
+import ./layout { Layout, Region, Span }
 import ./photo { Photo }
-import ./scan { RowScan }
 
 // The marks are solid and vivid, so that they show on a white wall and on any skin.
 pub table mark_color(fault: Fault) -> Color {
@@ -16,33 +17,31 @@ pub table mark_color(fault: Fault) -> Color {
 }
 
 // Returns the photo's bytes, with each pixel that has one of the `marked` faults painted over. If
-// it has several, the last of them shows.
+// it has several, the one that comes last in `Fault` shows.
 pub fn marked_copy(photo: Photo, layout: Layout, levels: Levels, marked: [Fault]) -> List<u8> {
-  if marked.is_empty() { return copy photo.rgb }
-
-  var preview = List<u8>(), row = RowScan.new(photo.width)
-  preview.reserve(photo.rgb.size)
+  var preview = List<u8>()
+  preview.reserve_exact(photo.rgb.size.round_up(block_bytes))
+  preview.extend(photo.rgb)
+  preview.grow_to(photo.rgb.size.round_up(block_bytes), 0)
   for y in 0..photo.height {
-    start = preview.size
-    preview.extend(photo.row(y))
-    present = row.scan(photo.row(y), layout.runs(y), levels)
-    for fault in marked {
-      if has_fault(present, fault) { paint(edit preview[start..], row.found, fault) }
+    for run in layout.runs(y) {
+      if run.columns.size() > 0 and marked.any(fault => region_of(fault) == run.region) {
+        mark(edit preview, run.columns.shifted(y * photo.width), run.region, levels, marked)
+      }
     }
   }
 
+  preview.truncate(photo.rgb.size)
   preview
 }
 
-simd fn paint(edit rgb: [u8], found: [FaultSet], fault: Fault) {
-  require rgb.size == 3 * found.size
-
-  mark = mark_color(fault)
-  for x in 0..found.size {
-    is_faulty = has_fault(found[x], fault)
-    (red, green, blue) = (rgb[3 * x], rgb[3 * x + 1], rgb[3 * x + 2])
-    rgb[3 * x] = if is_faulty { mark.red } else { red }
-    rgb[3 * x + 1] = if is_faulty { mark.green } else { green }
-    rgb[3 * x + 2] = if is_faulty { mark.blue } else { blue }
-  }
+// The runs don't overlap, so these pixels still have the photo's colors.
+simd fn mark(edit rgb: [u8], pixels: Span, region: Region, levels: Levels, marked: [Fault]) {
+  simd512.enable()
+  each_block(pixels, (index, lanes) => {
+    edit block = rgb.chunk(index, block_bytes)
+    Planes.new(block).each_fault(lanes, region, levels, (fault, found) => {
+      if found != 0 and marked.has(fault) { paint(edit block, found, mark_color(fault)) }
+    })
+  })
 }

@@ -1,0 +1,90 @@
+// Works on 64 pixels at once. A picture is cut into blocks from its first pixel to its last, with
+// no regard for where its rows end, so that every block fills three cache lines.
+
+import masks
+import ./faults { Color, Fault, Levels, each_fault_of, looks_faulty }
+import ./layout { Region, Span }
+
+pub const block_pixels = 64
+pub const block_bytes = 3 * block_pixels
+
+// A set of a block's pixels, with the first in the lowest bit.
+pub type Lanes = u64
+
+const all_lanes: Lanes = u64.max_value()
+
+// A picture's bytes, as whole blocks.
+pub type Blocks {
+  rgb: [u8],
+  last: [u8; block_bytes],  // Any pixels that are left over, and then zeros.
+}
+
+pub fn Blocks.new(rgb: [u8]) -> Blocks {
+  rest = rgb.last_items(rgb.size % block_bytes)
+  var last = [u8(0); block_bytes]
+  last[..rest.size].copy_from(rest)
+  Blocks { rgb, last }
+}
+
+pub inline fn Blocks.get(self, index: Size) -> [u8] {
+  at = index * block_bytes
+  if at <= @rgb.size - block_bytes { @rgb[at..at + block_bytes] } else { @last[..] }
+}
+
+// Calls `visit` for each block that has some of `pixels`, with its index and their lanes in it.
+pub inline fn each_block(pixels: Span, visit: fn(Size, Lanes)) {
+  require 0 <= pixels.start < pixels.end
+
+  (first, last) = (pixels.start, pixels.end - 1)
+  var lanes = all_lanes <<% (first % block_pixels)
+  for index in first / block_pixels..last / block_pixels {
+    visit(index, lanes)
+    lanes = all_lanes
+  }
+
+  visit(last / block_pixels, lanes & (all_lanes >> (block_pixels - 1 - last % block_pixels)))
+}
+
+pub inline fn paint(edit block: [u8], lanes: Lanes, color: Color) {
+  require block.size == block_bytes
+
+  for k in 0..block_pixels {
+    is_painted = ((lanes >> k) & 1) != 0
+    (red, green, blue) = (block[3 * k], block[3 * k + 1], block[3 * k + 2])
+    block[3 * k] = if is_painted { color.red } else { red }
+    block[3 * k + 1] = if is_painted { color.green } else { green }
+    block[3 * k + 2] = if is_painted { color.blue } else { blue }
+  }
+}
+
+// A block, with a vector for each channel.
+pub type Planes { red: [u8; block_pixels], green: [u8; block_pixels], blue: [u8; block_pixels] }
+
+pub inline fn Planes.new(block: [u8]) -> Planes {
+  require block.size == block_bytes
+
+  var red = [u8(0); block_pixels], green = [u8(0); block_pixels], blue = [u8(0); block_pixels]
+  for k in 0..block_pixels {
+    (red[k], green[k], blue[k]) = (block[3 * k], block[3 * k + 1], block[3 * k + 2])
+  }
+
+  Planes { red, green, blue }
+}
+
+// Passes `visit` each of the region's faults in order, with those of `lanes` that have it. If the
+// region is a literal, the other regions' tests are compiled away.
+pub inline fn Planes.each_fault(
+  self,
+  lanes: Lanes,
+  region: Region,
+  levels: Levels,
+  visit: fn(Fault, Lanes),
+) {
+  each_fault_of(region, fault => {
+    faulty = masks.bitmask_x64(
+      k => looks_faulty(Color { red: @red[k], green: @green[k], blue: @blue[k] }, fault, levels)
+    )
+
+    visit(fault, faulty & lanes)
+  })
+}
