@@ -68,14 +68,15 @@ pub fn advise(photo: Photo, guide: Guide, limits: Limits) -> Report
   }
 
   regions = layout.Layout.new(photo.width, photo.height, guide, limits.hair_margin)
-  counts = scan.count_faults(photo, regions, limits.levels)
+  scanned = scan.scan_photo(photo, regions, limits.levels)
+  counts = scanned.counts
   verdict = advice.decide(counts, limits.allowances)
   failed = Fault.all.filter(fault => advice.has_failed(fault, counts, limits.allowances))
   Report {
     verdict,
     failed,
     counts,
-    preview: preview.marked_copy(photo, regions, limits.levels, failed),
+    preview: preview.marked_copy(photo, scanned, limits.levels, failed),
   }
 }
 

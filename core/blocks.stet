@@ -8,6 +8,12 @@ import ./layout { Region, Span }
 pub const block_pixels = 64
 pub const block_bytes = 3 * block_pixels
 
+const line_bytes = 64
+const prefetch_distance = 2048  // Anything from 1 to 8 KB does about as well.
+
+// The largest picture has fewer than 2^32 pixels.
+pub type BlockIndex = Int where 0 <= it <= 1 << 26
+
 // A set of a block's pixels, with the first in the lowest bit.
 pub type Lanes = u64
 
@@ -26,14 +32,32 @@ pub fn Blocks.new(rgb: [u8]) -> Blocks {
   Blocks { rgb, last }
 }
 
-pub inline fn Blocks.get(self, index: Size) -> [u8] {
+pub inline fn Blocks.get(self, index: BlockIndex) -> [u8] {
   at = index * block_bytes
   if at <= @rgb.size - block_bytes { @rgb[at..at + block_bytes] } else { @last[..] }
 }
 
+// Copies a block to the same place in `target`. Waiting for memory takes most of the time, so it
+// also asks for a later block of each.
+pub inline fn Blocks.copy_to(self, index: BlockIndex, edit target: [u8]) {
+  at = index * block_bytes
+  block = @get(index)
+  var lines = [[u8(0); line_bytes]; 3]
+  for line in 0..3 {
+    @rgb.prefetch(at + prefetch_distance + line * line_bytes)
+    target.prefetch(at + prefetch_distance + line * line_bytes)
+    for k in 0..line_bytes { lines[line][k] = block[line * line_bytes + k] }
+  }
+
+  edit copied = target[at..at + block_bytes]
+  for line in 0..3 {
+    for k in 0..line_bytes { copied[line * line_bytes + k] = lines[line][k] }
+  }
+}
+
 // Calls `visit` for each block that has some of `pixels`, with its index and their lanes in it.
-pub inline fn each_block(pixels: Span, visit: fn(Size, Lanes)) {
-  require 0 <= pixels.start < pixels.end
+pub inline fn each_block(pixels: Span, visit: fn(BlockIndex, Lanes)) {
+  require 0 <= pixels.start < pixels.end <= 1 << 32
 
   (first, last) = (pixels.start, pixels.end - 1)
   var lanes = all_lanes <<% (first % block_pixels)

@@ -4,6 +4,9 @@ import ./layout { Region }
 
 pub type Fault = eye_glare | face_glare | washed_out | blacked_out | shadow | color_cast
 
+// A set of faults, with a bit for each.
+pub type FaultSet = u8
+
 pub data Color { red: u8, green: u8, blue: u8 }
 
 // The darkest skin is well above 15 in its red channel when it's lit. The operator can't go higher,
@@ -27,6 +30,10 @@ pub table region_of(fault: Fault) -> Region {
   :face_glare or :washed_out or :blacked_out => :face
   :shadow or :color_cast                     => :wall
 }
+
+pub inline fn Fault.bit(self) -> FaultSet { u8(1) << Int(self) }
+
+pub inline fn has_fault(faults: FaultSet, fault: Fault) -> Bool { (faults & fault.bit()) != 0 }
 
 // Calls `visit` for each of a region's faults, in order. It isn't a loop, so that each call is
 // compiled for its own fault.

@@ -1,11 +1,11 @@
 import ../test/plain
 
-fn has_fault(color: Color, region: Region, fault: Fault, levels: Levels) -> Bool {
+fn is_faulty(color: Color, region: Region, fault: Fault, levels: Levels) -> Bool {
   region_of(fault) == region and looks_faulty(color, fault, levels)
 }
 
 fn faults_of(region: Region, red: u8, green: u8, blue: u8) -> List<Fault> {
-  Fault.all.filter(fault => has_fault(Color { red, green, blue }, region, fault, Levels {}))
+  Fault.all.filter(fault => is_faulty(Color { red, green, blue }, region, fault, Levels {}))
 }
 
 test "glare is white, so skin that's only bright isn't glare" {
@@ -36,6 +36,6 @@ test "the wall has to be bright and neutral" {
 
 test "a pixel has the plain version's faults" (color: Color, region: Region, levels: Levels) {
   for fault in Fault.all {
-    expect has_fault(color, region, fault, levels) == plain.is_faulty(color, region, fault, levels)
+    expect is_faulty(color, region, fault, levels) == plain.is_faulty(color, region, fault, levels)
   }
 }

@@ -2,9 +2,9 @@
 
 import cpu/simd512
 import ./blocks { Planes, block_bytes, each_block, paint }
-import ./faults { Color, Fault, Levels, region_of }
-import ./layout { Layout, Region, Span }
+import ./faults { Color, Fault, FaultSet, Levels, has_fault }
 import ./photo { Photo }
+import ./scan { Patch, Scan }
 
 // The marks are solid and vivid, so that they show on a white wall and on any skin.
 pub table mark_color(fault: Fault) -> Color {
@@ -18,30 +18,26 @@ pub table mark_color(fault: Fault) -> Color {
 
 // Returns the photo's bytes, with each pixel that has one of the `marked` faults painted over. If
 // it has several, the one that comes last in `Fault` shows.
-pub fn marked_copy(photo: Photo, layout: Layout, levels: Levels, marked: [Fault]) -> List<u8> {
-  var preview = List<u8>()
-  preview.reserve_exact(photo.rgb.size.round_up(block_bytes))
-  preview.extend(photo.rgb)
-  preview.grow_to(photo.rgb.size.round_up(block_bytes), 0)
-  for y in 0..photo.height {
-    for run in layout.runs(y) {
-      if run.columns.size() > 0 and marked.any(fault => region_of(fault) == run.region) {
-        mark(edit preview, run.columns.shifted(y * photo.width), run.region, levels, marked)
-      }
-    }
-  }
+pub fn marked_copy(photo: Photo, take scan: Scan, levels: Levels, marked: [Fault]) -> List<u8> {
+  var faults: FaultSet = 0
+  for fault in marked { faults |= fault.bit() }
 
+  var preview = take scan.rgb
+  if faults != 0 { mark(edit preview, scan.patches, levels, faults) }
   preview.truncate(photo.rgb.size)
   preview
 }
 
-// The runs don't overlap, so these pixels still have the photo's colors.
-simd fn mark(edit rgb: [u8], pixels: Span, region: Region, levels: Levels, marked: [Fault]) {
+// Patches never overlap, so each one's pixels still have the photo's colors when they're tested.
+simd fn mark(edit rgb: [u8], patches: [Patch], levels: Levels, marked: FaultSet) {
   simd512.enable()
-  each_block(pixels, (index, lanes) => {
-    edit block = rgb.chunk(index, block_bytes)
-    Planes.new(block).each_fault(lanes, region, levels, (fault, found) => {
-      if found != 0 and marked.has(fault) { paint(edit block, found, mark_color(fault)) }
-    })
-  })
+  for patch in patches {
+    if (patch.faults & marked) == 0 { continue }
+    patch.region.specialize(region => each_block(patch.pixels, (index, lanes) => {
+      edit block = rgb.chunk(index, block_bytes)
+      Planes.new(block).each_fault(lanes, region, levels, (fault, found) => {
+        if has_fault(marked, fault) and found != 0 { paint(edit block, found, mark_color(fault)) }
+      })
+    }))
+  }
 }

@@ -3,7 +3,7 @@ import ../test/plain
 import ./samples { any_guide, any_pixels, between, centered_guide }
 
 fn checked_counts(photo: Photo, guide: Guide, margin: HairMargin, levels: Levels) -> Counts {
-  counts = count_faults(photo, Layout.new(photo.width, photo.height, guide, margin), levels)
+  counts = scan_photo(photo, Layout.new(photo.width, photo.height, guide, margin), levels).counts
   expect counts == plain.counts(photo, guide, margin, levels)
   counts
 }
@@ -28,4 +28,13 @@ test "a count doesn't wrap when the widest row is all faulty" {
   guide = Guide { ..centered_guide(10, 6), head_radius_y: 1 }
   counts = checked_counts(Photo.new(65_535, 5, rgb), guide, 0, Levels {})
   expect counts.get(:shadow).faulty == 3 * 65_535 - 6
+}
+
+// The top row has two runs of wall, which meet above the middle of the head.
+test "a patch begins at its first faulty block, and stays inside its run" {
+  var rgb = List.filled(3 * 300 * 40, u8(220))
+  for x in [70, 130] { rgb.chunk(x, 3).fill(0) }
+  layout = Layout.new(300, 40, centered_guide(300, 40), 25)
+  expect scan_photo(Photo.new(300, 40, rgb), layout, Levels {}).patches
+    == [Patch { pixels: Span { start: 64, end: 150 }, region: :wall, faults: Fault.shadow.bit() }]
 }
