@@ -69,7 +69,7 @@ pub fn advise(photo: Photo, guide: Guide, limits: Limits) -> Report
 
   regions = layout.Layout.new(photo.width, photo.height, guide, limits.hair_margin)
   scanned = scan.scan_photo(photo, regions, limits.levels)
-  counts = scanned.counts
+  counts = scanned.counts()
   verdict = advice.decide(counts, limits.allowances)
   failed = Fault.all.filter(fault => advice.has_failed(fault, counts, limits.allowances))
   Report {

@@ -1,5 +1,6 @@
 // Marks faulty pixels on a copy of the photo.
 
+import parallel
 import cpu/simd512
 import ./blocks { Planes, block_bytes, each_block, paint }
 import ./faults { Color, Fault, FaultSet, Levels, has_fault }
@@ -22,8 +23,14 @@ pub fn marked_copy(photo: Photo, take scan: Scan, levels: Levels, marked: [Fault
   var faults: FaultSet = 0
   for fault in marked { faults |= fault.bit() }
 
-  var preview = take scan.rgb
-  if faults != 0 { mark(edit preview, scan.patches, levels, faults) }
+  Scan { rgb, band_bytes, bands } = take scan
+  var preview = rgb
+  if faults != 0 {
+    parallel.each_index(bands.size, k => {
+      mark(edit preview.chunk_up_to(k, band_bytes), bands[k].patches, levels, faults)
+    })
+  }
+
   preview.truncate(photo.rgb.size)
   preview
 }

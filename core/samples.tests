@@ -7,6 +7,9 @@ import ./layout { Guide, Point }
 
 pub fn between(low: Int, high: Int) -> Int { low + Sim.below(high - low + 1) }
 
+// Returns a size that cuts even a small picture into anything from one band to the most.
+pub fn any_band_bytes(rgb: [u8]) -> Size { rgb.size / between(1, 13) }
+
 // Returns a valid guide for a picture of at least 3 by 3, from a tiny head to one that fills it.
 pub fn any_guide(width: Int, height: Int) -> Guide {
   radius_x = between(1, (width - 1) / 2)

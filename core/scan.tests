@@ -1,9 +1,16 @@
 import ./layout { Guide, HairMargin }
 import ../test/plain
-import ./samples { any_guide, any_pixels, between, centered_guide }
+import ./samples { any_band_bytes, any_guide, any_pixels, between, centered_guide }
 
-fn checked_counts(photo: Photo, guide: Guide, margin: HairMargin, levels: Levels) -> Counts {
-  counts = scan_photo(photo, Layout.new(photo.width, photo.height, guide, margin), levels).counts
+fn checked_counts(
+  photo: Photo,
+  guide: Guide,
+  margin: HairMargin,
+  levels: Levels,
+  min_band_bytes: Size = default_min_band_bytes,
+) -> Counts {
+  layout = Layout.new(photo.width, photo.height, guide, margin)
+  counts = scan_photo(photo, layout, levels, min_band_bytes).counts()
   expect counts == plain.counts(photo, guide, margin, levels)
   counts
 }
@@ -11,7 +18,13 @@ fn checked_counts(photo: Photo, guide: Guide, margin: HairMargin, levels: Levels
 test "the counts are the plain version's" (margin: HairMargin, levels: Levels) {
   (width, height) = (between(3, 100), between(3, 24))
   rgb = any_pixels(width, height, levels)
-  _ = checked_counts(Photo.new(width, height, rgb), any_guide(width, height), margin, levels)
+  _ = checked_counts(
+    Photo.new(width, height, rgb),
+    any_guide(width, height),
+    margin,
+    levels,
+    any_band_bytes(rgb),
+  )
 }
 
 // These totals are counted from the drawing in layout.tests.
@@ -35,6 +48,6 @@ test "a patch begins at its first faulty block, and stays inside its run" {
   var rgb = List.filled(3 * 300 * 40, u8(220))
   for x in [70, 130] { rgb.chunk(x, 3).fill(0) }
   layout = Layout.new(300, 40, centered_guide(300, 40), 25)
-  expect scan_photo(Photo.new(300, 40, rgb), layout, Levels {}).patches
+  expect scan_photo(Photo.new(300, 40, rgb), layout, Levels {}).bands[0].patches
     == [Patch { pixels: Span { start: 64, end: 150 }, region: :wall, faults: Fault.shadow.bit() }]
 }
