@@ -7,6 +7,7 @@
 pub module
 
 import ./core/advice
+import ./core/bands { Bands }
 import ./core/faults
 import ./core/layout
 import ./core/photo as photos
@@ -68,15 +69,16 @@ pub fn advise(photo: Photo, guide: Guide, limits: Limits) -> Report
   }
 
   regions = layout.Layout.new(photo.width, photo.height, guide, limits.hair_margin)
-  scanned = scan.scan_photo(photo, regions, limits.levels)
-  counts = scanned.counts()
+  bands = Bands.new(photo)
+  scanned = scan.scan_photo(photo, bands, regions, limits.levels)
+  counts = scanned.counts
   verdict = advice.decide(counts, limits.allowances)
   failed = Fault.all.filter(fault => advice.has_failed(fault, counts, limits.allowances))
   Report {
     verdict,
     failed,
     counts,
-    preview: preview.marked_copy(photo, scanned, limits.levels, failed),
+    preview: preview.marked_copy(photo, scanned, bands, regions, limits.levels, failed),
   }
 }
 

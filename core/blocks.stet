@@ -41,11 +41,12 @@ pub inline fn Blocks.get(self, index: BlockIndex) -> [u8] {
 // also asks for a later block of each.
 pub inline fn Blocks.copy_to(self, index: BlockIndex, edit target: [u8]) {
   at = index * block_bytes
+  prefetch_block(@rgb, at + prefetch_distance)
+  prefetch_block(target, at + prefetch_distance)
+
   block = @get(index)
   var lines = [[u8(0); line_bytes]; 3]
   for line in 0..3 {
-    @rgb.prefetch(at + prefetch_distance + line * line_bytes)
-    target.prefetch(at + prefetch_distance + line * line_bytes)
     for k in 0..line_bytes { lines[line][k] = block[line * line_bytes + k] }
   }
 
@@ -53,6 +54,11 @@ pub inline fn Blocks.copy_to(self, index: BlockIndex, edit target: [u8]) {
   for line in 0..3 {
     for k in 0..line_bytes { copied[line * line_bytes + k] = lines[line][k] }
   }
+}
+
+// Asks for a block's worth of bytes to be brought into the cache. They may be past the end.
+pub inline fn prefetch_block(rgb: [u8], at: Size) {
+  for line in 0..3 { rgb.prefetch(at + line * line_bytes) }
 }
 
 // Calls `visit` for each block that has some of `pixels`, with its index and their lanes in it.

@@ -27,15 +27,6 @@ pub type HairMargin = Int where 0 <= it <= 50
 // A pixel that's in none of these is hair, an ear, the neck or clothing, and may be any color.
 pub type Region = eyes | face | wall
 
-// Passes `visit` the region as a literal, so that each region gets its own machine code.
-pub inline fn Region.specialize(self, visit: fn(Region)) {
-  match self {
-    :eyes => visit(:eyes)
-    :face => visit(:face)
-    :wall => visit(:wall)
-  }
-}
-
 // The pixels of a row, or of the whole picture, from `start` up to, but not including, `end`.
 pub data Span { start: Int, end: Int } where start <= end
 

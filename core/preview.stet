@@ -2,10 +2,12 @@
 
 import parallel
 import cpu/simd512
-import ./blocks { Planes, block_bytes, each_block, paint }
+import ./bands { Band, Bands }
+import ./blocks { Planes, block_bytes, block_pixels, each_block, paint, prefetch_block }
 import ./faults { Color, Fault, FaultSet, Levels, has_fault }
+import ./layout { Layout }
 import ./photo { Photo }
-import ./scan { Patch, Scan }
+import ./scan { Scan }
 
 // The marks are solid and vivid, so that they show on a white wall and on any skin.
 pub table mark_color(fault: Fault) -> Color {
@@ -19,31 +21,64 @@ pub table mark_color(fault: Fault) -> Color {
 
 // Returns the photo's bytes, with each pixel that has one of the `marked` faults painted over. If
 // it has several, the one that comes last in `Fault` shows.
-pub fn marked_copy(photo: Photo, take scan: Scan, levels: Levels, marked: [Fault]) -> List<u8> {
+pub fn marked_copy(
+  photo: Photo,
+  take scan: Scan,
+  bands: Bands,
+  layout: Layout,
+  levels: Levels,
+  marked: [Fault],
+) -> List<u8> {
   var faults: FaultSet = 0
   for fault in marked { faults |= fault.bit() }
 
-  Scan { rgb, band_bytes, bands } = take scan
-  var preview = rgb
+  var rgb = take scan.rgb
+  found = take scan.found
+  (blocks_each, bytes_each) = (bands.blocks_each, bands.blocks_each * block_bytes)
   if faults != 0 {
-    parallel.each_index(bands.size, k => {
-      mark(edit preview.chunk_up_to(k, band_bytes), bands[k].patches, levels, faults)
+    parallel.each_index(bands.count(), k => {
+      mark_band(
+        edit rgb.chunk_up_to(k, bytes_each),
+        found.chunk_up_to(k, blocks_each),
+        bands.get(k),
+        layout,
+        levels,
+        faults,
+      )
     })
   }
 
-  preview.truncate(photo.rgb.size)
-  preview
+  rgb.truncate(photo.rgb.size)
+  rgb
 }
 
-// Patches never overlap, so each one's pixels still have the photo's colors when they're tested.
-simd fn mark(edit rgb: [u8], patches: [Patch], levels: Levels, marked: FaultSet) {
+// Runs never overlap, so each one's pixels still have the photo's colors when they're tested.
+simd fn mark_band(
+  edit rgb: [u8],
+  found: [FaultSet],
+  band: Band,
+  layout: Layout,
+  levels: Levels,
+  marked: FaultSet,
+) {
   simd512.enable()
-  for patch in patches {
-    if (patch.faults & marked) == 0 { continue }
-    patch.region.specialize(region => each_block(patch.pixels, (index, lanes) => {
+  for y in band.first_row()..=band.last_row() {
+    row = band.row(y)
+    var in_row: FaultSet = 0
+    for faults in found[row.start / block_pixels..row.end.ceil_div(block_pixels)] {
+      in_row |= faults
+    }
+
+    if (in_row & marked) == 0 { continue }
+
+    band.each_run(layout, y, (pixels, region) => each_block(pixels, (index, lanes) => {
+      if (found[index] & marked) == 0 { return }
+
+      // Faults come in patches, so the pixels below these are likely to be marked too.
+      prefetch_block(rgb, index * block_bytes + 3 * band.width)
       edit block = rgb.chunk(index, block_bytes)
-      Planes.new(block).each_fault(lanes, region, levels, (fault, found) => {
-        if has_fault(marked, fault) and found != 0 { paint(edit block, found, mark_color(fault)) }
+      Planes.new(block).each_fault(lanes, region, levels, (fault, faulty) => {
+        if has_fault(marked, fault) and faulty != 0 { paint(edit block, faulty, mark_color(fault)) }
       })
     }))
   }

@@ -1,7 +1,17 @@
-import ./layout { HairMargin, Layout }
+import ./layout { HairMargin }
 import ./scan { scan_photo }
 import ../test/plain
-import ./samples { any_band_bytes, any_guide, any_pixels, between, centered_guide }
+import ./samples { any_bands, any_guide, any_pixels, between, centered_guide }
+
+fn preview_of(
+  photo: Photo,
+  bands: Bands,
+  layout: Layout,
+  levels: Levels,
+  marked: [Fault],
+) -> List<u8> {
+  marked_copy(photo, scan_photo(photo, bands, layout, levels), bands, layout, levels, marked)
+}
 
 test "the preview is the plain version's" (margin: HairMargin, levels: Levels) {
   (width, height) = (between(3, 100), between(3, 24))
@@ -9,8 +19,8 @@ test "the preview is the plain version's" (margin: HairMargin, levels: Levels) {
   photo = Photo.new(width, height, rgb)
   guide = any_guide(width, height)
   marked = Fault.all.filter(_ => between(0, 1) == 1)
-  scan = scan_photo(photo, Layout.new(width, height, guide, margin), levels, any_band_bytes(rgb))
-  preview = marked_copy(photo, scan, levels, marked)
+  preview =
+    preview_of(photo, any_bands(photo), Layout.new(width, height, guide, margin), levels, marked)
   expect preview == plain.preview(photo, guide, margin, levels, marked)
 }
 
@@ -18,7 +28,7 @@ test "only the faults that were asked for are marked" {
   black = List.filled(3 * 30 * 20, u8(0))
   layout = Layout.new(30, 20, centered_guide(30, 20), 25)
   photo = Photo.new(30, 20, black)
-  rgb = marked_copy(photo, scan_photo(photo, layout, Levels {}), Levels {}, [:shadow])
+  rgb = preview_of(photo, Bands.new(photo), layout, Levels {}, [:shadow])
   preview = Photo.new(30, 20, rgb)
   expect plain.color_at(preview, 0, 0) == mark_color(:shadow)
   expect plain.color_at(preview, 15, 12) == Color { red: 0, green: 0, blue: 0 }

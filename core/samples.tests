@@ -2,13 +2,17 @@
 
 import random
 import sim
+import ./bands { Bands }
 import ./faults { Levels }
 import ./layout { Guide, Point }
+import ./photo { Photo }
 
 pub fn between(low: Int, high: Int) -> Int { low + Sim.below(high - low + 1) }
 
-// Returns a size that cuts even a small picture into anything from one band to the most.
-pub fn any_band_bytes(rgb: [u8]) -> Size { rgb.size / between(1, 13) }
+// Cuts even a small picture into anything from one band to the most.
+pub fn any_bands(photo: Photo) -> Bands {
+  Bands.new(photo, min_blocks: photo.rgb.size.ceil_div(192) / between(1, 13))
+}
 
 // Returns a valid guide for a picture of at least 3 by 3, from a tiny head to one that fills it.
 pub fn any_guide(width: Int, height: Int) -> Guide {
