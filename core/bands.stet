@@ -34,7 +34,7 @@ pub fn Bands.get(self, index: Size) -> Band {
 }
 
 // A band may begin and end in the middle of a row.
-pub type Band { pub readonly width: Side, pub readonly pixels: Span }
+pub type Band { width: Side, pixels: Span }
 
 pub fn Band.first_row(self) -> Int { @pixels.start / @width }
 

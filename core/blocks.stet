@@ -57,7 +57,7 @@ pub inline fn Blocks.copy_to(self, index: BlockIndex, edit target: [u8]) {
 }
 
 // Asks for a block's worth of bytes to be brought into the cache. They may be past the end.
-pub inline fn prefetch_block(rgb: [u8], at: Size) {
+inline fn prefetch_block(rgb: [u8], at: Size) {
   for line in 0..3 { rgb.prefetch(at + line * line_bytes) }
 }
 

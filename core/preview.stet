@@ -3,7 +3,7 @@
 import parallel
 import cpu/simd512
 import ./bands { Band, Bands }
-import ./blocks { Planes, block_bytes, block_pixels, each_block, paint, prefetch_block }
+import ./blocks { Planes, block_bytes, block_pixels, each_block, paint }
 import ./faults { Color, Fault, FaultSet, Levels, has_fault }
 import ./layout { Layout }
 import ./photo { Photo }
@@ -73,9 +73,6 @@ simd fn mark_band(
 
     band.each_run(layout, y, (pixels, region) => each_block(pixels, (index, lanes) => {
       if (found[index] & marked) == 0 { return }
-
-      // Faults come in patches, so the pixels below these are likely to be marked too.
-      prefetch_block(rgb, index * block_bytes + 3 * band.width)
       edit block = rgb.chunk(index, block_bytes)
       Planes.new(block).each_fault(lanes, region, levels, (fault, faulty) => {
         if has_fault(marked, fault) and faulty != 0 { paint(edit block, faulty, mark_color(fault)) }

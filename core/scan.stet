@@ -17,11 +17,10 @@ pub data Counts { tallies: [Tally; 6] = [Tally {}; 6] }
 
 pub fn Counts.get(self, fault: Fault) -> Tally { @tallies[Int(fault)] }
 
-fn Counts.add(edit self, more: Counts) {
-  for i, tally in more.tallies {
-    @tallies[i].faulty += tally.faulty
-    @tallies[i].tested += tally.tested
-  }
+inline fn Counts.add(edit self, fault: Fault, more: Tally) {
+  edit tally = @tallies[Int(fault)]
+  tally.faulty += more.faulty
+  tally.tested += more.tested
 }
 
 pub data Scan {
@@ -49,7 +48,10 @@ pub fn scan_photo(photo: Photo, bands: Bands, layout: Layout, levels: Levels) ->
   })
 
   var counts = Counts {}
-  for more in band_counts { counts.add(more) }
+  for more in band_counts {
+    for fault in Fault.all { counts.add(fault, more.get(fault)) }
+  }
+
   Scan { counts, rgb, found }
 }
 
@@ -69,16 +71,21 @@ simd fn scan_band(
       for index in copied..pixels.start / block_pixels { source.copy_to(index, edit rgb) }
       copied = pixels.end.ceil_div(block_pixels)
 
-      each_fault_of(region, fault => { counts.tallies[Int(fault)].tested += pixels.size() })
+      // If the loop added straight to `counts`, the compiler would make no version for AVX-512.
+      var in_run = [0; 6]
       each_block(pixels, (index, lanes) => {
         planes = Planes.new(source.get(index))
         source.copy_to(index, edit rgb)
         planes.each_fault(lanes, region, levels, (fault, faulty) => {
           if faulty != 0 {
-            counts.tallies[Int(fault)].faulty += faulty.count_ones()
+            in_run[Int(fault)] += faulty.count_ones()
             found[index] |= fault.bit()
           }
         })
+      })
+
+      each_fault_of(region, fault => {
+        counts.add(fault, Tally { faulty: in_run[Int(fault)], tested: pixels.size() })
       })
     })
   }
