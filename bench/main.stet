@@ -38,10 +38,13 @@ fn compare_noise(width: Int, height: Int) {
 }
 
 fn main() {
-  // These widths leave every number of pixels over at the end of a row's vectors.
+  // These widths put the ends of rows at every place in a block.
   for width in 10..140 { compare_noise(width, 40) }
   compare_noise(65_535, 40)
   compare_noise(40, 65_535)
+
+  // These are cut into bands in the middle of a row, and end with part of a block.
+  for (width, height) in [(257, 257), (473, 709), (1201, 1799)] { compare_noise(width, height) }
 
   for (width, height) in [(1200, 1800), (4000, 6000)] {
     good = Shot { width, height, skin: booth.skin_tones[4] }

@@ -1,6 +1,6 @@
 #!/bin/sh
-# The other tests run vector code a lane at a time. This compares the plain version with an
-# optimized build, which uses the processor's own vector instructions.
+# The other tests run vector code a lane at a time, on one thread. This compares the plain version
+# with an optimized build, which uses the processor's own vector instructions and all of its cores.
 set -e
 stet build bench/main.stet -o tmp/bench
 tmp/bench
