@@ -75,15 +75,26 @@ where it's nearly black. The operator can't set the `blacked_out` level above 15
 below 5%.
 
 ## Speed
-Vector code tests each pixel's region and color, 32 at a time with AVX2 and 64 with AVX-512. These
-times are for a whole call, preview included, on one core of a Xeon server.
+One pass copies the photo and tests each pixel's region and color, 64 pixels at a time, on up to 12
+cores. If a check fails, a second pass marks just the blocks of pixels that had its fault. Nearly all
+of the time goes to getting the preview's memory and filling it.
 
-| Picture | AVX-512 | AVX2 | The plain version |
-|-|-|-|-|
-| 1200 × 1800 | 2 to 5 ms | 2 to 7 ms | 100 to 190 ms |
-| 4000 × 6000 | 35 to 60 ms | 35 to 85 ms | 1,000 to 1,800 ms |
+These are average times for a whole call, preview included, on a Xeon server with four cores. They're
+from a day of 1,000 drawn shots, about half of which fail.
 
-    stet build bench/main.stet -o tmp/bench && tmp/bench
+| Picture | Shots | AVX-512 | AVX2 | AVX-512 on one core |
+|-|-|-|-|-|
+| 1200 × 1800 | 700 | 0.64 ms | 0.75 ms | 2.0 ms |
+| 3000 × 4000 | 200 | 4.7 ms | 5.1 ms | 13 ms |
+| 4000 × 6000 | 100 | 8.3 ms | 9.3 ms | 24 ms |
+| The whole day | 1,000 | 2.2 s | 2.5 s | 6.3 s |
+
+    stet build bench/day.stet -o tmp/day && tmp/day > tmp/answers.txt
+
+Besides the preview, a call needs one byte for every 64 pixels. `STET_CORES` limits the cores that it
+uses, and inside a server's request it uses only one. The answers are the same on any number.
+
+bench/main.stet times single shots beside the plain version, which takes over 100 times as long.
 
 ## What's proved, and what's tested
 The compiler enforces that the photograph is never altered, since it's only lent for reading.
@@ -93,12 +104,12 @@ Proved:
   and stayed within its allowance. `failed` lists exactly the checks that didn't.
 - The instruction that's chosen from the counts is for a check that failed. It's never to sit back
   when `shadow` failed, or to sit forward when `washed_out` did.
-- Under any levels, darkening a pixel of the face or the eyes gives it no new fault, as long as one
-  of its channels stays above 15.
+- Under any levels, darkening a color makes it fail no new test of the face or the eyes, as long as
+  one of its channels stays above 15. That each pixel gets its own region's tests is only tested.
 
 Only tested:
 - The regions, the counts and the preview match a plain version (test/plain.stet) exactly. That's
-  tried on generated pictures, and in optimized builds on up to 24 megapixels.
+  tried on generated pictures, and in optimized builds on several cores, on up to 24 megapixels.
 - Darkening a whole person, short of black, fails no new check. A drawn customer passes in each of
   the ten Monk skin tones.
 - The order of the instructions, and when to call staff.
