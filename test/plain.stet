@@ -6,9 +6,9 @@ import ../core/layout { Guide, Point, Region }
 import ../core/photo { Photo }
 import ../core/scan { Counts }
 
-fn share(length: Int, percent: Int) -> Int { (length * percent + 99) / 100 }
+pub fn share(length: Int, percent: Int) -> Int { (length * percent + 99) / 100 }
 
-fn is_in_oval(x: Int, y: Int, center: Point, radius_x: Int, radius_y: Int) -> Bool {
+pub fn is_in_oval(x: Int, y: Int, center: Point, radius_x: Int, radius_y: Int) -> Bool {
   across = i128(x - center.x) * radius_y
   down = i128(y - center.y) * radius_x
   edge = i128(radius_x) * radius_y
