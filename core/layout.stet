@@ -1,6 +1,10 @@
 // Divides the picture into regions, from where the booth's guide puts the head and the eyes.
 
-import ./photo { Side }
+import ./photo { Side, max_side }
+import ./proofs/ovals
+import ./rules
+
+part proofs/layout
 
 // A pixel, counted from 0 at the picture's top left corner.
 pub data Point { x: Int, y: Int }
@@ -35,10 +39,13 @@ pub data Run { region: Region, columns: Span }
 
 // There's room for the largest head with the widest margin, and a fourth power still fits an Int.
 type Radius = Int where 1 <= it <= 50_000
+
 type Oval { center: Point, radius_x: Radius, radius_y: Radius }
+  where 0 <= center.x < max_side and 0 <= center.y < max_side
 
 pub type Layout {
-  width: Side,
+  pub readonly width: Side,
+  pub readonly height: Side,
   outline: Oval,  // The head and its hair margin.
   face: Oval,
   left_eye: Oval,
@@ -46,9 +53,23 @@ pub type Layout {
   hairline: Int,  // The face's first row.
   chin: Int,      // The first row with no wall, since the shoulders may begin there.
 }
+  claim @outline.center == @face.center
+  claim @face.radius_x <= @outline.radius_x and @face.radius_y <= @outline.radius_y
+  claim @face.radius_x <= @face.center.x < @width - @face.radius_x
+  claim @left_eye.center.x <= @right_eye.center.x - @right_eye.radius_x
 
 pub fn Layout.new(width: Side, height: Side, guide: Guide, margin: HairMargin) -> Layout
     fails GuideError {
+  claim succeeds == rules.is_valid(guide, width, height)
+  claim if succeeds { result.width == width and result.height == height }
+  claim if succeeds {
+    every y in 0..height {
+      every x in 0..width {
+        result.region_at(x, y) == rules.region_at(x, y, guide, margin)
+      }
+    }
+  }
+
   Guide { head_center: center, head_radius_x: radius_x, head_radius_y: radius_y, eyes } = guide
   if not fits(center.x, radius_x, width) or not fits(center.y, radius_y, height) {
     fail :head_outside_photo
@@ -57,14 +78,24 @@ pub fn Layout.new(width: Side, height: Side, guide: Guide, margin: HairMargin) -
   // Nobody fills the guide exactly. Staying well inside it keeps white wall from counting as glare.
   head = Oval { center, radius_x, radius_y }
   face = head.scaled(80)
+  proof {
+    face.is_within_radii(eyes[0].x, eyes[0].y)
+    face.is_within_radii(eyes[1].x, eyes[1].y)
+    prove face.radius_x == rules.share(radius_x, 80) <= radius_x
+      and face.radius_y == rules.share(radius_y, 80) <= radius_y
+    prove face.has(eyes[0].x, eyes[0].y) == rules.is_in_head(eyes[0].x, eyes[0].y, guide, 80)
+    prove face.has(eyes[1].x, eyes[1].y) == rules.is_in_head(eyes[1].x, eyes[1].y, guide, 80)
+  }
+
   if not eyes.all(eye => 0 <= eye.y < height and face.span(eye.y).has(eye.x)) {
     fail :eye_outside_face
   }
 
   (left, right) = if eyes[0].x < eyes[1].x { (eyes[0], eyes[1]) } else { (eyes[1], eyes[0]) }
   if left.x == right.x { fail :eyes_in_one_column }
-  Layout {
+  layout = Layout {
     width,
+    height,
     outline: head.scaled(100 + margin),
     face,
     left_eye: lens(left, right.x - left.x),
@@ -72,10 +103,25 @@ pub fn Layout.new(width: Side, height: Side, guide: Guide, margin: HairMargin) -
     hairline: (center.y - radius_y + min(left.y, right.y)) / 2,
     chin: center.y + radius_y,
   }
+
+  prove layout.is_made_from(guide, margin)
+  prove every y in 0..height {
+    every x in 0..width {
+      layout.region_at(x, y) == rules.region_at(x, y, guide, margin)
+    }
+  } by {
+    layout.follows_the_rules(guide, margin, x, y)
+  }
+
+  layout
 }
 
 // Returns the runs of row `y`, from left to right. They never overlap, and any may be empty.
 pub fn Layout.runs(self, y: Int) -> [Run; 7] {
+  require 0 <= y < @height
+  claim are_runs_of(result, @width)
+  claim every x in 0..@width { region_in(result, x) == @region_at(x, y) }
+
   row = Span { start: 0, end: @width }
   face = if y >= @hairline { @face.span(y) } else { @face.no_span() }
   left_eye = @left_eye.span(y).within(face)
@@ -83,6 +129,24 @@ pub fn Layout.runs(self, y: Int) -> [Run; 7] {
 
   // Long hair hangs straight down from the widest part of the head.
   person = if y < @chin { @outline.span(min(y, @outline.center.y)).within(row) } else { row }
+  proof {
+    @outline_has_face(face.start, y)
+    @outline_has_face(face.end - 1, y)
+    prove 0 <= person.start <= face.start and face.end <= person.end <= @width
+    prove face.start <= left_eye.start
+      and left_eye.end <= right_eye.start
+      and right_eye.end <= face.end
+    prove every x in 0..@width { face.has(x) == (y >= @hairline and @face.has(x, y)) }
+    prove every x in 0..@width {
+      person.has(x) == (y >= @chin or @outline.has(x, min(y, @outline.center.y)))
+    }
+
+    prove every x in 0..@width { left_eye.has(x) == (face.has(x) and @left_eye.has(x, y)) }
+    prove every x in 0..@width {
+      right_eye.has(x) == (face.has(x) and @right_eye.has(x, y) and not left_eye.has(x))
+    }
+  }
+
   [
     run(:wall, row.start, person.start),
     run(:face, face.start, left_eye.start),
@@ -109,7 +173,12 @@ fn lens(eye: Point, eye_distance: Int) -> Oval {
   }
 }
 
-fn percent_of(length: Int, percent: Int) -> Int { (length * percent).ceil_div(100) }
+fn percent_of(length: Int, percent: Int) -> Int {
+  require 0 <= length <= max_side, 0 <= percent <= 150
+  claim result == rules.share(length, percent)
+
+  (length * percent).ceil_div(100)
+}
 
 fn Oval.scaled(self, percent: Int) -> Oval {
   Oval {
@@ -121,10 +190,32 @@ fn Oval.scaled(self, percent: Int) -> Oval {
 
 // Returns the columns of row `y` that are inside the oval or on its edge.
 fn Oval.span(self, y: Int) -> Span {
+  require 0 <= y < max_side
+  claim @center.x - @radius_x
+    <= result.start
+    <= @center.x
+    <= result.end
+    <= @center.x + @radius_x + 1
+  claim result.start == result.end or @center.x < result.end
+  claim every x in 0..max_side { (result.start <= x < result.end) == @has(x, y) }
+
   dy = y - @center.y
-  if dy.abs() > @radius_y { return @no_span() }
+  if dy.abs() > @radius_y {
+    prove every x in 0..max_side { not @has(x, y) } by {
+      ovals.is_within_radii(x, y, @center, @radius_x, @radius_y)
+    }
+
+    return @no_span()
+  }
+
+  proof ovals.reach_is_within_radius(dy, @radius_x, @radius_y)
   height_squared = @radius_y * @radius_y
   reach = (@radius_x * @radius_x * (height_squared - dy * dy) / height_squared).isqrt()
+  proof product_grows(@radius_x + 1, @radius_x + 1, reach, reach)
+  prove every x in 0..max_side { @has(x, y) == (-reach <= x - @center.x <= reach) } by {
+    ovals.row_ends_at_reach(x, y, @center, @radius_x, @radius_y, reach)
+  }
+
   Span { start: @center.x - reach, end: @center.x + reach + 1 }
 }
 

@@ -1,0 +1,56 @@
+// States what the package should find, one pixel at a time, for the claims to use. It's never run,
+// and it calls none of the package's code, so that a slip there can't change the rules too.
+
+import ./layout { Guide, Point, Region }
+
+// A percentage of a length, rounded up.
+pub spec fn share(length: Int, percent: Int) -> Int { (length * percent + 99) / 100 }
+
+pub spec fn is_in_oval(x: Int, y: Int, center: Point, radius_x: Int, radius_y: Int) -> Bool {
+  opaque
+  across = (x - center.x) * radius_y
+  down = (y - center.y) * radius_x
+  edge = radius_x * radius_y
+  across * across + down * down <= edge * edge
+}
+
+// Whether a pixel is in the head's oval, when that's scaled to `percent` of its size.
+pub spec fn is_in_head(x: Int, y: Int, guide: Guide, percent: Int) -> Bool {
+  radius_x = share(guide.head_radius_x, percent)
+  radius_y = share(guide.head_radius_y, percent)
+  is_in_oval(x, y, guide.head_center, radius_x, radius_y)
+}
+
+pub spec fn is_in_lens(x: Int, y: Int, guide: Guide, eye: Point) -> Bool {
+  apart = max(guide.eyes[0].x, guide.eyes[1].x) - min(guide.eyes[0].x, guide.eyes[1].x)
+  is_in_oval(x, y, eye, share(apart, 40), share(apart, 30))
+}
+
+// The head is wholly in the picture, and the eyes are side by side in the face.
+pub spec fn is_valid(guide: Guide, width: Int, height: Int) -> Bool {
+  Guide { head_center: center, head_radius_x: radius_x, head_radius_y: radius_y, eyes } = guide
+  radius_x >= 1
+    and center.x - radius_x >= 0
+    and center.x + radius_x < width
+    and radius_y >= 1
+    and center.y - radius_y >= 0
+    and center.y + radius_y < height
+    and is_in_head(eyes[0].x, eyes[0].y, guide, 80)
+    and is_in_head(eyes[1].x, eyes[1].y, guide, 80)
+    and eyes[0].x != eyes[1].x
+}
+
+pub spec fn region_at(x: Int, y: Int, guide: Guide, margin: Int) -> Region? {
+  crown = guide.head_center.y - guide.head_radius_y
+  chin = guide.head_center.y + guide.head_radius_y
+  hairline = (crown + min(guide.eyes[0].y, guide.eyes[1].y)) / 2
+  if y >= hairline and is_in_head(x, y, guide, 80) {
+    is_eye = is_in_lens(x, y, guide, guide.eyes[0]) or is_in_lens(x, y, guide, guide.eyes[1])
+    return if is_eye { :eyes } else { :face }
+  }
+
+  reach = share(guide.head_radius_x, 100 + margin)
+  is_below_ears = y >= guide.head_center.y and -reach <= x - guide.head_center.x <= reach
+  if y >= chin or is_below_ears or is_in_head(x, y, guide, 100 + margin) { return none }
+  :wall
+}
