@@ -12,6 +12,7 @@ import ./core/faults
 import ./core/layout
 import ./core/photo as photos
 import ./core/preview
+import ./core/rules
 import ./core/scan
 
 // What the booth supplies.
@@ -57,6 +58,7 @@ pub data Report {
 // Checks a shot against the operator's limits.
 pub fn advise(photo: Photo, guide: Guide, limits: Limits) -> Report
     fails GuideError | NothingToCheck {
+  claim (fails GuideError(_)) == not rules.is_valid(guide, photo.width, photo.height)
   claim if succeeds {
     (result.verdict == :pass)
       == every fault: Fault { advice.is_satisfied(fault, result.counts, limits.allowances) }
@@ -66,6 +68,11 @@ pub fn advise(photo: Photo, guide: Guide, limits: Limits) -> Report
     every fault: Fault {
       result.failed.has(fault) == not advice.is_satisfied(fault, result.counts, limits.allowances)
     }
+  }
+
+  claim if succeeds and result.verdict is :retake(instruction) {
+    advice.is_helpful(instruction, result.counts, limits.allowances)
+      and advice.comes_first(instruction, result.counts, limits.allowances)
   }
 
   regions = layout.Layout.new(photo.width, photo.height, guide, limits.hair_margin)

@@ -71,21 +71,13 @@ NothingToCheck is Shown {
 }
 
 pub fn decide(counts: Counts, allowances: Allowances) -> Verdict fails NothingToCheck {
-  claim fails
-    == Fault.all.any(fault => allowances.get(fault) is not none and counts.get(fault).tested == 0)
+  claim fails == any fault: Fault { has_nothing_to_check(fault, counts, allowances) }
+  claim if fails NothingToCheck(e) { has_nothing_to_check(e.fault, counts, allowances) }
   claim (succeeds and result == :pass)
     == every fault: Fault { is_satisfied(fault, counts, allowances) }
 
-  // The customer is never sent to mend what's fine, or to make a failed check worse.
   claim if succeeds and result is :retake(instruction) {
-    Fault.all.any(
-      fault => mends(instruction, fault) and not is_satisfied(fault, counts, allowances)
-    )
-  }
-
-  claim if succeeds and result == :retake(:sit_back) { is_satisfied(:shadow, counts, allowances) }
-  claim if succeeds and result == :retake(:sit_forward) {
-    is_satisfied(:washed_out, counts, allowances)
+    is_helpful(instruction, counts, allowances) and comes_first(instruction, counts, allowances)
   }
 
   for fault in Fault.all {
@@ -138,16 +130,70 @@ spec fn is_within(tally: Tally, allowance: PerMille?) -> Bool {
   }
 }
 
-// Whether a check is off, or was made and found no more than its allowance.
-pub spec fn is_satisfied(fault: Fault, counts: Counts, allowances: Allowances) -> Bool {
-  is_within(counts.get(fault), match fault {
+spec fn allowance_for(fault: Fault, allowances: Allowances) -> PerMille? {
+  match fault {
     :eye_glare => allowances.eye_glare
     :face_glare => allowances.face_glare
     :washed_out => allowances.washed_out
     :blacked_out => allowances.blacked_out
     :shadow => allowances.shadow
     :color_cast => allowances.color_cast
-  })
+  }
+}
+
+// Whether a check is off, or was made and found no more than its allowance.
+pub spec fn is_satisfied(fault: Fault, counts: Counts, allowances: Allowances) -> Bool {
+  is_within(counts.get(fault), allowance_for(fault, allowances))
+}
+
+pub spec fn is_on(fault: Fault, allowances: Allowances) -> Bool {
+  allowance_for(fault, allowances) is not none
+}
+
+spec fn has_nothing_to_check(fault: Fault, counts: Counts, allowances: Allowances) -> Bool {
+  is_on(fault, allowances) and counts.get(fault).tested == 0
+}
+
+// The customer is never sent to mend what's fine, or to make a failed check worse.
+pub spec fn is_helpful(instruction: Instruction, counts: Counts, allowances: Allowances) -> Bool {
+  Fault.all.any(fault => mends(instruction, fault) and not is_satisfied(fault, counts, allowances))
+    and (instruction != :sit_back or is_satisfied(:shadow, counts, allowances))
+    and (instruction != :sit_forward or is_satisfied(:washed_out, counts, allowances))
+}
+
+// The instruction is called for, and no more urgent one is.
+pub spec fn comes_first(instruction: Instruction, counts: Counts, allowances: Allowances) -> Bool {
+  is_called_for(instruction, counts, allowances)
+    and Instruction.all.all(
+      other => urgency(other) <= urgency(instruction)
+        or not is_called_for(other, counts, allowances)
+    )
+}
+
+spec fn urgency(instruction: Instruction) -> Int {
+  match instruction {
+    :call_staff_about_color => 7
+    :call_staff_about_lamps => 6
+    :sit_back => 5
+    :uncover_face => 4
+    :sit_forward => 3
+    :tilt_glasses => 2
+    :blot_skin => 1
+  }
+}
+
+spec fn is_called_for(instruction: Instruction, counts: Counts, allowances: Allowances) -> Bool {
+  if instruction != :call_staff_about_lamps {
+    return Fault.all.any(
+      fault => mends(instruction, fault) and not is_satisfied(fault, counts, allowances)
+    )
+  }
+
+  has_shadow = not is_satisfied(:shadow, counts, allowances)
+  is_blacked_out = not is_satisfied(:blacked_out, counts, allowances)
+  (has_shadow and not is_within(counts.get(:shadow), 750))
+    or (is_blacked_out and not is_within(counts.get(:blacked_out), 750))
+    or (has_shadow and not is_satisfied(:washed_out, counts, allowances))
 }
 
 spec fn mends(instruction: Instruction, fault: Fault) -> Bool {
