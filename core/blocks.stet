@@ -4,6 +4,7 @@
 import masks
 import ./faults { Color, Fault, Levels, each_fault_of, looks_faulty }
 import ./layout { Region, Span }
+import ./rules { byte_at, color_at }
 
 pub const block_pixels = 64
 pub const block_bytes = 3 * block_pixels
@@ -21,11 +22,16 @@ const all_lanes: Lanes = u64.max_value()
 
 // A picture's bytes, as whole blocks.
 pub type Blocks {
-  rgb: [u8],
+  pub readonly rgb: [u8],
   last: [u8; block_bytes],  // Any pixels that are left over, and then zeros.
 }
+  claim every k in 0..block_bytes {
+    @last[k] == byte_at(@rgb, @rgb.size / block_bytes * block_bytes + k)
+  }
 
 pub fn Blocks.new(rgb: [u8]) -> Blocks {
+  claim result.rgb == rgb
+
   rest = rgb.last_items(rgb.size % block_bytes)
   var last = [u8(0); block_bytes]
   last[..rest.size].copy_from(rest)
@@ -33,6 +39,11 @@ pub fn Blocks.new(rgb: [u8]) -> Blocks {
 }
 
 pub inline fn Blocks.get(self, index: BlockIndex) -> [u8] {
+  claim result.size == block_bytes
+  claim if index * block_bytes < @rgb.size {
+    every k in 0..block_bytes { result[k] == byte_at(@rgb, index * block_bytes + k) }
+  }
+
   at = index * block_bytes
   if at <= @rgb.size - block_bytes { @rgb[at..at + block_bytes] } else { @last[..] }
 }
@@ -40,6 +51,13 @@ pub inline fn Blocks.get(self, index: BlockIndex) -> [u8] {
 // Copies a block to the same place in `target`. Waiting for memory takes most of the time, so it
 // also asks for a later block of each.
 pub inline fn Blocks.copy_to(self, index: BlockIndex, edit target: [u8]) {
+  spec start = index * block_bytes
+  claim if start < @rgb.size {
+    every i in 0..target.size {
+      target[i] == if start <= i < start + block_bytes { byte_at(@rgb, i) } else { (old target)[i] }
+    }
+  }
+
   at = index * block_bytes
   prefetch_block(@rgb, at + prefetch_distance)
   prefetch_block(target, at + prefetch_distance)
@@ -77,6 +95,9 @@ pub inline fn each_block(pixels: Span, visit: fn(BlockIndex, Lanes)) {
 
 pub inline fn paint(edit block: [u8], lanes: Lanes, color: Color) {
   require block.size == block_bytes
+  claim every k in 0..block_pixels {
+    color_at(block, k) == if has_bit(lanes, k) { color } else { color_at(old block, k) }
+  }
 
   for k in 0..block_pixels {
     is_painted = ((lanes >> k) & 1) != 0
@@ -92,6 +113,7 @@ pub type Planes { red: [u8; block_pixels], green: [u8; block_pixels], blue: [u8;
 
 pub inline fn Planes.new(block: [u8]) -> Planes {
   require block.size == block_bytes
+  claim every k in 0..block_pixels { result.color(k) == color_at(block, k) }
 
   var red = [u8(0); block_pixels], green = [u8(0); block_pixels], blue = [u8(0); block_pixels]
   for k in 0..block_pixels {
@@ -99,6 +121,19 @@ pub inline fn Planes.new(block: [u8]) -> Planes {
   }
 
   Planes { red, green, blue }
+}
+
+pub inline fn Planes.color(self, lane: masks.Lane64) -> Color {
+  Color { red: @red[lane], green: @green[lane], blue: @blue[lane] }
+}
+
+// Returns those of `lanes` whose color has the fault.
+pub inline fn Planes.faulty(self, lanes: Lanes, fault: Fault, levels: Levels) -> Lanes {
+  claim every k in 0..block_pixels {
+    has_bit(result, k) == (has_bit(lanes, k) and rules.shows(@color(k), fault, levels))
+  }
+
+  masks.bitmask_x64(k => looks_faulty(@color(k), fault, levels)) & lanes
 }
 
 // Passes `visit` each of the region's faults in order, with those of `lanes` that have it. If the
@@ -110,11 +145,5 @@ pub inline fn Planes.each_fault(
   levels: Levels,
   visit: fn(Fault, Lanes),
 ) {
-  each_fault_of(region, fault => {
-    faulty = masks.bitmask_x64(
-      k => looks_faulty(Color { red: @red[k], green: @green[k], blue: @blue[k] }, fault, levels)
-    )
-
-    visit(fault, faulty & lanes)
-  })
+  each_fault_of(region, fault => visit(fault, @faulty(lanes, fault, levels)))
 }

@@ -1,6 +1,7 @@
 // Says what can be wrong with one pixel, given its region and its color.
 
 import ./layout { Region }
+import ./rules
 
 pub type Fault = eye_glare | face_glare | washed_out | blacked_out | shadow | color_cast
 
@@ -49,6 +50,8 @@ pub inline fn each_fault_of(region: Region, visit: fn(Fault)) {
 // Whether a pixel of this color has `fault`, if it's in that fault's region. This runs in each lane
 // of a vector, so it works on bytes alone.
 pub inline fn looks_faulty(color: Color, fault: Fault, levels: Levels) -> Bool {
+  claim result == rules.shows(color, fault, levels)
+
   dimmest = min(color.red, min(color.green, color.blue))
   brightest = max(color.red, max(color.green, color.blue))
   match fault {

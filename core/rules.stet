@@ -1,6 +1,7 @@
 // States what the package should find, one pixel at a time, for the claims to use. It's never run,
 // and it calls none of the package's code, so that a slip there can't change the rules too.
 
+import ./faults { Color, Fault, Levels }
 import ./layout { Guide, Point, Region }
 
 // A percentage of a length, rounded up.
@@ -54,3 +55,45 @@ pub spec fn region_at(x: Int, y: Int, guide: Guide, margin: Int) -> Region? {
   if y >= chin or is_below_ears or is_in_head(x, y, guide, 100 + margin) { return none }
   :wall
 }
+
+// Pixels are numbered along each row, from the top row down. Any that are past the end are black.
+pub spec fn color_at(rgb: [u8], pixel: Int) -> Color {
+  Color {
+    red: byte_at(rgb, 3 * pixel),
+    green: byte_at(rgb, 3 * pixel + 1),
+    blue: byte_at(rgb, 3 * pixel + 2),
+  }
+}
+
+pub spec fn byte_at(rgb: [u8], at: Int) -> u8 {
+  if 0 <= at < rgb.size { rgb[at] } else { 0 }
+}
+
+pub spec fn region_tested_for(fault: Fault) -> Region {
+  match fault {
+    :eye_glare => :eyes
+    :face_glare | :washed_out | :blacked_out => :face
+    :shadow | :color_cast => :wall
+  }
+}
+
+// Whether a pixel of this color has `fault`, if it's tested for it.
+pub spec fn shows(color: Color, fault: Fault, levels: Levels) -> Bool {
+  opaque
+  (red, green, blue) = (Int(color.red), Int(color.green), Int(color.blue))
+  match fault {
+    :eye_glare => red >= levels.eye_glare and green >= levels.eye_glare and blue >= levels.eye_glare
+    :face_glare =>
+      red >= levels.face_glare and green >= levels.face_glare and blue >= levels.face_glare
+    :washed_out =>
+      red >= levels.washed_out or green >= levels.washed_out or blue >= levels.washed_out
+    :blacked_out =>
+      red <= levels.blacked_out and green <= levels.blacked_out and blue <= levels.blacked_out
+    :shadow => red < levels.shadow and green < levels.shadow and blue < levels.shadow
+    :color_cast => differ(red, green, levels.color_cast)
+      or differ(red, blue, levels.color_cast)
+      or differ(green, blue, levels.color_cast)
+  }
+}
+
+spec fn differ(a: Int, b: Int, most: Int) -> Bool { a - b > most or b - a > most }
