@@ -1,8 +1,9 @@
 // Cuts a picture into bands of whole blocks, for threads to share.
 
-import ./blocks { block_pixels }
-import ./layout { Layout, Region, Span }
-import ./photo { Photo, Side }
+import arrays
+import ./blocks { BlockIndex, block_pixels }
+import ./layout { Layout, Region, Run, Span, are_runs_from, end_before, is_next_run }
+import ./photo { Photo, PixelCount, Side, max_pixels, max_side }
 
 // A large preview goes in new pages of 2 MB, and two threads that reach one together both clear it.
 // So more bands than this are slower.
@@ -12,20 +13,31 @@ const max_bands = 12
 const default_min_blocks = 1024
 
 pub type Bands {
-  width: Side,
-  pixels: Size,
-  pub readonly blocks_each: Size where it > 0,  // The last band may have fewer.
+  pub readonly width: Side,
+  pub readonly pixels: PixelCount,
+  pub readonly blocks_each: BlockIndex where it > 0,  // The last band may have fewer.
 }
 
-pub fn Bands.new(photo: Photo, min_blocks: Size = default_min_blocks) -> Bands {
+pub fn Bands.new(photo: Photo, min_blocks: BlockIndex = default_min_blocks) -> Bands {
+  claim result.are_for(photo)
+
   pixels = photo.width * photo.height
   blocks_each = max(pixels.ceil_div(block_pixels * max_bands), min_blocks)
   Bands { width: photo.width, pixels, blocks_each }
 }
 
-pub fn Bands.count(self) -> Size { @pixels.ceil_div(@blocks_each * block_pixels) }
+pub fn Bands.count(self) -> Size {
+  claim @start(result) == @pixels
+
+  @pixels.ceil_div(@blocks_each * block_pixels)
+}
 
 pub fn Bands.get(self, index: Size) -> Band {
+  require index < @count()
+  claim result.width == @width
+  claim result.pixels.start == @start(index) == index * @blocks_each * block_pixels
+  claim result.pixels.end == @start(index + 1)
+
   size = @blocks_each * block_pixels
   Band {
     width: @width,
@@ -34,31 +46,110 @@ pub fn Bands.get(self, index: Size) -> Band {
 }
 
 // A band may begin and end in the middle of a row.
-pub type Band { width: Side, pixels: Span }
+pub type Band { pub readonly width: Side, pub readonly pixels: Span }
+  where 0 <= pixels.start < pixels.end <= max_pixels
 
-pub fn Band.first_row(self) -> Int { @pixels.start / @width }
+pub fn Band.first_row(self) -> Int {
+  claim 0 <= result and @row_start(result) == 0
 
-pub fn Band.last_row(self) -> Int { (@pixels.end - 1) / @width }
+  @pixels.start / @width
+}
+
+pub fn Band.last_row(self) -> Int {
+  claim @first_row() <= result
+    and result * @width < @pixels.end
+    and @row_start(result + 1) == @size()
+
+  (@pixels.end - 1) / @width
+}
 
 // Returns the band's part of row `y`, with its pixels numbered from the band's start.
-pub inline fn Band.row(self, y: Int) -> Span { @part_of(y, Span { start: 0, end: @width }) }
+pub inline fn Band.row(self, y: Int) -> Span {
+  require 0 <= y < max_side
+  claim result.start == @row_start(y) and result.end == @row_start(y + 1)
 
-// Calls `visit` for each run that has pixels in the band's part of row `y`, from left to right.
-pub inline fn Band.each_run(self, layout: Layout, y: Int, visit: fn(Span, Region)) {
-  for run in layout.runs(y) {
-    if run.columns.size() == 0 { continue }
-    pixels = @part_of(y, run.columns)
-    if pixels.size() == 0 { continue }
+  @part_of(y, Span { start: 0, end: @width })
+}
 
-    // The literals give each region its own machine code, which has only that region's tests.
-    match run.region {
-      :eyes => visit(pixels, :eyes)
-      :face => visit(pixels, :face)
-      :wall => visit(pixels, :wall)
+// Returns the band's part of each run of row `y`, from left to right. Any may be empty.
+pub inline fn Band.runs(self, layout: Layout, y: Int) -> [Run; 7] {
+  require 0 <= y < layout.height
+  claim if @is_in(layout) { are_runs_from(@row_start(y), result, @regions(layout)) }
+  claim if @is_in(layout) { result[6].pixels.end == @row_start(y + 1) }
+
+  whole = layout.runs(y)
+  parts = arrays.map(whole, run => Run { ..run, pixels: @part_of(y, run.pixels) })
+  proof if @is_in(layout) {
+    prove every k in 0..7 {
+      is_next_run(end_before(k, @row_start(y), parts), parts[k], @regions(layout))
+    } by {
+      @part_is_next_run(layout, y, end_before(k, 0, whole), whole[k], parts[k])
     }
+  }
+
+  parts
+}
+
+// Passes `visit` the region as a literal. That gives each region its own machine code, which has
+// only that region's tests.
+pub inline fn specialize(region: Region, visit: fn(Region)) {
+  match region {
+    :eyes => visit(:eyes)
+    :face => visit(:face)
+    :wall => visit(:wall)
   }
 }
 
 inline fn Band.part_of(self, y: Int, columns: Span) -> Span {
   columns.shifted(y * @width).within(@pixels).shifted(-@pixels.start)
+}
+
+// The rest of this file is for the claims.
+
+pub spec fn Bands.are_for(self, photo: Photo) -> Bool {
+  @width == photo.width and @pixels == photo.width * photo.height
+}
+
+// How many of the picture's pixels come before a band.
+pub spec fn Bands.start(self, index: Int) -> Int {
+  min(index * @blocks_each * block_pixels, @pixels)
+}
+
+pub spec fn Band.size(self) -> Int { @pixels.end - @pixels.start }
+
+// How many of the band's pixels come before row `y`.
+pub spec fn Band.row_start(self, y: Int) -> Int { @offset(0, y) }
+
+pub spec fn Band.is_in(self, layout: Layout) -> Bool {
+  @width == layout.width and @pixels.end <= layout.width * layout.height
+}
+
+// The region of each of the band's pixels.
+pub spec fn Band.regions(self, layout: Layout) -> [Region?] {
+  opaque
+
+  require @is_in(layout)
+  claim result.size == @size()
+  claim every i in 0..result.size { result[i] == layout.all_regions()[@pixels.start + i] }
+
+  layout.all_regions()[@pixels.start..@pixels.end]
+}
+
+// How many of the band's pixels come before column `x` of row `y`.
+spec fn Band.offset(self, x: Int, y: Int) -> Int {
+  min(max(y * @width + x, @pixels.start), @pixels.end) - @pixels.start
+}
+
+proof fn Band.part_is_next_run(self, layout: Layout, y: Int, start: Int, run: Run, part: Run) {
+  require @is_in(layout), y >= 0, is_next_run(start, run, layout.row_regions(y))
+  require part.region == run.region
+  require part.pixels.start == @offset(run.pixels.start, y),
+    part.pixels.end == @offset(run.pixels.end, y)
+  claim is_next_run(@offset(start, y), part, @regions(layout))
+
+  prove every i in @offset(0, y)..@offset(@width, y) {
+    @regions(layout)[i] == layout.row_regions(y)[@pixels.start + i - y * @width]
+  } by {
+    index_splits(y, @pixels.start + i - y * @width, @width)
+  }
 }

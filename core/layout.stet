@@ -35,7 +35,7 @@ pub type Region = eyes | face | wall
 pub data Span { start: Int, end: Int } where start <= end
 
 // Part of one row, all in one region.
-pub data Run { region: Region, columns: Span }
+pub data Run { region: Region, pixels: Span }
 
 // There's room for the largest head with the widest margin, and a fourth power still fits an Int.
 type Radius = Int where 1 <= it <= 50_000
@@ -63,11 +63,7 @@ pub fn Layout.new(width: Side, height: Side, guide: Guide, margin: HairMargin) -
   claim succeeds == rules.is_valid(guide, width, height)
   claim if succeeds { result.width == width and result.height == height }
   claim if succeeds {
-    every y in 0..height {
-      every x in 0..width {
-        result.region_at(x, y) == rules.region_at(x, y, guide, margin)
-      }
-    }
+    result.all_regions() == rules.regions(width, height, guide, margin)
   }
 
   Guide { head_center: center, head_radius_x: radius_x, head_radius_y: radius_y, eyes } = guide
@@ -105,12 +101,10 @@ pub fn Layout.new(width: Side, height: Side, guide: Guide, margin: HairMargin) -
   }
 
   prove layout.is_made_from(guide, margin)
-  prove every y in 0..height {
-    every x in 0..width {
-      layout.region_at(x, y) == rules.region_at(x, y, guide, margin)
-    }
+  prove every i in 0..width * height {
+    layout.all_regions()[i] == rules.regions(width, height, guide, margin)[i]
   } by {
-    layout.follows_the_rules(guide, margin, x, y)
+    layout.follows_the_rules(guide, margin, i % width, i / width)
   }
 
   layout
@@ -119,8 +113,7 @@ pub fn Layout.new(width: Side, height: Side, guide: Guide, margin: HairMargin) -
 // Returns the runs of row `y`, from left to right. They never overlap, and any may be empty.
 pub fn Layout.runs(self, y: Int) -> [Run; 7] {
   require 0 <= y < @height
-  claim are_runs_of(result, @width)
-  claim every x in 0..@width { region_in(result, x) == @region_at(x, y) }
+  claim are_runs_from(0, result, @row_regions(y)) and result[6].pixels.end == @width
 
   row = Span { start: 0, end: @width }
   face = if y >= @hairline { @face.span(y) } else { @face.no_span() }
@@ -158,7 +151,7 @@ pub fn Layout.runs(self, y: Int) -> [Run; 7] {
   ]
 }
 
-fn run(region: Region, start: Int, end: Int) -> Run { Run { region, columns: Span { start, end } } }
+fn run(region: Region, start: Int, end: Int) -> Run { Run { region, pixels: Span { start, end } } }
 
 fn fits(center: Int, radius: Int, side: Side) -> Bool {
   1 <= radius < side and radius <= center < side - radius

@@ -4,7 +4,7 @@ import ./samples { any_guide, between, centered_guide }
 fn Layout.regions(self, y: Int) -> List<Region?> {
   var row = List<Region?>.filled(@width, none)
   for run in @runs(y) {
-    for x in run.columns.start..run.columns.end {
+    for x in run.pixels.start..run.pixels.end {
       expect row[x] is none
       row[x] = run.region
     }

@@ -5,6 +5,10 @@ pub const max_side = 65_535
 
 pub type Side = Int where 1 <= it <= max_side
 
+pub const max_pixels = max_side * max_side
+
+pub type PixelCount = Int where 0 <= it <= max_pixels
+
 pub type PhotoError = bad_size | wrong_byte_count(expected: Int, found: Int)
 
 PhotoError is Shown {

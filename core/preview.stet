@@ -2,7 +2,7 @@
 
 import parallel
 import cpu/simd512
-import ./bands { Band, Bands }
+import ./bands { Band, Bands, specialize }
 import ./blocks { Planes, block_bytes, block_pixels, each_block, paint }
 import ./faults { Color, Fault, FaultSet, Levels, has_fault }
 import ./layout { Layout }
@@ -71,12 +71,17 @@ simd fn mark_band(
 
     if (in_row & marked) == 0 { continue }
 
-    band.each_run(layout, y, (pixels, region) => each_block(pixels, (index, lanes) => {
-      if (found[index] & marked) == 0 { return }
-      edit block = rgb.chunk(index, block_bytes)
-      Planes.new(block).each_fault(lanes, region, levels, (fault, faulty) => {
-        if has_fault(marked, fault) and faulty != 0 { paint(edit block, faulty, mark_color(fault)) }
-      })
-    }))
+    for run in band.runs(layout, y) {
+      if run.pixels.size() == 0 { continue }
+      specialize(run.region, region => each_block(run.pixels, (index, lanes) => {
+        if (found[index] & marked) == 0 { return }
+        edit block = rgb.chunk(index, block_bytes)
+        Planes.new(block).each_fault(lanes, region, levels, (fault, faulty) => {
+          if has_fault(marked, fault) and faulty != 0 {
+            paint(edit block, faulty, mark_color(fault))
+          }
+        })
+      }))
+    }
   }
 }

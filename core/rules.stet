@@ -56,7 +56,18 @@ pub spec fn region_at(x: Int, y: Int, guide: Guide, margin: Int) -> Region? {
   :wall
 }
 
-// Pixels are numbered along each row, from the top row down. Any that are past the end are black.
+// Each pixel's region. Pixels are numbered along each row, from the top row down.
+pub spec fn regions(width: Int, height: Int, guide: Guide, margin: Int) -> List<Region?> {
+  opaque
+
+  require width >= 1, height >= 1
+  claim result.size == width * height
+  claim every i in 0..result.size { result[i] == region_at(i % width, i / width, guide, margin) }
+
+  range_list(0, width * height).map(i => region_at(i % width, i / width, guide, margin))
+}
+
+// Any pixels that are past the end are black.
 pub spec fn color_at(rgb: [u8], pixel: Int) -> Color {
   Color {
     red: byte_at(rgb, 3 * pixel),

@@ -3,7 +3,7 @@
 
 import parallel
 import cpu/simd512
-import ./bands { Band, Bands }
+import ./bands { Band, Bands, specialize }
 import ./blocks { BlockIndex, Blocks, Planes, block_bytes, block_pixels, each_block }
 import ./faults { Fault, FaultSet, Levels, each_fault_of }
 import ./layout { Layout, Region, Span }
@@ -66,30 +66,47 @@ simd fn scan_band(
   simd512.enable()  // A processor without AVX-512 still gets the version for AVX2.
   var counts = Counts {}, copied: BlockIndex = 0
   for y in band.first_row()..=band.last_row() {
-    band.each_run(layout, y, (pixels, region) => {
+    for run in band.runs(layout, y) {
+      pixels = run.pixels
+      if pixels.size() == 0 { continue }
+
       // The blocks between runs are hair or clothing, and are only copied.
       for index in copied..pixels.start / block_pixels { source.copy_to(index, edit rgb) }
       copied = pixels.end.ceil_div(block_pixels)
-
-      // If the loop added straight to `counts`, the compiler would make no version for AVX-512.
-      var in_run = [0; 6]
-      each_block(pixels, (index, lanes) => {
-        planes = Planes.new(source.get(index))
-        source.copy_to(index, edit rgb)
-        planes.each_fault(lanes, region, levels, (fault, faulty) => {
-          if faulty != 0 {
-            in_run[Int(fault)] += faulty.count_ones()
-            found[index] |= fault.bit()
-          }
+      specialize(run.region, region => {
+        in_run = scan_run(source, pixels, region, levels, edit rgb, edit found)
+        each_fault_of(region, fault => {
+          counts.add(fault, Tally { faulty: in_run[Int(fault)], tested: pixels.size() })
         })
       })
-
-      each_fault_of(region, fault => {
-        counts.add(fault, Tally { faulty: in_run[Int(fault)], tested: pixels.size() })
-      })
-    })
+    }
   }
 
   for index in copied..found.size { source.copy_to(index, edit rgb) }
   counts
+}
+
+// Copies the blocks that have some of `pixels`, and returns how many of those have each fault.
+inline fn scan_run(
+  source: Blocks,
+  pixels: Span,
+  region: Region,
+  levels: Levels,
+  edit rgb: [u8],
+  edit found: [FaultSet],
+) -> [Int; 6] {
+  // If the loop added straight to a `Counts`, the compiler would make no version for AVX-512.
+  var in_run = [0; 6]
+  each_block(pixels, (index, lanes) => {
+    planes = Planes.new(source.get(index))
+    source.copy_to(index, edit rgb)
+    planes.each_fault(lanes, region, levels, (fault, faulty) => {
+      if faulty != 0 {
+        in_run[Int(fault)] += faulty.count_ones()
+        found[index] |= fault.bit()
+      }
+    })
+  })
+
+  in_run
 }

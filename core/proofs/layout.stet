@@ -13,18 +13,40 @@ pub spec fn Layout.region_at(self, x: Int, y: Int) -> Region? {
   :wall
 }
 
-pub spec fn are_runs_of(runs: [Run; 7], width: Int) -> Bool {
-  0 <= runs[0].columns.start
-    and runs[6].columns.end <= width
-    and (every k in 0..6 { runs[k].columns.end <= runs[k + 1].columns.start })
+// Each pixel's region, from the first pixel to the last.
+pub spec fn Layout.all_regions(self) -> List<Region?> {
+  opaque
+
+  claim result.size == @width * @height
+  claim every i in 0..result.size { result[i] == @region_at(i % @width, i / @width) }
+
+  range_list(0, @width * @height).map(i => @region_at(i % @width, i / @width))
 }
 
-pub spec fn region_in(runs: [Run; 7], x: Int) -> Region? {
-  for run in runs {
-    if run.columns.start <= x < run.columns.end { return run.region }
-  }
+pub spec fn Layout.row_regions(self, y: Int) -> List<Region?> {
+  opaque
 
-  none
+  claim result.size == @width
+  claim every x in 0..@width { result[x] == @region_at(x, y) }
+
+  range_list(0, @width).map(x => @region_at(x, y))
+}
+
+// Where the run before the `k`th one ends.
+pub spec fn end_before(k: Int, start: Int, runs: [Run; 7]) -> Int {
+  if 1 <= k <= 7 { runs[k - 1].pixels.end } else { start }
+}
+
+// The run's pixels are all in its region, and those between `start` and the run are in none.
+pub spec fn is_next_run(start: Int, run: Run, regions: [Region?]) -> Bool {
+  0 <= start <= run.pixels.start
+    and run.pixels.end <= regions.size
+    and (every i in start..run.pixels.start { regions[i] is none })
+    and (every i in run.pixels.start..run.pixels.end { regions[i] == run.region })
+}
+
+pub spec fn are_runs_from(start: Int, runs: [Run; 7], regions: [Region?]) -> Bool {
+  every k in 0..7 { is_next_run(end_before(k, start, runs), runs[k], regions) }
 }
 
 proof fn Oval.is_within_radii(self, x: Int, y: Int) {
