@@ -58,7 +58,16 @@ pub data Report {
 // Checks a shot against the operator's limits.
 pub fn advise(photo: Photo, guide: Guide, limits: Limits) -> Report
     fails GuideError | NothingToCheck {
+  spec scene = rules.scene(photo, guide, limits.hair_margin, limits.levels)
+
+  // A call fails only for a bad guide, or for a check that's on and has no pixels to test.
   claim (fails GuideError(_)) == not rules.is_valid(guide, photo.width, photo.height)
+  claim succeeds
+    == (rules.is_valid(guide, photo.width, photo.height) and every fault: Fault {
+      not advice.is_on(fault, limits.allowances) or scene.tested(fault, scene.size()) > 0
+    })
+
+  claim if succeeds { scene.has_counts(result.counts, scene.size()) }
   claim if succeeds {
     (result.verdict == :pass)
       == every fault: Fault { advice.is_satisfied(fault, result.counts, limits.allowances) }

@@ -80,12 +80,16 @@ inline fn prefetch_block(rgb: [u8], at: Size) {
 }
 
 // Calls `visit` for each block that has some of `pixels`, with its index and their lanes in it.
-pub inline fn each_block(pixels: Span, visit: fn(BlockIndex, Lanes)) {
+pub inline fn each_block(pixels: Span, visit: fn(Int, Lanes)) {
   require 0 <= pixels.start < pixels.end <= 1 << 32
 
   (first, last) = (pixels.start, pixels.end - 1)
   var lanes = all_lanes <<% (first % block_pixels)
   for index in first / block_pixels..last / block_pixels {
+    invariant every k in 0..block_pixels {
+      has_bit(lanes, k) == (first <= index * block_pixels + k)
+    }
+
     visit(index, lanes)
     lanes = all_lanes
   }

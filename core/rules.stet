@@ -3,6 +3,8 @@
 
 import ./faults { Color, Fault, Levels }
 import ./layout { Guide, Point, Region }
+import ./photo { Photo }
+import ./scan { Counts }
 
 // A percentage of a length, rounded up.
 pub spec fn share(length: Int, percent: Int) -> Int { (length * percent + 99) / 100 }
@@ -108,3 +110,54 @@ pub spec fn shows(color: Color, fault: Fault, levels: Levels) -> Bool {
 }
 
 spec fn differ(a: Int, b: Int, most: Int) -> Bool { a - b > most or b - a > most }
+
+// All that decides which faults a picture's pixels have.
+pub spec data Scene { regions: List<Region?>, rgb: List<u8>, levels: Levels }
+
+pub spec fn scene(photo: Photo, guide: Guide, margin: Int, levels: Levels) -> Scene {
+  Scene { regions: regions(photo.width, photo.height, guide, margin), rgb: photo.rgb, levels }
+}
+
+pub spec fn Scene.size(self) -> Int { @regions.size }
+
+pub spec fn Scene.is_tested(self, pixel: Int, fault: Fault) -> Bool {
+  0 <= pixel < @size() and @regions[pixel] == region_tested_for(fault)
+}
+
+pub spec fn Scene.is_faulty(self, pixel: Int, fault: Fault) -> Bool {
+  @is_tested(pixel, fault) and shows(color_at(@rgb, pixel), fault, @levels)
+}
+
+// How many of the first `pixels` pixels are tested for a fault.
+pub spec fn Scene.tested(self, fault: Fault, pixels: Int) -> Int {
+  opaque
+
+  claim 0 <= result <= max(pixels, 0)
+
+  if pixels <= 0 {
+    0
+  } else {
+    @tested(fault, pixels - 1) + Int(@is_tested(pixels - 1, fault))
+  }
+}
+
+// How many of the first `pixels` pixels have a fault.
+pub spec fn Scene.faulty(self, fault: Fault, pixels: Int) -> Int {
+  opaque
+
+  claim 0 <= result <= @tested(fault, pixels)
+
+  if pixels <= 0 {
+    0
+  } else {
+    @faulty(fault, pixels - 1) + Int(@is_faulty(pixels - 1, fault))
+  }
+}
+
+// Whether `counts` are exactly those of the first `pixels` pixels.
+pub spec fn Scene.has_counts(self, counts: Counts, pixels: Int) -> Bool {
+  every fault: Fault {
+    counts.tallies[Int(fault)].tested == @tested(fault, pixels)
+      and counts.tallies[Int(fault)].faulty == @faulty(fault, pixels)
+  }
+}

@@ -1,0 +1,136 @@
+// How a count of pixels can be put together from blocks, runs and bands.
+
+import ../faults { Fault, Levels }
+import ../layout { Run, is_next_run }
+import ../scan { Counts }
+import ../rules { Scene, color_at, region_tested_for, shows }
+
+// How many of the pixels in `start..end` have a color that shows a fault.
+pub spec fn showing(rgb: [u8], levels: Levels, fault: Fault, start: Int, end: Int) -> Int {
+  opaque
+
+  decreases end - start
+  claim 0 <= result <= max(end - start, 0)
+
+  if end <= start { return 0 }
+  showing(rgb, levels, fault, start, end - 1) + Int(shows(color_at(rgb, end - 1), fault, levels))
+}
+
+spec fn low_ones(mask: u64, bits: Int) -> Int {
+  if bits <= 0 { 0 } else { low_ones(mask, bits - 1) + Int(has_bit(mask, bits - 1)) }
+}
+
+proof fn count_ones_counts_bits(mask: u64) {
+  claim mask.count_ones() == low_ones(mask, 64) by { unfold low_ones(mask, 64) 65 }
+}
+
+// A block begins at pixel `first`, and `mask` has its pixels in `start..end` that show the fault.
+pub proof fn add_block(
+  rgb: [u8],
+  levels: Levels,
+  fault: Fault,
+  start: Int,
+  end: Int,
+  first: Int,
+  mask: u64,
+) {
+  require start < first + 64, first < end
+  require every k in 0..64 {
+    has_bit(mask, k)
+      == (start <= first + k < end and shows(color_at(rgb, first + k), fault, levels))
+  }
+
+  claim showing(rgb, levels, fault, start, min(first + 64, end))
+    == showing(rgb, levels, fault, start, first) + mask.count_ones()
+
+  count_ones_counts_bits(mask)
+  prove every k in 0..65 {
+    showing(rgb, levels, fault, start, min(first + k, end))
+      == showing(rgb, levels, fault, start, first) + low_ones(mask, k)
+  }
+}
+
+// The pixels from `start` up to the run add nothing, and the run adds to its region's faults.
+pub spec fn grows_by_run(scene: Scene, fault: Fault, start: Int, run: Run) -> Bool {
+  (first, end) = (run.pixels.start, run.pixels.end)
+  (tested, faulty) = if run.region == region_tested_for(fault) {
+    (end - first, showing(scene.rgb, scene.levels, fault, first, end))
+  } else {
+    (0, 0)
+  }
+
+  scene.tested(fault, end) == scene.tested(fault, start) + tested
+    and scene.faulty(fault, end) == scene.faulty(fault, start) + faulty
+}
+
+pub proof fn add_run(scene: Scene, fault: Fault, start: Int, run: Run) {
+  require is_next_run(start, run, scene.regions)
+  claim grows_by_run(scene, fault, start, run)
+
+  is_tested = run.region == region_tested_for(fault)
+  prove every i in start..run.pixels.start + 1 {
+    scene.tested(fault, i) == scene.tested(fault, start)
+  }
+
+  prove every i in start..run.pixels.start + 1 {
+    scene.faulty(fault, i) == scene.faulty(fault, start)
+  }
+
+  prove every i in run.pixels.start..run.pixels.end + 1 {
+    scene.tested(fault, i)
+      == scene.tested(fault, start) + if is_tested { i - run.pixels.start } else { 0 }
+  }
+
+  prove every i in run.pixels.start..run.pixels.end + 1 {
+    scene.faulty(fault, i)
+      == scene.faulty(fault, start)
+        + if is_tested { showing(scene.rgb, scene.levels, fault, run.pixels.start, i) } else { 0 }
+  }
+}
+
+// Whether `part` is a piece of `whole` that begins at pixel `start`.
+pub spec fn is_part(part: Scene, whole: Scene, start: Int) -> Bool {
+  0 <= start
+    and start + part.size() <= whole.size()
+    and part.levels == whole.levels
+    and (every i in 0..part.size() { part.regions[i] == whole.regions[start + i] })
+    and (every i in 0..part.size() { color_at(part.rgb, i) == color_at(whole.rgb, start + i) })
+}
+
+proof fn add_part(part: Scene, whole: Scene, start: Int, fault: Fault) {
+  require is_part(part, whole, start)
+  claim whole.tested(fault, start + part.size())
+    == whole.tested(fault, start) + part.tested(fault, part.size())
+  claim whole.faulty(fault, start + part.size())
+    == whole.faulty(fault, start) + part.faulty(fault, part.size())
+
+  prove every i in 0..part.size() + 1 {
+    whole.tested(fault, start + i) == whole.tested(fault, start) + part.tested(fault, i)
+  }
+
+  prove every i in 0..part.size() + 1 {
+    whole.faulty(fault, start + i) == whole.faulty(fault, start) + part.faulty(fault, i)
+  }
+}
+
+// Whether `counts` are exactly those of the pixels in `start..end`.
+pub spec fn has_counts_between(scene: Scene, counts: Counts, start: Int, end: Int) -> Bool {
+  every fault: Fault {
+    counts.tallies[Int(fault)].tested == scene.tested(fault, end) - scene.tested(fault, start)
+      and counts.tallies[Int(fault)].faulty == scene.faulty(fault, end) - scene.faulty(fault, start)
+  }
+}
+
+pub proof fn counts_of_part(part: Scene, whole: Scene, start: Int, counts: Counts) {
+  require is_part(part, whole, start), part.has_counts(counts, part.size())
+  claim has_counts_between(whole, counts, start, start + part.size())
+
+  prove every fault: Fault {
+    counts.tallies[Int(fault)].tested
+        == whole.tested(fault, start + part.size()) - whole.tested(fault, start)
+      and counts.tallies[Int(fault)].faulty
+        == whole.faulty(fault, start + part.size()) - whole.faulty(fault, start)
+  } by {
+    add_part(part, whole, start, fault)
+  }
+}
