@@ -134,3 +134,18 @@ pub proof fn counts_of_part(part: Scene, whole: Scene, start: Int, counts: Count
     add_part(part, whole, start, fault)
   }
 }
+
+// Whether `fewer` tests as many pixels for a fault as `more` does, and finds it in no more of them.
+pub spec fn has_no_more(fewer: Scene, more: Scene, fault: Fault) -> Bool {
+  fewer.tested(fault, fewer.size()) == more.tested(fault, more.size())
+    and fewer.faulty(fault, fewer.size()) <= more.faulty(fault, more.size())
+}
+
+pub proof fn fewer_faults_count_less(fewer: Scene, more: Scene, fault: Fault) {
+  require fewer.regions == more.regions
+  require every i in 0..more.size() { not fewer.is_faulty(i, fault) or more.is_faulty(i, fault) }
+  claim has_no_more(fewer, more, fault)
+
+  prove every i in 0..more.size() + 1 { fewer.tested(fault, i) == more.tested(fault, i) }
+  prove every i in 0..more.size() + 1 { fewer.faulty(fault, i) <= more.faulty(fault, i) }
+}

@@ -1,0 +1,75 @@
+// Rules that compare calls of `advise`. The rules about one call are claims on `advise` itself.
+
+import ./core/proofs/counting
+import ./core/proofs/ovals
+import ./core/rules { color_at }
+import ./retake { Color, Fault, Guide, HairMargin, Levels, Limits, Photo, advise }
+
+// No channel has got brighter, and the color hasn't become nearly black.
+spec fn is_darkened(lighter: Color, darker: Color) -> Bool {
+  darker == lighter
+    or (darker.red <= lighter.red
+      and darker.green <= lighter.green
+      and darker.blue <= lighter.blue
+      and (darker.red > 15 or darker.green > 15 or darker.blue > 15))
+}
+
+// Two customers sit in front of the same wall, and differ only in that one is darker. Under any
+// limits, the darker one fails no more checks, and passes if the other does.
+pub proof fn dark_skin_fails_no_check(lighter: Photo, darker: Photo, guide: Guide, limits: Limits) {
+  spec regions = rules.regions(lighter.width, lighter.height, guide, limits.hair_margin)
+
+  require darker.width == lighter.width, darker.height == lighter.height
+  require every pixel, region in regions {
+    if region == :wall {
+      color_at(darker.rgb, pixel) == color_at(lighter.rgb, pixel)
+    } else {
+      is_darkened(color_at(lighter.rgb, pixel), color_at(darker.rgb, pixel))
+    }
+  }
+
+  claim if advise(lighter, guide, limits) returns before
+      and advise(darker, guide, limits) returns after {
+    (every fault in after.failed { before.failed.has(fault) })
+      and (before.verdict != :pass or after.verdict == :pass)
+  }
+
+  light = rules.scene(lighter, guide, limits.hair_margin, limits.levels)
+  dark = rules.scene(darker, guide, limits.hair_margin, limits.levels)
+  prove every fault: Fault { counting.has_no_more(dark, light, fault) } by {
+    counting.fewer_faults_count_less(dark, light, fault)
+  }
+}
+
+// Only the wall is tested for shadow and tint. It never takes in the head, the neck or the
+// shoulders, however small the hair margin is.
+pub proof fn the_person_is_never_wall(x: Int, y: Int, guide: Guide, margin: HairMargin) {
+  spec center = guide.head_center
+
+  require guide.head_radius_x >= 1, guide.head_radius_y >= 1
+  require rules.is_in_oval(x, y, center, guide.head_radius_x, guide.head_radius_y)
+    or (y >= center.y and -guide.head_radius_x <= x - center.x <= guide.head_radius_x)
+    or y >= center.y + guide.head_radius_y
+
+  claim rules.region_at(x, y, guide, margin) != :wall
+
+  (outline_x, outline_y) =
+    (rules.share(guide.head_radius_x, 100 + margin), rules.share(guide.head_radius_y, 100 + margin))
+  mul_monotonic(100, 100 + margin, guide.head_radius_x)
+  mul_monotonic(100, 100 + margin, guide.head_radius_y)
+  ovals.larger_oval_has_it(
+    x, y, center, guide.head_radius_x, guide.head_radius_y, outline_x, outline_y,
+  )
+}
+
+// Whatever the operator sets, a face is too dark only if over 5% of it has no channel above 15.
+pub proof fn only_near_black_is_too_dark(photo: Photo, guide: Guide, limits: Limits) {
+  spec near_black = rules.scene(photo, guide, limits.hair_margin, Levels { blacked_out: 15 })
+  spec pixels = near_black.size()
+  claim if advise(photo, guide, limits) returns report and report.failed.has(:blacked_out) {
+    near_black.faulty(:blacked_out, pixels) * 20 > near_black.tested(:blacked_out, pixels)
+  }
+
+  scene = rules.scene(photo, guide, limits.hair_margin, limits.levels)
+  counting.fewer_faults_count_less(scene, near_black, :blacked_out)
+}
