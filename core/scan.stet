@@ -4,12 +4,12 @@
 import parallel
 import cpu/simd512
 import ./bands { Band, Bands, specialize }
-import ./blocks { BlockIndex, Blocks, Planes, block_bytes, block_pixels, each_block }
-import ./faults { Fault, FaultSet, Levels, each_fault_of }
+import ./blocks { BlockIndex, Blocks, Lanes, Planes, block_bytes, block_pixels, each_block }
+import ./faults { Fault, FaultSet, Levels, each_fault_of, has_fault }
 import ./layout { Layout, Region, Run, Span, end_before, is_next_run }
-import ./photo { Photo }
-import ./proofs/counting { has_counts_between, showing }
-import ./rules { Scene, color_at, region_tested_for, shows }
+import ./photo { Photo, max_pixels }
+import ./proofs/counting { has_counts_between, showing, showing_in_lanes }
+import ./rules { Scene, byte_at, color_at, region_tested_for, shows }
 
 // How many pixels have a fault, out of those in the region that's tested for it.
 pub data Tally { faulty: Size = 0, tested: Size = 0 }
@@ -46,6 +46,7 @@ pub fn scan_photo(photo: Photo, bands: Bands, layout: Layout, levels: Levels) ->
   spec scene = Scene { regions: layout.all_regions(), rgb: photo.rgb, levels }
   proved require bands.are_for(photo), layout.width == photo.width, layout.height == photo.height
   claim scene.has_counts(result.counts, scene.size())
+  claim result.is_of(scene)
 
   var found = List<FaultSet>.filled(photo.rgb.size.ceil_div(block_bytes), 0)
   var rgb = List.filled(found.size * block_bytes, u8(0))
@@ -55,6 +56,9 @@ pub fn scan_photo(photo: Photo, bands: Bands, layout: Layout, levels: Levels) ->
     invariant every j in 0..k {
       has_counts_between(scene, band_counts[j], bands.start(j), bands.start(j + 1))
     }
+
+    invariant is_copied(photo.rgb, rgb, min(k * blocks_each, found.size))
+    invariant are_faults_noted(scene, found, bands.start(k))
 
     spec part = Scene {
       regions: bands.get(k).regions(layout),
@@ -96,18 +100,23 @@ simd fn scan_band(
 ) -> Counts {
   spec scene = Scene { regions: band.regions(layout), rgb: source.rgb, levels }
   proved require band.is_in(layout), source.rgb.size == 3 * band.size()
+  proved require has_room(source.rgb, rgb, found)
   claim scene.has_counts(result, band.size())
+  claim is_copied(source.rgb, rgb, found.size) and are_faults_noted(scene, found, band.size())
 
   simd512.enable()  // A processor without AVX-512 still gets the version for AVX2.
   var counts = Counts {}, copied: BlockIndex = 0
   for y in band.first_row()..=band.last_row() {
     invariant scene.has_counts(counts, band.row_start(y))
+    invariant is_copied(source.rgb, rgb, copied)
+      and are_faults_noted(scene, found, band.row_start(y))
 
     runs = band.runs(layout, y)
     for k, run in runs {
       spec start = end_before(k, band.row_start(y), runs)
 
       invariant scene.has_counts(counts, start)
+      invariant is_copied(source.rgb, rgb, copied) and are_faults_noted(scene, found, start)
 
       pixels = run.pixels
       prove is_next_run(start, run, scene.regions)
@@ -118,7 +127,7 @@ simd fn scan_band(
       if pixels.size() == 0 { continue }
 
       // The blocks between runs are hair or clothing, and are only copied.
-      for index in copied..pixels.start / block_pixels { source.copy_to(index, edit rgb) }
+      copy_blocks(source, copied, pixels.start / block_pixels, edit rgb)
       copied = pixels.end.ceil_div(block_pixels)
       specialize(run.region, region => {
         in_run = scan_run(source, pixels, region, levels, edit rgb, edit found)
@@ -129,8 +138,20 @@ simd fn scan_band(
     }
   }
 
-  for index in copied..found.size { source.copy_to(index, edit rgb) }
+  copy_blocks(source, copied, found.size, edit rgb)
   counts
+}
+
+inline fn copy_blocks(source: Blocks, start: BlockIndex, end: BlockIndex, edit rgb: [u8]) {
+  proved require (end - 1) * block_bytes < source.rgb.size, end * block_bytes <= rgb.size
+  proved require is_copied(source.rgb, rgb, start)
+  claim is_copied(source.rgb, rgb, end)
+
+  for index in start..end {
+    invariant is_copied(source.rgb, rgb, index)
+
+    source.copy_to(index, edit rgb)
+  }
 }
 
 // Copies the blocks that have some of `pixels`, and returns how many of those have each fault.
@@ -142,7 +163,12 @@ inline fn scan_run(
   edit rgb: [u8],
   edit found: [FaultSet],
 ) -> [Int; 6] {
-  proved require 0 <= pixels.start < pixels.end and 3 * pixels.end <= source.rgb.size
+  proved require 0 <= pixels.start < pixels.end <= max_pixels, 3 * pixels.end <= source.rgb.size
+  proved require has_room(source.rgb, rgb, found),
+    is_copied(source.rgb, rgb, pixels.start / block_pixels)
+  claim is_copied(source.rgb, rgb, pixels.end.ceil_div(block_pixels))
+  claim keeps_notes(old found, found)
+  claim is_run_noted(source.rgb, region, levels, found, pixels.start, pixels.end)
   claim every fault: Fault {
     if region_tested_for(fault) == region {
       result[Int(fault)] == showing(source.rgb, levels, fault, pixels.start, pixels.end)
@@ -152,6 +178,8 @@ inline fn scan_run(
   // If the loop added straight to a `Counts`, the compiler would make no version for AVX-512.
   var in_run = [0; 6]
   each_block(pixels, (index, lanes) => {
+    invariant is_copied(source.rgb, rgb, index) and keeps_notes(old found, found)
+    invariant is_run_noted(source.rgb, region, levels, found, pixels.start, index * block_pixels)
     invariant every fault: Fault {
       if region_tested_for(fault) == region {
         in_run[Int(fault)] == showing(source.rgb, levels, fault, pixels.start, index * block_pixels)
@@ -159,21 +187,130 @@ inline fn scan_run(
     }
 
     spec first = index * block_pixels
+    spec end = min(first + block_pixels, pixels.end)
     prove every k in 0..block_pixels {
       has_bit(lanes, k) == (pixels.start <= first + k < pixels.end)
     }
 
-    planes = Planes.new(source.get(index))
-    prove every k in 0..block_pixels { planes.color(k) == color_at(source.rgb, first + k) }
-    source.copy_to(index, edit rgb)
-    planes.each_fault(lanes, region, levels, (fault, faulty) => {
-      proof counting.add_block(source.rgb, levels, fault, pixels.start, pixels.end, first, faulty)
-      if faulty != 0 {
-        in_run[Int(fault)] += faulty.count_ones()
-        found[index] |= fault.bit()
+    prove every i in max(first, pixels.start)..end { has_bit(lanes, i - first) }
+    scan_block(source, index, lanes, region, levels, edit rgb, edit found, edit in_run)
+    prove is_run_noted(source.rgb, region, levels, found, pixels.start, end)
+    prove every fault: Fault {
+      if region_tested_for(fault) == region {
+        in_run[Int(fault)] == showing(source.rgb, levels, fault, pixels.start, end)
       }
-    })
+    } by {
+      counting.add_block(source.rgb, levels, fault, pixels, index, lanes)
+    }
   })
 
   in_run
+}
+
+// Copies a block, notes the faults of its `lanes`, and adds them to `in_run`.
+inline fn scan_block(
+  source: Blocks,
+  index: BlockIndex,
+  lanes: Lanes,
+  region: Region,
+  levels: Levels,
+  edit rgb: [u8],
+  edit found: [FaultSet],
+  edit in_run: [Int; 6],
+) {
+  spec first = index * block_pixels
+  proved require index < found.size,
+    has_room(source.rgb, rgb, found),
+    is_copied(source.rgb, rgb, index)
+  claim is_copied(source.rgb, rgb, index + 1)
+  claim keeps_notes(old found, found)
+  claim every fault: Fault {
+    every i in first..first + block_pixels {
+      if region_tested_for(fault) == region
+          and has_bit(lanes, i - first)
+          and shows(color_at(source.rgb, i), fault, levels) {
+        is_noted(found, i, fault)
+      }
+    }
+  }
+
+  claim every fault: Fault {
+    if region_tested_for(fault) == region {
+      in_run[Int(fault)]
+        == (old in_run)[Int(fault)] + showing_in_lanes(source.rgb, levels, fault, index, lanes, 64)
+    }
+  }
+
+  planes = Planes.new(source.get(index))
+  prove every k in 0..block_pixels { planes.color(k) == color_at(source.rgb, first + k) }
+  source.copy_to(index, edit rgb)
+  planes.each_fault(lanes, region, levels, (fault, faulty) => {
+    proof counting.count_mask(source.rgb, levels, fault, index, lanes, faulty)
+    prove every i in first..first + block_pixels {
+      if has_bit(lanes, i - first) and shows(color_at(source.rgb, i), fault, levels) {
+        has_bit(faulty, i - first)
+      }
+    }
+
+    if faulty != 0 {
+      in_run[Int(fault)] += faulty.count_ones()
+      found[index] |= fault.bit()
+    }
+  })
+}
+
+// The rest of this file is for the claims.
+
+// The scan has a copy of the scene's bytes, and a note of each of its faults.
+pub spec fn Scan.is_of(self, scene: Scene) -> Bool {
+  has_room(scene.rgb, @rgb, @found)
+    and is_copied(scene.rgb, @rgb, @found.size)
+    and are_faults_noted(scene, @found, scene.size())
+}
+
+// There's a block of `rgb` and a note in `found` for each block of `source`.
+pub spec fn has_room(source: [u8], rgb: [u8], found: [FaultSet]) -> Bool {
+  found.size == (source.size + block_bytes - 1) / block_bytes
+    and rgb.size == found.size * block_bytes
+}
+
+pub spec fn is_copied(source: [u8], rgb: [u8], blocks: Int) -> Bool {
+  blocks * block_bytes <= rgb.size
+    and every at in 0..blocks * block_bytes { rgb[at] == byte_at(source, at) }
+}
+
+pub spec fn is_noted(found: [FaultSet], pixel: Int, fault: Fault) -> Bool {
+  0 <= pixel < found.size * block_pixels and has_fault(found[pixel / block_pixels], fault)
+}
+
+// Every fault of the first `pixels` pixels is noted for its block.
+pub spec fn are_faults_noted(scene: Scene, found: [FaultSet], pixels: Int) -> Bool {
+  every fault: Fault {
+    every i in 0..pixels { not scene.is_faulty(i, fault) or is_noted(found, i, fault) }
+  }
+}
+
+spec fn is_run_noted(
+  source: [u8],
+  region: Region,
+  levels: Levels,
+  found: [FaultSet],
+  start: Int,
+  end: Int,
+) -> Bool {
+  every fault: Fault {
+    every i in start..end {
+      if region_tested_for(fault) == region and shows(color_at(source, i), fault, levels) {
+        is_noted(found, i, fault)
+      }
+    }
+  }
+}
+
+spec fn keeps_notes(before: [FaultSet], after: [FaultSet]) -> Bool {
+  before.size == after.size and every fault: Fault {
+    every k in 0..before.size {
+      not has_fault(before[k], fault) or has_fault(after[k], fault)
+    }
+  }
 }

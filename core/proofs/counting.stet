@@ -1,7 +1,7 @@
 // How a count of pixels can be put together from blocks, runs and bands.
 
 import ../faults { Fault, Levels }
-import ../layout { Run, is_next_run }
+import ../layout { Run, Span, is_next_run }
 import ../scan { Counts }
 import ../rules { Scene, color_at, region_tested_for, shows }
 
@@ -24,29 +24,67 @@ proof fn count_ones_counts_bits(mask: u64) {
   claim mask.count_ones() == low_ones(mask, 64) by { unfold low_ones(mask, 64) 65 }
 }
 
-// A block begins at pixel `first`, and `mask` has its pixels in `start..end` that show the fault.
+// The same as `showing`, for those of a block's first `bits` lanes that are in `lanes`.
+pub spec fn showing_in_lanes(
+  rgb: [u8],
+  levels: Levels,
+  fault: Fault,
+  block: Int,
+  lanes: u64,
+  bits: Int,
+) -> Int {
+  opaque
+
+  claim 0 <= result <= max(bits, 0)
+
+  if bits <= 0 { return 0 }
+  showing_in_lanes(rgb, levels, fault, block, lanes, bits - 1)
+    + Int(has_bit(lanes, bits - 1) and shows(color_at(rgb, 64 * block + bits - 1), fault, levels))
+}
+
+pub proof fn count_mask(
+  rgb: [u8],
+  levels: Levels,
+  fault: Fault,
+  block: Int,
+  lanes: u64,
+  mask: u64,
+) {
+  require every k in 0..64 {
+    has_bit(mask, k) == (has_bit(lanes, k) and shows(color_at(rgb, 64 * block + k), fault, levels))
+  }
+
+  claim mask.count_ones() == showing_in_lanes(rgb, levels, fault, block, lanes, 64)
+
+  count_ones_counts_bits(mask)
+  prove every k in 0..65 {
+    low_ones(mask, k) == showing_in_lanes(rgb, levels, fault, block, lanes, k)
+  }
+}
+
 pub proof fn add_block(
   rgb: [u8],
   levels: Levels,
   fault: Fault,
-  start: Int,
-  end: Int,
-  first: Int,
-  mask: u64,
+  pixels: Span,
+  block: Int,
+  lanes: u64,
 ) {
-  require start < first + 64, first < end
+  spec first = 64 * block
+
+  require pixels.start < first + 64, first < pixels.end
   require every k in 0..64 {
-    has_bit(mask, k)
-      == (start <= first + k < end and shows(color_at(rgb, first + k), fault, levels))
+    has_bit(lanes, k) == (pixels.start <= first + k < pixels.end)
   }
 
-  claim showing(rgb, levels, fault, start, min(first + 64, end))
-    == showing(rgb, levels, fault, start, first) + mask.count_ones()
+  claim showing(rgb, levels, fault, pixels.start, min(first + 64, pixels.end))
+    == showing(rgb, levels, fault, pixels.start, first)
+      + showing_in_lanes(rgb, levels, fault, block, lanes, 64)
 
-  count_ones_counts_bits(mask)
   prove every k in 0..65 {
-    showing(rgb, levels, fault, start, min(first + k, end))
-      == showing(rgb, levels, fault, start, first) + low_ones(mask, k)
+    showing(rgb, levels, fault, pixels.start, min(first + k, pixels.end))
+      == showing(rgb, levels, fault, pixels.start, first)
+        + showing_in_lanes(rgb, levels, fault, block, lanes, k)
   }
 }
 
