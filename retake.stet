@@ -68,6 +68,8 @@ pub fn advise(photo: Photo, guide: Guide, limits: Limits) -> Report
     })
 
   claim if succeeds { scene.has_counts(result.counts, scene.size()) }
+  claim if succeeds { scene.has_preview(result.preview, result.failed) }
+  claim if succeeds and result.verdict == :pass { result.preview == photo.rgb }
   claim if succeeds {
     (result.verdict == :pass)
       == every fault: Fault { advice.is_satisfied(fault, result.counts, limits.allowances) }

@@ -36,6 +36,20 @@ pub inline fn Fault.bit(self) -> FaultSet { u8(1) << Int(self) }
 
 pub inline fn has_fault(faults: FaultSet, fault: Fault) -> Bool { (faults & fault.bit()) != 0 }
 
+pub fn set_of(faults: [Fault]) -> FaultSet {
+  claim every fault: Fault { has_fault(result, fault) == faults.has(fault) }
+  claim if faults.is_empty() { result == 0 }
+
+  var set: FaultSet = 0
+  for k, each in faults {
+    invariant every fault: Fault { has_fault(set, fault) == faults[..k].has(fault) }
+
+    set |= each.bit()
+  }
+
+  set
+}
+
 // Calls `visit` for each of a region's faults, in order. It isn't a loop, so that each call is
 // compiled for its own fault.
 pub inline fn each_fault_of(region: Region, visit: fn(Fault)) {

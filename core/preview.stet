@@ -3,11 +3,14 @@
 import parallel
 import cpu/simd512
 import ./bands { Band, Bands, specialize }
-import ./blocks { Planes, block_bytes, block_pixels, each_block, paint }
-import ./faults { Color, Fault, FaultSet, Levels, has_fault }
-import ./layout { Layout }
-import ./photo { Photo }
-import ./scan { Scan }
+import ./blocks { Lanes, Planes, block_bytes, block_pixels, each_block, paint }
+import ./faults { Color, Fault, FaultSet, Levels, has_fault, set_of }
+import ./layout { Layout, Region, Span, end_before, is_next_run }
+import ./photo { Photo, max_pixels }
+import ./rules { Scene, color_at, mark_of, region_tested_for, shows }
+import ./scan { Scan, are_faults_noted }
+
+part proofs/preview
 
 // The marks are solid and vivid, so that they show on a white wall and on any skin.
 pub table mark_color(fault: Fault) -> Color {
@@ -29,14 +32,40 @@ pub fn marked_copy(
   levels: Levels,
   marked: [Fault],
 ) -> List<u8> {
-  var faults: FaultSet = 0
-  for fault in marked { faults |= fault.bit() }
+  spec scene = Scene { regions: layout.all_regions(), rgb: photo.rgb, levels }
+  proved require bands.are_for(photo), layout.width == photo.width, layout.height == photo.height
+  proved require scan.is_of(scene)
+  claim scene.has_preview(result, marked)
+  claim if marked.is_empty() { result == photo.rgb }
 
+  faults = set_of(marked)
   var rgb = take scan.rgb
   found = take scan.found
   (blocks_each, bytes_each) = (bands.blocks_each, bands.blocks_each * block_bytes)
+  spec marking = Marking { scene, found, marked: faults }
   if faults != 0 {
     parallel.each_index(bands.count(), k => {
+      invariant marking.is_done_up_to(bands.start(k), rgb)
+
+      spec start = bands.start(k)
+      spec before = rgb
+      spec part = Marking {
+        scene: Scene {
+          regions: bands.get(k).regions(layout),
+          rgb: rgb.chunk_up_to(k, bytes_each),
+          levels,
+        },
+        found: found.chunk_up_to(k, blocks_each),
+        marked: faults,
+      }
+
+      spec size = part.scene.size()
+      prove every i in 0..size { color_at(part.scene.rgb, i) == color_at(before, start + i) }
+      prove every i in 0..size {
+        may_have(part.found, i, faults) == may_have(found, start + i, faults)
+      }
+
+      prove every i in 0..size { part.color(i) == marking.color(start + i) }
       mark_band(
         edit rgb.chunk_up_to(k, bytes_each),
         found.chunk_up_to(k, blocks_each),
@@ -45,10 +74,28 @@ pub fn marked_copy(
         levels,
         faults,
       )
+
+      prove every i in 0..scene.size() {
+        color_at(rgb, i)
+          == if start <= i < start + size {
+            color_at(rgb.chunk_up_to(k, bytes_each), i - start)
+          } else {
+            color_at(before, i)
+          }
+      }
+
+      prove every i in start..start + size { color_at(rgb, i) == marking.color(i) }
     })
   }
 
+  prove marking.is_done_up_to(scene.size(), rgb)
+  prove every i in 0..scene.size() { color_at(rgb, i) == scene.preview_color(i, marked) } by {
+    marking.gives_preview_color(i, marked)
+  }
+
+  spec padded = rgb
   rgb.truncate(photo.rgb.size)
+  prove every i in 0..scene.size() { color_at(rgb, i) == color_at(padded, i) }
   rgb
 }
 
@@ -61,27 +108,140 @@ simd fn mark_band(
   levels: Levels,
   marked: FaultSet,
 ) {
+  spec marking = Marking {
+    scene: Scene { regions: band.regions(layout), rgb: old rgb, levels },
+    found,
+    marked,
+  }
+
+  proved require band.is_in(layout),
+    band.size() <= found.size * block_pixels,
+    rgb.size == found.size * block_bytes
+  claim marking.is_done_up_to(band.size(), rgb)
+
   simd512.enable()
   for y in band.first_row()..=band.last_row() {
+    invariant marking.is_done_up_to(band.row_start(y), rgb)
+
     row = band.row(y)
-    var in_row: FaultSet = 0
-    for faults in found[row.start / block_pixels..row.end.ceil_div(block_pixels)] {
-      in_row |= faults
-    }
+    if not may_any_have(found, row, marked) { continue }
 
-    if (in_row & marked) == 0 { continue }
+    runs = band.runs(layout, y)
+    for k, run in runs {
+      spec start = end_before(k, row.start, runs)
 
-    for run in band.runs(layout, y) {
+      invariant marking.is_done_up_to(start, rgb)
+
+      prove is_next_run(start, run, marking.scene.regions)
+      prove marking.is_done_up_to(run.pixels.start, rgb)
       if run.pixels.size() == 0 { continue }
-      specialize(run.region, region => each_block(run.pixels, (index, lanes) => {
-        if (found[index] & marked) == 0 { return }
-        edit block = rgb.chunk(index, block_bytes)
-        Planes.new(block).each_fault(lanes, region, levels, (fault, faulty) => {
-          if has_fault(marked, fault) and faulty != 0 {
-            paint(edit block, faulty, mark_color(fault))
-          }
-        })
-      }))
+      specialize(
+        run.region,
+        region => mark_run(edit rgb, found, run.pixels, region, levels, marked),
+      )
     }
   }
+}
+
+// Whether one of `faults` was found in any block that has some of `pixels`.
+inline fn may_any_have(found: [FaultSet], pixels: Span, faults: FaultSet) -> Bool {
+  proved require 0 <= pixels.start, pixels.end <= found.size * block_pixels
+  claim result or every i in pixels.start..pixels.end { not may_have(found, i, faults) }
+
+  notes = found[pixels.start / block_pixels..pixels.end.ceil_div(block_pixels)]
+  var all: FaultSet = 0
+  for k, note in notes {
+    invariant (all & faults) != 0 or every j in 0..k { (notes[j] & faults) == 0 }
+
+    all |= note
+  }
+
+  prove every i in pixels.start..pixels.end {
+    found[i / block_pixels] == notes[i / block_pixels - pixels.start / block_pixels]
+  }
+
+  (all & faults) != 0
+}
+
+inline fn mark_run(
+  edit rgb: [u8],
+  found: [FaultSet],
+  pixels: Span,
+  region: Region,
+  levels: Levels,
+  marked: FaultSet,
+) {
+  spec marking = RunMarking { rgb: old rgb, found, start: pixels.start, region, levels, marked }
+  proved require 0 <= pixels.start < pixels.end <= min(found.size * block_pixels, max_pixels),
+    rgb.size == found.size * block_bytes
+  claim marking.is_done_up_to(pixels.end, rgb)
+
+  each_block(pixels, (index, lanes) => {
+    invariant marking.is_done_up_to(index * block_pixels, rgb)
+
+    spec first = index * block_pixels
+    spec before = rgb
+    prove every k in 0..block_pixels {
+      has_bit(lanes, k) == (pixels.start <= first + k < pixels.end)
+    }
+
+    prove every i in first..first + block_pixels {
+      has_bit(lanes, i - first) == (pixels.start <= i < pixels.end)
+    }
+
+    prove every i in first..first + block_pixels {
+      may_have(found, i, marked) == ((found[index] & marked) != 0)
+    }
+
+    if (found[index] & marked) != 0 {
+      mark_block(edit rgb.chunk(index, block_bytes), lanes, region, levels, marked)
+      prove every i in 0..rgb.size / 3 {
+        color_at(rgb, i)
+          == if first <= i < first + block_pixels {
+            color_at(rgb.chunk(index, block_bytes), i - first)
+          } else {
+            color_at(before, i)
+          }
+      }
+
+      prove every i in first..first + block_pixels {
+        color_at(before.chunk(index, block_bytes), i - first) == color_at(before, i)
+      }
+    }
+
+    prove marking.is_done_up_to(min(first + block_pixels, pixels.end), rgb)
+  })
+}
+
+inline fn mark_block(
+  edit block: [u8],
+  lanes: Lanes,
+  region: Region,
+  levels: Levels,
+  marked: FaultSet,
+) {
+  require block.size == block_bytes
+  claim every k in 0..block_pixels {
+    color_at(block, k)
+      == if has_bit(lanes, k) {
+        painted(color_at(old block, k), region, levels, marked)
+      } else {
+        color_at(old block, k)
+      }
+  }
+
+  Planes.new(block).each_fault(lanes, region, levels, (fault, faulty) => {
+    spec before = block
+    if has_fault(marked, fault) and faulty != 0 { paint(edit block, faulty, mark_color(fault)) }
+    prove every k in 0..block_pixels {
+      color_at(block, k)
+        == if has_bit(lanes, k)
+            and has_fault(marked, fault)
+            and shows(color_at(old block, k), fault, levels) {
+              mark_of(fault)
+            } else {
+              color_at(before, k)
+            }
+    }
+  })
 }

@@ -161,3 +161,30 @@ pub spec fn Scene.has_counts(self, counts: Counts, pixels: Int) -> Bool {
       and counts.tallies[Int(fault)].faulty == @faulty(fault, pixels)
   }
 }
+
+pub spec fn mark_of(fault: Fault) -> Color {
+  match fault {
+    :eye_glare => Color { red: 255, green: 0, blue: 0 }
+    :face_glare => Color { red: 255, green: 0, blue: 255 }
+    :washed_out => Color { red: 255, green: 128, blue: 0 }
+    :blacked_out => Color { red: 0, green: 200, blue: 0 }
+    :shadow => Color { red: 0, green: 96, blue: 255 }
+    :color_cast => Color { red: 128, green: 0, blue: 255 }
+  }
+}
+
+// A pixel gets the mark of the last of its faults that's marked, or else keeps its color.
+pub spec fn Scene.preview_color(self, pixel: Int, marked: [Fault]) -> Color {
+  opaque
+  var color = color_at(@rgb, pixel)
+  for fault in Fault.all {
+    if marked.has(fault) and @is_faulty(pixel, fault) { color = mark_of(fault) }
+  }
+
+  color
+}
+
+pub spec fn Scene.has_preview(self, preview: [u8], marked: [Fault]) -> Bool {
+  preview.size == @rgb.size
+    and every pixel in 0..@size() { color_at(preview, pixel) == @preview_color(pixel, marked) }
+}
