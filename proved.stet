@@ -15,7 +15,7 @@ spec fn is_darkened(lighter: Color, darker: Color) -> Bool {
 }
 
 // Two customers sit in front of the same wall, and differ only in that one is darker. Under any
-// limits, the darker one fails no more checks, and passes if the other does.
+// limits, the darker one gets a verdict too, fails no more checks, and passes if the other does.
 pub proof fn dark_skin_fails_no_check(lighter: Photo, darker: Photo, guide: Guide, limits: Limits) {
   spec regions = rules.regions(lighter.width, lighter.height, guide, limits.hair_margin)
 
@@ -28,6 +28,7 @@ pub proof fn dark_skin_fails_no_check(lighter: Photo, darker: Photo, guide: Guid
     }
   }
 
+  claim (advise(darker, guide, limits) succeeds) == (advise(lighter, guide, limits) succeeds)
   claim if advise(lighter, guide, limits) returns before
       and advise(darker, guide, limits) returns after {
     (every fault in after.failed { before.failed.has(fault) })

@@ -6,6 +6,9 @@
 
 pub module
 
+// A panic would take the booth down while a customer waits.
+must not panic
+
 import ./core/advice
 import ./core/bands { Bands }
 import ./core/faults
@@ -59,6 +62,9 @@ pub data Report {
 pub fn advise(photo: Photo, guide: Guide, limits: Limits) -> Report
     fails GuideError | NothingToCheck {
   spec scene = rules.scene(photo, guide, limits.hair_margin, limits.levels)
+
+  claim never panics
+  claim terminates
 
   // A call fails only for a bad guide, or for a check that's on and has no pixels to test.
   claim (fails GuideError(_)) == not rules.is_valid(guide, photo.width, photo.height)

@@ -1,6 +1,7 @@
 // Turns the pixel counts into a pass, or into the one instruction to follow first.
 
 import ./faults { Fault }
+import ./photo { max_pixels }
 import ./scan { Counts, Tally }
 
 // Tenths of a percent.
@@ -71,6 +72,7 @@ NothingToCheck is Shown {
 }
 
 pub fn decide(counts: Counts, allowances: Allowances) -> Verdict fails NothingToCheck {
+  proved require are_of_one_picture(counts)
   claim fails == any fault: Fault { has_nothing_to_check(fault, counts, allowances) }
   claim if fails NothingToCheck(e) { has_nothing_to_check(e.fault, counts, allowances) }
   claim (succeeds and result == :pass)
@@ -99,6 +101,11 @@ pub fn decide(counts: Counts, allowances: Allowances) -> Verdict fails NothingTo
 }
 
 pub fn has_failed(fault: Fault, counts: Counts, allowances: Allowances) -> Bool {
+  proved require are_of_one_picture(counts)
+  claim if not has_nothing_to_check(fault, counts, allowances) {
+    result == not is_satisfied(fault, counts, allowances)
+  }
+
   allowance = allowances.get(fault) else return false
   tally = counts.get(fault)
   tally.faulty * 1000 > tally.tested * allowance
@@ -107,6 +114,8 @@ pub fn has_failed(fault: Fault, counts: Counts, allowances: Allowances) -> Bool 
 // No way of sitting helps if a lamp is out, or if one fault needs the customer farther back and
 // another needs them farther forward.
 fn are_lamps_at_fault(counts: Counts, allowances: Allowances) -> Bool {
+  proved require are_of_one_picture(counts)
+
   is_lamp_out(:shadow, counts, allowances)
     or is_lamp_out(:blacked_out, counts, allowances)
     or (has_failed(:washed_out, counts, allowances) and has_failed(:shadow, counts, allowances))
@@ -115,12 +124,20 @@ fn are_lamps_at_fault(counts: Counts, allowances: Allowances) -> Bool {
 // A head's shadow or a fringe darkens part of a region. Over three quarters of it takes a dead
 // lamp.
 fn is_lamp_out(darkness: Fault, counts: Counts, allowances: Allowances) -> Bool {
+  proved require are_of_one_picture(counts)
+
   tally = counts.get(darkness)
   has_failed(darkness, counts, allowances) and tally.faulty * 4 > tally.tested * 3
 }
 
 // The rest of this file states the rules for the claims. It reads each allowance by its name, and
 // doesn't call the code above, so that a slip there can't change the rules too.
+
+spec fn are_of_one_picture(counts: Counts) -> Bool {
+  every fault: Fault {
+    counts.get(fault).faulty <= max_pixels and counts.get(fault).tested <= max_pixels
+  }
+}
 
 spec fn is_within(tally: Tally, allowance: PerMille?) -> Bool {
   if allowance is some(limit) {

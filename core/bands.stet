@@ -72,8 +72,9 @@ pub inline fn Band.row(self, y: Int) -> Span {
 }
 
 // Returns the band's part of each run of row `y`, from left to right. Any may be empty.
-pub inline fn Band.runs(self, layout: Layout, y: Int) -> [Run; 7] {
+pub fn Band.runs(self, layout: Layout, y: Int) -> [Run; 7] {
   require 0 <= y < layout.height
+  claim result.all(run => run.pixels.end <= @pixels.end - @pixels.start)
   claim if @is_in(layout) { are_runs_from(@row_start(y), result, @regions(layout)) }
   claim if @is_in(layout) { result[6].pixels.end == @row_start(y + 1) }
 

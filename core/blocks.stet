@@ -52,10 +52,9 @@ pub inline fn Blocks.get(self, index: BlockIndex) -> [u8] {
 // also asks for a later block of each.
 pub inline fn Blocks.copy_to(self, index: BlockIndex, edit target: [u8]) {
   spec start = index * block_bytes
-  claim if start < @rgb.size {
-    every i in 0..target.size {
-      target[i] == if start <= i < start + block_bytes { byte_at(@rgb, i) } else { (old target)[i] }
-    }
+  proved require start < @rgb.size, start + block_bytes <= target.size
+  claim every i in 0..target.size {
+    target[i] == if start <= i < start + block_bytes { byte_at(@rgb, i) } else { (old target)[i] }
   }
 
   at = index * block_bytes

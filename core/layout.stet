@@ -1,6 +1,6 @@
 // Divides the picture into regions, from where the booth's guide puts the head and the eyes.
 
-import ./photo { Side, max_side }
+import ./photo { Side, max_pixels, max_side }
 import ./proofs/ovals
 import ./rules
 
@@ -35,7 +35,7 @@ pub type Region = eyes | face | wall
 pub data Span { start: Int, end: Int } where start <= end
 
 // Part of one row, all in one region.
-pub data Run { region: Region, pixels: Span }
+pub data Run { region: Region, pixels: Span } where 0 <= pixels.start and pixels.end <= max_pixels
 
 // There's room for the largest head with the widest margin, and a fourth power still fits an Int.
 type Radius = Int where 1 <= it <= 50_000
@@ -151,14 +151,20 @@ pub fn Layout.runs(self, y: Int) -> [Run; 7] {
   ]
 }
 
-fn run(region: Region, start: Int, end: Int) -> Run { Run { region, pixels: Span { start, end } } }
+fn run(region: Region, start: Int, end: Int) -> Run {
+  require 0 <= start <= end <= max_side
+
+  Run { region, pixels: Span { start, end } }
+}
 
 fn fits(center: Int, radius: Int, side: Side) -> Bool {
   1 <= radius < side and radius <= center < side - radius
 }
 
 // A pair of glasses has lenses of about 50 by 38 mm, for eyes that are 63 mm apart.
-fn lens(eye: Point, eye_distance: Int) -> Oval {
+fn lens(eye: Point, eye_distance: Side) -> Oval {
+  require 0 <= eye.x < max_side, 0 <= eye.y < max_side
+
   Oval {
     center: eye,
     radius_x: percent_of(eye_distance, 40),
@@ -174,6 +180,8 @@ fn percent_of(length: Int, percent: Int) -> Int {
 }
 
 fn Oval.scaled(self, percent: Int) -> Oval {
+  require 1 <= percent <= 150, 2 * @radius_x < max_side, 2 * @radius_y < max_side
+
   Oval {
     center: @center,
     radius_x: percent_of(@radius_x, percent),
@@ -202,6 +210,12 @@ fn Oval.span(self, y: Int) -> Span {
   }
 
   proof ovals.reach_is_within_radius(dy, @radius_x, @radius_y)
+  proof product_grows(
+    @radius_x * @radius_x,
+    @radius_y * @radius_y,
+    50_000 * 50_000,
+    50_000 * 50_000,
+  )
   height_squared = @radius_y * @radius_y
   reach = (@radius_x * @radius_x * (height_squared - dy * dy) / height_squared).isqrt()
   proof product_grows(@radius_x + 1, @radius_x + 1, reach, reach)
@@ -215,9 +229,15 @@ fn Oval.span(self, y: Int) -> Span {
 // An empty span still has a place, which keeps a row's runs in order.
 fn Oval.no_span(self) -> Span { Span { start: @center.x, end: @center.x } }
 
-pub fn Span.size(self) -> Int { @end - @start }
+pub fn Span.size(self) -> Int {
+  require @start >= 0
+
+  @end - @start
+}
 
 pub fn Span.shifted(self, offset: Int) -> Span {
+  require 0 <= @start, @end <= max_pixels, -max_pixels <= offset <= max_pixels
+
   Span { start: @start + offset, end: @end + offset }
 }
 

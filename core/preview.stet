@@ -114,9 +114,8 @@ simd fn mark_band(
     marked,
   }
 
-  proved require band.is_in(layout),
-    band.size() <= found.size * block_pixels,
-    rgb.size == found.size * block_bytes
+  require band.pixels.size() <= found.size * block_pixels, rgb.size == found.size * block_bytes
+  proved require band.is_in(layout)
   claim marking.is_done_up_to(band.size(), rgb)
 
   simd512.enable()
@@ -172,8 +171,8 @@ inline fn mark_run(
   marked: FaultSet,
 ) {
   spec marking = RunMarking { rgb: old rgb, found, start: pixels.start, region, levels, marked }
-  proved require 0 <= pixels.start < pixels.end <= min(found.size * block_pixels, max_pixels),
-    rgb.size == found.size * block_bytes
+  require 0 <= pixels.start < pixels.end <= max_pixels
+  require pixels.end <= found.size * block_pixels, rgb.size == found.size * block_bytes
   claim marking.is_done_up_to(pixels.end, rgb)
 
   each_block(pixels, (index, lanes) => {

@@ -157,8 +157,8 @@ pub spec fn Scene.faulty(self, fault: Fault, pixels: Int) -> Int {
 // Whether `counts` are exactly those of the first `pixels` pixels.
 pub spec fn Scene.has_counts(self, counts: Counts, pixels: Int) -> Bool {
   every fault: Fault {
-    counts.tallies[Int(fault)].tested == @tested(fault, pixels)
-      and counts.tallies[Int(fault)].faulty == @faulty(fault, pixels)
+    counts.get(fault).tested == @tested(fault, pixels)
+      and counts.get(fault).faulty == @faulty(fault, pixels)
   }
 }
 

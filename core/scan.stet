@@ -20,12 +20,20 @@ pub data Counts { tallies: [Tally; 6] = [Tally {}; 6] }
 pub fn Counts.get(self, fault: Fault) -> Tally { @tallies[Int(fault)] }
 
 inline fn Counts.add(edit self, fault: Fault, more: Tally) {
+  proved require @get(fault).faulty + more.faulty <= max_pixels
+  proved require @get(fault).tested + more.tested <= max_pixels
+
   edit tally = @tallies[Int(fault)]
   tally.faulty += more.faulty
   tally.tested += more.tested
 }
 
 fn Counts.add_all(edit self, more: Counts) {
+  proved require every fault: Fault {
+    @get(fault).faulty + more.get(fault).faulty <= max_pixels
+      and @get(fault).tested + more.get(fault).tested <= max_pixels
+  }
+
   claim every k in 0..6 {
     @tallies[k].faulty == (old @tallies)[k].faulty + more.tallies[k].faulty
       and @tallies[k].tested == (old @tallies)[k].tested + more.tallies[k].tested
@@ -99,6 +107,7 @@ simd fn scan_band(
   edit found: [FaultSet],
 ) -> Counts {
   spec scene = Scene { regions: band.regions(layout), rgb: source.rgb, levels }
+  require band.pixels.size() <= found.size * block_pixels, rgb.size == found.size * block_bytes
   proved require band.is_in(layout), source.rgb.size == 3 * band.size()
   proved require has_room(source.rgb, rgb, found)
   claim scene.has_counts(result, band.size())
@@ -163,7 +172,9 @@ inline fn scan_run(
   edit rgb: [u8],
   edit found: [FaultSet],
 ) -> [Int; 6] {
-  proved require 0 <= pixels.start < pixels.end <= max_pixels, 3 * pixels.end <= source.rgb.size
+  require 0 <= pixels.start < pixels.end <= max_pixels
+  require pixels.end <= found.size * block_pixels, rgb.size == found.size * block_bytes
+  proved require 3 * pixels.end <= source.rgb.size
   proved require has_room(source.rgb, rgb, found),
     is_copied(source.rgb, rgb, pixels.start / block_pixels)
   claim is_copied(source.rgb, rgb, pixels.end.ceil_div(block_pixels))
@@ -188,6 +199,7 @@ inline fn scan_run(
 
     spec first = index * block_pixels
     spec end = min(first + block_pixels, pixels.end)
+    prove index < found.size and has_room(source.rgb, rgb, found)
     prove every k in 0..block_pixels {
       has_bit(lanes, k) == (pixels.start <= first + k < pixels.end)
     }
@@ -222,6 +234,10 @@ inline fn scan_block(
   proved require index < found.size,
     has_room(source.rgb, rgb, found),
     is_copied(source.rgb, rgb, index)
+  proved require every fault: Fault {
+    region_tested_for(fault) != region or in_run[Int(fault)] <= max_pixels
+  }
+
   claim is_copied(source.rgb, rgb, index + 1)
   claim keeps_notes(old found, found)
   claim every fault: Fault {

@@ -154,8 +154,8 @@ proof fn add_part(part: Scene, whole: Scene, start: Int, fault: Fault) {
 // Whether `counts` are exactly those of the pixels in `start..end`.
 pub spec fn has_counts_between(scene: Scene, counts: Counts, start: Int, end: Int) -> Bool {
   every fault: Fault {
-    counts.tallies[Int(fault)].tested == scene.tested(fault, end) - scene.tested(fault, start)
-      and counts.tallies[Int(fault)].faulty == scene.faulty(fault, end) - scene.faulty(fault, start)
+    counts.get(fault).tested == scene.tested(fault, end) - scene.tested(fault, start)
+      and counts.get(fault).faulty == scene.faulty(fault, end) - scene.faulty(fault, start)
   }
 }
 
@@ -164,9 +164,9 @@ pub proof fn counts_of_part(part: Scene, whole: Scene, start: Int, counts: Count
   claim has_counts_between(whole, counts, start, start + part.size())
 
   prove every fault: Fault {
-    counts.tallies[Int(fault)].tested
+    counts.get(fault).tested
         == whole.tested(fault, start + part.size()) - whole.tested(fault, start)
-      and counts.tallies[Int(fault)].faulty
+      and counts.get(fault).faulty
         == whole.faulty(fault, start + part.size()) - whole.faulty(fault, start)
   } by {
     add_part(part, whole, start, fault)
