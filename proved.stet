@@ -3,7 +3,35 @@
 import ./core/proofs/counting
 import ./core/proofs/ovals
 import ./core/rules { color_at }
-import ./retake { Color, Fault, Guide, HairMargin, Levels, Limits, Photo, advise }
+import ./retake { Color, Counts, Fault, Guide, HairMargin, Levels, Limits, Photo, advise }
+import ./test/plain
+
+// The counts and the preview are exactly those of the plain version.
+pub proof fn matches_the_plain_version(photo: Photo, guide: Guide, limits: Limits) {
+  claim if advise(photo, guide, limits) returns report
+      and plain.counts(photo, guide, limits.hair_margin, limits.levels) returns counts {
+    report.counts == counts
+  }
+
+  claim if advise(photo, guide, limits) returns report
+      and plain.preview(
+        photo, guide, limits.hair_margin, limits.levels, report.failed,
+      ) returns preview {
+    report.preview == preview
+  }
+
+  if advise(photo, guide, limits) returns report {
+    if plain.counts(photo, guide, limits.hair_margin, limits.levels) returns counts {
+      same_tallies(report.counts, counts)
+    }
+
+    if plain.preview(
+      photo, guide, limits.hair_margin, limits.levels, report.failed,
+    ) returns preview {
+      same_colors(report.preview, preview, photo.width * photo.height)
+    }
+  }
+}
 
 // No channel has got brighter, and the color hasn't become nearly black.
 spec fn is_darkened(lighter: Color, darker: Color) -> Bool {
@@ -73,4 +101,23 @@ pub proof fn only_near_black_is_too_dark(photo: Photo, guide: Guide, limits: Lim
 
   scene = rules.scene(photo, guide, limits.hair_margin, limits.levels)
   counting.fewer_faults_count_less(scene, near_black, :blacked_out)
+}
+
+proof fn same_tallies(a: Counts, b: Counts) {
+  require every fault: Fault { a.get(fault) == b.get(fault) }
+  claim a == b
+
+  prove every k in 0..6 {
+    a.get(Fault.all[k]) == b.get(Fault.all[k]) and Int(Fault.all[k]) == k
+  }
+}
+
+proof fn same_colors(a: [u8], b: [u8], pixels: Int) {
+  require a.size == 3 * pixels, b.size == 3 * pixels
+  require every pixel in 0..pixels { color_at(a, pixel) == color_at(b, pixel) }
+  claim a == b
+
+  prove every at in 0..a.size { a[at] == b[at] } by {
+    prove color_at(a, at / 3) == color_at(b, at / 3)
+  }
 }

@@ -87,6 +87,7 @@ pub fn advise(photo: Photo, guide: Guide, limits: Limits) -> Report
     }
   }
 
+  claim if succeeds { rules.is_in_order(result.failed) }
   claim if succeeds and result.verdict is :retake(instruction) {
     advice.is_helpful(instruction, result.counts, limits.allowances)
       and advice.comes_first(instruction, result.counts, limits.allowances)

@@ -188,3 +188,10 @@ pub spec fn Scene.has_preview(self, preview: [u8], marked: [Fault]) -> Bool {
   preview.size == @rgb.size
     and every pixel in 0..@size() { color_at(preview, pixel) == @preview_color(pixel, marked) }
 }
+
+// The faults are in the order of `Fault`, and none is listed twice.
+pub spec fn is_in_order(faults: [Fault]) -> Bool {
+  every j in 0..faults.size {
+    every i in 0..j { Int(faults[i]) < Int(faults[j]) }
+  }
+}

@@ -1,14 +1,18 @@
 // The plain version, which looks at one pixel at a time. It shares the package's types and none of
-// its code, so that one slip can't change both.
+// its code, so that one slip can't change both. Its claims tie it to the same rules as the package,
+// which is how proved.stet shows that the two agree.
 
 import ../core/faults { Color, Fault, Levels }
 import ../core/layout { Guide, Point, Region }
 import ../core/photo { Photo }
+import ../core/rules
 import ../core/scan { Counts }
 
 pub fn share(length: Int, percent: Int) -> Int { (length * percent + 99) / 100 }
 
 pub fn is_in_oval(x: Int, y: Int, center: Point, radius_x: Int, radius_y: Int) -> Bool {
+  claim result == rules.is_in_oval(x, y, center, radius_x, radius_y)
+
   across = i128(x - center.x) * radius_y
   down = i128(y - center.y) * radius_x
   edge = i128(radius_x) * radius_y
@@ -22,6 +26,8 @@ fn is_in_head(x: Int, y: Int, guide: Guide, percent: Int) -> Bool {
 }
 
 pub fn region_at(x: Int, y: Int, guide: Guide, hair_margin: Int) -> Region? {
+  claim result == rules.region_at(x, y, guide, hair_margin)
+
   crown = guide.head_center.y - guide.head_radius_y
   chin = guide.head_center.y + guide.head_radius_y
   hairline = (crown + min(guide.eyes[0].y, guide.eyes[1].y)) / 2
@@ -38,6 +44,8 @@ pub fn region_at(x: Int, y: Int, guide: Guide, hair_margin: Int) -> Region? {
 }
 
 pub fn is_faulty(color: Color, region: Region?, fault: Fault, levels: Levels) -> Bool {
+  claim result == (region == rules.region_tested_for(fault) and rules.shows(color, fault, levels))
+
   channels = [Int(color.red), Int(color.green), Int(color.blue)]
   match fault {
     :eye_glare => region == :eyes and channels.all(c => c >= levels.eye_glare)
@@ -51,17 +59,38 @@ pub fn is_faulty(color: Color, region: Region?, fault: Fault, levels: Levels) ->
 }
 
 pub fn color_at(photo: Photo, x: Int, y: Int) -> Color {
+  claim result == rules.color_at(photo.rgb, y * photo.width + x)
+
   at = (y * photo.width + x) * 3
   Color { red: photo.rgb[at], green: photo.rgb[at + 1], blue: photo.rgb[at + 2] }
 }
 
 pub fn counts(photo: Photo, guide: Guide, hair_margin: Int, levels: Levels) -> Counts {
+  spec scene = rules.scene(photo, guide, hair_margin, levels)
+  claim scene.has_counts(result, scene.size())
+
   regions: [Region; 6] = [:eyes, :face, :face, :face, :wall, :wall]
   var totals = Counts {}
   for y in 0..photo.height {
+    invariant scene.has_counts(totals, y * photo.width)
+
     for x in 0..photo.width {
+      spec pixel = y * photo.width + x
+
+      invariant scene.has_counts(totals, pixel)
+
       region = region_at(x, y, guide, hair_margin)
+      prove pixel < scene.size() and region == scene.regions[pixel] by {
+        index_splits(y, x, photo.width)
+      }
+
       for i, fault in Fault.all {
+        invariant every each: Fault {
+          pixels = if Int(each) < i { pixel + 1 } else { pixel }
+          totals.get(each).tested == scene.tested(each, pixels)
+            and totals.get(each).faulty == scene.faulty(each, pixels)
+        }
+
         if region == regions[i] { totals.tallies[i].tested += 1 }
         if is_faulty(color_at(photo, x, y), region, fault, levels) { totals.tallies[i].faulty += 1 }
       }
@@ -89,17 +118,75 @@ pub fn preview(
   levels: Levels,
   marked: [Fault],
 ) -> List<u8> {
+  spec scene = rules.scene(photo, guide, hair_margin, levels)
+  claim if rules.is_in_order(marked) { scene.has_preview(result, marked) }
+
   var rgb = List<u8>()
   for y in 0..photo.height {
+    invariant is_preview_so_far(rgb, y * photo.width, scene, marked)
+
     for x in 0..photo.width {
+      spec pixel = y * photo.width + x
+
+      invariant is_preview_so_far(rgb, pixel, scene, marked)
+
       color = color_at(photo, x, y)
       region = region_at(x, y, guide, hair_margin)
+      prove pixel < scene.size() and region == scene.regions[pixel] by {
+        index_splits(y, x, photo.width)
+      }
+
       shown = marked.last_where(fault => is_faulty(color, region, fault, levels))
+      prove every fault: Fault {
+        scene.is_faulty(pixel, fault)
+          == (region == rules.region_tested_for(fault) and rules.shows(color, fault, levels))
+      }
+
+      prove if shown is some(last) { marked.has(last) and scene.is_faulty(pixel, last) }
+      prove if rules.is_in_order(marked) {
+        every fault in marked {
+          not scene.is_faulty(pixel, fault) or (shown is some(last) and Int(fault) <= Int(last))
+        }
+      }
+
+      proof if rules.is_in_order(marked) { last_mark_shows(scene, pixel, marked, shown) }
+      spec before = rgb
       rgb.extend(
         if shown is some(fault) { mark_of(fault) } else { [color.red, color.green, color.blue] }
       )
+
+      prove every i in 0..pixel { rules.color_at(rgb, i) == rules.color_at(before, i) }
+      prove rules.color_at(rgb, pixel)
+        == if shown is some(fault) { rules.mark_of(fault) } else { color }
+      prove if rules.is_in_order(marked) {
+        rules.color_at(rgb, pixel) == scene.preview_color(pixel, marked)
+      }
     }
   }
 
   rgb
+}
+
+spec fn is_preview_so_far(rgb: [u8], pixels: Int, scene: rules.Scene, marked: [Fault]) -> Bool {
+  rgb.size == 3 * pixels
+    and (not rules.is_in_order(marked)
+      or every i in 0..pixels { rules.color_at(rgb, i) == scene.preview_color(i, marked) })
+}
+
+proof fn last_mark_shows(scene: rules.Scene, pixel: Int, marked: [Fault], shown: Fault?) {
+  require if shown is some(last) { marked.has(last) and scene.is_faulty(pixel, last) }
+  require every fault in marked {
+    not scene.is_faulty(pixel, fault) or (shown is some(last) and Int(fault) <= Int(last))
+  }
+
+  claim scene.preview_color(pixel, marked)
+    == if shown is some(last) { rules.mark_of(last) } else { rules.color_at(scene.rgb, pixel) }
+
+  prove every fault: Fault {
+    if marked.has(fault) and scene.is_faulty(pixel, fault) {
+      shown is some(last) and Int(fault) <= Int(last)
+    }
+  }
+
+  unfold scene.preview_color(pixel, marked)
 }
