@@ -150,7 +150,5 @@ proof fn Band.part_is_next_run(self, layout: Layout, y: Int, start: Int, run: Ru
 
   prove every i in @offset(0, y)..@offset(@width, y) {
     @regions(layout)[i] == layout.row_regions(y)[@pixels.start + i - y * @width]
-  } by {
-    index_splits(y, @pixels.start + i - y * @width, @width)
   }
 }

@@ -41,11 +41,7 @@ pub fn set_of(faults: [Fault]) -> FaultSet {
   claim if faults.is_empty() { result == 0 }
 
   var set: FaultSet = 0
-  for k, each in faults {
-    invariant every fault: Fault { has_fault(set, fault) == faults[..k].has(fault) }
-
-    set |= each.bit()
-  }
+  for each in faults { set |= each.bit() }
 
   set
 }

@@ -77,10 +77,6 @@ pub fn Layout.new(width: Side, height: Side, guide: Guide, margin: HairMargin) -
   proof {
     face.is_within_radii(eyes[0].x, eyes[0].y)
     face.is_within_radii(eyes[1].x, eyes[1].y)
-    prove face.radius_x == rules.share(radius_x, 80) <= radius_x
-      and face.radius_y == rules.share(radius_y, 80) <= radius_y
-    prove face.has(eyes[0].x, eyes[0].y) == rules.is_in_head(eyes[0].x, eyes[0].y, guide, 80)
-    prove face.has(eyes[1].x, eyes[1].y) == rules.is_in_head(eyes[1].x, eyes[1].y, guide, 80)
   }
 
   if not eyes.all(eye => 0 <= eye.y < height and face.span(eye.y).has(eye.x)) {
@@ -100,7 +96,6 @@ pub fn Layout.new(width: Side, height: Side, guide: Guide, margin: HairMargin) -
     chin: center.y + radius_y,
   }
 
-  prove layout.is_made_from(guide, margin)
   prove every i in 0..width * height {
     layout.all_regions()[i] == rules.regions(width, height, guide, margin)[i]
   } by {
@@ -122,22 +117,10 @@ pub fn Layout.runs(self, y: Int) -> [Run; 7] {
 
   // Long hair hangs straight down from the widest part of the head.
   person = if y < @chin { @outline.span(min(y, @outline.center.y)).within(row) } else { row }
-  proof {
-    @outline_has_face(face.start, y)
-    @outline_has_face(face.end - 1, y)
-    prove 0 <= person.start <= face.start and face.end <= person.end <= @width
-    prove face.start <= left_eye.start
-      and left_eye.end <= right_eye.start
-      and right_eye.end <= face.end
-    prove every x in 0..@width { face.has(x) == (y >= @hairline and @face.has(x, y)) }
-    prove every x in 0..@width {
-      person.has(x) == (y >= @chin or @outline.has(x, min(y, @outline.center.y)))
-    }
 
-    prove every x in 0..@width { left_eye.has(x) == (face.has(x) and @left_eye.has(x, y)) }
-    prove every x in 0..@width {
-      right_eye.has(x) == (face.has(x) and @right_eye.has(x, y) and not left_eye.has(x))
-    }
+  // The face lies between the wall's two runs.
+  prove person.start <= face.start and face.end <= person.end by {
+    @outline_has_face(face.start, y)
   }
 
   [
@@ -210,15 +193,8 @@ fn Oval.span(self, y: Int) -> Span {
   }
 
   proof ovals.reach_is_within_radius(dy, @radius_x, @radius_y)
-  proof product_grows(
-    @radius_x * @radius_x,
-    @radius_y * @radius_y,
-    50_000 * 50_000,
-    50_000 * 50_000,
-  )
   height_squared = @radius_y * @radius_y
   reach = (@radius_x * @radius_x * (height_squared - dy * dy) / height_squared).isqrt()
-  proof product_grows(@radius_x + 1, @radius_x + 1, reach, reach)
   prove every x in 0..max_side { @has(x, y) == (-reach <= x - @center.x <= reach) } by {
     ovals.row_ends_at_reach(x, y, @center, @radius_x, @radius_y, reach)
   }

@@ -61,9 +61,6 @@ pub fn marked_copy(
 
       spec size = part.scene.size()
       prove every i in 0..size { color_at(part.scene.rgb, i) == color_at(before, start + i) }
-      prove every i in 0..size {
-        may_have(part.found, i, faults) == may_have(found, start + i, faults)
-      }
 
       prove every i in 0..size { part.color(i) == marking.color(start + i) }
       mark_band(
@@ -75,27 +72,15 @@ pub fn marked_copy(
         faults,
       )
 
-      prove every i in 0..scene.size() {
-        color_at(rgb, i)
-          == if start <= i < start + size {
-            color_at(rgb.chunk_up_to(k, bytes_each), i - start)
-          } else {
-            color_at(before, i)
-          }
-      }
-
       prove every i in start..start + size { color_at(rgb, i) == marking.color(i) }
     })
   }
 
-  prove marking.is_done_up_to(scene.size(), rgb)
   prove every i in 0..scene.size() { color_at(rgb, i) == scene.preview_color(i, marked) } by {
     marking.gives_preview_color(i, marked)
   }
 
-  spec padded = rgb
   rgb.truncate(photo.rgb.size)
-  prove every i in 0..scene.size() { color_at(rgb, i) == color_at(padded, i) }
   rgb
 }
 
@@ -120,8 +105,6 @@ simd fn mark_band(
 
   simd512.enable()
   for y in band.first_row()..=band.last_row() {
-    invariant marking.is_done_up_to(band.row_start(y), rgb)
-
     row = band.row(y)
     if not may_any_have(found, row, marked) { continue }
 
@@ -131,8 +114,6 @@ simd fn mark_band(
 
       invariant marking.is_done_up_to(start, rgb)
 
-      prove is_next_run(start, run, marking.scene.regions)
-      prove marking.is_done_up_to(run.pixels.start, rgb)
       if run.pixels.size() == 0 { continue }
       specialize(
         run.region,
@@ -149,15 +130,7 @@ inline fn may_any_have(found: [FaultSet], pixels: Span, faults: FaultSet) -> Boo
 
   notes = found[pixels.start / block_pixels..pixels.end.ceil_div(block_pixels)]
   var all: FaultSet = 0
-  for k, note in notes {
-    invariant (all & faults) != 0 or every j in 0..k { (notes[j] & faults) == 0 }
-
-    all |= note
-  }
-
-  prove every i in pixels.start..pixels.end {
-    found[i / block_pixels] == notes[i / block_pixels - pixels.start / block_pixels]
-  }
+  for note in notes { all |= note }
 
   (all & faults) != 0
 }
@@ -176,39 +149,14 @@ inline fn mark_run(
   claim marking.is_done_up_to(pixels.end, rgb)
 
   each_block(pixels, (index, lanes) => {
+    // The run's pixels in the earlier blocks are marked, and nothing else has changed.
     invariant marking.is_done_up_to(index * block_pixels, rgb)
-
-    spec first = index * block_pixels
-    spec before = rgb
-    prove every k in 0..block_pixels {
-      has_bit(lanes, k) == (pixels.start <= first + k < pixels.end)
-    }
-
-    prove every i in first..first + block_pixels {
-      has_bit(lanes, i - first) == (pixels.start <= i < pixels.end)
-    }
-
-    prove every i in first..first + block_pixels {
-      may_have(found, i, marked) == ((found[index] & marked) != 0)
-    }
 
     if (found[index] & marked) != 0 {
       mark_block(edit rgb.chunk(index, block_bytes), lanes, region, levels, marked)
-      prove every i in 0..rgb.size / 3 {
-        color_at(rgb, i)
-          == if first <= i < first + block_pixels {
-            color_at(rgb.chunk(index, block_bytes), i - first)
-          } else {
-            color_at(before, i)
-          }
-      }
-
-      prove every i in first..first + block_pixels {
-        color_at(before.chunk(index, block_bytes), i - first) == color_at(before, i)
-      }
     }
 
-    prove marking.is_done_up_to(min(first + block_pixels, pixels.end), rgb)
+    prove marking.is_done_up_to(min((index + 1) * block_pixels, pixels.end), rgb)
   })
 }
 

@@ -156,11 +156,7 @@ inline fn copy_blocks(source: Blocks, start: BlockIndex, end: BlockIndex, edit r
   proved require is_copied(source.rgb, rgb, start)
   claim is_copied(source.rgb, rgb, end)
 
-  for index in start..end {
-    invariant is_copied(source.rgb, rgb, index)
-
-    source.copy_to(index, edit rgb)
-  }
+  for index in start..end { source.copy_to(index, edit rgb) }
 }
 
 // Copies the blocks that have some of `pixels`, and returns how many of those have each fault.

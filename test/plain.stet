@@ -72,17 +72,13 @@ pub fn counts(photo: Photo, guide: Guide, hair_margin: Int, levels: Levels) -> C
   regions: [Region; 6] = [:eyes, :face, :face, :face, :wall, :wall]
   var totals = Counts {}
   for y in 0..photo.height {
-    invariant scene.has_counts(totals, y * photo.width)
-
     for x in 0..photo.width {
       spec pixel = y * photo.width + x
 
       invariant scene.has_counts(totals, pixel)
 
       region = region_at(x, y, guide, hair_margin)
-      prove pixel < scene.size() and region == scene.regions[pixel] by {
-        index_splits(y, x, photo.width)
-      }
+      prove pixel < scene.size() and region == scene.regions[pixel]
 
       for i, fault in Fault.all {
         invariant every each: Fault {
@@ -143,24 +139,11 @@ pub fn preview(
       }
 
       prove if shown is some(last) { marked.has(last) and scene.is_faulty(pixel, last) }
-      prove if rules.is_in_order(marked) {
-        every fault in marked {
-          not scene.is_faulty(pixel, fault) or (shown is some(last) and Int(fault) <= Int(last))
-        }
-      }
 
       proof if rules.is_in_order(marked) { last_mark_shows(scene, pixel, marked, shown) }
-      spec before = rgb
       rgb.extend(
         if shown is some(fault) { mark_of(fault) } else { [color.red, color.green, color.blue] }
       )
-
-      prove every i in 0..pixel { rules.color_at(rgb, i) == rules.color_at(before, i) }
-      prove rules.color_at(rgb, pixel)
-        == if shown is some(fault) { rules.mark_of(fault) } else { color }
-      prove if rules.is_in_order(marked) {
-        rules.color_at(rgb, pixel) == scene.preview_color(pixel, marked)
-      }
     }
   }
 
@@ -187,6 +170,4 @@ proof fn last_mark_shows(scene: rules.Scene, pixel: Int, marked: [Fault], shown:
       shown is some(last) and Int(fault) <= Int(last)
     }
   }
-
-  unfold scene.preview_color(pixel, marked)
 }

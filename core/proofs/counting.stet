@@ -20,9 +20,7 @@ spec fn low_ones(mask: u64, bits: Int) -> Int {
   if bits <= 0 { 0 } else { low_ones(mask, bits - 1) + Int(has_bit(mask, bits - 1)) }
 }
 
-proof fn count_ones_counts_bits(mask: u64) {
-  claim mask.count_ones() == low_ones(mask, 64) by { unfold low_ones(mask, 64) 65 }
-}
+proof fn count_ones_counts_bits(mask: u64) { claim mask.count_ones() == low_ones(mask, 64) }
 
 // The same as `showing`, for those of a block's first `bits` lanes that are in `lanes`.
 pub spec fn showing_in_lanes(
@@ -106,13 +104,6 @@ pub proof fn add_run(scene: Scene, fault: Fault, start: Int, run: Run) {
   claim grows_by_run(scene, fault, start, run)
 
   is_tested = run.region == region_tested_for(fault)
-  prove every i in start..run.pixels.start + 1 {
-    scene.tested(fault, i) == scene.tested(fault, start)
-  }
-
-  prove every i in start..run.pixels.start + 1 {
-    scene.faulty(fault, i) == scene.faulty(fault, start)
-  }
 
   prove every i in run.pixels.start..run.pixels.end + 1 {
     scene.tested(fault, i)
@@ -141,14 +132,6 @@ proof fn add_part(part: Scene, whole: Scene, start: Int, fault: Fault) {
     == whole.tested(fault, start) + part.tested(fault, part.size())
   claim whole.faulty(fault, start + part.size())
     == whole.faulty(fault, start) + part.faulty(fault, part.size())
-
-  prove every i in 0..part.size() + 1 {
-    whole.tested(fault, start + i) == whole.tested(fault, start) + part.tested(fault, i)
-  }
-
-  prove every i in 0..part.size() + 1 {
-    whole.faulty(fault, start + i) == whole.faulty(fault, start) + part.faulty(fault, i)
-  }
 }
 
 // Whether `counts` are exactly those of the pixels in `start..end`.
@@ -183,7 +166,4 @@ pub proof fn fewer_faults_count_less(fewer: Scene, more: Scene, fault: Fault) {
   require fewer.regions == more.regions
   require every i in 0..more.size() { not fewer.is_faulty(i, fault) or more.is_faulty(i, fault) }
   claim has_no_more(fewer, more, fault)
-
-  prove every i in 0..more.size() + 1 { fewer.tested(fault, i) == more.tested(fault, i) }
-  prove every i in 0..more.size() + 1 { fewer.faulty(fault, i) <= more.faulty(fault, i) }
 }

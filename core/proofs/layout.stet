@@ -66,8 +66,6 @@ proof fn Layout.outline_has_face(self, x: Int, y: Int) {
   ovals.larger_oval_has_it(
     x, y, @face.center, @face.radius_x, @face.radius_y, @outline.radius_x, @outline.radius_y,
   )
-  @outline.is_within_radii(x, y)
-  @outline.is_within_radii(x, @outline.center.y)
 }
 
 spec fn Oval.is_head(self, guide: Guide, percent: Int) -> Bool {

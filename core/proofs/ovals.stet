@@ -6,10 +6,6 @@ import ../rules { is_in_oval }
 proof fn squares_keep_order(a: Int, limit: Int) {
   require limit >= 0
   claim (a * a <= limit * limit) == (-limit <= a <= limit)
-
-  size = if a < 0 { -a } else { a }
-  product_grows(size, size, limit, limit)
-  product_grows(limit + 1, limit + 1, size, size)
 }
 
 // An oval lies within its radii, and reaches them in its middle row.
@@ -21,14 +17,9 @@ pub proof fn is_within_radii(x: Int, y: Int, center: Point, radius_x: Int, radiu
   claim if is_inside { -radius_y <= y - center.y <= radius_y }
   claim if y == center.y and -radius_x <= x - center.x <= radius_x { is_inside }
 
-  unfold is_in_oval(x, y, center, radius_x, radius_y)
   (dx, dy) = (x - center.x, y - center.y)
   squares_keep_order(dx * radius_y, radius_x * radius_y)
   squares_keep_order(dy * radius_x, radius_x * radius_y)
-  scaling_keeps_order(dx, radius_x, radius_y)
-  scaling_keeps_order(dx, -radius_x, radius_y)
-  scaling_keeps_order(dy, radius_y, radius_x)
-  scaling_keeps_order(dy, -radius_y, radius_x)
 }
 
 // The square of how far an oval reaches from its center, in the row that's `dy` from its middle.
@@ -45,15 +36,6 @@ pub proof fn reach_is_within_radius(dy: Int, radius_x: Int, radius_y: Int) {
     <= radius_x * radius_x * (radius_y * radius_y - dy * dy)
     <= radius_x * radius_x * (radius_y * radius_y)
   claim 0 <= reach_squared(dy, radius_x, radius_y) <= radius_x * radius_x
-
-  squares_keep_order(dy, radius_y)
-  height_squared = radius_y * radius_y
-  product_grows(radius_x * radius_x, height_squared - dy * dy, radius_x * radius_x, height_squared)
-  quotient_bound(
-    radius_x * radius_x * (height_squared - dy * dy),
-    height_squared,
-    radius_x * radius_x + 1,
-  )
 }
 
 // A row's pixels are inside just as far as the square root of that, rounded down.
@@ -71,18 +53,11 @@ pub proof fn row_ends_at_reach(
     < (reach + 1) * (reach + 1)
   claim is_in_oval(x, y, center, radius_x, radius_y) == (-reach <= x - center.x <= reach)
 
-  unfold is_in_oval(x, y, center, radius_x, radius_y)
   (dx, dy) = (x - center.x, y - center.y)
   reach_is_within_radius(dy, radius_x, radius_y)
   height_squared = radius_y * radius_y
   room = radius_x * radius_x * (height_squared - dy * dy)
-  prove is_in_oval(x, y, center, radius_x, radius_y) == (dx * dx * height_squared <= room)
   quotient_bound(room, height_squared, dx * dx)
-  prove is_in_oval(x, y, center, radius_x, radius_y)
-    == (dx * dx <= reach_squared(dy, radius_x, radius_y))
-  squares_keep_order(dx, reach)
-  size = if dx < 0 { -dx } else { dx }
-  product_grows(reach + 1, reach + 1, size, size)
 }
 
 // Stretching one radius, which is `short` and becomes `long`, keeps a point inside.
@@ -90,10 +65,6 @@ proof fn stretch(along: Int, across: Int, short: Int, long: Int, other: Int) {
   require 1 <= short <= long, other >= 1, -other <= across <= other
   require along * along * other * other <= short * short * (other * other - across * across)
   claim along * along * other * other <= long * long * (other * other - across * across)
-
-  squares_keep_order(across, other)
-  squares_keep_order(short, long)
-  mul_monotonic(short * short, long * long, other * other - across * across)
 }
 
 pub proof fn larger_oval_has_it(
@@ -111,8 +82,6 @@ pub proof fn larger_oval_has_it(
   }
 
   if is_in_oval(x, y, center, radius_x, radius_y) {
-    unfold is_in_oval(x, y, center, radius_x, radius_y)
-    unfold is_in_oval(x, y, center, larger_x, larger_y)
     is_within_radii(x, y, center, radius_x, radius_y)
     stretch(x - center.x, y - center.y, radius_x, larger_x, radius_y)
     stretch(y - center.y, x - center.x, radius_y, larger_y, larger_x)
