@@ -1,6 +1,5 @@
 // Cuts a picture into bands of whole blocks, for threads to share.
 
-import arrays
 import ./blocks { BlockIndex, block_pixels }
 import ./layout { Layout, Region, Run, Span, are_runs_from, end_before, is_next_run }
 import ./photo { Photo, PixelCount, Side, max_pixels, max_side }
@@ -79,7 +78,13 @@ pub fn Band.runs(self, layout: Layout, y: Int) -> [Run; 7] {
   claim if @is_in(layout) { result[6].pixels.end == @row_start(y + 1) }
 
   whole = layout.runs(y)
-  parts = arrays.map(whole, run => Run { ..run, pixels: @part_of(y, run.pixels) })
+  var parts = whole
+  for k in 0..7 {
+    invariant every j in 0..k { @is_part_of(y, whole[j], parts[j]) }
+
+    parts[k] = Run { ..whole[k], pixels: @part_of(y, whole[k].pixels) }
+  }
+
   proof if @is_in(layout) {
     prove every k in 0..7 {
       is_next_run(end_before(k, @row_start(y), parts), parts[k], @regions(layout))
@@ -141,11 +146,15 @@ spec fn Band.offset(self, x: Int, y: Int) -> Int {
   min(max(y * @width + x, @pixels.start), @pixels.end) - @pixels.start
 }
 
+spec fn Band.is_part_of(self, y: Int, run: Run, part: Run) -> Bool {
+  part.region == run.region
+    and part.pixels.start == @offset(run.pixels.start, y)
+    and part.pixels.end == @offset(run.pixels.end, y)
+}
+
 proof fn Band.part_is_next_run(self, layout: Layout, y: Int, start: Int, run: Run, part: Run) {
   require @is_in(layout), y >= 0, is_next_run(start, run, layout.row_regions(y))
-  require part.region == run.region
-  require part.pixels.start == @offset(run.pixels.start, y),
-    part.pixels.end == @offset(run.pixels.end, y)
+  require @is_part_of(y, run, part)
   claim is_next_run(@offset(start, y), part, @regions(layout))
 
   prove every i in @offset(0, y)..@offset(@width, y) {
