@@ -73,9 +73,16 @@ pub fn advise(photo: Photo, guide: Guide, limits: Limits) -> Report
       not advice.is_on(fault, limits.allowances) or scene.tested(fault, scene.size()) > 0
     })
 
+  claim if fails NothingToCheck(e) {
+    advice.is_on(e.fault, limits.allowances) and scene.tested(e.fault, scene.size()) == 0
+  }
+
+  // The counts and the preview are right for every pixel.
   claim if succeeds { scene.has_counts(result.counts, scene.size()) }
   claim if succeeds { scene.has_preview(result.preview, result.failed) }
   claim if succeeds and result.verdict == :pass { result.preview == photo.rgb }
+
+  // The verdict follows from those counts.
   claim if succeeds {
     (result.verdict == :pass)
       == every fault: Fault { advice.is_satisfied(fault, result.counts, limits.allowances) }
@@ -108,4 +115,8 @@ pub fn advise(photo: Photo, guide: Guide, limits: Limits) -> Report
 }
 
 // Returns the color that marks a fault in the preview, for a legend beside it.
-pub fn mark_color(fault: Fault) -> Color { preview.mark_color(fault) }
+pub fn mark_color(fault: Fault) -> Color {
+  claim result == rules.mark_of(fault)
+
+  preview.mark_color(fault)
+}

@@ -82,3 +82,26 @@ test "darkening the whole person, short of black, adds to no count and fails no 
 
   expect after.failed.all(fault => before.failed.has(fault))
 }
+
+// The proofs hold under any limits, so they say nothing about these.
+test "the default limits are those in README.md" {
+  expect Limits {} == Limits {
+    levels: Levels {
+      eye_glare: 240,
+      face_glare: 240,
+      washed_out: 254,
+      blacked_out: 8,
+      shadow: 190,
+      color_cast: 20,
+    },
+    allowances: Allowances {
+      eye_glare: 20,
+      face_glare: 20,
+      washed_out: 100,
+      blacked_out: 100,
+      shadow: 50,
+      color_cast: 250,
+    },
+    hair_margin: 25,
+  }
+}

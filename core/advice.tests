@@ -59,3 +59,22 @@ test "each instruction has its own words in both languages" {
   expect Set.of(Instruction.all.map(it => it.vietnamese())).size == Instruction.all.size
   expect Set.of(Instruction.all.map(it => it.english())).size == Instruction.all.size
 }
+
+// The proofs end at the instruction, so they wouldn't notice if two rows of words changed places.
+test "each instruction's words say what it's for" {
+  cases: List<(Instruction, Str, Str)> = [
+    (:call_staff_about_color, "Màu ảnh", "colors"),
+    (:call_staff_about_lamps, "Đèn cần được chỉnh", "lamps need adjusting"),
+    (:sit_back, "lùi lại", "farther back"),
+    (:uncover_face, "vật che mặt", "off your face"),
+    (:sit_forward, "lên phía trước", "farther forward"),
+    (:tilt_glasses, "nghiêng kính", "tilt your glasses"),
+    (:blot_skin, "chỗ bóng", "shine"),
+  ]
+
+  expect cases.map(case => case.0) == Instruction.all
+  for (instruction, vietnamese, english) in cases {
+    expect instruction.vietnamese().contains(vietnamese)
+    expect instruction.english().contains(english)
+  }
+}

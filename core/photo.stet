@@ -29,6 +29,9 @@ pub type Photo { pub readonly width: Side, pub readonly height: Side, pub readon
 pub fn Photo.new(width: Int, height: Int, rgb: [u8]) -> Photo fails PhotoError {
   claim succeeds
     == (1 <= width <= 65_535 and 1 <= height <= 65_535 and rgb.size == 3 * width * height)
+  claim if succeeds {
+    result.width == width and result.height == height and result.rgb == rgb
+  }
 
   if not (1 <= width <= max_side and 1 <= height <= max_side) { fail :bad_size }
   expected = 3 * width * height
