@@ -195,7 +195,7 @@ inline fn scan_run(
 
     spec first = index * block_pixels
     spec end = min(first + block_pixels, pixels.end)
-    prove index < found.size and has_room(source.rgb, rgb, found)
+    prove index < found.size and first * 3 < source.rgb.size
     prove every k in 0..block_pixels {
       has_bit(lanes, k) == (pixels.start <= first + k < pixels.end)
     }
@@ -227,9 +227,8 @@ inline fn scan_block(
   edit in_run: [Int; 6],
 ) {
   spec first = index * block_pixels
-  proved require index < found.size,
-    has_room(source.rgb, rgb, found),
-    is_copied(source.rgb, rgb, index)
+  proved require first * 3 < source.rgb.size, is_copied(source.rgb, rgb, index)
+  proved require index < found.size, rgb.size == found.size * block_bytes
   proved require every fault: Fault {
     region_tested_for(fault) != region or in_run[Int(fault)] <= max_pixels
   }
@@ -259,9 +258,10 @@ inline fn scan_block(
   planes.each_fault(lanes, region, levels, (fault, faulty) => {
     proof counting.count_mask(source.rgb, levels, fault, index, lanes, faulty)
     prove every i in first..first + block_pixels {
-      if has_bit(lanes, i - first) and shows(color_at(source.rgb, i), fault, levels) {
-        has_bit(faulty, i - first)
-      }
+      if has_bit(lanes, i - first) and shows(color_at(source.rgb, i), fault, levels) { faulty != 0 }
+    } by {
+      prove has_bit(faulty, i - first)
+        == (has_bit(lanes, i - first) and shows(color_at(source.rgb, i), fault, levels))
     }
 
     if faulty != 0 {
@@ -269,6 +269,17 @@ inline fn scan_block(
       found[index] |= fault.bit()
     }
   })
+
+  // Saying this of the block's own note keeps the proof quick.
+  prove every fault: Fault {
+    every i in first..first + block_pixels {
+      if region_tested_for(fault) == region
+          and has_bit(lanes, i - first)
+          and shows(color_at(source.rgb, i), fault, levels) {
+        has_fault(found[index], fault)
+      }
+    }
+  }
 }
 
 // The rest of this file is for the claims.
