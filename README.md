@@ -99,19 +99,44 @@ bench/main.stet times single shots beside the plain version, which takes over 10
 ## What's proved, and what's tested
 The compiler enforces that the photograph is never altered, since it's only lent for reading.
 
-Proved:
-- Given the report's counts, a photo passes exactly when every check that's on had pixels to test
-  and stayed within its allowance. `failed` lists exactly the checks that didn't.
-- The instruction that's chosen from the counts is for a check that failed. It's never to sit back
-  when `shadow` failed, or to sit forward when `washed_out` did.
-- Under any levels, darkening a color makes it fail no new test of the face or the eyes, as long as
-  one of its channels stays above 15. That each pixel gets its own region's tests is only tested.
+core/rules.stet states the regions, the faults and the marks one pixel at a time. The claims on
+`advise` (retake.stet) tie the package to those rules, and proved.stet has the rules that compare
+calls. core/proofs/ only helps the prover.
+
+Proved of `advise`, for every photo, guide and set of limits:
+- **The counts are exact.** Each pixel is counted once, for its own region's faults, however the
+  picture falls into blocks and bands. The counts equal those of the plain version, test/plain.stet.
+- **So is the preview.** A pixel with a failed check's fault has that fault's `mark_color`, and
+  every other pixel is as it was. It equals the plain version's, and a pass's preview equals the
+  photo.
+- **A photo passes exactly when** every check that's on had pixels to test and stayed within its
+  allowance. `failed` lists exactly the checks that didn't.
+- **The instruction** is the first that applies, as "The checks" describes, including when to call
+  staff. It's for a check that failed. It's never to sit back when `shadow` failed, or to sit
+  forward when `washed_out` did.
+- **Dark skin fails no check.** Darken any pixels but the wall's, leaving each of them a channel
+  above 15. The photo then fails no new check, and still passes if it did. The guide's head, and
+  what's straight below it or below the chin, is never wall. `blacked_out` fails only if over 5% of
+  the face has no channel above 15.
+- **A valid call gets a report.** A call fails only for a bad guide, with `GuideError`, or for a
+  check that's on and has no pixels, with `NothingToCheck`. `Photo.new` accepts every picture whose
+  sides are from 1 to 65,535 and whose bytes match them.
+- **No call panics,** and `advise` always ends. Some indexes and sums are still tested at run time,
+  but it's proved that those tests can't fail.
+
+Where the proofs stop:
+- They're about the source. They trust the compiler's vector code, Stet's standard library, and that
+  a parallel loop gives a plain loop's result. They don't cover running out of memory.
+- They take the guide's word for where the person is. Skin outside it may be judged as wall.
+- They don't show that the levels suit a camera, or that real skin stays above 15 in its light.
+- A caller that builds `Limits` from outside numbers should test them first, as with
+  `PerMille.of(n)`. One that's out of its type's range panics in the caller's own code.
 
 Only tested:
-- The regions, the counts and the preview match a plain version (test/plain.stet) exactly. That's
-  tried on generated pictures, and in optimized builds on several cores, on up to 24 megapixels.
-- Darkening a whole person, short of black, fails no new check. A drawn customer passes in each of
-  the ten Monk skin tones.
-- The order of the instructions, and when to call staff.
-
-Some indexes and sums are checked at run time, and would panic if the package had a bug.
+- Optimized builds give the plain version's counts and preview, with and without AVX-512. That's
+  tried under generated limits and guides on one core and on several (test/any_limits.sh), and under
+  the default limits on up to 24 megapixels (test/optimized.sh).
+- A drawn customer passes in each of the ten Monk skin tones, and each mishap brings its
+  instruction.
+- The instructions' words, the default limits, and which case of `GuideError` or `PhotoError` is
+  given.
