@@ -17,6 +17,7 @@ pub data Shot {
   height: Int,
   skin: Color,
   mishaps: List<Mishap> = [],
+  has_hair: Bool = true,                // The hair is long, and hides the ears.
   shift: Point = Point { x: 0, y: 0 },  // How far the head is from its usual place.
 }
 
@@ -88,6 +89,11 @@ fn Shot.person_at(self, spot: Spot) -> Color? {
   }
 
   if spot.distance(0.0, 1.9, 1.7, 0.8) < 1.0 { return hex_color(0x28405c) }
+  if not @has_hair {
+    is_ear = Spot { ..spot, x: spot.x.abs() }.distance(1.05, 0.1, 0.15, 0.33) < 1.0
+    return if is_ear or spot.distance(0.0, 0.0, 1.0, 1.0) < 1.0 { @skin } else { none }
+  }
+
   if spot.distance(0.0, 0.0, 1.1, 1.08) < 1.0 { return hex_color(0x181412) }
   if spot.x.abs() < 1.1 and 0.0 < spot.y < 1.4 { return hex_color(0x181412) }
   none

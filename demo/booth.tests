@@ -1,4 +1,4 @@
-import retake { Allowances, Instruction, Levels, Limits, Photo, Report }
+import retake { Allowances, HairMargin, Instruction, Levels, Limits, Photo, Report }
 
 fn small_shot(skin: Color, mishaps: [Mishap]) -> Shot {
   Shot { width: 80, height: 120, skin, mishaps }
@@ -25,6 +25,17 @@ test "no skin tone fails the strictest limits on darkness that an operator can s
   }
 
   expect report_on(small_shot(skin_tones[each(0..10)], []), limits).verdict == :pass
+}
+
+test "bare ears fail no skin tone, with any hair margin that an operator can set" {
+  shot = Shot { ..small_shot(skin_tones[each(0..10)], []), has_hair: false }
+  rgb = shot.rgb()
+  photo = Photo.new(shot.width, shot.height, rgb)
+  for percent in 0..=100 {
+    hair_margin = HairMargin.of(percent) else continue
+    limits = Limits { hair_margin, allowances: Allowances { shadow: 30 } }
+    expect retake.advise(photo, shot.guide(), limits).verdict == :pass
+  }
 }
 
 test "each mishap brings the same instruction with every skin tone" {
