@@ -38,9 +38,60 @@ spec fn is_darkened(lighter: Color, darker: Color) -> Bool {
       and (darker.red > 15 or darker.green > 15 or darker.blue > 15))
 }
 
+// Where a customer who sits in the guide may have skin: the head, the neck and the shoulders. Ears
+// stand out by a fifth of the head's radius, and nobody fills the guide exactly, so this reaches a
+// quarter past it. The operator's limits have no say in where a person is.
+spec fn is_on_person(x: Int, y: Int, guide: Guide) -> Bool {
+  center = guide.head_center
+  reach = rules.share(guide.head_radius_x, 125)
+  rules.is_in_head(x, y, guide, 125)
+    or (y >= center.y and -reach <= x - center.x <= reach)
+    or y >= center.y + guide.head_radius_y
+}
+
 // Two customers sit in front of the same wall, and differ only in that one is darker. Under any
 // limits, the darker one gets a verdict too, fails no more checks, and passes if the other does.
 pub proof fn dark_skin_fails_no_check(lighter: Photo, darker: Photo, guide: Guide, limits: Limits) {
+  require darker.width == lighter.width, darker.height == lighter.height
+  require every pixel in 0..lighter.width * lighter.height {
+    if is_on_person(pixel % lighter.width, pixel / lighter.width, guide) {
+      is_darkened(color_at(lighter.rgb, pixel), color_at(darker.rgb, pixel))
+    } else {
+      color_at(darker.rgb, pixel) == color_at(lighter.rgb, pixel)
+    }
+  }
+
+  claim (advise(darker, guide, limits) succeeds) == (advise(lighter, guide, limits) succeeds)
+  claim if advise(lighter, guide, limits) returns before
+      and advise(darker, guide, limits) returns after {
+    (every fault in after.failed { before.failed.has(fault) })
+      and (before.verdict != :pass or after.verdict == :pass)
+  }
+
+  if rules.is_valid(guide, lighter.width, lighter.height) {
+    regions = rules.regions(lighter.width, lighter.height, guide, limits.hair_margin)
+    prove every pixel, region in regions {
+      if is_on_person(pixel % lighter.width, pixel / lighter.width, guide) { region != :wall }
+    } by {
+      the_person_is_never_wall(
+        pixel % lighter.width,
+        pixel / lighter.width,
+        guide,
+        limits.hair_margin,
+      )
+    }
+
+    only_the_wall_must_be_light(lighter, darker, guide, limits)
+  }
+}
+
+// The same goes for darkening anything but the wall, such as the hair in a wider margin.
+pub proof fn only_the_wall_must_be_light(
+  lighter: Photo,
+  darker: Photo,
+  guide: Guide,
+  limits: Limits,
+) {
   spec regions = rules.regions(lighter.width, lighter.height, guide, limits.hair_margin)
 
   require darker.width == lighter.width, darker.height == lighter.height
@@ -66,23 +117,17 @@ pub proof fn dark_skin_fails_no_check(lighter: Photo, darker: Photo, guide: Guid
   }
 }
 
-// Only the wall is tested for shadow and tint. It never takes in the head, the neck or the
-// shoulders, however small the hair margin is.
+// Only the wall is tested for shadow and tint. It never takes in the head, the ears, the neck or
+// the shoulders, however small the hair margin is.
 pub proof fn the_person_is_never_wall(x: Int, y: Int, guide: Guide, margin: HairMargin) {
-  spec center = guide.head_center
-
   require guide.head_radius_x >= 1, guide.head_radius_y >= 1
-  require rules.is_in_oval(x, y, center, guide.head_radius_x, guide.head_radius_y)
-    or (y >= center.y and -guide.head_radius_x <= x - center.x <= guide.head_radius_x)
-    or y >= center.y + guide.head_radius_y
+  claim if is_on_person(x, y, guide) { rules.region_at(x, y, guide, margin) != :wall }
 
-  claim rules.region_at(x, y, guide, margin) != :wall
-
+  (person_x, person_y) =
+    (rules.share(guide.head_radius_x, 125), rules.share(guide.head_radius_y, 125))
   (outline_x, outline_y) =
     (rules.share(guide.head_radius_x, 100 + margin), rules.share(guide.head_radius_y, 100 + margin))
-  ovals.larger_oval_has_it(
-    x, y, center, guide.head_radius_x, guide.head_radius_y, outline_x, outline_y,
-  )
+  ovals.larger_oval_has_it(x, y, guide.head_center, person_x, person_y, outline_x, outline_y)
 }
 
 // Whatever the operator sets, a face is too dark only if over 5% of it has no channel above 15.
