@@ -67,12 +67,13 @@ over three quarters of its region, or `washed_out` and `shadow` both fail.
 - **The face** is the head's oval at 80% of its size, from halfway between the crown and the eyes
   downward, less the eyes.
 - **The eyes** are two ovals within that, the size of a pair of lenses.
-- **The wall** is what's above the chin and clear of the head. `Limits.hair_margin` (25%) leaves room
-  around the head for hair and ears, and that room runs straight down for long hair.
+- **The wall** is what's above the chin and clear of the head. `Limits.hair_margin` leaves room around
+  the head for hair and ears, and that room runs straight down for long hair. It's from 25% of the
+  head's radii, which is the default, to 50%.
 
 Dark skin is safe because shadow and tint are measured only on the wall, and a face is too dark only
-where it's nearly black. The operator can't set the `blacked_out` level above 15, or its allowance
-below 5%.
+where it's nearly black. The operator can't set the `blacked_out` level above 15, its allowance
+below 5%, or the hair margin below 25%.
 
 ## Speed
 One pass copies the photo and tests each pixel's region and color, 64 pixels at a time, on up to 12
@@ -115,9 +116,9 @@ Proved of `advise`, for every photo, guide and set of limits:
   staff. It's for a check that failed. It's never to sit back when `shadow` failed, or to sit
   forward when `washed_out` did.
 - **Dark skin fails no check.** Darken any pixels but the wall's, leaving each of them a channel
-  above 15. The photo then fails no new check, and still passes if it did. The guide's head, and
-  what's straight below it or below the chin, is never wall. `blacked_out` fails only if over 5% of
-  the face has no channel above 15.
+  above 15. The photo then fails no new check, and still passes if it did. The guide's head with
+  25% more for the ears, and what's straight below that or below the chin, is never wall.
+  `blacked_out` fails only if over 5% of the face has no channel above 15.
 - **A valid call gets a report.** A call fails only for a bad guide, with `GuideError`, or for a
   check that's on and has no pixels, with `NothingToCheck`. `Photo.new` accepts every picture whose
   sides are from 1 to 65,535 and whose bytes match them.

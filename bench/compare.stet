@@ -47,7 +47,7 @@ fn any_limits(edit rng: Rng) -> Limits {
       shadow: any_allowance(0, edit rng),
       color_cast: any_allowance(0, edit rng),
     },
-    hair_margin: rng.below(51),
+    hair_margin: 25 + rng.below(26),
   }
 }
 

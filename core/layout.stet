@@ -25,8 +25,9 @@ GuideError is Shown {
   }
 }
 
-// The room that's left around the head for hair and ears, as a percentage of its radii.
-pub type HairMargin = Int where 0 <= it <= 50
+// The room that's left around the head for hair and ears, as a percentage of its radii. The
+// operator can't leave less than 25%, or dark ears would be counted as shadow on the wall.
+pub type HairMargin = Int where 25 <= it <= 50
 
 // A pixel that's in none of these is hair, an ear, the neck or clothing, and may be any color.
 pub type Region = eyes | face | wall

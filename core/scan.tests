@@ -36,8 +36,8 @@ test "a count doesn't wrap when the widest row is all faulty" {
   rgb = List.filled(3 * 65_535 * 5, u8(0))
   guide = Guide { ..centered_guide(10, 6), head_radius_y: 1 }
   photo = Photo.new(65_535, 5, rgb)
-  counts = checked_counts(photo, Bands.new(photo), guide, 0, Levels {})
-  expect counts.get(:shadow).faulty == 3 * 65_535 - 6
+  counts = checked_counts(photo, Bands.new(photo), guide, 25, Levels {})
+  expect counts.get(:shadow).faulty == 3 * 65_535 - (1 + 5 + 7)  // Less the head's three rows.
 }
 
 test "a fault is noted only for the block that has it" {
