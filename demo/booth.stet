@@ -7,6 +7,7 @@ pub type Mishap =
   | glasses_glare
   | shiny_forehead
   | close_to_lamp
+  | turned_from_lamp
   | hair_over_face
   | close_to_wall
   | yellow_lamp
@@ -118,7 +119,8 @@ fn Shot.face_at(self, spot: Spot) -> Color {
   if mirrored.distance(0.08, 0.32, 0.045, 0.02) < 1.0 { return lit(@skin, 0.15) }
   if spot.distance(0.0, 0.56, 0.26, 0.05) < 1.0 { return lit(@skin, 0.55) }
 
-  lamp = if @mishaps.has(:close_to_lamp) { 1.3 } else { 1.0 }
+  var lamp = if @mishaps.has(:close_to_lamp) { 1.3 } else { 1.0 }
+  if @mishaps.has(:turned_from_lamp) { lamp *= (spot.x + 1.0).clamp(0.0, 1.0).powi(4) }
   lit(@skin, lamp * (1.0 - 0.3 * spot.distance(0.0, 0.0, 1.0, 1.0).powi(2)))
 }
 

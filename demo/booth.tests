@@ -42,6 +42,7 @@ test "each mishap brings the same instruction with every skin tone" {
   cases: List<(Mishap, Instruction)> = [
     (:glasses_glare, :tilt_glasses),
     (:shiny_forehead, :blot_skin),
+    (:turned_from_lamp, :uncover_face),
     (:hair_over_face, :uncover_face),
     (:close_to_wall, :sit_forward),
     (:yellow_lamp, :call_staff_about_color),
@@ -73,4 +74,12 @@ test "following the instructions one at a time leads to a pass" {
   }
 
   expect report_on(shot).verdict == :pass
+}
+
+test "a face that's partly too dark is turned to the lamp before it's sent back from it" {
+  close = report_on(small_shot(skin_tones[4], [:turned_from_lamp, :close_to_lamp]))
+  farther = report_on(small_shot(skin_tones[4], [:turned_from_lamp]))
+  expect close.failed == [:washed_out, :blacked_out]
+  expect farther.counts.get(:blacked_out).faulty > close.counts.get(:blacked_out).faulty
+  expect close.verdict == :retake(:uncover_face)
 }
