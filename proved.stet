@@ -29,13 +29,14 @@ pub proof fn matches_the_plain_version(photo: Photo, guide: Guide, limits: Limit
   }
 }
 
+spec fn is_dimmed(lighter: Color, darker: Color) -> Bool {
+  darker.red <= lighter.red and darker.green <= lighter.green and darker.blue <= lighter.blue
+}
+
 // No channel has got brighter, and the color hasn't become nearly black.
 spec fn is_darkened(lighter: Color, darker: Color) -> Bool {
   darker == lighter
-    or (darker.red <= lighter.red
-      and darker.green <= lighter.green
-      and darker.blue <= lighter.blue
-      and (darker.red > 15 or darker.green > 15 or darker.blue > 15))
+    or (is_dimmed(lighter, darker) and (darker.red > 15 or darker.green > 15 or darker.blue > 15))
 }
 
 // Where a customer who sits in the guide may have skin: the head, the neck and the shoulders. Ears
@@ -140,6 +141,40 @@ pub proof fn only_near_black_is_too_dark(photo: Photo, guide: Guide, limits: Lim
 
   scene = rules.scene(photo, guide, limits.hair_margin, limits.levels)
   counting.fewer_faults_count_less(scene, near_black, :blacked_out)
+}
+
+// Sitting back takes a customer farther from the lamp, and sitting forward brings them nearer. That
+// change in the light adds no pixel to a check that had failed. Only glare may grow, on sitting
+// forward, since moving shifts the reflections and so they're mended last.
+pub proof fn moving_worsens_no_failed_check(near: Photo, far: Photo, guide: Guide, limits: Limits) {
+  require far.width == near.width, far.height == near.height
+  require every pixel in 0..near.width * near.height {
+    is_dimmed(color_at(near.rgb, pixel), color_at(far.rgb, pixel))
+  }
+
+  claim if advise(near, guide, limits) returns before
+      and advise(far, guide, limits) returns after
+      and before.verdict == :retake(:sit_back) {
+    every fault in before.failed {
+      after.counts.get(fault).faulty <= before.counts.get(fault).faulty
+    }
+  }
+
+  claim if advise(far, guide, limits) returns before
+      and advise(near, guide, limits) returns after
+      and before.verdict == :retake(:sit_forward) {
+    every fault in before.failed {
+      fault is :eye_glare | :face_glare
+        or after.counts.get(fault).faulty <= before.counts.get(fault).faulty
+    }
+  }
+
+  bright = rules.scene(near, guide, limits.hair_margin, limits.levels)
+  dim = rules.scene(far, guide, limits.hair_margin, limits.levels)
+  counting.fewer_faults_count_less(dim, bright, :eye_glare)
+  counting.fewer_faults_count_less(dim, bright, :face_glare)
+  counting.fewer_faults_count_less(dim, bright, :washed_out)
+  counting.fewer_faults_count_less(bright, dim, :shadow)
 }
 
 proof fn same_colors(a: [u8], b: [u8], pixels: Int) {
