@@ -54,8 +54,8 @@ The defaults below have only been tried on drawn pictures, so tune them on the b
 | Fault | Region | A pixel has it when | Allowance | Mark | Instruction |
 |-|-|-|-|-|-|
 | `color_cast` | wall | two channels differ by more than 20 | 25% | violet | Call staff |
-| `washed_out` | face | any channel is 254 or more | 10% | orange | Sit farther back |
 | `blacked_out` | face | every channel is 8 or less | 10% | green | Uncover your face |
+| `washed_out` | face | any channel is 254 or more | 10% | orange | Sit farther back |
 | `shadow` | wall | every channel is below 190 | 5% | blue | Sit farther forward |
 | `eye_glare` | eyes | every channel is 240 or more | 2% | red | Tilt your glasses |
 | `face_glare` | face | every channel is 240 or more | 2% | magenta | Blot the shine |
@@ -113,8 +113,9 @@ Proved of `advise`, for every photo, guide and set of limits:
 - **A photo passes exactly when** every check that's on had pixels to test and stayed within its
   allowance. `failed` lists exactly the checks that didn't.
 - **The instruction** is the first that applies, as "The checks" describes, including when to call
-  staff. It's for a check that failed. It's never to sit back when `shadow` failed, or to sit
-  forward when `washed_out` did.
+  staff. It's for a check that failed. It's never to sit back when `shadow` or `blacked_out` failed,
+  or to sit forward when `washed_out` did. If sitting back only dims the picture, or sitting forward
+  only brightens it, no failed check gains a pixel, except that sitting forward may add glare.
 - **Dark skin fails no check.** Darken any pixels but the wall's, leaving each of them a channel
   above 15. The photo then fails no new check, and still passes if it did. The guide's head with
   25% more for the ears, and what's straight below that or below the chin, is never wall.

@@ -91,9 +91,12 @@ pub fn decide(counts: Counts, allowances: Allowances) -> Verdict fails NothingTo
   if has_failed(:color_cast, counts, allowances) { return :retake(:call_staff_about_color) }
   if are_lamps_at_fault(counts, allowances) { return :retake(:call_staff_about_lamps) }
 
+  // Sitting back would make the dark part of a face darker still, so that's brought into the light
+  // first.
+  if has_failed(:blacked_out, counts, allowances) { return :retake(:uncover_face) }
+
   // Moving shifts the reflections, so the customer finds a seat before working on those.
   if has_failed(:washed_out, counts, allowances) { return :retake(:sit_back) }
-  if has_failed(:blacked_out, counts, allowances) { return :retake(:uncover_face) }
   if has_failed(:shadow, counts, allowances) { return :retake(:sit_forward) }
   if has_failed(:eye_glare, counts, allowances) { return :retake(:tilt_glasses) }
   if has_failed(:face_glare, counts, allowances) { return :retake(:blot_skin) }
@@ -171,10 +174,12 @@ spec fn has_nothing_to_check(fault: Fault, counts: Counts, allowances: Allowance
   is_on(fault, allowances) and counts.get(fault).tested == 0
 }
 
-// The customer is never sent to mend what's fine, or to make a failed check worse.
+// The customer is never sent to mend what's fine, or to a seat that would add to a shadow or to
+// lost detail that has already failed.
 pub spec fn is_helpful(instruction: Instruction, counts: Counts, allowances: Allowances) -> Bool {
   Fault.all.any(fault => mends(instruction, fault) and not is_satisfied(fault, counts, allowances))
     and (instruction != :sit_back or is_satisfied(:shadow, counts, allowances))
+    and (instruction != :sit_back or is_satisfied(:blacked_out, counts, allowances))
     and (instruction != :sit_forward or is_satisfied(:washed_out, counts, allowances))
 }
 
@@ -191,8 +196,8 @@ spec fn urgency(instruction: Instruction) -> Int {
   match instruction {
     :call_staff_about_color => 7
     :call_staff_about_lamps => 6
-    :sit_back => 5
-    :uncover_face => 4
+    :uncover_face => 5
+    :sit_back => 4
     :sit_forward => 3
     :tilt_glasses => 2
     :blot_skin => 1
