@@ -80,6 +80,7 @@ pub fn Band.runs(self, layout: Layout, y: Int) -> [Run; 7] {
   whole = layout.runs(y)
   var parts = whole
   for k in 0..7 {
+    // Each of the earlier runs has been clipped to the band.
     invariant every j in 0..k { @is_part_of(y, whole[j], parts[j]) }
 
     parts[k] = Run { ..whole[k], pixels: @part_of(y, whole[k].pixels) }

@@ -155,8 +155,6 @@ inline fn mark_run(
     if (found[index] & marked) != 0 {
       mark_block(edit rgb.chunk(index, block_bytes), lanes, region, levels, marked)
     }
-
-    prove marking.is_done_up_to(min((index + 1) * block_pixels, pixels.end), rgb)
   })
 }
 

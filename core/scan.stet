@@ -185,6 +185,7 @@ inline fn scan_run(
   // If the loop added straight to a `Counts`, the compiler would make no version for AVX-512.
   var in_run = [0; 6]
   each_block(pixels, (index, lanes) => {
+    // The earlier blocks are copied, and the run's faults in them are noted and counted.
     invariant is_copied(source.rgb, rgb, index) and keeps_notes(old found, found)
     invariant is_run_noted(source.rgb, region, levels, found, pixels.start, index * block_pixels)
     invariant every fault: Fault {
@@ -195,14 +196,8 @@ inline fn scan_run(
 
     spec first = index * block_pixels
     spec end = min(first + block_pixels, pixels.end)
-    prove index < found.size and first * 3 < source.rgb.size
-    prove every k in 0..block_pixels {
-      has_bit(lanes, k) == (pixels.start <= first + k < pixels.end)
-    }
 
-    prove every i in max(first, pixels.start)..end { has_bit(lanes, i - first) }
     scan_block(source, index, lanes, region, levels, edit rgb, edit found, edit in_run)
-    prove is_run_noted(source.rgb, region, levels, found, pixels.start, end)
     prove every fault: Fault {
       if region_tested_for(fault) == region {
         in_run[Int(fault)] == showing(source.rgb, levels, fault, pixels.start, end)
@@ -259,9 +254,6 @@ inline fn scan_block(
     proof counting.count_mask(source.rgb, levels, fault, index, lanes, faulty)
     prove every i in first..first + block_pixels {
       if has_bit(lanes, i - first) and shows(color_at(source.rgb, i), fault, levels) { faulty != 0 }
-    } by {
-      prove has_bit(faulty, i - first)
-        == (has_bit(lanes, i - first) and shows(color_at(source.rgb, i), fault, levels))
     }
 
     if faulty != 0 {

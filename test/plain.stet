@@ -75,6 +75,7 @@ pub fn counts(photo: Photo, guide: Guide, hair_margin: Int, levels: Levels) -> C
     for x in 0..photo.width {
       spec pixel = y * photo.width + x
 
+      // The totals are those of the pixels before this one.
       invariant scene.has_counts(totals, pixel)
 
       region = region_at(x, y, guide, hair_margin)
