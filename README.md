@@ -42,6 +42,19 @@ A call fails, and gives no verdict, if the bytes don't match the size (`PhotoErr
 isn't wholly in the picture or the eyes aren't side by side in the face (`GuideError`), or if a check
 is on and its region has no pixels (`NothingToCheck`). A side can be up to 65,535 pixels.
 
+If the limits come from a file or a form, test each number with its type's `of`, and refuse one that's
+out of range. **Never put the result of `of` straight into `Allowances`.** It's `none` for a bad
+number, and that would silently turn the check off.
+
+```stet
+data BadSetting { name: Text }
+
+fn allowances_for(setting: Int) -> Allowances {
+  shadow = retake.PerMille.of(setting) else fail BadSetting { name: "shadow" }
+  Allowances { shadow }
+}
+```
+
 The demo draws a customer with each mishap, prints the advice, and saves the previews as PPM files:
 
     stet build demo/main.stet -o tmp/demo && tmp/demo tmp/previews
@@ -131,8 +144,8 @@ Where the proofs stop:
   a parallel loop gives a plain loop's result. They don't cover running out of memory.
 - They take the guide's word for where the person is. Skin outside it may be judged as wall.
 - They don't show that the levels suit a camera, or that real skin stays above 15 in its light.
-- A caller that builds `Limits` from outside numbers should test them first, as with
-  `PerMille.of(n)`. One that's out of its type's range panics in the caller's own code.
+- They start from the `Limits` that the caller built. A number that wasn't tested, as "Using it"
+  shows, and is out of its type's range panics in the caller's own code.
 
 Only tested:
 - Optimized builds give the plain version's counts and preview, with and without AVX-512. That's
