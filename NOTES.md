@@ -1,33 +1,53 @@
 # Notes
 
 ## Open questions
-- **Are the default limits right for the booth's camera?** SPEC.md gives no numbers and no sample
-  photos, so the defaults are estimates. The operator should tune them on real shots.
-- **Is the wall always white or gray?** It's taken to be, as for a Vietnamese passport. A blue
-  backdrop counts as a color cast, so a booth that uses one has to turn that check off.
-- **Which instruction is "the most useful"?** It's taken to be the one that has to be followed
-  first: a fault of the booth's, then where and how to sit, then glasses, then shiny skin.
+- **Does the booth make sure that the customer is in the guide?** It's taken to. Dark skin past the
+  hair margin looks like shadow, and very light skin looks like wall. With the default limits, a
+  drawn customer who's a third of the head's radius to one side, 20% larger than the guide, or
+  raising a hand fails with the darkest skin and passes with the lightest. If the guide is only an
+  overlay, the booth should supply a measured head, or at least set the margin to 50%. An empty
+  booth with a light gray wall passes, too.
 - **When is a face too dark, if dark skin can't fail it?** Only where the camera recorded next to
   nothing. A face that's dim but still has color passes, since its pixels can't be told from those
-  of darker skin. A shadow on the face isn't checked, for the same reason.
+  of darker skin. A shadow on the face isn't checked, for the same reason. But dark skin reaches
+  black first: the darkest Monk tone fails at about a fifth of its usual values (38% at the
+  strictest level), where the lightest still passes. Only turning `blacked_out` off avoids that.
+- **Are the default limits right for the booth's camera?** SPEC.md gives no numbers and no sample
+  photos, so the defaults are estimates. The operator should tune them on real shots.
+- **Should hidden eyes fail?** The eyes are tested only for white glare, since pupils and frames may
+  be black. So sunglasses pass, as does a green or blue reflection from a coated lens. Catching them
+  takes new checks, and real shots to keep those fair to dark skin.
+- **Should a shadow close to the head fail?** One within the hair margin or below the chin passes,
+  since it can't be told from hair or clothing. That would take the person's outline from the booth.
+- **Is the wall always white or gray?** It's taken to be, as for a Vietnamese passport. A blue
+  backdrop counts as a color cast, so a booth that uses one has to turn that check off. A wall
+  that's overexposed to pure white shows no cast, whatever the tint of the face.
+- **Which instruction is "the most useful"?** It's taken to be the one that has to be followed
+  first: a fault of the booth's, then a hidden face, where to sit, glasses, and shiny skin.
+  - Sitting forward comes before glare, though the nearer lamp may add to it. In the other order,
+    the move could bring back a reflection that was just mended.
+  - A tinted shadow over more than a quarter of the wall calls staff, though sitting forward might
+    clear it. The alternative is to ask for that first, which costs a shot if the lamps are to blame.
+- **May the way to turn a check off change?** It's `none`, which `PerMille.of` also gives for a bad
+  number, so a careless caller can turn one off by mistake. README.md warns of that. Writing `:off`
+  and `:up_to(30)` would rule it out, but every caller that sets an allowance would have to change.
 
 ## Rules that must always hold
 1. My photograph is never altered. The marks go on a copy.
-2. My photo never fails just because my skin is dark, whatever limits the operator sets.
+2. If I sit in the guide, and the camera records my face as more than near black, my photo never
+   fails because my skin is dark, whatever limits the operator sets.
 3. I'm told that my photo passed only if every check that the operator turned on was made, and
    succeeded.
 4. The pixel count for each fault is exactly what a plain, pixel-by-pixel version finds.
 5. If my photo fails, I get one instruction. It's about a check that really failed, and it never
-   tells me to move in a way that makes another failed check worse.
+   sends me to a seat that makes another failed check worse, apart from glare, which is mended last.
 
 ## Other rules
 - The lenses' radii are 40% and 30% of the distance across between the eyes. They stay upright when
   the head tilts. Every scaled radius is rounded up, and a pixel on an oval's edge is inside it.
-- The two eyes share one count and one allowance. They're tested only for glare, since pupils and
-  frames may be black.
-- The wall may be pure white. Hair, ears, the neck and all that's below the chin are never faulty.
-- The guide is trusted. Hair or a hand that reaches past the hair margin is judged as wall, and
-  nothing checks that anyone is sitting there.
+- The two eyes share one count and one allowance.
+- The wall may be pure white. Nothing in the hair margin or below the chin is ever faulty, and hair
+  that reaches past the margin is judged as wall.
 - A pixel with two faults counts for both. In the preview, `washed_out` covers `face_glare`, and
   `color_cast` covers `shadow`.
 - A check that's off is still counted, but never marked. With every check off, any photo passes.

@@ -88,6 +88,9 @@ Dark skin is safe because shadow and tint are measured only on the wall, and a f
 where it's nearly black. The operator can't set the `blacked_out` level above 15, its allowance
 below 5%, or the hair margin below 25%.
 
+A pass means only that these checks succeeded. They don't notice sunglasses, a colored reflection in
+a lens, a shadow within the hair margin, or an empty seat. NOTES.md has the open questions on those.
+
 ## Speed
 One pass copies the photo and tests each pixel's region and color, 64 pixels at a time, on up to 12
 cores. If a check fails, a second pass marks just the blocks of pixels that had its fault. Nearly all
@@ -136,13 +139,14 @@ Proved of `advise`, for every photo, guide and set of limits:
 - **A valid call gets a report.** A call fails only for a bad guide, with `GuideError`, or for a
   check that's on and has no pixels, with `NothingToCheck`. `Photo.new` accepts every picture whose
   sides are from 1 to 65,535 and whose bytes match them.
-- **No call panics,** and `advise` always ends. Some indexes and sums are still tested at run time,
+- **`advise` never panics,** and always ends. Some indexes and sums are still tested at run time,
   but it's proved that those tests can't fail.
 
 Where the proofs stop:
 - They're about the source. They trust the compiler's vector code, Stet's standard library, and that
   a parallel loop gives a plain loop's result. They don't cover running out of memory.
-- They take the guide's word for where the person is. Skin outside it may be judged as wall.
+- They take the guide's word for where the person is. Skin past the hair margin is judged as wall,
+  and there dark skin can fail where light skin passes.
 - They don't show that the levels suit a camera, or that real skin stays above 15 in its light.
 - They start from the `Limits` that the caller built. A number that wasn't tested, as "Using it"
   shows, and is out of its type's range panics in the caller's own code.
