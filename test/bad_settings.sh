@@ -1,0 +1,24 @@
+#!/bin/sh
+# `of` gives `none` for a number that's out of range. A booth's program that passes that on as a
+# setting must not compile, or a mistyped number could turn a check off.
+mkdir -p tmp
+status=0
+
+expect_refused() {
+  cat > tmp/bad_setting.stet <<END
+import retake
+
+pub fn setting(n: Int) {
+  _ = retake.$1
+}
+END
+  stet check tmp/bad_setting.stet 2>&1 | grep -q 'error: type-mismatch' && return
+  echo "should be a type error: $1"
+  status=1
+}
+
+expect_refused 'Allowances { blacked_out: retake.BlackAllowance.of(n) }'
+expect_refused 'Allowances { shadow: retake.PerMille.of(n) }'
+
+rm tmp/bad_setting.stet
+exit $status
