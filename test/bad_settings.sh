@@ -20,5 +20,12 @@ END
 expect_refused 'Allowances { blacked_out: retake.BlackAllowance.of(n) }'
 expect_refused 'Allowances { shadow: retake.PerMille.of(n) }'
 
+# The same goes for every setting, including any that's added later.
+for record in Limits Levels Allowances; do
+  fields=$(stet doc retake.stet -v | sed -n "/^pub data $record {$/,/^}/s/^  \([a-z_]*\):.*/\1/p")
+  [ -n "$fields" ] || { echo "found no fields of $record"; status=1; }
+  for field in $fields; do expect_refused "$record { $field: none }"; done
+done
+
 rm tmp/bad_setting.stet
 exit $status
