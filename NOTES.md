@@ -28,9 +28,6 @@
     the move could bring back a reflection that was just mended.
   - A tinted shadow over more than a quarter of the wall calls staff, though sitting forward might
     clear it. The alternative is to ask for that first, which costs a shot if the lamps are to blame.
-- **May the way to turn a check off change?** It's `none`, which `PerMille.of` also gives for a bad
-  number, so a careless caller can turn one off by mistake. README.md warns of that. Writing `:off`
-  and `:up_to(30)` would rule it out, but every caller that sets an allowance would have to change.
 
 ## Rules that must always hold
 1. My photograph is never altered. The marks go on a copy.
@@ -41,6 +38,7 @@
 4. The pixel count for each fault is exactly what a plain, pixel-by-pixel version finds.
 5. If my photo fails, I get one instruction. It's about a check that really failed, and it never
    sends me to a seat that makes another failed check worse, apart from glare, which is mended last.
+6. A check is off only if the operator turned it off. A bad number never does that.
 
 ## Other rules
 - The lenses' radii are 40% and 30% of the distance across between the eyes. They stay upright when

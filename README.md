@@ -21,7 +21,7 @@ fn main() {
   }
 
   // This operator allows shadow on 3% of the wall, and doesn't check for shiny skin.
-  limits = Limits { allowances: Allowances { shadow: 30, face_glare: none } }
+  limits = Limits { allowances: Allowances { shadow: :up_to(30), face_glare: :off } }
 
   report = retake.advise(Photo.new(1200, 1800, rgb), guide, limits)
   match report.verdict {
@@ -43,15 +43,14 @@ isn't wholly in the picture or the eyes aren't side by side in the face (`GuideE
 is on and its region has no pixels (`NothingToCheck`). A side can be up to 65,535 pixels.
 
 If the limits come from a file or a form, test each number with its type's `of`, and refuse one that's
-out of range. **Never put the result of `of` straight into `Allowances`.** It's `none` for a bad
-number, and that would silently turn the check off.
+out of range. The result of `of` can't go straight into a setting, since that doesn't compile.
 
 ```stet
 data BadSetting { name: Text }
 
 fn allowances_for(setting: Int) -> Allowances {
   shadow = retake.PerMille.of(setting) else fail BadSetting { name: "shadow" }
-  Allowances { shadow }
+  Allowances { shadow: :up_to(shadow) }
 }
 ```
 
@@ -61,7 +60,8 @@ The demo draws a customer with each mishap, prints the advice, and saves the pre
 
 ## The checks
 A check fails when its fault covers more of its region than its allowance. `Limits.levels` sets the
-levels. `Limits.allowances` sets the allowances, in tenths of a percent, and `none` turns a check off.
+levels. `Limits.allowances` sets each allowance to `:up_to(n)`, in tenths of a percent, or to `:off`,
+which is the only way to turn a check off.
 The defaults below have only been tried on drawn pictures, so tune them on the booth's own shots.
 
 | Fault | Region | A pixel has it when | Allowance | Mark | Instruction |

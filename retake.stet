@@ -28,6 +28,7 @@ pub type Point = layout.Point
 pub type Levels = faults.Levels
 pub type BlackLevel = faults.BlackLevel
 pub type Allowances = advice.Allowances
+pub type Allowance<Share> = advice.Allowance<Share>
 pub type PerMille = advice.PerMille
 pub type BlackAllowance = advice.BlackAllowance
 pub type HairMargin = layout.HairMargin

@@ -95,12 +95,12 @@ test "the default limits are those in README.md" {
       color_cast: 20,
     },
     allowances: Allowances {
-      eye_glare: 20,
-      face_glare: 20,
-      washed_out: 100,
-      blacked_out: 100,
-      shadow: 50,
-      color_cast: 250,
+      eye_glare: :up_to(20),
+      face_glare: :up_to(20),
+      washed_out: :up_to(100),
+      blacked_out: :up_to(100),
+      shadow: :up_to(50),
+      color_cast: :up_to(250),
     },
     hair_margin: 25,
   }

@@ -2,7 +2,9 @@
 // argument is a seed, so that each run can try other shots.
 
 import random { Rng }
-import retake { Allowances, Fault, Guide, Levels, Limits, NothingToCheck, Photo, Point }
+import retake {
+  Allowance, Allowances, Fault, Guide, Levels, Limits, NothingToCheck, PerMille, Photo, Point,
+}
 import ../test/plain
 
 const shots = 150
@@ -20,11 +22,11 @@ fn any_level(usual: u8, edit rng: Rng) -> u8 {
   }
 }
 
-fn any_allowance(least: Int, edit rng: Rng) -> Int? {
+fn any_allowance(least: Int, edit rng: Rng) -> Allowance<PerMille> {
   match rng.below(4) {
-    0 => none
-    1 => least + rng.below(1001 - least)
-    else => least
+    0 => :off
+    1 => :up_to(least + rng.below(1001 - least))
+    else => :up_to(least)
   }
 }
 
@@ -43,7 +45,7 @@ fn any_limits(edit rng: Rng) -> Limits {
       eye_glare: any_allowance(0, edit rng),
       face_glare: any_allowance(0, edit rng),
       washed_out: any_allowance(0, edit rng),
-      blacked_out: any_allowance(50, edit rng),
+      blacked_out: if any_allowance(50, edit rng) is :up_to(share) { :up_to(share) } else { :off },
       shadow: any_allowance(0, edit rng),
       color_cast: any_allowance(0, edit rng),
     },

@@ -11,25 +11,39 @@ pub type PerMille = Int where 0 <= it <= 1000
 // allow less than 5% for them, which would fail people by their color.
 pub type BlackAllowance = Int where 50 <= it <= 1000
 
-// How much of its region each fault may cover. `none` turns that check off.
+// This isn't an optional, since `of` gives `none` for a bad number, and that must never turn a
+// check off.
+pub type Allowance<Share> = off | up_to(Share)
+
+// How much of its region each fault may cover.
 pub data Allowances {
-  eye_glare: PerMille? = 20,  // This leaves room for the lamp's reflection in a bare eye.
-  face_glare: PerMille? = 20,
-  washed_out: PerMille? = 100,
+  // This leaves room for the lamp's reflection in a bare eye.
+  eye_glare: Allowance<PerMille> = :up_to(20),
+  face_glare: Allowance<PerMille> = :up_to(20),
+  washed_out: Allowance<PerMille> = :up_to(100),
   // This leaves room for eyebrows, nostrils and a short fringe.
-  blacked_out: BlackAllowance? = 100,
-  shadow: PerMille? = 50,
-  color_cast: PerMille? = 250,  // A shadow is often tinted too, and that isn't the lamps' fault.
+  blacked_out: Allowance<BlackAllowance> = :up_to(100),
+  shadow: Allowance<PerMille> = :up_to(50),
+  // A shadow is often tinted too, and that isn't the lamps' fault.
+  color_cast: Allowance<PerMille> = :up_to(250),
 }
 
+// Returns none if the fault's check is off.
 pub fn Allowances.get(self, fault: Fault) -> PerMille? {
   match fault {
-    :eye_glare => @eye_glare
-    :face_glare => @face_glare
-    :washed_out => @washed_out
-    :blacked_out => @blacked_out
-    :shadow => @shadow
-    :color_cast => @color_cast
+    :eye_glare => @eye_glare.share()
+    :face_glare => @face_glare.share()
+    :washed_out => @washed_out.share()
+    :blacked_out => @blacked_out.share()
+    :shadow => @shadow.share()
+    :color_cast => @color_cast.share()
+  }
+}
+
+fn Allowance.share<Share: Plain>(self) -> Share? {
+  match self {
+    :off => none
+    :up_to(share) => share
   }
 }
 
@@ -142,20 +156,20 @@ spec fn are_of_one_picture(counts: Counts) -> Bool {
   }
 }
 
-spec fn is_within(tally: Tally, allowance: PerMille?) -> Bool {
-  if allowance is some(limit) {
+spec fn is_within(tally: Tally, allowance: Allowance<PerMille>) -> Bool {
+  if allowance is :up_to(limit) {
     tally.tested > 0 and tally.faulty * 1000 <= tally.tested * limit
   } else {
     true
   }
 }
 
-spec fn allowance_for(fault: Fault, allowances: Allowances) -> PerMille? {
+spec fn allowance_for(fault: Fault, allowances: Allowances) -> Allowance<PerMille> {
   match fault {
     :eye_glare => allowances.eye_glare
     :face_glare => allowances.face_glare
     :washed_out => allowances.washed_out
-    :blacked_out => allowances.blacked_out
+    :blacked_out => if allowances.blacked_out is :up_to(limit) { :up_to(limit) } else { :off }
     :shadow => allowances.shadow
     :color_cast => allowances.color_cast
   }
@@ -167,7 +181,7 @@ pub spec fn is_satisfied(fault: Fault, counts: Counts, allowances: Allowances) -
 }
 
 pub spec fn is_on(fault: Fault, allowances: Allowances) -> Bool {
-  allowance_for(fault, allowances) is not none
+  allowance_for(fault, allowances) != :off
 }
 
 spec fn has_nothing_to_check(fault: Fault, counts: Counts, allowances: Allowances) -> Bool {
@@ -213,8 +227,8 @@ spec fn is_called_for(instruction: Instruction, counts: Counts, allowances: Allo
 
   has_shadow = not is_satisfied(:shadow, counts, allowances)
   is_blacked_out = not is_satisfied(:blacked_out, counts, allowances)
-  (has_shadow and not is_within(counts.get(:shadow), 750))
-    or (is_blacked_out and not is_within(counts.get(:blacked_out), 750))
+  (has_shadow and not is_within(counts.get(:shadow), :up_to(750)))
+    or (is_blacked_out and not is_within(counts.get(:blacked_out), :up_to(750)))
     or (has_shadow and not is_satisfied(:washed_out, counts, allowances))
 }
 

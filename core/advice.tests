@@ -43,16 +43,17 @@ test "a customer isn't blamed for a dead lamp" {
 }
 
 test "a check that's off fails nothing, and an allowance of zero allows nothing" {
-  expect decide(counts_with([(:shadow, 1000)]), Allowances { shadow: none }) == :pass
-  expect decide(counts_with([]), Allowances { shadow: 0 }) == :pass
-  expect decide(counts_with([(:shadow, 1)]), Allowances { shadow: 0 }) == :retake(:sit_forward)
+  expect decide(counts_with([(:shadow, 1000)]), Allowances { shadow: :off }) == :pass
+  expect decide(counts_with([]), Allowances { shadow: :up_to(0) }) == :pass
+  expect decide(counts_with([(:shadow, 1)]), Allowances { shadow: :up_to(0) })
+    == :retake(:sit_forward)
 }
 
 test "a check that has no pixels to look at isn't a pass" {
   var counts = counts_with([])
   counts.tallies[Int(Fault.shadow)] = Tally {}
   expect decide(counts, Allowances {}) fails NothingToCheck { fault: :shadow }
-  expect decide(counts, Allowances { shadow: none }) == :pass
+  expect decide(counts, Allowances { shadow: :off }) == :pass
 }
 
 test "each instruction has its own words in both languages" {

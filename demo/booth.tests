@@ -21,7 +21,7 @@ test "the darkest skin passes at the strictest black level, even with half the l
 test "no skin tone fails the strictest limits on darkness that an operator can set" {
   limits = Limits {
     levels: Levels { blacked_out: 15 },
-    allowances: Allowances { blacked_out: 50, shadow: 0, color_cast: 0 },
+    allowances: Allowances { blacked_out: :up_to(50), shadow: :up_to(0), color_cast: :up_to(0) },
   }
 
   expect report_on(small_shot(skin_tones[each(0..10)], []), limits).verdict == :pass
@@ -33,7 +33,7 @@ test "bare ears fail no skin tone, with any hair margin that an operator can set
   photo = Photo.new(shot.width, shot.height, rgb)
   for percent in 0..=100 {
     hair_margin = HairMargin.of(percent) else continue
-    limits = Limits { hair_margin, allowances: Allowances { shadow: 30 } }
+    limits = Limits { hair_margin, allowances: Allowances { shadow: :up_to(30) } }
     expect retake.advise(photo, shot.guide(), limits).verdict == :pass
   }
 }

@@ -19,6 +19,7 @@ END
 
 expect_refused 'Allowances { blacked_out: retake.BlackAllowance.of(n) }'
 expect_refused 'Allowances { shadow: retake.PerMille.of(n) }'
+expect_refused 'Allowances { shadow: :up_to(retake.PerMille.of(n)) }'
 
 # The same goes for every setting, including any that's added later.
 for record in Limits Levels Allowances; do
