@@ -1,6 +1,7 @@
 // Shots that start from README.md's example, at its full size.
 
 import retake { Allowances, Guide, Limits, Photo, Point, Report, Tally }
+import ../test/plain
 
 const width = 1200
 const height = 1800
@@ -46,4 +47,34 @@ test "a wall that's all shadow passes only if the operator says so, and is still
   report = report_on(rgb, Allowances { shadow: each(:off, :up_to(1000)) })
   expect report.verdict == :pass
   expect report.counts.get(:shadow) == Tally { faulty: wall_pixels, tested: wall_pixels }
+}
+
+// The head is centered on the guide, and has the darkest Monk skin tone.
+fn dark_head(radius_x: Int, radius_y: Int) -> List<u8> {
+  var rgb = gray_picture()
+  for y in 0..height {
+    for x in 0..width {
+      if plain.is_in_oval(x, y, guide.head_center, radius_x, radius_y) {
+        rgb.chunk(y * width + x, 3).copy_from([41, 36, 32])
+      }
+    }
+  }
+
+  rgb
+}
+
+test "a dark head that's 135% of the guide's size is asked into the guide first" {
+  report = report_on(dark_head(486, 729))
+  expect report.failed == [:shadow] and report.counts.get(:shadow).faulty == 92_412
+  :retake(instruction) = report.verdict else panic("a check failed")
+  expect instruction.english()
+    == "Please keep your head inside the guide and your hands down. "
+      + "If they already are, sit farther forward, away from the background."
+  expect instruction.vietnamese()
+    == "Vui lòng giữ đầu trong khung hướng dẫn và hạ tay xuống. "
+      + "Nếu đã đúng, hãy ngồi nhích lên phía trước, xa phông nền hơn."
+}
+
+test "a dark head that just fills the hair margin passes" {
+  expect report_on(dark_head(450, 675)).verdict == :pass
 }
