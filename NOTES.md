@@ -1,17 +1,6 @@
 # Notes
 
 ## Open questions
-- **Does the booth make sure that the customer is in the guide?** It's taken to. Dark skin past the
-  hair margin looks like shadow, and very light skin looks like wall. With the default limits, a
-  drawn customer who's a third of the head's radius to one side, 20% larger than the guide, or
-  raising a hand fails with the darkest skin and passes with the lightest. If the guide is only an
-  overlay, the booth should supply a measured head, or at least set the margin to 50%. An empty
-  booth with a light gray wall passes, too.
-- **When is a face too dark, if dark skin can't fail it?** Only where the camera recorded next to
-  nothing. A face that's dim but still has color passes, since its pixels can't be told from those
-  of darker skin. A shadow on the face isn't checked, for the same reason. But dark skin reaches
-  black first: the darkest Monk tone fails at about a fifth of its usual values (38% at the
-  strictest level), where the lightest still passes. Only turning `blacked_out` off avoids that.
 - **Are the default limits right for the booth's camera?** SPEC.md gives no numbers and no sample
   photos, so the defaults are estimates. The operator should tune them on real shots.
 - **Should hidden eyes fail?** The eyes are tested only for white glare, since pupils and frames may
@@ -31,8 +20,8 @@
 
 ## Rules that must always hold
 1. My photograph is never altered. The marks go on a copy.
-2. If I sit in the guide, and the camera records my face as more than near black, my photo never
-   fails because my skin is dark, whatever limits the operator sets.
+2. Dark skin alone never fails my photo, whatever limits the operator sets. Being outside the guide
+   is a reason of its own, and so is light so poor that the camera records near black.
 3. I'm told that my photo passed only if every check that the operator turned on was made, and
    succeeded.
 4. The pixel count for each fault is exactly what a plain, pixel-by-pixel version finds.

@@ -69,7 +69,7 @@ The defaults below have only been tried on drawn pictures, so tune them on the b
 | `color_cast` | wall | two channels differ by more than 20 | 25% | violet | Call staff |
 | `blacked_out` | face | every channel is 8 or less | 10% | green | Uncover your face |
 | `washed_out` | face | any channel is 254 or more | 10% | orange | Sit farther back |
-| `shadow` | wall | every channel is below 190 | 5% | blue | Sit farther forward |
+| `shadow` | wall | every channel is below 190 | 5% | blue | Keep inside the guide, or else sit farther forward |
 | `eye_glare` | eyes | every channel is 240 or more | 2% | red | Tilt your glasses |
 | `face_glare` | face | every channel is 240 or more | 2% | magenta | Blot the shine |
 
@@ -84,9 +84,17 @@ over three quarters of its region, or `washed_out` and `shadow` both fail.
   the head for hair and ears, and that room runs straight down for long hair. It's from 25% of the
   head's radii, which is the default, to 50%.
 
-Dark skin is safe because shadow and tint are measured only on the wall, and a face is too dark only
-where it's nearly black. The operator can't set the `blacked_out` level above 15, its allowance
-below 5%, or the hair margin below 25%.
+Dark skin alone never fails a photo, because shadow and tint are measured only on the wall, and a
+face is too dark only where it's nearly black. The operator can't set the `blacked_out` level above
+15, its allowance below 5%, or the hair margin below 25%. That has two limits, and at each of them
+lighter skin may pass where dark skin fails:
+- **The customer has to be inside the guide,** with their hands down. Skin past the hair margin is
+  judged as wall, where dark skin looks like shadow and very light skin looks like wall. So the
+  instruction for `shadow` asks for the guide first, and only then for sitting forward. Brown skin
+  over more than a quarter of the wall looks like a color cast, which calls staff.
+- **The camera has to record the face as more than near black.** In poor light, dark skin gets there
+  first. The darkest Monk tone fails at about a fifth of its usual values, or 38% at the strictest
+  level. A face that's dim but still has color passes, and so does a shadow on it.
 
 A pass means only that these checks succeeded. They don't notice sunglasses, a colored reflection in
 a lens, a shadow within the hair margin, or an empty seat. NOTES.md has the open questions on those.
@@ -145,8 +153,7 @@ Proved of `advise`, for every photo, guide and set of limits:
 Where the proofs stop:
 - They're about the source. They trust the compiler's vector code, Stet's standard library, and that
   a parallel loop gives a plain loop's result. They don't cover running out of memory.
-- They take the guide's word for where the person is. Skin past the hair margin is judged as wall,
-  and there dark skin can fail where light skin passes.
+- They take the guide's word for where the person is. Skin past the hair margin is judged as wall.
 - They don't show that the levels suit a camera, or that real skin stays above 15 in its light.
 - They start from the `Limits` that the caller built. A number that wasn't tested, as "Using it"
   shows, and is out of its type's range panics in the caller's own code.
@@ -156,6 +163,6 @@ Only tested:
   tried under generated limits and guides on one core and on several (test/any_limits.sh), and under
   the default limits on up to 24 megapixels (test/optimized.sh).
 - A drawn customer passes in each of the ten Monk skin tones, and each mishap brings its
-  instruction.
+  instruction. One who fails `shadow` by being outside the guide is asked into it first.
 - The instructions' words, the default limits, and which case of `GuideError` or `PhotoError` is
   given.

@@ -47,6 +47,8 @@ fn Allowance.share<Share: Plain>(self) -> Share? {
   }
 }
 
+// Dark skin outside the guide looks just like shadow, and sitting forward would show more of it. So
+// the words of `sit_forward` cover both causes, the guide first.
 pub type Instruction =
   | call_staff_about_color
   | call_staff_about_lamps
@@ -61,7 +63,7 @@ pub table Instruction.vietnamese(self) -> Str {
   :call_staff_about_lamps => "Đèn cần được chỉnh lại. Vui lòng gọi nhân viên."
   :sit_back               => "Vui lòng ngồi lùi lại một chút, xa đèn hơn."
   :uncover_face           => "Vui lòng vén tóc, bỏ vật che mặt và hướng mặt về phía đèn."
-  :sit_forward            => "Vui lòng ngồi nhích lên phía trước, xa phông nền hơn."
+  :sit_forward            => "Vui lòng giữ đầu trong khung hướng dẫn và hạ tay xuống. Nếu đã đúng, hãy ngồi nhích lên phía trước, xa phông nền hơn."
   :tilt_glasses           => "Vui lòng nghiêng kính xuống một chút hoặc tháo kính ra."
   :blot_skin              => "Vui lòng dùng khăn giấy thấm nhẹ chỗ bóng trên mặt."
 }
@@ -71,7 +73,7 @@ pub table Instruction.english(self) -> Str {
   :call_staff_about_lamps => "The lamps need adjusting. Please call a member of staff."
   :sit_back               => "Please sit a little farther back from the lamp."
   :uncover_face           => "Please move hair or anything else off your face, and face the lamp."
-  :sit_forward            => "Please sit farther forward, away from the background."
+  :sit_forward            => "Please keep your head inside the guide and your hands down. If they already are, sit farther forward, away from the background."
   :tilt_glasses           => "Please tilt your glasses down a little, or take them off."
   :blot_skin              => "Please blot the shine on your face with a tissue."
 }

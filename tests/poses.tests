@@ -32,7 +32,8 @@ fn Pose.picture(self, skin: Color) -> List<u8> {
 test "if the pose is all that's wrong, a customer is first asked to mend the pose" {
   pose = Pose { size: each(100, 135, 145), aside: each(-6, 0, 4), has_hand_up: each(false, true) }
 
-  is_in_guide = pose == Pose { size: 100, aside: 0, has_hand_up: false }
+  // At 4 pixels aside, the sliver that's past the hair margin is within the allowance.
+  is_in_guide = pose.size == 100 and pose.aside.abs() <= 4 and not pose.has_hand_up
   for skin in skin_tones {
     rgb = pose.picture(skin)
     report = retake.advise(Photo.new(width, height, rgb), guide, Limits {})
