@@ -15,16 +15,22 @@ const guide = Guide {
 
 const wall_pixels = 656_817
 const face_pixels = 276_959
+const eye_pixels = 63_342
 
 fn gray_picture(level: u8 = 220) -> List<u8> { List.filled(3 * width * height, level) }
 
 // Both ends of each side are included.
 data Patch { left: Int, right: Int, top: Int, bottom: Int, level: u8 }
 
-fn paint(edit rgb: [u8], patch: Patch) {
-  for y in patch.top..=patch.bottom {
-    rgb[3 * (y * width + patch.left)..3 * (y * width + patch.right + 1)].fill(patch.level)
+fn picture_with(patches: [Patch], background: u8 = 220) -> List<u8> {
+  var rgb = gray_picture(background)
+  for patch in patches {
+    for y in patch.top..=patch.bottom {
+      rgb[3 * (y * width + patch.left)..3 * (y * width + patch.right + 1)].fill(patch.level)
+    }
   }
+
+  rgb
 }
 
 fn report_on(rgb: [u8], allowances: Allowances = Allowances {}) -> Report {
@@ -32,8 +38,7 @@ fn report_on(rgb: [u8], allowances: Allowances = Allowances {}) -> Report {
 }
 
 test "a face that's 14% black fails the strictest allowance" {
-  var rgb = gray_picture()
-  paint(edit rgb, Patch { left: 500, right: 699, top: 1000, bottom: 1199, level: 0 })
+  rgb = picture_with([Patch { left: 500, right: 699, top: 1000, bottom: 1199, level: 0 }])
   report = report_on(rgb, Allowances { blacked_out: :up_to(50) })
   expect report.counts.get(:blacked_out) == Tally { faulty: 40_000, tested: face_pixels }
   expect report.verdict == :retake(:uncover_face)
@@ -77,4 +82,34 @@ test "a dark head that's 135% of the guide's size is asked into the guide first"
 
 test "a dark head that just fills the hair margin passes" {
   expect report_on(dark_head(450, 675)).verdict == :pass
+}
+
+const shadow = Patch { left: 0, right: 99, top: 700, bottom: 1299, level: 150 }
+const eye_glare = Patch { left: 436, right: 475, top: 790, bottom: 829, level: 250 }
+const face_glare = Patch { left: 550, right: 649, top: 1000, bottom: 1099, level: 250 }
+
+test "glasses are tilted before the customer is sent nearer the lamp" {
+  report = report_on(picture_with([shadow, eye_glare]))
+  expect report.counts.get(:shadow).faulty == 60_000
+  expect report.counts.get(:eye_glare) == Tally { faulty: 1600, tested: eye_pixels }
+  expect report.failed == [:eye_glare, :shadow]
+  expect report.verdict == :retake(:tilt_glasses)
+}
+
+test "shine is blotted after the glasses are tilted, and before sitting forward" {
+  report = report_on(picture_with([shadow, face_glare]))
+  expect report.counts.get(:face_glare).faulty == 10_000
+  expect report.verdict == :retake(:blot_skin)
+  expect report_on(picture_with([shadow, face_glare, eye_glare])).verdict == :retake(:tilt_glasses)
+}
+
+test "glare that isn't checked doesn't hold up the instruction for shadow" {
+  report = report_on(picture_with([shadow, eye_glare]), Allowances { eye_glare: :off })
+  expect report.failed == [:shadow] and report.verdict == :retake(:sit_forward)
+}
+
+test "staff are called about a dead lamp before any glare is mended" {
+  report = report_on(picture_with([eye_glare], background: 100))
+  expect report.failed == [:eye_glare, :shadow]
+  expect report.verdict == :retake(:call_staff_about_lamps)
 }
