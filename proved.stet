@@ -144,8 +144,7 @@ pub proof fn only_near_black_is_too_dark(photo: Photo, guide: Guide, limits: Lim
 }
 
 // Sitting back takes a customer farther from the lamp, and sitting forward brings them nearer. That
-// change in the light adds no pixel to a check that had failed. Only glare may grow, on sitting
-// forward, since moving shifts the reflections and so they're mended last.
+// change in the light adds no pixel to a check that had failed.
 pub proof fn moving_worsens_no_failed_check(near: Photo, far: Photo, guide: Guide, limits: Limits) {
   require far.width == near.width, far.height == near.height
   require every pixel in 0..near.width * near.height {
@@ -164,8 +163,7 @@ pub proof fn moving_worsens_no_failed_check(near: Photo, far: Photo, guide: Guid
       and advise(near, guide, limits) returns after
       and before.verdict == :retake(:sit_forward) {
     every fault in before.failed {
-      fault is :eye_glare | :face_glare
-        or after.counts.get(fault).faulty <= before.counts.get(fault).faulty
+      after.counts.get(fault).faulty <= before.counts.get(fault).faulty
     }
   }
 
