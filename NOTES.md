@@ -11,12 +11,11 @@
 - **Is the wall always white or gray?** It's taken to be, as for a Vietnamese passport. A blue
   backdrop counts as a color cast, so a booth that uses one has to turn that check off. A wall
   that's overexposed to pure white shows no cast, whatever the tint of the face.
-- **Which instruction is "the most useful"?** It's taken to be the one that has to be followed
-  first: a fault of the booth's, then a hidden face, where to sit, glasses, and shiny skin.
-  - Sitting forward comes before glare, though the nearer lamp may add to it. In the other order,
-    the move could bring back a reflection that was just mended.
-  - A tinted shadow over more than a quarter of the wall calls staff, though sitting forward might
-    clear it. The alternative is to ask for that first, which costs a shot if the lamps are to blame.
+- **Does "face the lamp" break rule 5?** The instruction for `blacked_out` comes before those for
+  `washed_out` and glare, and turning to the lamp lights more of the face. For a drawn customer who's
+  turned away and too close, `washed_out` then goes from 23% of the face to 44%, and they're next
+  told to sit back. Sitting back first would black out more of the face, so rule 5 is taken to be
+  about where to sit. The alternative is to call staff when `blacked_out` fails with one of those.
 
 ## Rules that must always hold
 1. My photograph is never altered. The marks go on a copy.
@@ -26,7 +25,7 @@
    succeeded.
 4. The pixel count for each fault is exactly what a plain, pixel-by-pixel version finds.
 5. If my photo fails, I get one instruction. It's about a check that really failed, and it never
-   sends me to a seat that makes another failed check worse, apart from glare, which is mended last.
+   tells me to move in a way that makes another failed check worse, glare included.
 6. A check is off only if the operator turned it off. A bad number never does that.
 
 ## Other rules

@@ -69,9 +69,9 @@ The defaults below have only been tried on drawn pictures, so tune them on the b
 | `color_cast` | wall | two channels differ by more than 20 | 25% | violet | Call staff |
 | `blacked_out` | face | every channel is 8 or less | 10% | green | Uncover your face |
 | `washed_out` | face | any channel is 254 or more | 10% | orange | Sit farther back |
-| `shadow` | wall | every channel is below 190 | 5% | blue | Keep inside the guide, or else sit farther forward |
 | `eye_glare` | eyes | every channel is 240 or more | 2% | red | Tilt your glasses |
 | `face_glare` | face | every channel is 240 or more | 2% | magenta | Blot the shine |
+| `shadow` | wall | every channel is below 190 | 5% | blue | Keep inside the guide, or else sit farther forward |
 
 The first failed check in the table gives the instruction. But where no way of sitting would help,
 the customer is told to call staff about the lamps. That's when `shadow` or `blacked_out` fails on
@@ -138,8 +138,8 @@ Proved of `advise`, for every photo, guide and set of limits:
   allowance. `failed` lists exactly the checks that didn't.
 - **The instruction** is the first that applies, as "The checks" describes, including when to call
   staff. It's for a check that failed. It's never to sit back when `shadow` or `blacked_out` failed,
-  or to sit forward when `washed_out` did. If sitting back only dims the picture, or sitting forward
-  only brightens it, no failed check gains a pixel, except that sitting forward may add glare.
+  or to sit forward when any check but `shadow` did. If sitting back only dims the picture, or
+  sitting forward only brightens it, no failed check gains a pixel, glare included.
 - **Dark skin fails no check.** Darken any pixels but the wall's, leaving each of them a channel
   above 15. The photo then fails no new check, and still passes if it did. The guide's head with
   25% more for the ears, and what's straight below that or below the chin, is never wall.

@@ -111,11 +111,12 @@ pub fn decide(counts: Counts, allowances: Allowances) -> Verdict fails NothingTo
   // first.
   if has_failed(:blacked_out, counts, allowances) { return :retake(:uncover_face) }
 
-  // Moving shifts the reflections, so the customer finds a seat before working on those.
   if has_failed(:washed_out, counts, allowances) { return :retake(:sit_back) }
-  if has_failed(:shadow, counts, allowances) { return :retake(:sit_forward) }
+
+  // Sitting forward is nearer the lamp and would add to any glare, so that's mended first.
   if has_failed(:eye_glare, counts, allowances) { return :retake(:tilt_glasses) }
   if has_failed(:face_glare, counts, allowances) { return :retake(:blot_skin) }
+  if has_failed(:shadow, counts, allowances) { return :retake(:sit_forward) }
   :pass
 }
 
@@ -190,13 +191,15 @@ spec fn has_nothing_to_check(fault: Fault, counts: Counts, allowances: Allowance
   is_on(fault, allowances) and counts.get(fault).tested == 0
 }
 
-// The customer is never sent to mend what's fine, or to a seat that would add to a shadow or to
-// lost detail that has already failed.
+// The customer is never sent to mend what's fine, or to a seat that would add to a shadow, to
+// glare or to lost detail that has already failed.
 pub spec fn is_helpful(instruction: Instruction, counts: Counts, allowances: Allowances) -> Bool {
   Fault.all.any(fault => mends(instruction, fault) and not is_satisfied(fault, counts, allowances))
     and (instruction != :sit_back or is_satisfied(:shadow, counts, allowances))
     and (instruction != :sit_back or is_satisfied(:blacked_out, counts, allowances))
     and (instruction != :sit_forward or is_satisfied(:washed_out, counts, allowances))
+    and (instruction != :sit_forward or is_satisfied(:eye_glare, counts, allowances))
+    and (instruction != :sit_forward or is_satisfied(:face_glare, counts, allowances))
 }
 
 // The instruction is called for, and no more urgent one is.
@@ -214,9 +217,9 @@ spec fn urgency(instruction: Instruction) -> Int {
     :call_staff_about_lamps => 6
     :uncover_face => 5
     :sit_back => 4
-    :sit_forward => 3
-    :tilt_glasses => 2
-    :blot_skin => 1
+    :tilt_glasses => 3
+    :blot_skin => 2
+    :sit_forward => 1
   }
 }
 

@@ -23,12 +23,14 @@ test "a fault may use up its allowance, and one more pixel brings its instructio
   }
 }
 
-test "the booth's faults come first, then a hidden face, the seat, the glasses and the skin" {
+test "the booth's faults come first, then a hidden face, the lamp, glare and shadow" {
   expect verdict_on([(:color_cast, 300), (:shadow, 1000)]) == :retake(:call_staff_about_color)
   expect verdict_on([(:washed_out, 200), (:blacked_out, 300)]) == :retake(:uncover_face)
   expect verdict_on([(:blacked_out, 200), (:shadow, 300)]) == :retake(:uncover_face)
-  expect verdict_on([(:shadow, 60), (:eye_glare, 900)]) == :retake(:sit_forward)
+  expect verdict_on([(:washed_out, 200), (:eye_glare, 900)]) == :retake(:sit_back)
+  expect verdict_on([(:shadow, 60), (:eye_glare, 900)]) == :retake(:tilt_glasses)
   expect verdict_on([(:eye_glare, 30), (:face_glare, 90)]) == :retake(:tilt_glasses)
+  expect verdict_on([(:shadow, 700), (:face_glare, 30)]) == :retake(:blot_skin)
 }
 
 test "a customer isn't sent back and forth" {

@@ -62,9 +62,9 @@ test "a strong lamp fails only the skin that it washes out" {
 
 test "following the instructions one at a time leads to a pass" {
   steps: List<(Mishap, Instruction)> = [
-    (:close_to_wall, :sit_forward),
     (:glasses_glare, :tilt_glasses),
     (:shiny_forehead, :blot_skin),
+    (:close_to_wall, :sit_forward),
   ]
 
   var shot = small_shot(skin_tones[5], steps.map(step => step.0))
