@@ -1,0 +1,34 @@
+// Makes every call that an importer can, with any arguments. The package's own `must not panic`
+// lets a function assume its `require`, so it takes a caller to prove that none has one to break.
+// Keep numbers as plain Ints here, and test none of them before a call.
+
+must not panic
+
+import retake {
+  Allowances, Counts, Fault, Guide, GuideError, Instruction, Limits, NothingToCheck, Photo,
+  PhotoError,
+}
+
+pub fn take_a_shot(width: Int, height: Int, rgb: [u8], guide: Guide, limits: Limits) {
+  _ = retake.advise(Photo.new(width, height, rgb), guide, limits)
+}
+
+pub fn read_a_row(photo: Photo, y: Int) { _ = Photo.row(photo, y) }
+
+pub fn look_up(fault: Fault, counts: Counts, allowances: Allowances) {
+  _ = retake.mark_color(fault)
+  _ = Fault.bit(fault)
+  _ = Counts.get(counts, fault)
+  _ = Allowances.get(allowances, fault)
+}
+
+pub fn put_in_words(
+  instruction: Instruction,
+  photo: PhotoError,
+  guide: GuideError,
+  check: NothingToCheck,
+) {
+  _ = Instruction.vietnamese(instruction)
+  _ = Instruction.english(instruction)
+  _ = "{photo} {guide} {check}"
+}
