@@ -27,6 +27,7 @@
 5. If my photo fails, I get one instruction. It's about a check that really failed, and it never
    tells me to move in a way that makes another failed check worse, glare included.
 6. A check is off only if the operator turned it off. A bad number never does that.
+7. No call of the package panics.
 
 ## Other rules
 - The lenses' radii are 40% and 30% of the distance across between the eyes. They stay upright when

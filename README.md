@@ -147,8 +147,11 @@ Proved of `advise`, for every photo, guide and set of limits:
 - **A valid call gets a report.** A call fails only for a bad guide, with `GuideError`, or for a
   check that's on and has no pixels, with `NothingToCheck`. `Photo.new` accepts every picture whose
   sides are from 1 to 65,535 and whose bytes match them.
-- **`advise` never panics,** and always ends. Some indexes and sums are still tested at run time,
-  but it's proved that those tests can't fail.
+- **It always ends.**
+
+**No call panics.** That's proved for everything that an importer can call, with any arguments
+(test/importer.stet). Some indexes and sums are still tested at run time, but it's proved that those
+tests can't fail.
 
 Where the proofs stop:
 - They're about the source. They trust the compiler's vector code, Stet's standard library, and that

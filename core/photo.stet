@@ -38,9 +38,3 @@ pub fn Photo.new(width: Int, height: Int, rgb: [u8]) -> Photo fails PhotoError {
   if rgb.size != expected { fail :wrong_byte_count(expected, rgb.size) }
   Photo { width, height, rgb }
 }
-
-pub fn Photo.row(self, y: Int) -> [u8] {
-  require 0 <= y < @height
-
-  @rgb[3 * @width * y..3 * @width * (y + 1)]
-}

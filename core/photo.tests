@@ -1,9 +1,3 @@
-test "a photo's rows run from the top down" {
-  rgb: List<u8> = [1, 2, 3, 4, 5, 6]
-  expect Photo.new(1, 2, rgb).row(1) == [4, 5, 6]
-  expect Photo.new(2, 1, rgb).row(0) == rgb
-}
-
 test "a size that no picture has is refused" {
   side = each(0, -1, 65_536, Int.max_value(), Int.min_value())
   expect Photo.new(side, 1, []) fails :bad_size

@@ -13,8 +13,6 @@ pub fn take_a_shot(width: Int, height: Int, rgb: [u8], guide: Guide, limits: Lim
   _ = retake.advise(Photo.new(width, height, rgb), guide, limits)
 }
 
-pub fn read_a_row(photo: Photo, y: Int) { _ = Photo.row(photo, y) }
-
 pub fn look_up(fault: Fault, counts: Counts, allowances: Allowances) {
   _ = retake.mark_color(fault)
   _ = Fault.bit(fault)

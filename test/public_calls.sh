@@ -12,6 +12,7 @@ for call in $calls; do
   status=1
 done
 
+# A photo's rows aren't offered, since a caller could ask for one that it doesn't have.
 cat > tmp/any_row.stet <<'END'
 import retake
 
