@@ -1,21 +1,11 @@
 # Notes
 
 ## Open questions
-- **Are the default limits right for the booth's camera?** SPEC.md gives no numbers and no sample
-  photos, so the defaults are estimates. The operator should tune them on real shots.
-- **Should hidden eyes fail?** The eyes are tested only for white glare, since pupils and frames may
-  be black. So sunglasses pass, as does a green or blue reflection from a coated lens. Catching them
-  takes new checks, and real shots to keep those fair to dark skin.
-- **Should a shadow close to the head fail?** One within the hair margin or below the chin passes,
-  since it can't be told from hair or clothing. That would take the person's outline from the booth.
-- **Is the wall always white or gray?** It's taken to be, as for a Vietnamese passport. A blue
-  backdrop counts as a color cast, so a booth that uses one has to turn that check off. A wall
-  that's overexposed to pure white shows no cast, whatever the tint of the face.
 - **Does "face the lamp" break rule 5?** The instruction for `blacked_out` comes before those for
-  `washed_out` and glare, and turning to the lamp lights more of the face. For a drawn customer who's
-  turned away and too close, `washed_out` then goes from 23% of the face to 44%, and they're next
-  told to sit back. Sitting back first would black out more of the face, so rule 5 is taken to be
-  about where to sit. The alternative is to call staff when `blacked_out` fails with one of those.
+  `washed_out` and glare, and turning to the lamp lights more of the face. For a drawn customer
+  who's turned away and too close, `washed_out` then goes from 23% of the face to 44%, and they're
+  next told to sit back. Sitting back first would black out more of the face, so the order is kept.
+  The alternative is to call staff when `blacked_out` fails with `washed_out` or glare.
 
 ## Rules that must always hold
 1. My photograph is never altered. The marks go on a copy.

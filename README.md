@@ -61,8 +61,8 @@ The demo draws a customer with each mishap, prints the advice, and saves the pre
 ## The checks
 A check fails when its fault covers more of its region than its allowance. `Limits.levels` sets the
 levels. `Limits.allowances` sets each allowance to `:up_to(n)`, in tenths of a percent, or to `:off`,
-which is the only way to turn a check off.
-The defaults below have only been tried on drawn pictures, so tune them on the booth's own shots.
+which is the only way to turn a check off. The defaults below are estimates that have only been tried
+on drawn pictures, so tune them on the booth's own shots.
 
 | Fault | Region | A pixel has it when | Allowance | Mark | Instruction |
 |-|-|-|-|-|-|
@@ -96,8 +96,12 @@ lighter skin may pass where dark skin fails:
   first. The darkest Monk tone fails at about a fifth of its usual values, or 38% at the strictest
   level. A face that's dim but still has color passes, and so does a shadow on it.
 
+The wall has to be white or gray. A colored backdrop counts as a color cast, and so does a tinted
+shadow over more than a quarter of the wall, so both call staff.
+
 A pass means only that these checks succeeded. They don't notice sunglasses, a colored reflection in
-a lens, a shadow within the hair margin, or an empty seat. NOTES.md has the open questions on those.
+a lens, a shadow within the hair margin or below the chin, a tinted face before a pure white wall,
+or an empty seat.
 
 ## Speed
 One pass copies the photo and tests each pixel's region and color, 64 pixels at a time, on up to 12
@@ -116,8 +120,9 @@ from a day of 1,000 drawn shots, about half of which fail.
 
     stet build bench/day.stet -o tmp/day && tmp/day > tmp/answers.txt
 
-Besides the preview, a call needs one byte for every 64 pixels. `STET_CORES` limits the cores that it
-uses, and inside a server's request it uses only one. The answers are the same on any number.
+Each call makes a new, full-size preview, and needs one more byte for every 64 pixels. `STET_CORES`
+limits the cores that it uses, and inside a server's request it uses only one. The answers are the
+same on any number.
 
 bench/main.stet times single shots beside the plain version, which takes over 100 times as long.
 
@@ -157,6 +162,8 @@ Where the proofs stop:
 - They're about the source. They trust the compiler's vector code, Stet's standard library, and that
   a parallel loop gives a plain loop's result. They don't cover running out of memory.
 - They take the guide's word for where the person is. Skin past the hair margin is judged as wall.
+- They cover sitting back and sitting forward, but not turning. A customer whose face is too dark is
+  told to face the lamp, which may add to `washed_out` or glare.
 - They don't show that the levels suit a camera, or that real skin stays above 15 in its light.
 - They start from the `Limits` that the caller built. A number that wasn't tested, as "Using it"
   shows, and is out of its type's range panics in the caller's own code.
@@ -167,5 +174,7 @@ Only tested:
   the default limits on up to 24 megapixels (test/optimized.sh).
 - A drawn customer passes in each of the ten Monk skin tones, and each mishap brings its
   instruction. One who fails `shadow` by being outside the guide is asked into it first.
+- No setting accepts `none` or the result of `of` (test/bad_settings.sh), and test/importer.stet
+  leaves out no public call (test/public_calls.sh).
 - The instructions' words, the default limits, and which case of `GuideError` or `PhotoError` is
   given.
