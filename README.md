@@ -152,7 +152,7 @@ Proved of `advise`, for every photo, guide and set of limits:
 - **A valid call gets a report.** A call fails only for a bad guide, with `GuideError`, or for a
   check that's on and has no pixels, with `NothingToCheck`. `Photo.new` accepts every picture whose
   sides are from 1 to 65,535 and whose bytes match them.
-- **It always ends.**
+- **A call always ends.**
 
 **No call panics.** That's proved for everything that an importer can call, with any arguments
 (test/importer.stet). Some indexes and sums are still tested at run time, but it's proved that those
@@ -173,7 +173,8 @@ Only tested:
   tried under generated limits and guides on one core and on several (test/any_limits.sh), and under
   the default limits on up to 24 megapixels (test/optimized.sh).
 - A drawn customer passes in each of the ten Monk skin tones, and each mishap brings its
-  instruction. One who fails `shadow` by being outside the guide is asked into it first.
+  instruction. One whose only failed check is `shadow`, from being outside the guide, is asked into
+  it first.
 - No setting accepts `none` or the result of `of` (test/bad_settings.sh), and test/importer.stet
   leaves out no public call (test/public_calls.sh).
 - The instructions' words, the default limits, and which case of `GuideError` or `PhotoError` is
