@@ -141,6 +141,14 @@ pub proof fn only_near_black_is_too_dark(photo: Photo, guide: Guide, limits: Lim
 
   scene = rules.scene(photo, guide, limits.hair_margin, limits.levels)
   counting.fewer_faults_count_less(scene, near_black, :blacked_out)
+
+  // Saying that no allowance is below 5% keeps the proof quick.
+  if advise(photo, guide, limits) returns report and report.failed.has(:blacked_out) {
+    tally = report.counts.get(:blacked_out)
+    if limits.allowances.blacked_out is :up_to(share) {
+      prove tally.tested * share >= tally.tested * 50
+    }
+  }
 }
 
 // Sitting back takes a customer farther from the lamp, and sitting forward brings them nearer. That
