@@ -111,8 +111,8 @@ pub proof fn only_the_wall_must_be_light(
       and (before.verdict != :pass or after.verdict == :pass)
   }
 
-  light = rules.scene(lighter, guide, limits.hair_margin, limits.levels)
-  dark = rules.scene(darker, guide, limits.hair_margin, limits.levels)
+  light = rules.scene(lighter, guide, limits.hair_margin, limits.levels, none)
+  dark = rules.scene(darker, guide, limits.hair_margin, limits.levels, none)
   prove every fault: Fault { counting.has_no_more(dark, light, fault) } by {
     counting.fewer_faults_count_less(dark, light, fault)
   }
@@ -133,13 +133,13 @@ pub proof fn the_person_is_never_wall(x: Int, y: Int, guide: Guide, margin: Hair
 
 // Whatever the operator sets, a face is too dark only if over 5% of it has no channel above 15.
 pub proof fn only_near_black_is_too_dark(photo: Photo, guide: Guide, limits: Limits) {
-  spec near_black = rules.scene(photo, guide, limits.hair_margin, Levels { blacked_out: 15 })
+  spec near_black = rules.scene(photo, guide, limits.hair_margin, Levels { blacked_out: 15 }, none)
   spec pixels = near_black.size()
   claim if advise(photo, guide, limits) returns report and report.failed.has(:blacked_out) {
     near_black.faulty(:blacked_out, pixels) * 20 > near_black.tested(:blacked_out, pixels)
   }
 
-  scene = rules.scene(photo, guide, limits.hair_margin, limits.levels)
+  scene = rules.scene(photo, guide, limits.hair_margin, limits.levels, none)
   counting.fewer_faults_count_less(scene, near_black, :blacked_out)
 
   // Saying that no allowance is below 5% keeps the proof quick.
@@ -175,8 +175,8 @@ pub proof fn moving_worsens_no_failed_check(near: Photo, far: Photo, guide: Guid
     }
   }
 
-  bright = rules.scene(near, guide, limits.hair_margin, limits.levels)
-  dim = rules.scene(far, guide, limits.hair_margin, limits.levels)
+  bright = rules.scene(near, guide, limits.hair_margin, limits.levels, none)
+  dim = rules.scene(far, guide, limits.hair_margin, limits.levels, none)
   counting.fewer_faults_count_less(dim, bright, :eye_glare)
   counting.fewer_faults_count_less(dim, bright, :face_glare)
   counting.fewer_faults_count_less(dim, bright, :washed_out)

@@ -11,18 +11,20 @@ must not panic
 
 import ./core/advice
 import ./core/bands { Bands }
-import ./core/faults
-import ./core/layout
+import ./core/empty_booth
+import ./core/faults { Comparison, Criteria }
+import ./core/layout { Layout }
 import ./core/photo as photos
 import ./core/preview
-import ./core/rules
-import ./core/scan
+import ./core/rules { Scene }
+import ./core/scan { Scan }
 
 // What the booth supplies.
 pub type Photo = photos.Photo
 pub type Side = photos.Side
 pub type Guide = layout.Guide
 pub type Point = layout.Point
+pub type EmptyBooth = empty_booth.EmptyBooth
 
 // What the operator sets.
 pub type Levels = faults.Levels
@@ -32,6 +34,7 @@ pub type Allowance<Share> = advice.Allowance<Share>
 pub type PerMille = advice.PerMille
 pub type BlackAllowance = advice.BlackAllowance
 pub type HairMargin = layout.HairMargin
+pub type Percent = faults.Percent
 
 // What comes back.
 pub type Verdict = advice.Verdict
@@ -44,6 +47,7 @@ pub type Color = faults.Color
 // The ways in which a call can fail. None of them is the customer's doing.
 pub type PhotoError = photos.PhotoError
 pub type GuideError = layout.GuideError
+pub type EmptyBoothError = empty_booth.EmptyBoothError
 pub type NothingToCheck = advice.NothingToCheck
 
 pub data Limits {
@@ -62,7 +66,7 @@ pub data Report {
 // Checks a shot against the operator's limits.
 pub fn advise(photo: Photo, guide: Guide, limits: Limits) -> Report
     fails GuideError | NothingToCheck {
-  spec scene = rules.scene(photo, guide, limits.hair_margin, limits.levels)
+  spec scene = rules.scene(photo, guide, limits.hair_margin, limits.levels, none)
 
   claim never panics
   claim terminates
@@ -70,49 +74,76 @@ pub fn advise(photo: Photo, guide: Guide, limits: Limits) -> Report
   // A call fails only for a bad guide, or for a check that's on and has no pixels to test.
   claim (fails GuideError(_)) == not rules.is_valid(guide, photo.width, photo.height)
   claim succeeds
-    == (rules.is_valid(guide, photo.width, photo.height) and every fault: Fault {
-      not advice.is_on(fault, limits.allowances) or scene.tested(fault, scene.size()) > 0
-    })
+    == (rules.is_valid(guide, photo.width, photo.height)
+      and every fault: Fault { not lacks_pixels(fault, scene, limits.allowances) })
 
-  claim if fails NothingToCheck(e) {
-    advice.is_on(e.fault, limits.allowances) and scene.tested(e.fault, scene.size()) == 0
-  }
-
-  // The counts and the preview are right for every pixel.
-  claim if succeeds { scene.has_counts(result.counts, scene.size()) }
-  claim if succeeds { scene.has_preview(result.preview, result.failed) }
+  claim if fails NothingToCheck(e) { lacks_pixels(e.fault, scene, limits.allowances) }
+  claim if succeeds { is_right(result, scene, limits.allowances) }
   claim if succeeds and result.verdict == :pass { result.preview == photo.rgb }
 
-  // The verdict follows from those counts.
-  claim if succeeds {
-    (result.verdict == :pass)
-      == every fault: Fault { advice.is_satisfied(fault, result.counts, limits.allowances) }
+  regions = Layout.new(photo.width, photo.height, guide, limits.hair_margin)
+  criteria = Criteria { levels: limits.levels }
+  scanned = scan.scan_photo(photo, [], Bands.new(photo), regions, criteria)
+  report_on(photo, [], scanned, regions, criteria, limits.allowances)
+}
+
+// Checks a shot against the operator's limits, and against a picture of the same booth when it's
+// empty. This is a call of its own so that `advise` can't fail with an `EmptyBoothError`.
+pub fn advise_against(photo: Photo, empty: EmptyBooth, guide: Guide, limits: Limits) -> Report
+    fails GuideError | EmptyBoothError | NothingToCheck {
+  spec scene = rules.scene(photo, guide, limits.hair_margin, limits.levels, empty)
+  spec is_guide_valid = rules.is_valid(guide, photo.width, photo.height)
+  spec is_same_size = empty.photo.width == photo.width and empty.photo.height == photo.height
+
+  claim never panics
+  claim terminates
+
+  // A call fails for a bad guide, or else a bad empty picture, or else a check with no pixels.
+  claim (fails GuideError(_)) == not is_guide_valid
+  claim (fails EmptyBoothError(_)) == (is_guide_valid and not is_same_size)
+  claim succeeds
+    == (is_guide_valid
+      and is_same_size
+      and every fault: Fault { not lacks_pixels(fault, scene, limits.allowances) })
+
+  claim if fails NothingToCheck(e) { lacks_pixels(e.fault, scene, limits.allowances) }
+  claim if succeeds { is_right(result, scene, limits.allowances) }
+  claim if succeeds and result.verdict == :pass { result.preview == photo.rgb }
+
+  regions = Layout.new(photo.width, photo.height, guide, limits.hair_margin)
+  if empty.photo.width != photo.width or empty.photo.height != photo.height {
+    fail EmptyBoothError.different_size
   }
 
-  claim if succeeds {
-    every fault: Fault {
-      result.failed.has(fault) == not advice.is_satisfied(fault, result.counts, limits.allowances)
-    }
-  }
+  comparison = Comparison { shadow_percent: empty.shadow_percent }
+  criteria = Criteria { levels: limits.levels, comparison }
+  scanned = scan.scan_photo(photo, empty.photo.rgb, Bands.new(photo), regions, criteria)
+  report_on(photo, empty.photo.rgb, scanned, regions, criteria, limits.allowances)
+}
 
-  claim if succeeds { rules.is_in_order(result.failed) }
-  claim if succeeds and result.verdict is :retake(instruction) {
-    advice.is_helpful(instruction, result.counts, limits.allowances)
-      and advice.comes_first(instruction, result.counts, limits.allowances)
-  }
+fn report_on(
+  photo: Photo,
+  empty: [u8],
+  take scanned: Scan,
+  regions: Layout,
+  criteria: Criteria,
+  allowances: Allowances,
+) -> Report fails NothingToCheck {
+  spec view = rules.View { rgb: photo.rgb, empty, criteria }
+  spec scene = Scene { regions: regions.all_regions(), view }
+  proved require regions.width == photo.width, regions.height == photo.height
+  proved require scan.fits(empty, photo.rgb), scanned.is_of(scene)
+  proved require scene.has_counts(scanned.counts, scene.size())
+  claim fails == any fault: Fault { lacks_pixels(fault, scene, allowances) }
+  claim if fails NothingToCheck(e) { lacks_pixels(e.fault, scene, allowances) }
+  claim if succeeds { is_right(result, scene, allowances) }
+  claim if succeeds and result.verdict == :pass { result.preview == photo.rgb }
 
-  regions = layout.Layout.new(photo.width, photo.height, guide, limits.hair_margin)
-  bands = Bands.new(photo)
-  scanned = scan.scan_photo(photo, bands, regions, limits.levels)
   counts = scanned.counts
-  verdict = advice.decide(counts, limits.allowances)
-  failed = Fault.all.filter(fault => advice.has_failed(fault, counts, limits.allowances))
-  Report {
-    verdict,
-    failed,
-    counts,
-    preview: preview.marked_copy(photo, scanned, bands, regions, limits.levels, failed),
-  }
+  verdict = advice.decide(counts, allowances)
+  failed = Fault.all.filter(fault => advice.has_failed(fault, counts, allowances))
+  marked = preview.marked_copy(photo, empty, scanned, Bands.new(photo), regions, criteria, failed)
+  Report { verdict, failed, counts, preview: marked }
 }
 
 // Returns the color that marks a fault in the preview, for a legend beside it.
@@ -120,4 +151,30 @@ pub fn mark_color(fault: Fault) -> Color {
   claim result == rules.mark_of(fault)
 
   preview.mark_color(fault)
+}
+
+// The rest of this file is for the claims.
+
+// The check is on, and has no pixels to test.
+spec fn lacks_pixels(fault: Fault, scene: Scene, allowances: Allowances) -> Bool {
+  advice.is_on(fault, allowances) and scene.tested(fault, scene.size()) == 0
+}
+
+// The counts and the preview are right for every pixel, and the verdict follows from those counts.
+spec fn is_right(report: Report, scene: Scene, allowances: Allowances) -> Bool {
+  Report { verdict, failed, counts, preview: marked } = report
+  scene.has_counts(counts, scene.size())
+    and scene.has_preview(marked, failed)
+    and (verdict == :pass)
+      == (every fault: Fault { advice.is_satisfied(fault, counts, allowances) })
+    and (every fault: Fault {
+      failed.has(fault) == not advice.is_satisfied(fault, counts, allowances)
+    })
+    and rules.is_in_order(failed)
+    and if verdict is :retake(instruction) {
+      advice.is_helpful(instruction, counts, allowances)
+        and advice.comes_first(instruction, counts, allowances)
+    } else {
+      true
+    }
 }

@@ -2,7 +2,7 @@
 // no regard for where its rows end, so that every block fills three cache lines.
 
 import masks
-import ./faults { Color, Fault, Levels, each_fault_of, looks_faulty }
+import ./faults { Color, Criteria, Fault, each_fault_of, looks_faulty }
 import ./layout { Region, Span }
 import ./rules { byte_at, color_at }
 
@@ -40,7 +40,7 @@ pub fn Blocks.new(rgb: [u8]) -> Blocks {
 
 pub inline fn Blocks.get(self, index: BlockIndex) -> [u8] {
   claim result.size == block_bytes
-  claim if index * block_bytes < @rgb.size {
+  claim if index * block_bytes < @rgb.size or @rgb.is_empty() {
     every k in 0..block_bytes { result[k] == byte_at(@rgb, index * block_bytes + k) }
   }
 
@@ -71,6 +71,19 @@ pub inline fn Blocks.copy_to(self, index: BlockIndex, edit target: [u8]) {
   for line in 0..3 {
     for k in 0..line_bytes { copied[line * line_bytes + k] = lines[line][k] }
   }
+}
+
+// Returns a block of the empty picture, and asks for a later one. With no comparison, nothing uses
+// the result, so this is compiled away.
+pub inline fn Blocks.behind(self, index: BlockIndex, criteria: Criteria) -> Planes {
+  proved require index * block_bytes < @rgb.size or @rgb.is_empty()
+  claim every k in 0..block_pixels { result.color(k) == color_at(@rgb, index * block_pixels + k) }
+
+  if criteria.comparison is not none {
+    prefetch_block(@rgb, index * block_bytes + prefetch_distance)
+  }
+
+  Planes.new(@get(index))
 }
 
 // Asks for a block's worth of bytes to be brought into the cache. They may be past the end.
@@ -130,23 +143,31 @@ pub inline fn Planes.color(self, lane: masks.Lane64) -> Color {
   Color { red: @red[lane], green: @green[lane], blue: @blue[lane] }
 }
 
-// Returns those of `lanes` whose color has the fault.
-pub inline fn Planes.faulty(self, lanes: Lanes, fault: Fault, levels: Levels) -> Lanes {
+// Returns those of `lanes` whose color has the fault. `behind` is the empty picture's block.
+pub inline fn Planes.faulty(
+  self,
+  behind: Planes,
+  lanes: Lanes,
+  fault: Fault,
+  criteria: Criteria,
+) -> Lanes {
   claim every k in 0..block_pixels {
-    has_bit(result, k) == (has_bit(lanes, k) and rules.shows(@color(k), fault, levels))
+    has_bit(result, k)
+      == (has_bit(lanes, k) and rules.shows(@color(k), behind.color(k), fault, criteria))
   }
 
-  masks.bitmask_x64(k => looks_faulty(@color(k), fault, levels)) & lanes
+  masks.bitmask_x64(k => looks_faulty(@color(k), behind.color(k), fault, criteria)) & lanes
 }
 
 // Passes `visit` each of the region's faults in order, with those of `lanes` that have it. If the
 // region is a literal, the other regions' tests are compiled away.
 pub inline fn Planes.each_fault(
   self,
+  behind: Planes,
   lanes: Lanes,
   region: Region,
-  levels: Levels,
+  criteria: Criteria,
   visit: fn(Fault, Lanes),
 ) {
-  each_fault_of(region, fault => visit(fault, @faulty(lanes, fault, levels)))
+  each_fault_of(region, fault => visit(fault, @faulty(behind, lanes, fault, criteria)))
 }

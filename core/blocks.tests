@@ -1,6 +1,6 @@
 import ../test/plain
 import ./photo { Photo }
-import ./samples { any_pixels }
+import ./samples { any_empty_pixels, any_pixels }
 
 fn has_lane(lanes: Lanes, lane: Int) -> Bool { ((lanes >> lane) & 1) == 1 }
 
@@ -25,17 +25,20 @@ test "each of a span's pixels is visited once, and no others" (start: u8, more: 
   expect visited == List.filled_by(Int(more) + 1, i => start + i)
 }
 
-test "each lane has the plain version's faults" (lanes: Lanes, region: Region, levels: Levels) {
-  block = any_pixels(64, 1, levels)
+test "each lane has the plain version's faults" (lanes: Lanes, region: Region, criteria: Criteria) {
+  block = any_pixels(64, 1, criteria.levels)
+  empty = any_empty_pixels(block)
   var found: [Lanes; 6] = [0; 6]
-  Planes.new(block)
-    .each_fault(lanes, region, levels, (fault, faulty) => { found[Int(fault)] = faulty })
+  Planes.new(block).each_fault(Planes.new(empty), lanes, region, criteria, (fault, faulty) => {
+    found[Int(fault)] = faulty
+  })
 
   for lane in 0..64 {
     color = plain.color_at(Photo.new(64, 1, block), lane, 0)
+    behind = plain.color_at(Photo.new(64, 1, empty), lane, 0)
     for fault in Fault.all {
       expect has_lane(found[Int(fault)], lane)
-        == (has_lane(lanes, lane) and plain.is_faulty(color, region, fault, levels))
+        == (has_lane(lanes, lane) and plain.is_faulty(color, behind, region, fault, criteria))
     }
   }
 }

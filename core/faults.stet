@@ -1,4 +1,5 @@
-// Says what can be wrong with one pixel, given its region and its color.
+// Says what can be wrong with one pixel, given its region and its color, and its color in the
+// empty booth's picture if there is one.
 
 import ./layout { Region }
 import ./rules
@@ -20,12 +21,29 @@ pub data Levels {
   face_glare: u8 = 240,         // All three channels are at least this.
   washed_out: u8 = 254,         // Some channel is at least this.
   blacked_out: BlackLevel = 8,  // All three channels are at most this.
-  shadow: u8 = 190,             // All three channels are below this.
+  shadow: u8 = 190,             // All three channels are below this, if there's no empty picture.
   color_cast: u8 = 20,          // Two channels differ by more than this.
 }
 
-// The wall alone is judged by its brightness and tint, since it should be white and a person may be
-// any color.
+pub type Percent = Int where 0 <= it <= 100
+
+// The levels for comparing a shot with an empty picture, as `EmptyBooth` describes them.
+pub data Comparison { shadow_percent: Percent }
+
+// What a pixel is judged by. There's a comparison only if there's an empty picture.
+pub data Criteria { levels: Levels = Levels {}, comparison: Comparison? = none }
+
+// Passes `visit` the criteria, with a literal for whether they have a comparison. That way a shot
+// with no empty picture gets its own machine code, which doesn't read one.
+pub inline fn Criteria.specialize(self, visit: fn(Criteria)) {
+  match @comparison {
+    some(comparison) => visit(Criteria { levels: @levels, comparison })
+    none => visit(Criteria { levels: @levels, comparison: none })
+  }
+}
+
+// The wall alone is judged by its brightness and tint, since it should be white or as it was when
+// the booth was empty, and a person may be any color.
 pub table region_of(fault: Fault) -> Region {
   :eye_glare                                 => :eyes
   :face_glare or :washed_out or :blacked_out => :face
@@ -57,33 +75,62 @@ pub inline fn each_fault_of(region: Region, visit: fn(Fault)) {
   if region_of(:color_cast) == region { visit(:color_cast) }
 }
 
-// Whether a pixel of this color has `fault`, if it's in that fault's region. This runs in each lane
-// of a vector, so it works on bytes alone.
-pub inline fn looks_faulty(color: Color, fault: Fault, levels: Levels) -> Bool {
-  claim result == rules.shows(color, fault, levels)
+// Whether a pixel of this color has `fault`, if it's in that fault's region. `behind` is its color
+// in the empty picture, and is ignored if there's no comparison. This runs in each lane of a
+// vector, so it works on bytes, and on 16 bits where it has to multiply.
+pub inline fn looks_faulty(color: Color, behind: Color, fault: Fault, criteria: Criteria) -> Bool {
+  claim result == rules.shows(color, behind, fault, criteria)
 
+  Criteria { levels, comparison } = criteria
   dimmest = min(color.red, min(color.green, color.blue))
-  brightest = max(color.red, max(color.green, color.blue))
+  brightest = brightest_of(color)
   match fault {
     :eye_glare => dimmest >= levels.eye_glare
     :face_glare => dimmest >= levels.face_glare
     :washed_out => brightest >= levels.washed_out
     :blacked_out => brightest <= levels.blacked_out
-    :shadow => brightest < levels.shadow
-    :color_cast => brightest - dimmest > levels.color_cast
+    :shadow => match comparison {
+      some(against) => is_shaded(color, behind, against.shadow_percent)
+      none => brightest < levels.shadow
+    }
+    :color_cast => match comparison {
+      some(_) => is_tinted(color, behind, levels.color_cast)
+      none => brightest - dimmest > levels.color_cast
+    }
   }
 }
+
+inline fn is_shaded(color: Color, behind: Color, percent: Percent) -> Bool {
+  u16(brightest_of(color)) * 100 < u16(brightest_of(behind)) * u16(percent)
+}
+
+// Scaling `behind` to the color's brightness would divide by its brightest channel. Everything is
+// multiplied by that instead, so nothing is rounded, and a black `behind` gives no tint.
+inline fn is_tinted(color: Color, behind: Color, level: u8) -> Bool {
+  (bright, bright_behind) = (u16(brightest_of(color)), u16(brightest_of(behind)))
+  red = distance(u16(color.red) * bright_behind, u16(behind.red) * bright)
+  green = distance(u16(color.green) * bright_behind, u16(behind.green) * bright)
+  blue = distance(u16(color.blue) * bright_behind, u16(behind.blue) * bright)
+  max(red, max(green, blue)) > u16(level) * bright_behind
+}
+
+inline fn brightest_of(color: Color) -> u8 { max(color.red, max(color.green, color.blue)) }
+
+inline fn distance(a: u16, b: u16) -> u16 { max(a, b) - min(a, b) }
 
 // Darkening a pixel of the eyes or the face gives it no new fault, unless it becomes nearly black.
 pub proof fn darker_skin_adds_no_fault(
   lighter: Color,
   darker: Color,
-  levels: Levels,
+  behind: Color,
+  criteria: Criteria,
   fault: Fault,
 ) {
   require region_of(fault) != :wall
   require darker.red <= lighter.red, darker.green <= lighter.green, darker.blue <= lighter.blue
   require darker.red > 15 or darker.green > 15 or darker.blue > 15
 
-  claim if looks_faulty(darker, fault, levels) { looks_faulty(lighter, fault, levels) }
+  claim if looks_faulty(darker, behind, fault, criteria) {
+    looks_faulty(lighter, behind, fault, criteria)
+  }
 }

@@ -1,11 +1,24 @@
 import ../test/plain
 
-fn is_faulty(color: Color, region: Region, fault: Fault, levels: Levels) -> Bool {
-  region_of(fault) == region and looks_faulty(color, fault, levels)
+const black = Color { red: 0, green: 0, blue: 0 }
+const blue_backdrop = Color { red: 70, green: 130, blue: 215 }
+const compared = Criteria { comparison: Comparison { shadow_percent: 80 } }
+
+fn is_faulty(
+  color: Color,
+  behind: Color,
+  region: Region,
+  fault: Fault,
+  criteria: Criteria,
+) -> Bool {
+  region_of(fault) == region and looks_faulty(color, behind, fault, criteria)
 }
 
-fn faults_of(region: Region, red: u8, green: u8, blue: u8) -> List<Fault> {
-  Fault.all.filter(fault => is_faulty(Color { red, green, blue }, region, fault, Levels {}))
+// There's an empty picture only if `behind` is given.
+fn faults_of(region: Region, red: u8, green: u8, blue: u8, behind: Color? = none) -> List<Fault> {
+  color = Color { red, green, blue }
+  criteria = if behind is none { Criteria {} } else { compared }
+  Fault.all.filter(fault => is_faulty(color, behind else black, region, fault, criteria))
 }
 
 test "glare is white, so skin that's only bright isn't glare" {
@@ -34,8 +47,33 @@ test "the wall has to be bright and neutral" {
   expect faults_of(:wall, 150, 120, 90) == [:shadow, :color_cast]
 }
 
-test "a pixel has the plain version's faults" (color: Color, region: Region, levels: Levels) {
+test "against an empty picture, a plain shadow on blue is no cast" {
+  expect faults_of(:wall, 70, 130, 215, blue_backdrop) == []
+  expect faults_of(:wall, 14, 26, 43, blue_backdrop) == [:shadow]
+  expect faults_of(:wall, 0, 0, 0, blue_backdrop) == [:shadow]
+  expect faults_of(:wall, 220, 220, 220, blue_backdrop) == [:color_cast]
+}
+
+// Scaled to 214, the backdrop's red is 69.67, and scaled to 216 it's 70.33.
+test "the scaled empty pixel isn't rounded" {
+  expect faults_of(:wall, 89, 130, 214, blue_backdrop) == []
+  expect faults_of(:wall, 90, 130, 214, blue_backdrop) == [:color_cast]
+  expect faults_of(:wall, 51, 130, 216, blue_backdrop) == []
+  expect faults_of(:wall, 50, 130, 216, blue_backdrop) == [:color_cast]
+}
+
+test "a black pixel of the empty picture gives the wall no fault" (color: Color) {
+  expect faults_of(:wall, color.red, color.green, color.blue, black) == []
+}
+
+test "a pixel has the plain version's faults" (
+  color: Color,
+  behind: Color,
+  region: Region,
+  criteria: Criteria,
+) {
   for fault in Fault.all {
-    expect is_faulty(color, region, fault, levels) == plain.is_faulty(color, region, fault, levels)
+    expect is_faulty(color, behind, region, fault, criteria)
+      == plain.is_faulty(color, behind, region, fault, criteria)
   }
 }

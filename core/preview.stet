@@ -3,12 +3,12 @@
 import parallel
 import cpu/simd512
 import ./bands { Band, Bands, specialize }
-import ./blocks { Lanes, Planes, block_bytes, block_pixels, each_block, paint }
-import ./faults { Color, Fault, FaultSet, Levels, has_fault, set_of }
+import ./blocks { Blocks, Lanes, Planes, block_bytes, block_pixels, each_block, paint }
+import ./faults { Color, Criteria, Fault, FaultSet, has_fault, set_of }
 import ./layout { Layout, Region, Span, end_before, is_next_run }
 import ./photo { Photo, max_pixels }
-import ./rules { Scene, color_at, mark_of, region_tested_for, shows }
-import ./scan { Scan, are_faults_noted }
+import ./rules { Scene, View, color_at, mark_of, region_tested_for, shows }
+import ./scan { Scan, are_faults_noted, fits }
 
 part proofs/preview
 
@@ -26,15 +26,17 @@ pub table mark_color(fault: Fault) -> Color {
 // it has several, the one that comes last in `Fault` shows.
 pub fn marked_copy(
   photo: Photo,
+  empty: [u8],
   take scan: Scan,
   bands: Bands,
   layout: Layout,
-  levels: Levels,
+  criteria: Criteria,
   marked: [Fault],
 ) -> List<u8> {
-  spec scene = Scene { regions: layout.all_regions(), rgb: photo.rgb, levels }
+  spec view = View { rgb: photo.rgb, empty, criteria }
+  spec scene = Scene { regions: layout.all_regions(), view }
   proved require bands.are_for(photo), layout.width == photo.width, layout.height == photo.height
-  proved require scan.is_of(scene)
+  proved require scan.is_of(scene), fits(empty, photo.rgb)
   claim scene.has_preview(result, marked)
   claim if marked.is_empty() { result == photo.rgb }
 
@@ -52,23 +54,33 @@ pub fn marked_copy(
       spec part = Marking {
         scene: Scene {
           regions: bands.get(k).regions(layout),
-          rgb: rgb.chunk_up_to(k, bytes_each),
-          levels,
+          view: View {
+            rgb: rgb.chunk_up_to(k, bytes_each),
+            empty: bands.part_of_empty(k, empty),
+            criteria,
+          },
         },
         found: found.chunk_up_to(k, blocks_each),
         marked: faults,
       }
 
       spec size = part.scene.size()
-      prove every i in 0..size { color_at(part.scene.rgb, i) == color_at(before, start + i) }
+      prove every i in 0..size {
+        color_at(part.scene.view.rgb, i) == color_at(before, start + i)
+      }
+
+      prove every i in 0..size {
+        color_at(part.scene.view.empty, i) == color_at(empty, start + i)
+      }
 
       prove every i in 0..size { part.color(i) == marking.color(start + i) }
       mark_band(
         edit rgb.chunk_up_to(k, bytes_each),
+        Blocks.new(bands.part_of_empty(k, empty)),
         found.chunk_up_to(k, blocks_each),
         bands.get(k),
         layout,
-        levels,
+        criteria,
         faults,
       )
 
@@ -87,20 +99,17 @@ pub fn marked_copy(
 // Runs never overlap, so each one's pixels still have the photo's colors when they're tested.
 simd fn mark_band(
   edit rgb: [u8],
+  empty: Blocks,
   found: [FaultSet],
   band: Band,
   layout: Layout,
-  levels: Levels,
+  criteria: Criteria,
   marked: FaultSet,
 ) {
-  spec marking = Marking {
-    scene: Scene { regions: band.regions(layout), rgb: old rgb, levels },
-    found,
-    marked,
-  }
-
+  spec view = View { rgb: old rgb, empty: empty.rgb, criteria }
+  spec marking = Marking { scene: Scene { regions: band.regions(layout), view }, found, marked }
   require band.pixels.size() <= found.size * block_pixels, rgb.size == found.size * block_bytes
-  proved require band.is_in(layout)
+  proved require band.is_in(layout), empty.rgb.is_empty() or empty.rgb.size == 3 * band.size()
   claim marking.is_done_up_to(band.size(), rgb)
 
   simd512.enable()
@@ -115,10 +124,11 @@ simd fn mark_band(
       invariant marking.is_done_up_to(start, rgb)
 
       if run.pixels.size() == 0 { continue }
-      specialize(
-        run.region,
-        region => mark_run(edit rgb, found, run.pixels, region, levels, marked),
-      )
+      specialize(run.region, region => {
+        criteria.specialize(
+          known => mark_run(edit rgb, empty, found, run.pixels, region, known, marked)
+        )
+      })
     }
   }
 }
@@ -137,15 +147,18 @@ inline fn may_any_have(found: [FaultSet], pixels: Span, faults: FaultSet) -> Boo
 
 inline fn mark_run(
   edit rgb: [u8],
+  empty: Blocks,
   found: [FaultSet],
   pixels: Span,
   region: Region,
-  levels: Levels,
+  criteria: Criteria,
   marked: FaultSet,
 ) {
-  spec marking = RunMarking { rgb: old rgb, found, start: pixels.start, region, levels, marked }
+  spec view = View { rgb: old rgb, empty: empty.rgb, criteria }
+  spec marking = RunMarking { view, found, start: pixels.start, region, marked }
   require 0 <= pixels.start < pixels.end <= max_pixels
   require pixels.end <= found.size * block_pixels, rgb.size == found.size * block_bytes
+  proved require empty.rgb.is_empty() or 3 * pixels.end <= empty.rgb.size
   claim marking.is_done_up_to(pixels.end, rgb)
 
   each_block(pixels, (index, lanes) => {
@@ -153,36 +166,38 @@ inline fn mark_run(
     invariant marking.is_done_up_to(index * block_pixels, rgb)
 
     if (found[index] & marked) != 0 {
-      mark_block(edit rgb.chunk(index, block_bytes), lanes, region, levels, marked)
+      behind = empty.behind(index, criteria)
+      mark_block(edit rgb.chunk(index, block_bytes), behind, lanes, region, criteria, marked)
     }
   })
 }
 
 inline fn mark_block(
   edit block: [u8],
+  behind: Planes,
   lanes: Lanes,
   region: Region,
-  levels: Levels,
+  criteria: Criteria,
   marked: FaultSet,
 ) {
   require block.size == block_bytes
   claim every k in 0..block_pixels {
     color_at(block, k)
       == if has_bit(lanes, k) {
-        painted(color_at(old block, k), region, levels, marked)
+        painted(color_at(old block, k), behind.color(k), region, criteria, marked)
       } else {
         color_at(old block, k)
       }
   }
 
-  Planes.new(block).each_fault(lanes, region, levels, (fault, faulty) => {
+  Planes.new(block).each_fault(behind, lanes, region, criteria, (fault, faulty) => {
     spec before = block
     if has_fault(marked, fault) and faulty != 0 { paint(edit block, faulty, mark_color(fault)) }
     prove every k in 0..block_pixels {
       color_at(block, k)
         == if has_bit(lanes, k)
             and has_fault(marked, fault)
-            and shows(color_at(old block, k), fault, levels) {
+            and shows(color_at(old block, k), behind.color(k), fault, criteria) {
               mark_of(fault)
             } else {
               color_at(before, k)

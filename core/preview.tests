@@ -1,7 +1,11 @@
+import ./empty_booth { EmptyBooth }
+import ./faults { Comparison, Levels }
 import ./layout { HairMargin }
 import ./scan { scan_photo }
 import ../test/plain
-import ./samples { any_bands, any_guide, any_pixels, between, centered_guide }
+import ./samples {
+  any_bands, any_empty_pixels, any_guide, any_pixels, between, booth_of, centered_guide,
+}
 
 fn preview_of(
   photo: Photo,
@@ -9,8 +13,12 @@ fn preview_of(
   layout: Layout,
   levels: Levels,
   marked: [Fault],
+  empty: EmptyBooth? = none,
 ) -> List<u8> {
-  marked_copy(photo, scan_photo(photo, bands, layout, levels), bands, layout, levels, marked)
+  empty_rgb = empty?.photo.rgb else []
+  criteria = plain.criteria_of(levels, empty)
+  scan = scan_photo(photo, empty_rgb, bands, layout, criteria)
+  marked_copy(photo, empty_rgb, scan, bands, layout, criteria, marked)
 }
 
 test "the preview is the plain version's" (margin: HairMargin, levels: Levels) {
@@ -22,6 +30,23 @@ test "the preview is the plain version's" (margin: HairMargin, levels: Levels) {
   preview =
     preview_of(photo, any_bands(photo), Layout.new(width, height, guide, margin), levels, marked)
   expect preview == plain.preview(photo, guide, margin, levels, marked)
+}
+
+test "so is the preview against an empty picture" (
+  margin: HairMargin,
+  levels: Levels,
+  comparison: Comparison,
+) {
+  (width, height) = (between(3, 100), between(3, 24))
+  rgb = any_pixels(width, height, levels)
+  photo = Photo.new(width, height, rgb)
+  empty_rgb = any_empty_pixels(rgb)
+  empty = booth_of(Photo.new(width, height, empty_rgb), comparison)
+  guide = any_guide(width, height)
+  layout = Layout.new(width, height, guide, margin)
+  marked = Fault.all.filter(_ => between(0, 1) == 1)
+  expect preview_of(photo, any_bands(photo), layout, levels, marked, empty)
+    == plain.preview(photo, guide, margin, levels, marked, empty)
 }
 
 test "only the faults that were asked for are marked" {

@@ -1,7 +1,8 @@
 // States what the package should find, one pixel at a time, for the claims to use. It's never run,
 // and it calls none of the package's code, so that a slip there can't change the rules too.
 
-import ./faults { Color, Fault, Levels }
+import ./empty_booth { EmptyBooth }
+import ./faults { Color, Comparison, Criteria, Fault, Levels }
 import ./layout { Guide, Point, Region }
 import ./photo { Photo }
 import ./scan { Counts }
@@ -90,9 +91,11 @@ pub spec fn region_tested_for(fault: Fault) -> Region {
   }
 }
 
-// Whether a pixel of this color has `fault`, if it's tested for it.
-pub spec fn shows(color: Color, fault: Fault, levels: Levels) -> Bool {
+// Whether a pixel of this color has `fault`, if it's tested for it. `behind` is the same pixel of
+// the empty picture.
+pub spec fn shows(color: Color, behind: Color, fault: Fault, criteria: Criteria) -> Bool {
   opaque
+  levels = criteria.levels
   (red, green, blue) = (Int(color.red), Int(color.green), Int(color.blue))
   match fault {
     :eye_glare => red >= levels.eye_glare and green >= levels.eye_glare and blue >= levels.eye_glare
@@ -102,20 +105,61 @@ pub spec fn shows(color: Color, fault: Fault, levels: Levels) -> Bool {
       red >= levels.washed_out or green >= levels.washed_out or blue >= levels.washed_out
     :blacked_out =>
       red <= levels.blacked_out and green <= levels.blacked_out and blue <= levels.blacked_out
-    :shadow => red < levels.shadow and green < levels.shadow and blue < levels.shadow
-    :color_cast => differ(red, green, levels.color_cast)
-      or differ(red, blue, levels.color_cast)
-      or differ(green, blue, levels.color_cast)
+    :shadow => if criteria.comparison is some(comparison) {
+      brightest(color) * 100 < brightest(behind) * comparison.shadow_percent
+    } else {
+      red < levels.shadow and green < levels.shadow and blue < levels.shadow
+    }
+    :color_cast => if criteria.comparison is not none {
+      differs_when_scaled(color, behind, levels.color_cast)
+    } else {
+      differ(red, green, levels.color_cast)
+        or differ(red, blue, levels.color_cast)
+        or differ(green, blue, levels.color_cast)
+    }
   }
 }
 
 spec fn differ(a: Int, b: Int, most: Int) -> Bool { a - b > most or b - a > most }
 
-// All that decides which faults a picture's pixels have.
-pub spec data Scene { regions: List<Region?>, rgb: List<u8>, levels: Levels }
+spec fn brightest(color: Color) -> Int { max(max(color.red, color.green), color.blue) }
 
-pub spec fn scene(photo: Photo, guide: Guide, margin: Int, levels: Levels) -> Scene {
-  Scene { regions: regions(photo.width, photo.height, guide, margin), rgb: photo.rgb, levels }
+// Each channel of `behind` is scaled by `to / from`. Every term is multiplied by `from`, to keep
+// the numbers whole.
+spec fn differs_when_scaled(color: Color, behind: Color, most: Int) -> Bool {
+  (from, to) = (brightest(behind), brightest(color))
+  from > 0
+    and (differ(behind.red * to, color.red * from, most * from)
+      or differ(behind.green * to, color.green * from, most * from)
+      or differ(behind.blue * to, color.blue * from, most * from))
+}
+
+// All that decides which faults a picture's colors show, whatever their regions. With no empty
+// picture, `empty` has no bytes.
+pub spec data View { rgb: List<u8>, empty: List<u8>, criteria: Criteria }
+
+pub spec fn View.shows(self, pixel: Int, fault: Fault) -> Bool {
+  shows(color_at(@rgb, pixel), color_at(@empty, pixel), fault, @criteria)
+}
+
+// All that decides which faults a picture's pixels have.
+pub spec data Scene { regions: List<Region?>, view: View }
+
+pub spec fn scene(
+  photo: Photo,
+  guide: Guide,
+  margin: Int,
+  levels: Levels,
+  empty: EmptyBooth?,
+) -> Scene {
+  view = if empty is some(booth) {
+    comparison = Comparison { shadow_percent: booth.shadow_percent }
+    View { rgb: photo.rgb, empty: booth.photo.rgb, criteria: Criteria { levels, comparison } }
+  } else {
+    View { rgb: photo.rgb, empty: [], criteria: Criteria { levels, comparison: none } }
+  }
+
+  Scene { regions: regions(photo.width, photo.height, guide, margin), view }
 }
 
 pub spec fn Scene.size(self) -> Int { @regions.size }
@@ -125,7 +169,7 @@ pub spec fn Scene.is_tested(self, pixel: Int, fault: Fault) -> Bool {
 }
 
 pub spec fn Scene.is_faulty(self, pixel: Int, fault: Fault) -> Bool {
-  @is_tested(pixel, fault) and shows(color_at(@rgb, pixel), fault, @levels)
+  @is_tested(pixel, fault) and @view.shows(pixel, fault)
 }
 
 // How many of the first `pixels` pixels are tested for a fault.
@@ -176,7 +220,7 @@ pub spec fn mark_of(fault: Fault) -> Color {
 // A pixel gets the mark of the last of its faults that's marked, or else keeps its color.
 pub spec fn Scene.preview_color(self, pixel: Int, marked: [Fault]) -> Color {
   opaque
-  var color = color_at(@rgb, pixel)
+  var color = color_at(@view.rgb, pixel)
   for fault in Fault.all {
     if marked.has(fault) and @is_faulty(pixel, fault) { color = mark_of(fault) }
   }
@@ -185,7 +229,7 @@ pub spec fn Scene.preview_color(self, pixel: Int, marked: [Fault]) -> Color {
 }
 
 pub spec fn Scene.has_preview(self, preview: [u8], marked: [Fault]) -> Bool {
-  preview.size == @rgb.size
+  preview.size == @view.rgb.size
     and every pixel in 0..@size() { color_at(preview, pixel) == @preview_color(pixel, marked) }
 }
 

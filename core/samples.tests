@@ -3,7 +3,8 @@
 import random
 import sim
 import ./bands { Bands }
-import ./faults { Levels }
+import ./empty_booth { EmptyBooth }
+import ./faults { Comparison, Levels }
 import ./layout { Guide, Point }
 import ./photo { Photo }
 
@@ -70,4 +71,27 @@ pub fn any_pixels(width: Int, height: Int, levels: Levels) -> List<u8> {
   }
 
   rgb
+}
+
+// Returns an empty picture for a shot. Its pixels are the shot's, or near them, or brighter, or any
+// color at all.
+pub fn any_empty_pixels(shot: [u8]) -> List<u8> {
+  var rng = random.new(Sim.below(1_000_000)), rgb = List<u8>()
+  for color in shot.chunks(3) {
+    kind = rng.below(4)
+    for channel in color {
+      rgb.push(match kind {
+        0 => channel
+        1 => u8.wrap(channel + rng.below(17) - 8)
+        2 => u8(min(Int(channel) * 5 / 4, 255))
+        else => u8(rng.below(256))
+      })
+    }
+  }
+
+  rgb
+}
+
+pub fn booth_of(photo: Photo, comparison: Comparison) -> EmptyBooth {
+  EmptyBooth { photo, shadow_percent: comparison.shadow_percent }
 }

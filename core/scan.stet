@@ -5,11 +5,11 @@ import parallel
 import cpu/simd512
 import ./bands { Band, Bands, specialize }
 import ./blocks { BlockIndex, Blocks, Lanes, Planes, block_bytes, block_pixels, each_block }
-import ./faults { Fault, FaultSet, Levels, each_fault_of, has_fault }
+import ./faults { Criteria, Fault, FaultSet, each_fault_of, has_fault }
 import ./layout { Layout, Region, Run, Span, end_before, is_next_run }
 import ./photo { Photo, max_pixels }
 import ./proofs/counting { has_counts_between, showing, showing_in_lanes }
-import ./rules { Scene, byte_at, color_at, region_tested_for, shows }
+import ./rules { Scene, View, byte_at, color_at, region_tested_for }
 
 // How many pixels have a fault, out of those in the region that's tested for it.
 pub data Tally { faulty: Size = 0, tested: Size = 0 }
@@ -50,8 +50,17 @@ pub data Scan {
   found: List<FaultSet>,
 }
 
-pub fn scan_photo(photo: Photo, bands: Bands, layout: Layout, levels: Levels) -> Scan {
-  spec scene = Scene { regions: layout.all_regions(), rgb: photo.rgb, levels }
+// `empty` is the empty picture's bytes, of which there are none if there's no comparison.
+pub fn scan_photo(
+  photo: Photo,
+  empty: [u8],
+  bands: Bands,
+  layout: Layout,
+  criteria: Criteria,
+) -> Scan {
+  spec view = View { rgb: photo.rgb, empty, criteria }
+  spec scene = Scene { regions: layout.all_regions(), view }
+  proved require fits(empty, photo.rgb)
   proved require bands.are_for(photo), layout.width == photo.width, layout.height == photo.height
   claim scene.has_counts(result.counts, scene.size())
   claim result.is_of(scene)
@@ -70,17 +79,21 @@ pub fn scan_photo(photo: Photo, bands: Bands, layout: Layout, levels: Levels) ->
 
     spec part = Scene {
       regions: bands.get(k).regions(layout),
-      rgb: photo.rgb.chunk_up_to(k, bytes_each),
-      levels,
+      view: View {
+        rgb: photo.rgb.chunk_up_to(k, bytes_each),
+        empty: bands.part_of_empty(k, empty),
+        criteria,
+      },
     }
 
-    prove part.rgb.size == 3 * part.size()
+    prove part.view.rgb.size == 3 * part.size()
     prove counting.is_part(part, scene, bands.start(k))
     band_counts[k] = scan_band(
       Blocks.new(photo.rgb.chunk_up_to(k, bytes_each)),
+      Blocks.new(bands.part_of_empty(k, empty)),
       bands.get(k),
       layout,
-      levels,
+      criteria,
       edit rgb.chunk_up_to(k, bytes_each),
       edit found.chunk_up_to(k, blocks_each),
     )
@@ -100,16 +113,18 @@ pub fn scan_photo(photo: Photo, bands: Bands, layout: Layout, levels: Levels) ->
 
 simd fn scan_band(
   source: Blocks,
+  empty: Blocks,
   band: Band,
   layout: Layout,
-  levels: Levels,
+  criteria: Criteria,
   edit rgb: [u8],
   edit found: [FaultSet],
 ) -> Counts {
-  spec scene = Scene { regions: band.regions(layout), rgb: source.rgb, levels }
+  spec view = View { rgb: source.rgb, empty: empty.rgb, criteria }
+  spec scene = Scene { regions: band.regions(layout), view }
   require band.pixels.size() <= found.size * block_pixels, rgb.size == found.size * block_bytes
   proved require band.is_in(layout), source.rgb.size == 3 * band.size()
-  proved require has_room(source.rgb, rgb, found)
+  proved require has_room(source.rgb, rgb, found), fits(empty.rgb, source.rgb)
   claim scene.has_counts(result, band.size())
   claim is_copied(source.rgb, rgb, found.size) and are_faults_noted(scene, found, band.size())
 
@@ -139,9 +154,11 @@ simd fn scan_band(
       copy_blocks(source, copied, pixels.start / block_pixels, edit rgb)
       copied = pixels.end.ceil_div(block_pixels)
       specialize(run.region, region => {
-        in_run = scan_run(source, pixels, region, levels, edit rgb, edit found)
-        each_fault_of(region, fault => {
-          counts.add(fault, Tally { faulty: in_run[Int(fault)], tested: pixels.size() })
+        criteria.specialize(known => {
+          in_run = scan_run(source, empty, pixels, region, known, edit rgb, edit found)
+          each_fault_of(region, fault => {
+            counts.add(fault, Tally { faulty: in_run[Int(fault)], tested: pixels.size() })
+          })
         })
       })
     }
@@ -162,23 +179,25 @@ inline fn copy_blocks(source: Blocks, start: BlockIndex, end: BlockIndex, edit r
 // Copies the blocks that have some of `pixels`, and returns how many of those have each fault.
 inline fn scan_run(
   source: Blocks,
+  empty: Blocks,
   pixels: Span,
   region: Region,
-  levels: Levels,
+  criteria: Criteria,
   edit rgb: [u8],
   edit found: [FaultSet],
 ) -> [Int; 6] {
+  spec view = View { rgb: source.rgb, empty: empty.rgb, criteria }
   require 0 <= pixels.start < pixels.end <= max_pixels
   require pixels.end <= found.size * block_pixels, rgb.size == found.size * block_bytes
-  proved require 3 * pixels.end <= source.rgb.size
+  proved require 3 * pixels.end <= source.rgb.size, fits(empty.rgb, source.rgb)
   proved require has_room(source.rgb, rgb, found),
     is_copied(source.rgb, rgb, pixels.start / block_pixels)
   claim is_copied(source.rgb, rgb, pixels.end.ceil_div(block_pixels))
   claim keeps_notes(old found, found)
-  claim is_run_noted(source.rgb, region, levels, found, pixels.start, pixels.end)
+  claim is_run_noted(view, region, found, pixels.start, pixels.end)
   claim every fault: Fault {
     if region_tested_for(fault) == region {
-      result[Int(fault)] == showing(source.rgb, levels, fault, pixels.start, pixels.end)
+      result[Int(fault)] == showing(view, fault, pixels.start, pixels.end)
     }
   }
 
@@ -187,23 +206,23 @@ inline fn scan_run(
   each_block(pixels, (index, lanes) => {
     // The earlier blocks are copied, and the run's faults in them are noted and counted.
     invariant is_copied(source.rgb, rgb, index) and keeps_notes(old found, found)
-    invariant is_run_noted(source.rgb, region, levels, found, pixels.start, index * block_pixels)
+    invariant is_run_noted(view, region, found, pixels.start, index * block_pixels)
     invariant every fault: Fault {
       if region_tested_for(fault) == region {
-        in_run[Int(fault)] == showing(source.rgb, levels, fault, pixels.start, index * block_pixels)
+        in_run[Int(fault)] == showing(view, fault, pixels.start, index * block_pixels)
       }
     }
 
     spec first = index * block_pixels
     spec end = min(first + block_pixels, pixels.end)
 
-    scan_block(source, index, lanes, region, levels, edit rgb, edit found, edit in_run)
+    scan_block(source, empty, index, lanes, region, criteria, edit rgb, edit found, edit in_run)
     prove every fault: Fault {
       if region_tested_for(fault) == region {
-        in_run[Int(fault)] == showing(source.rgb, levels, fault, pixels.start, end)
+        in_run[Int(fault)] == showing(view, fault, pixels.start, end)
       }
     } by {
-      counting.add_block(source.rgb, levels, fault, pixels, index, lanes)
+      counting.add_block(view, fault, pixels, index, lanes)
     }
   })
 
@@ -213,15 +232,18 @@ inline fn scan_run(
 // Copies a block, notes the faults of its `lanes`, and adds them to `in_run`.
 inline fn scan_block(
   source: Blocks,
+  empty: Blocks,
   index: BlockIndex,
   lanes: Lanes,
   region: Region,
-  levels: Levels,
+  criteria: Criteria,
   edit rgb: [u8],
   edit found: [FaultSet],
   edit in_run: [Int; 6],
 ) {
+  spec view = View { rgb: source.rgb, empty: empty.rgb, criteria }
   spec first = index * block_pixels
+  proved require fits(empty.rgb, source.rgb)
   proved require first * 3 < source.rgb.size, is_copied(source.rgb, rgb, index)
   proved require index < found.size, rgb.size == found.size * block_bytes
   proved require every fault: Fault {
@@ -232,9 +254,7 @@ inline fn scan_block(
   claim keeps_notes(old found, found)
   claim every fault: Fault {
     every i in first..first + block_pixels {
-      if region_tested_for(fault) == region
-          and has_bit(lanes, i - first)
-          and shows(color_at(source.rgb, i), fault, levels) {
+      if region_tested_for(fault) == region and has_bit(lanes, i - first) and view.shows(i, fault) {
         is_noted(found, i, fault)
       }
     }
@@ -243,17 +263,18 @@ inline fn scan_block(
   claim every fault: Fault {
     if region_tested_for(fault) == region {
       in_run[Int(fault)]
-        == (old in_run)[Int(fault)] + showing_in_lanes(source.rgb, levels, fault, index, lanes, 64)
+        == (old in_run)[Int(fault)] + showing_in_lanes(view, fault, index, lanes, 64)
     }
   }
 
   planes = Planes.new(source.get(index))
   prove every k in 0..block_pixels { planes.color(k) == color_at(source.rgb, first + k) }
+  behind = empty.behind(index, criteria)
   source.copy_to(index, edit rgb)
-  planes.each_fault(lanes, region, levels, (fault, faulty) => {
-    proof counting.count_mask(source.rgb, levels, fault, index, lanes, faulty)
+  planes.each_fault(behind, lanes, region, criteria, (fault, faulty) => {
+    proof counting.count_mask(view, fault, index, lanes, faulty)
     prove every i in first..first + block_pixels {
-      if has_bit(lanes, i - first) and shows(color_at(source.rgb, i), fault, levels) { faulty != 0 }
+      if has_bit(lanes, i - first) and view.shows(i, fault) { faulty != 0 }
     }
 
     if faulty != 0 {
@@ -265,9 +286,7 @@ inline fn scan_block(
   // Saying this of the block's own note keeps the proof quick.
   prove every fault: Fault {
     every i in first..first + block_pixels {
-      if region_tested_for(fault) == region
-          and has_bit(lanes, i - first)
-          and shows(color_at(source.rgb, i), fault, levels) {
+      if region_tested_for(fault) == region and has_bit(lanes, i - first) and view.shows(i, fault) {
         has_fault(found[index], fault)
       }
     }
@@ -278,10 +297,13 @@ inline fn scan_block(
 
 // The scan has a copy of the scene's bytes, and a note of each of its faults.
 pub spec fn Scan.is_of(self, scene: Scene) -> Bool {
-  has_room(scene.rgb, @rgb, @found)
-    and is_copied(scene.rgb, @rgb, @found.size)
+  has_room(scene.view.rgb, @rgb, @found)
+    and is_copied(scene.view.rgb, @rgb, @found.size)
     and are_faults_noted(scene, @found, scene.size())
 }
+
+// There's no empty picture, or it's as large as the shot.
+pub spec fn fits(empty: [u8], source: [u8]) -> Bool { empty.size == 0 or empty.size == source.size }
 
 // There's a block of `rgb` and a note in `found` for each block of `source`.
 pub spec fn has_room(source: [u8], rgb: [u8], found: [FaultSet]) -> Bool {
@@ -305,19 +327,10 @@ pub spec fn are_faults_noted(scene: Scene, found: [FaultSet], pixels: Int) -> Bo
   }
 }
 
-spec fn is_run_noted(
-  source: [u8],
-  region: Region,
-  levels: Levels,
-  found: [FaultSet],
-  start: Int,
-  end: Int,
-) -> Bool {
+spec fn is_run_noted(view: View, region: Region, found: [FaultSet], start: Int, end: Int) -> Bool {
   every fault: Fault {
     every i in start..end {
-      if region_tested_for(fault) == region and shows(color_at(source, i), fault, levels) {
-        is_noted(found, i, fault)
-      }
+      if region_tested_for(fault) == region and view.shows(i, fault) { is_noted(found, i, fault) }
     }
   }
 }

@@ -1,6 +1,10 @@
+import ./empty_booth { EmptyBooth }
+import ./faults { Comparison, Levels }
 import ./layout { Guide, HairMargin }
 import ../test/plain
-import ./samples { any_bands, any_guide, any_pixels, between, centered_guide }
+import ./samples {
+  any_bands, any_empty_pixels, any_guide, any_pixels, between, booth_of, centered_guide,
+}
 
 fn checked_counts(
   photo: Photo,
@@ -8,10 +12,12 @@ fn checked_counts(
   guide: Guide,
   margin: HairMargin,
   levels: Levels,
+  empty: EmptyBooth? = none,
 ) -> Counts {
   layout = Layout.new(photo.width, photo.height, guide, margin)
-  counts = scan_photo(photo, bands, layout, levels).counts
-  expect counts == plain.counts(photo, guide, margin, levels)
+  criteria = plain.criteria_of(levels, empty)
+  counts = scan_photo(photo, empty?.photo.rgb else [], bands, layout, criteria).counts
+  expect counts == plain.counts(photo, guide, margin, levels, empty)
   counts
 }
 
@@ -20,6 +26,19 @@ test "the counts are the plain version's" (margin: HairMargin, levels: Levels) {
   rgb = any_pixels(width, height, levels)
   photo = Photo.new(width, height, rgb)
   _ = checked_counts(photo, any_bands(photo), any_guide(width, height), margin, levels)
+}
+
+test "so are the counts against an empty picture" (
+  margin: HairMargin,
+  levels: Levels,
+  comparison: Comparison,
+) {
+  (width, height) = (between(3, 100), between(3, 24))
+  rgb = any_pixels(width, height, levels)
+  photo = Photo.new(width, height, rgb)
+  empty_rgb = any_empty_pixels(rgb)
+  empty = booth_of(Photo.new(width, height, empty_rgb), comparison)
+  _ = checked_counts(photo, any_bands(photo), any_guide(width, height), margin, levels, empty)
 }
 
 // These totals are counted from the drawing in layout.tests.
@@ -46,6 +65,6 @@ test "a fault is noted only for the block that has it" {
   rgb.chunk(19 * 30, 3).fill(0)     // This is on the shoulder.
   photo = Photo.new(30, 20, rgb)
   layout = Layout.new(30, 20, centered_guide(30, 20), 25)
-  expect scan_photo(photo, Bands.new(photo), layout, Levels {}).found
+  expect scan_photo(photo, [], Bands.new(photo), layout, Criteria {}).found
     == [0, Fault.shadow.bit(), 0, 0, 0, 0, 0, 0, 0, 0]
 }

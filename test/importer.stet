@@ -5,12 +5,18 @@
 must not panic
 
 import retake {
-  Allowances, Counts, Fault, Guide, GuideError, Instruction, Limits, NothingToCheck, Photo,
-  PhotoError,
+  Allowances, Counts, EmptyBooth, EmptyBoothError, Fault, Guide, GuideError, Instruction, Limits,
+  NothingToCheck, Photo, PhotoError,
 }
 
-pub fn take_a_shot(width: Int, height: Int, rgb: [u8], guide: Guide, limits: Limits) {
+// A booth that has no empty picture has no failure of one to handle.
+pub fn take_a_shot(width: Int, height: Int, rgb: [u8], guide: Guide, limits: Limits)
+    fails PhotoError | GuideError | NothingToCheck {
   _ = retake.advise(Photo.new(width, height, rgb), guide, limits)
+}
+
+pub fn compare_a_shot(photo: Photo, empty: EmptyBooth, guide: Guide, limits: Limits) {
+  _ = retake.advise_against(photo, empty, guide, limits)
 }
 
 pub fn look_up(fault: Fault, counts: Counts, allowances: Allowances) {
@@ -24,9 +30,10 @@ pub fn put_in_words(
   instruction: Instruction,
   photo: PhotoError,
   guide: GuideError,
+  empty: EmptyBoothError,
   check: NothingToCheck,
 ) {
   _ = Instruction.vietnamese(instruction)
   _ = Instruction.english(instruction)
-  _ = "{photo} {guide} {check}"
+  _ = "{photo} {guide} {empty} {check}"
 }

@@ -2,7 +2,8 @@
 // its code, so that one slip can't change both. Its claims tie it to the same rules as the package,
 // which is how proved.stet shows that the two agree.
 
-import ../core/faults { Color, Fault, Levels }
+import ../core/empty_booth { EmptyBooth }
+import ../core/faults { Color, Comparison, Criteria, Fault, Levels }
 import ../core/layout { Guide, Point, Region }
 import ../core/photo { Photo }
 import ../core/rules
@@ -43,10 +44,35 @@ pub fn region_at(x: Int, y: Int, guide: Guide, hair_margin: Int) -> Region? {
   :wall
 }
 
-pub fn is_faulty(color: Color, region: Region?, fault: Fault, levels: Levels) -> Bool {
-  claim result == (region == rules.region_tested_for(fault) and rules.shows(color, fault, levels))
+// `behind` is the same pixel of the empty picture.
+pub fn is_faulty(
+  color: Color,
+  behind: Color,
+  region: Region?,
+  fault: Fault,
+  criteria: Criteria,
+) -> Bool {
+  claim result
+    == (region == rules.region_tested_for(fault) and rules.shows(color, behind, fault, criteria))
 
+  levels = criteria.levels
   channels = [Int(color.red), Int(color.green), Int(color.blue)]
+  if criteria.comparison is some(comparison) and region == :wall {
+    empty = [Int(behind.red), Int(behind.green), Int(behind.blue)]
+    (brightest, empty_brightest) = (largest(channels), largest(empty))
+    if empty_brightest == 0 { return false }
+    if fault == :shadow {
+      return 100 * brightest < comparison.shadow_percent * empty_brightest
+    }
+
+    // A scaled channel is a fraction, so both sides are multiplied by its denominator.
+    return fault == :color_cast
+      and [0, 1, 2].any(
+        c => (empty[c] * brightest - channels[c] * empty_brightest).abs()
+          > levels.color_cast * empty_brightest
+      )
+  }
+
   match fault {
     :eye_glare => region == :eyes and channels.all(c => c >= levels.eye_glare)
     :face_glare => region == :face and channels.all(c => c >= levels.face_glare)
@@ -58,6 +84,8 @@ pub fn is_faulty(color: Color, region: Region?, fault: Fault, levels: Levels) ->
   }
 }
 
+fn largest(channels: [Int; 3]) -> Int { max(channels[0], max(channels[1], channels[2])) }
+
 pub fn color_at(photo: Photo, x: Int, y: Int) -> Color {
   claim result == rules.color_at(photo.rgb, y * photo.width + x)
 
@@ -65,11 +93,33 @@ pub fn color_at(photo: Photo, x: Int, y: Int) -> Color {
   Color { red: photo.rgb[at], green: photo.rgb[at + 1], blue: photo.rgb[at + 2] }
 }
 
-pub fn counts(photo: Photo, guide: Guide, hair_margin: Int, levels: Levels) -> Counts {
-  spec scene = rules.scene(photo, guide, hair_margin, levels)
+// Without an empty picture, no rule looks at this.
+fn color_behind(empty: EmptyBooth?, x: Int, y: Int) -> Color {
+  if empty is some(booth) {
+    color_at(booth.photo, x, y)
+  } else {
+    Color { red: 0, green: 0, blue: 0 }
+  }
+}
+
+pub fn criteria_of(levels: Levels, empty: EmptyBooth?) -> Criteria {
+  booth = empty else return Criteria { levels }
+  Criteria { levels, comparison: Comparison { shadow_percent: booth.shadow_percent } }
+}
+
+pub fn counts(
+  photo: Photo,
+  guide: Guide,
+  hair_margin: Int,
+  levels: Levels,
+  empty: EmptyBooth? = none,
+) -> Counts {
+  spec scene = rules.scene(photo, guide, hair_margin, levels, empty)
+  require if empty is some(booth) { booth.photo.width == photo.width } else { true }
   claim scene.has_counts(result, scene.size())
 
   regions: [Region; 6] = [:eyes, :face, :face, :face, :wall, :wall]
+  criteria = criteria_of(levels, empty)
   var totals = Counts {}
   for y in 0..photo.height {
     for x in 0..photo.width {
@@ -81,6 +131,7 @@ pub fn counts(photo: Photo, guide: Guide, hair_margin: Int, levels: Levels) -> C
       region = region_at(x, y, guide, hair_margin)
       prove pixel < scene.size() and region == scene.regions[pixel]
 
+      (color, behind) = (color_at(photo, x, y), color_behind(empty, x, y))
       for i, fault in Fault.all {
         invariant every each: Fault {
           pixels = if Int(each) < i { pixel + 1 } else { pixel }
@@ -89,7 +140,7 @@ pub fn counts(photo: Photo, guide: Guide, hair_margin: Int, levels: Levels) -> C
         }
 
         if region == regions[i] { totals.tallies[i].tested += 1 }
-        if is_faulty(color_at(photo, x, y), region, fault, levels) { totals.tallies[i].faulty += 1 }
+        if is_faulty(color, behind, region, fault, criteria) { totals.tallies[i].faulty += 1 }
       }
     }
   }
@@ -114,10 +165,13 @@ pub fn preview(
   hair_margin: Int,
   levels: Levels,
   marked: [Fault],
+  empty: EmptyBooth? = none,
 ) -> List<u8> {
-  spec scene = rules.scene(photo, guide, hair_margin, levels)
+  spec scene = rules.scene(photo, guide, hair_margin, levels, empty)
+  require if empty is some(booth) { booth.photo.width == photo.width } else { true }
   claim if rules.is_in_order(marked) { scene.has_preview(result, marked) }
 
+  criteria = criteria_of(levels, empty)
   var rgb = List<u8>()
   for y in 0..photo.height {
     invariant is_preview_so_far(rgb, y * photo.width, scene, marked)
@@ -127,16 +181,17 @@ pub fn preview(
 
       invariant is_preview_so_far(rgb, pixel, scene, marked)
 
-      color = color_at(photo, x, y)
+      (color, behind) = (color_at(photo, x, y), color_behind(empty, x, y))
       region = region_at(x, y, guide, hair_margin)
       prove pixel < scene.size() and region == scene.regions[pixel] by {
         index_splits(y, x, photo.width)
       }
 
-      shown = marked.last_where(fault => is_faulty(color, region, fault, levels))
+      shown = marked.last_where(fault => is_faulty(color, behind, region, fault, criteria))
       prove every fault: Fault {
         scene.is_faulty(pixel, fault)
-          == (region == rules.region_tested_for(fault) and rules.shows(color, fault, levels))
+          == (region == rules.region_tested_for(fault)
+            and rules.shows(color, behind, fault, criteria))
       }
 
       prove if shown is some(last) { marked.has(last) and scene.is_faulty(pixel, last) }
@@ -164,7 +219,7 @@ proof fn last_mark_shows(scene: rules.Scene, pixel: Int, marked: [Fault], shown:
   }
 
   claim scene.preview_color(pixel, marked)
-    == if shown is some(last) { rules.mark_of(last) } else { rules.color_at(scene.rgb, pixel) }
+    == if shown is some(last) { rules.mark_of(last) } else { rules.color_at(scene.view.rgb, pixel) }
 
   prove every fault: Fault {
     if marked.has(fault) and scene.is_faulty(pixel, fault) {

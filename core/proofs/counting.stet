@@ -1,19 +1,19 @@
 // How a count of pixels can be put together from blocks, runs and bands.
 
-import ../faults { Fault, Levels }
+import ../faults { Fault }
 import ../layout { Run, Span, is_next_run }
 import ../scan { Counts }
-import ../rules { Scene, color_at, region_tested_for, shows }
+import ../rules { Scene, View, color_at, region_tested_for }
 
 // How many of the pixels in `start..end` have a color that shows a fault.
-pub spec fn showing(rgb: [u8], levels: Levels, fault: Fault, start: Int, end: Int) -> Int {
+pub spec fn showing(view: View, fault: Fault, start: Int, end: Int) -> Int {
   opaque
 
   decreases end - start
   claim 0 <= result <= max(end - start, 0)
 
   if end <= start { return 0 }
-  showing(rgb, levels, fault, start, end - 1) + Int(shows(color_at(rgb, end - 1), fault, levels))
+  showing(view, fault, start, end - 1) + Int(view.shows(end - 1, fault))
 }
 
 spec fn low_ones(mask: u64, bits: Int) -> Int {
@@ -23,51 +23,30 @@ spec fn low_ones(mask: u64, bits: Int) -> Int {
 proof fn count_ones_counts_bits(mask: u64) { claim mask.count_ones() == low_ones(mask, 64) }
 
 // The same as `showing`, for those of a block's first `bits` lanes that are in `lanes`.
-pub spec fn showing_in_lanes(
-  rgb: [u8],
-  levels: Levels,
-  fault: Fault,
-  block: Int,
-  lanes: u64,
-  bits: Int,
-) -> Int {
+pub spec fn showing_in_lanes(view: View, fault: Fault, block: Int, lanes: u64, bits: Int) -> Int {
   opaque
 
   claim 0 <= result <= max(bits, 0)
 
   if bits <= 0 { return 0 }
-  showing_in_lanes(rgb, levels, fault, block, lanes, bits - 1)
-    + Int(has_bit(lanes, bits - 1) and shows(color_at(rgb, 64 * block + bits - 1), fault, levels))
+  showing_in_lanes(view, fault, block, lanes, bits - 1)
+    + Int(has_bit(lanes, bits - 1) and view.shows(64 * block + bits - 1, fault))
 }
 
-pub proof fn count_mask(
-  rgb: [u8],
-  levels: Levels,
-  fault: Fault,
-  block: Int,
-  lanes: u64,
-  mask: u64,
-) {
+pub proof fn count_mask(view: View, fault: Fault, block: Int, lanes: u64, mask: u64) {
   require every k in 0..64 {
-    has_bit(mask, k) == (has_bit(lanes, k) and shows(color_at(rgb, 64 * block + k), fault, levels))
+    has_bit(mask, k) == (has_bit(lanes, k) and view.shows(64 * block + k, fault))
   }
 
-  claim mask.count_ones() == showing_in_lanes(rgb, levels, fault, block, lanes, 64)
+  claim mask.count_ones() == showing_in_lanes(view, fault, block, lanes, 64)
 
   count_ones_counts_bits(mask)
   prove every k in 0..65 {
-    low_ones(mask, k) == showing_in_lanes(rgb, levels, fault, block, lanes, k)
+    low_ones(mask, k) == showing_in_lanes(view, fault, block, lanes, k)
   }
 }
 
-pub proof fn add_block(
-  rgb: [u8],
-  levels: Levels,
-  fault: Fault,
-  pixels: Span,
-  block: Int,
-  lanes: u64,
-) {
+pub proof fn add_block(view: View, fault: Fault, pixels: Span, block: Int, lanes: u64) {
   spec first = 64 * block
 
   require pixels.start < first + 64, first < pixels.end
@@ -75,14 +54,12 @@ pub proof fn add_block(
     has_bit(lanes, k) == (pixels.start <= first + k < pixels.end)
   }
 
-  claim showing(rgb, levels, fault, pixels.start, min(first + 64, pixels.end))
-    == showing(rgb, levels, fault, pixels.start, first)
-      + showing_in_lanes(rgb, levels, fault, block, lanes, 64)
+  claim showing(view, fault, pixels.start, min(first + 64, pixels.end))
+    == showing(view, fault, pixels.start, first) + showing_in_lanes(view, fault, block, lanes, 64)
 
   prove every k in 0..65 {
-    showing(rgb, levels, fault, pixels.start, min(first + k, pixels.end))
-      == showing(rgb, levels, fault, pixels.start, first)
-        + showing_in_lanes(rgb, levels, fault, block, lanes, k)
+    showing(view, fault, pixels.start, min(first + k, pixels.end))
+      == showing(view, fault, pixels.start, first) + showing_in_lanes(view, fault, block, lanes, k)
   }
 }
 
@@ -90,7 +67,7 @@ pub proof fn add_block(
 pub spec fn grows_by_run(scene: Scene, fault: Fault, start: Int, run: Run) -> Bool {
   (first, end) = (run.pixels.start, run.pixels.end)
   (tested, faulty) = if run.region == region_tested_for(fault) {
-    (end - first, showing(scene.rgb, scene.levels, fault, first, end))
+    (end - first, showing(scene.view, fault, first, end))
   } else {
     (0, 0)
   }
@@ -113,7 +90,7 @@ pub proof fn add_run(scene: Scene, fault: Fault, start: Int, run: Run) {
   prove every i in run.pixels.start..run.pixels.end + 1 {
     scene.faulty(fault, i)
       == scene.faulty(fault, start)
-        + if is_tested { showing(scene.rgb, scene.levels, fault, run.pixels.start, i) } else { 0 }
+        + if is_tested { showing(scene.view, fault, run.pixels.start, i) } else { 0 }
   }
 }
 
@@ -121,9 +98,14 @@ pub proof fn add_run(scene: Scene, fault: Fault, start: Int, run: Run) {
 pub spec fn is_part(part: Scene, whole: Scene, start: Int) -> Bool {
   0 <= start
     and start + part.size() <= whole.size()
-    and part.levels == whole.levels
+    and part.view.criteria == whole.view.criteria
     and (every i in 0..part.size() { part.regions[i] == whole.regions[start + i] })
-    and (every i in 0..part.size() { color_at(part.rgb, i) == color_at(whole.rgb, start + i) })
+    and has_colors_from(start, whole.view.rgb, part.view.rgb, part.size())
+    and has_colors_from(start, whole.view.empty, part.view.empty, part.size())
+}
+
+pub spec fn has_colors_from(start: Int, whole: [u8], part: [u8], pixels: Int) -> Bool {
+  every i in 0..pixels { color_at(part, i) == color_at(whole, start + i) }
 }
 
 proof fn add_part(part: Scene, whole: Scene, start: Int, fault: Fault) {

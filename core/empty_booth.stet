@@ -1,0 +1,21 @@
+// The picture of the booth with nobody in it, which a shot may be compared with.
+
+import ./faults { Percent }
+import ./photo { Photo }
+
+// These settings come with the picture, since they mean nothing without one.
+pub data EmptyBooth {
+  photo: Photo,  // It's taken with the same camera, exposure and lamps as the shot.
+  // The wall has shadow where its brightest channel is below this much of the empty pixel's.
+  shadow_percent: Percent = 80,
+}
+
+pub type EmptyBoothError = different_size
+
+EmptyBoothError is Shown {
+  fn text(self) -> Text {
+    match self {
+      :different_size => "the empty booth's picture must have the shot's width and height"
+    }
+  }
+}
