@@ -9,7 +9,7 @@ pub module
 // A panic would take the booth down while a customer waits.
 must not panic
 
-import ./core/advice
+import ./core/advice { Checks }
 import ./core/bands { Bands }
 import ./core/empty_booth
 import ./core/faults { Comparison, Criteria }
@@ -33,6 +33,7 @@ pub type Allowances = advice.Allowances
 pub type Allowance<Share> = advice.Allowance<Share>
 pub type PerMille = advice.PerMille
 pub type BlackAllowance = advice.BlackAllowance
+pub type UnfilledAllowance = advice.UnfilledAllowance
 pub type HairMargin = layout.HairMargin
 pub type Percent = faults.Percent
 
@@ -67,6 +68,7 @@ pub data Report {
 pub fn advise(photo: Photo, guide: Guide, limits: Limits) -> Report
     fails GuideError | NothingToCheck {
   spec scene = rules.scene(photo, guide, limits.hair_margin, limits.levels, none)
+  spec checks = Checks { allowances: limits.allowances, unfilled: :off }
 
   claim never panics
   claim terminates
@@ -75,16 +77,16 @@ pub fn advise(photo: Photo, guide: Guide, limits: Limits) -> Report
   claim (fails GuideError(_)) == not rules.is_valid(guide, photo.width, photo.height)
   claim succeeds
     == (rules.is_valid(guide, photo.width, photo.height)
-      and every fault: Fault { not lacks_pixels(fault, scene, limits.allowances) })
+      and every fault: Fault { not lacks_pixels(fault, scene, checks) })
 
-  claim if fails NothingToCheck(e) { lacks_pixels(e.fault, scene, limits.allowances) }
-  claim if succeeds { is_right(result, scene, limits.allowances) }
+  claim if fails NothingToCheck(e) { lacks_pixels(e.fault, scene, checks) }
+  claim if succeeds { is_right(result, scene, checks) }
   claim if succeeds and result.verdict == :pass { result.preview == photo.rgb }
 
   regions = Layout.new(photo.width, photo.height, guide, limits.hair_margin)
   criteria = Criteria { levels: limits.levels }
   scanned = scan.scan_photo(photo, [], Bands.new(photo), regions, criteria)
-  report_on(photo, [], scanned, regions, criteria, limits.allowances)
+  report_on(photo, [], scanned, regions, criteria, Checks { allowances: limits.allowances })
 }
 
 // Checks a shot against the operator's limits, and against a picture of the same booth when it's
@@ -92,6 +94,7 @@ pub fn advise(photo: Photo, guide: Guide, limits: Limits) -> Report
 pub fn advise_against(photo: Photo, empty: EmptyBooth, guide: Guide, limits: Limits) -> Report
     fails GuideError | EmptyBoothError | NothingToCheck {
   spec scene = rules.scene(photo, guide, limits.hair_margin, limits.levels, empty)
+  spec checks = Checks { allowances: limits.allowances, unfilled: empty.unfilled_allowance }
   spec is_guide_valid = rules.is_valid(guide, photo.width, photo.height)
   spec is_same_size = empty.photo.width == photo.width and empty.photo.height == photo.height
 
@@ -104,10 +107,10 @@ pub fn advise_against(photo: Photo, empty: EmptyBooth, guide: Guide, limits: Lim
   claim succeeds
     == (is_guide_valid
       and is_same_size
-      and every fault: Fault { not lacks_pixels(fault, scene, limits.allowances) })
+      and every fault: Fault { not lacks_pixels(fault, scene, checks) })
 
-  claim if fails NothingToCheck(e) { lacks_pixels(e.fault, scene, limits.allowances) }
-  claim if succeeds { is_right(result, scene, limits.allowances) }
+  claim if fails NothingToCheck(e) { lacks_pixels(e.fault, scene, checks) }
+  claim if succeeds { is_right(result, scene, checks) }
   claim if succeeds and result.verdict == :pass { result.preview == photo.rgb }
 
   regions = Layout.new(photo.width, photo.height, guide, limits.hair_margin)
@@ -115,10 +118,15 @@ pub fn advise_against(photo: Photo, empty: EmptyBooth, guide: Guide, limits: Lim
     fail EmptyBoothError.different_size
   }
 
-  comparison = Comparison { shadow_percent: empty.shadow_percent }
+  comparison = Comparison {
+    shadow_percent: empty.shadow_percent,
+    unfilled_level: empty.unfilled_level,
+  }
+
   criteria = Criteria { levels: limits.levels, comparison }
   scanned = scan.scan_photo(photo, empty.photo.rgb, Bands.new(photo), regions, criteria)
-  report_on(photo, empty.photo.rgb, scanned, regions, criteria, limits.allowances)
+  all_checks = Checks { allowances: limits.allowances, unfilled: empty.unfilled_allowance }
+  report_on(photo, empty.photo.rgb, scanned, regions, criteria, all_checks)
 }
 
 fn report_on(
@@ -127,21 +135,21 @@ fn report_on(
   take scanned: Scan,
   regions: Layout,
   criteria: Criteria,
-  allowances: Allowances,
+  checks: Checks,
 ) -> Report fails NothingToCheck {
   spec view = rules.View { rgb: photo.rgb, empty, criteria }
   spec scene = Scene { regions: regions.all_regions(), view }
   proved require regions.width == photo.width, regions.height == photo.height
   proved require scan.fits(empty, photo.rgb), scanned.is_of(scene)
   proved require scene.has_counts(scanned.counts, scene.size())
-  claim fails == any fault: Fault { lacks_pixels(fault, scene, allowances) }
-  claim if fails NothingToCheck(e) { lacks_pixels(e.fault, scene, allowances) }
-  claim if succeeds { is_right(result, scene, allowances) }
+  claim fails == any fault: Fault { lacks_pixels(fault, scene, checks) }
+  claim if fails NothingToCheck(e) { lacks_pixels(e.fault, scene, checks) }
+  claim if succeeds { is_right(result, scene, checks) }
   claim if succeeds and result.verdict == :pass { result.preview == photo.rgb }
 
   counts = scanned.counts
-  verdict = advice.decide(counts, allowances)
-  failed = Fault.all.filter(fault => advice.has_failed(fault, counts, allowances))
+  verdict = advice.decide(counts, checks)
+  failed = Fault.all.filter(fault => advice.has_failed(fault, counts, checks))
   marked = preview.marked_copy(photo, empty, scanned, Bands.new(photo), regions, criteria, failed)
   Report { verdict, failed, counts, preview: marked }
 }
@@ -156,24 +164,23 @@ pub fn mark_color(fault: Fault) -> Color {
 // The rest of this file is for the claims.
 
 // The check is on, and has no pixels to test.
-spec fn lacks_pixels(fault: Fault, scene: Scene, allowances: Allowances) -> Bool {
-  advice.is_on(fault, allowances) and scene.tested(fault, scene.size()) == 0
+spec fn lacks_pixels(fault: Fault, scene: Scene, checks: Checks) -> Bool {
+  advice.is_on(fault, checks) and scene.tested(fault, scene.size()) == 0
 }
 
 // The counts and the preview are right for every pixel, and the verdict follows from those counts.
-spec fn is_right(report: Report, scene: Scene, allowances: Allowances) -> Bool {
+spec fn is_right(report: Report, scene: Scene, checks: Checks) -> Bool {
   Report { verdict, failed, counts, preview: marked } = report
   scene.has_counts(counts, scene.size())
     and scene.has_preview(marked, failed)
-    and (verdict == :pass)
-      == (every fault: Fault { advice.is_satisfied(fault, counts, allowances) })
+    and (verdict == :pass) == (every fault: Fault { advice.is_satisfied(fault, counts, checks) })
     and (every fault: Fault {
-      failed.has(fault) == not advice.is_satisfied(fault, counts, allowances)
+      failed.has(fault) == not advice.is_satisfied(fault, counts, checks)
     })
     and rules.is_in_order(failed)
     and if verdict is :retake(instruction) {
-      advice.is_helpful(instruction, counts, allowances)
-        and advice.comes_first(instruction, counts, allowances)
+      advice.is_helpful(instruction, counts, checks)
+        and advice.comes_first(instruction, counts, checks)
     } else {
       true
     }

@@ -105,3 +105,13 @@ test "the default limits are those in README.md" {
     hair_margin: 25,
   }
 }
+
+test "so are the settings that come with an empty picture, and their ranges" {
+  rgb = gray_picture(220)
+  empty = EmptyBooth { photo: Photo.new(30, 20, rgb) }
+  expect empty.shadow_percent == 80 and empty.unfilled_level == 6
+  expect empty.unfilled_allowance == :up_to(30)
+  expect [-1, 0, 100, 101].map(n => Percent.of(n) is not none) == [false, true, true, false]
+  expect [-1, 0, 500, 501].map(n => UnfilledAllowance.of(n) is not none)
+    == [false, true, true, false]
+}

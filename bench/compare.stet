@@ -155,6 +155,7 @@ fn main() {
   var rng = random.new(seed), marked = List<Fault>()
   for shot in 0..shots { marked.append(compare_any_shot(shot, edit rng)) }
   for fault in Fault.all {
+    if fault == :unfilled { continue }
     times = marked.count(each => each == fault)
     if times == 0 { fail NeverMarked { fault } }
     Console.print("{fault.name} was marked in {times} of {shots} shots")

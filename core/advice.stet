@@ -11,6 +11,9 @@ pub type PerMille = Int where 0 <= it <= 1000
 // allow less than 5% for them, which would fail people by their color.
 pub type BlackAllowance = Int where 50 <= it <= 1000
 
+// At least 95% of an empty picture's face region is backdrop, so an empty seat fails any of these.
+pub type UnfilledAllowance = Int where 0 <= it <= 500
+
 // This isn't an optional, since `of` gives `none` for a bad number, and that must never turn a
 // check off.
 pub type Allowance<Share> = off | up_to(Share)
@@ -28,7 +31,8 @@ pub data Allowances {
   color_cast: Allowance<PerMille> = :up_to(250),
 }
 
-// Returns none if the fault's check is off.
+// Returns none if the fault's check is off. That includes `unfilled`, which only an `EmptyBooth`
+// can turn on.
 pub fn Allowances.get(self, fault: Fault) -> PerMille? {
   match fault {
     :eye_glare => @eye_glare.share()
@@ -37,7 +41,18 @@ pub fn Allowances.get(self, fault: Fault) -> PerMille? {
     :blacked_out => @blacked_out.share()
     :shadow => @shadow.share()
     :color_cast => @color_cast.share()
+    :unfilled => none
   }
+}
+
+// All the allowances of one call.
+pub data Checks {
+  allowances: Allowances = Allowances {},
+  unfilled: Allowance<UnfilledAllowance> = :off,
+}
+
+pub fn Checks.get(self, fault: Fault) -> PerMille? {
+  if fault == :unfilled { @unfilled.share() } else { @allowances.get(fault) }
 }
 
 fn Allowance.share<Share: Plain>(self) -> Share? {
@@ -57,6 +72,7 @@ pub type Instruction =
   | sit_forward
   | tilt_glasses
   | blot_skin
+  | fill_guide
 
 pub table Instruction.vietnamese(self) -> Str {
   :call_staff_about_color => "Màu ảnh bị lệch. Vui lòng gọi nhân viên."
@@ -66,6 +82,7 @@ pub table Instruction.vietnamese(self) -> Str {
   :sit_forward            => "Vui lòng giữ đầu trong khung hướng dẫn và hạ tay xuống. Nếu đã đúng, hãy ngồi nhích lên phía trước, xa phông nền hơn."
   :tilt_glasses           => "Vui lòng nghiêng kính xuống một chút hoặc tháo kính ra."
   :blot_skin              => "Vui lòng dùng khăn giấy thấm nhẹ chỗ bóng trên mặt."
+  :fill_guide             => "Vui lòng chỉnh chỗ ngồi để khuôn mặt vừa khít khung hướng dẫn."
 }
 
 pub table Instruction.english(self) -> Str {
@@ -76,6 +93,7 @@ pub table Instruction.english(self) -> Str {
   :sit_forward            => "Please keep your head inside the guide and your hands down. If they already are, sit farther forward, away from the background."
   :tilt_glasses           => "Please tilt your glasses down a little, or take them off."
   :blot_skin              => "Please blot the shine on your face with a tissue."
+  :fill_guide             => "Please adjust your seat so that your face fills the guide."
 }
 
 pub type Verdict = pass | retake(Instruction)
@@ -87,67 +105,69 @@ NothingToCheck is Shown {
   fn text(self) -> Text { "the guide leaves no pixels for the {@fault.name} check" }
 }
 
-pub fn decide(counts: Counts, allowances: Allowances) -> Verdict fails NothingToCheck {
+pub fn decide(counts: Counts, checks: Checks) -> Verdict fails NothingToCheck {
   proved require are_of_one_picture(counts)
-  claim fails == any fault: Fault { has_nothing_to_check(fault, counts, allowances) }
-  claim if fails NothingToCheck(e) { has_nothing_to_check(e.fault, counts, allowances) }
-  claim (succeeds and result == :pass)
-    == every fault: Fault { is_satisfied(fault, counts, allowances) }
+  claim fails == any fault: Fault { has_nothing_to_check(fault, counts, checks) }
+  claim if fails NothingToCheck(e) { has_nothing_to_check(e.fault, counts, checks) }
+  claim (succeeds and result == :pass) == every fault: Fault { is_satisfied(fault, counts, checks) }
 
   claim if succeeds and result is :retake(instruction) {
-    is_helpful(instruction, counts, allowances) and comes_first(instruction, counts, allowances)
+    is_helpful(instruction, counts, checks) and comes_first(instruction, counts, checks)
   }
 
   for fault in Fault.all {
-    if allowances.get(fault) is not none and counts.get(fault).tested == 0 {
+    if checks.get(fault) is not none and counts.get(fault).tested == 0 {
       fail NothingToCheck { fault }
     }
   }
 
-  if has_failed(:color_cast, counts, allowances) { return :retake(:call_staff_about_color) }
-  if are_lamps_at_fault(counts, allowances) { return :retake(:call_staff_about_lamps) }
+  // The other checks assume a face in the guide.
+  if has_failed(:unfilled, counts, checks) { return :retake(:fill_guide) }
+
+  if has_failed(:color_cast, counts, checks) { return :retake(:call_staff_about_color) }
+  if are_lamps_at_fault(counts, checks) { return :retake(:call_staff_about_lamps) }
 
   // Sitting back would make the dark part of a face darker still, so that's brought into the light
   // first.
-  if has_failed(:blacked_out, counts, allowances) { return :retake(:uncover_face) }
+  if has_failed(:blacked_out, counts, checks) { return :retake(:uncover_face) }
 
-  if has_failed(:washed_out, counts, allowances) { return :retake(:sit_back) }
+  if has_failed(:washed_out, counts, checks) { return :retake(:sit_back) }
 
   // Sitting forward is nearer the lamp and would add to any glare, so that's mended first.
-  if has_failed(:eye_glare, counts, allowances) { return :retake(:tilt_glasses) }
-  if has_failed(:face_glare, counts, allowances) { return :retake(:blot_skin) }
-  if has_failed(:shadow, counts, allowances) { return :retake(:sit_forward) }
+  if has_failed(:eye_glare, counts, checks) { return :retake(:tilt_glasses) }
+  if has_failed(:face_glare, counts, checks) { return :retake(:blot_skin) }
+  if has_failed(:shadow, counts, checks) { return :retake(:sit_forward) }
   :pass
 }
 
-pub fn has_failed(fault: Fault, counts: Counts, allowances: Allowances) -> Bool {
+pub fn has_failed(fault: Fault, counts: Counts, checks: Checks) -> Bool {
   proved require are_of_one_picture(counts)
-  claim if not has_nothing_to_check(fault, counts, allowances) {
-    result == not is_satisfied(fault, counts, allowances)
+  claim if not has_nothing_to_check(fault, counts, checks) {
+    result == not is_satisfied(fault, counts, checks)
   }
 
-  allowance = allowances.get(fault) else return false
+  allowance = checks.get(fault) else return false
   tally = counts.get(fault)
   tally.faulty * 1000 > tally.tested * allowance
 }
 
 // No way of sitting helps if a lamp is out, or if one fault needs the customer farther back and
 // another needs them farther forward.
-fn are_lamps_at_fault(counts: Counts, allowances: Allowances) -> Bool {
+fn are_lamps_at_fault(counts: Counts, checks: Checks) -> Bool {
   proved require are_of_one_picture(counts)
 
-  is_lamp_out(:shadow, counts, allowances)
-    or is_lamp_out(:blacked_out, counts, allowances)
-    or (has_failed(:washed_out, counts, allowances) and has_failed(:shadow, counts, allowances))
+  is_lamp_out(:shadow, counts, checks)
+    or is_lamp_out(:blacked_out, counts, checks)
+    or (has_failed(:washed_out, counts, checks) and has_failed(:shadow, counts, checks))
 }
 
 // A head's shadow or a fringe darkens part of a region. Over three quarters of it takes a dead
 // lamp.
-fn is_lamp_out(darkness: Fault, counts: Counts, allowances: Allowances) -> Bool {
+fn is_lamp_out(darkness: Fault, counts: Counts, checks: Checks) -> Bool {
   proved require are_of_one_picture(counts)
 
   tally = counts.get(darkness)
-  has_failed(darkness, counts, allowances) and tally.faulty * 4 > tally.tested * 3
+  has_failed(darkness, counts, checks) and tally.faulty * 4 > tally.tested * 3
 }
 
 // The rest of this file states the rules for the claims. It reads each allowance by its name, and
@@ -167,7 +187,8 @@ spec fn is_within(tally: Tally, allowance: Allowance<PerMille>) -> Bool {
   }
 }
 
-spec fn allowance_for(fault: Fault, allowances: Allowances) -> Allowance<PerMille> {
+spec fn allowance_for(fault: Fault, checks: Checks) -> Allowance<PerMille> {
+  allowances = checks.allowances
   match fault {
     :eye_glare => allowances.eye_glare
     :face_glare => allowances.face_glare
@@ -175,44 +196,43 @@ spec fn allowance_for(fault: Fault, allowances: Allowances) -> Allowance<PerMill
     :blacked_out => if allowances.blacked_out is :up_to(limit) { :up_to(limit) } else { :off }
     :shadow => allowances.shadow
     :color_cast => allowances.color_cast
+    :unfilled => if checks.unfilled is :up_to(limit) { :up_to(limit) } else { :off }
   }
 }
 
 // Whether a check is off, or was made and found no more than its allowance.
-pub spec fn is_satisfied(fault: Fault, counts: Counts, allowances: Allowances) -> Bool {
-  is_within(counts.get(fault), allowance_for(fault, allowances))
+pub spec fn is_satisfied(fault: Fault, counts: Counts, checks: Checks) -> Bool {
+  is_within(counts.get(fault), allowance_for(fault, checks))
 }
 
-pub spec fn is_on(fault: Fault, allowances: Allowances) -> Bool {
-  allowance_for(fault, allowances) != :off
-}
+pub spec fn is_on(fault: Fault, checks: Checks) -> Bool { allowance_for(fault, checks) != :off }
 
-spec fn has_nothing_to_check(fault: Fault, counts: Counts, allowances: Allowances) -> Bool {
-  is_on(fault, allowances) and counts.get(fault).tested == 0
+spec fn has_nothing_to_check(fault: Fault, counts: Counts, checks: Checks) -> Bool {
+  is_on(fault, checks) and counts.get(fault).tested == 0
 }
 
 // The customer is never sent to mend what's fine, or to a seat that would add to a shadow, to
 // glare or to lost detail that has already failed.
-pub spec fn is_helpful(instruction: Instruction, counts: Counts, allowances: Allowances) -> Bool {
-  Fault.all.any(fault => mends(instruction, fault) and not is_satisfied(fault, counts, allowances))
-    and (instruction != :sit_back or is_satisfied(:shadow, counts, allowances))
-    and (instruction != :sit_back or is_satisfied(:blacked_out, counts, allowances))
-    and (instruction != :sit_forward or is_satisfied(:washed_out, counts, allowances))
-    and (instruction != :sit_forward or is_satisfied(:eye_glare, counts, allowances))
-    and (instruction != :sit_forward or is_satisfied(:face_glare, counts, allowances))
+pub spec fn is_helpful(instruction: Instruction, counts: Counts, checks: Checks) -> Bool {
+  Fault.all.any(fault => mends(instruction, fault) and not is_satisfied(fault, counts, checks))
+    and (instruction != :sit_back or is_satisfied(:shadow, counts, checks))
+    and (instruction != :sit_back or is_satisfied(:blacked_out, counts, checks))
+    and (instruction != :sit_forward or is_satisfied(:washed_out, counts, checks))
+    and (instruction != :sit_forward or is_satisfied(:eye_glare, counts, checks))
+    and (instruction != :sit_forward or is_satisfied(:face_glare, counts, checks))
 }
 
 // The instruction is called for, and no more urgent one is.
-pub spec fn comes_first(instruction: Instruction, counts: Counts, allowances: Allowances) -> Bool {
-  is_called_for(instruction, counts, allowances)
+pub spec fn comes_first(instruction: Instruction, counts: Counts, checks: Checks) -> Bool {
+  is_called_for(instruction, counts, checks)
     and Instruction.all.all(
-      other => urgency(other) <= urgency(instruction)
-        or not is_called_for(other, counts, allowances)
+      other => urgency(other) <= urgency(instruction) or not is_called_for(other, counts, checks)
     )
 }
 
 spec fn urgency(instruction: Instruction) -> Int {
   match instruction {
+    :fill_guide => 8
     :call_staff_about_color => 7
     :call_staff_about_lamps => 6
     :uncover_face => 5
@@ -223,18 +243,18 @@ spec fn urgency(instruction: Instruction) -> Int {
   }
 }
 
-spec fn is_called_for(instruction: Instruction, counts: Counts, allowances: Allowances) -> Bool {
+spec fn is_called_for(instruction: Instruction, counts: Counts, checks: Checks) -> Bool {
   if instruction != :call_staff_about_lamps {
     return Fault.all.any(
-      fault => mends(instruction, fault) and not is_satisfied(fault, counts, allowances)
+      fault => mends(instruction, fault) and not is_satisfied(fault, counts, checks)
     )
   }
 
-  has_shadow = not is_satisfied(:shadow, counts, allowances)
-  is_blacked_out = not is_satisfied(:blacked_out, counts, allowances)
+  has_shadow = not is_satisfied(:shadow, counts, checks)
+  is_blacked_out = not is_satisfied(:blacked_out, counts, checks)
   (has_shadow and not is_within(counts.get(:shadow), :up_to(750)))
     or (is_blacked_out and not is_within(counts.get(:blacked_out), :up_to(750)))
-    or (has_shadow and not is_satisfied(:washed_out, counts, allowances))
+    or (has_shadow and not is_satisfied(:washed_out, counts, checks))
 }
 
 spec fn mends(instruction: Instruction, fault: Fault) -> Bool {
@@ -246,5 +266,6 @@ spec fn mends(instruction: Instruction, fault: Fault) -> Bool {
     :sit_forward => fault == :shadow
     :tilt_glasses => fault == :eye_glare
     :blot_skin => fault == :face_glare
+    :fill_guide => fault == :unfilled
   }
 }

@@ -1,11 +1,17 @@
 // Every region has 1,000 pixels, so that a count is also a share in tenths of a percent.
 fn counts_with(faulty: [(Fault, Size)]) -> Counts {
-  var counts = Counts { tallies: [Tally { faulty: 0, tested: 1000 }; 6] }
+  var counts = Counts { tallies: [Tally { faulty: 0, tested: 1000 }; 7] }
   for (fault, pixels) in faulty { counts.tallies[Int(fault)].faulty = pixels }
   counts
 }
 
-fn verdict_on(faulty: [(Fault, Size)]) -> Verdict { decide(counts_with(faulty), Allowances {}) }
+fn verdict_on(faulty: [(Fault, Size)]) -> Verdict {
+  decide(counts_with(faulty), Checks { unfilled: :up_to(30) })
+}
+
+fn allowing_shadow(shadow: Allowance<PerMille>) -> Checks {
+  Checks { allowances: Allowances { shadow } }
+}
 
 test "a fault may use up its allowance, and one more pixel brings its instruction" {
   cases: List<(Fault, Size, Instruction)> = [
@@ -15,6 +21,7 @@ test "a fault may use up its allowance, and one more pixel brings its instructio
     (:blacked_out, 100, :uncover_face),
     (:shadow, 50, :sit_forward),
     (:color_cast, 250, :call_staff_about_color),
+    (:unfilled, 30, :fill_guide),
   ]
 
   for (fault, allowed, instruction) in cases {
@@ -33,6 +40,10 @@ test "the booth's faults come first, then a hidden face, the lamp, glare and sha
   expect verdict_on([(:shadow, 700), (:face_glare, 30)]) == :retake(:blot_skin)
 }
 
+test "filling the guide comes before everything, even a call for staff" {
+  expect verdict_on([(each(Fault.all), 1000), (:unfilled, 31)]) == :retake(:fill_guide)
+}
+
 test "a customer isn't sent back and forth" {
   expect verdict_on([(:washed_out, 200), (:shadow, 200)]) == :retake(:call_staff_about_lamps)
 }
@@ -45,17 +56,16 @@ test "a customer isn't blamed for a dead lamp" {
 }
 
 test "a check that's off fails nothing, and an allowance of zero allows nothing" {
-  expect decide(counts_with([(:shadow, 1000)]), Allowances { shadow: :off }) == :pass
-  expect decide(counts_with([]), Allowances { shadow: :up_to(0) }) == :pass
-  expect decide(counts_with([(:shadow, 1)]), Allowances { shadow: :up_to(0) })
-    == :retake(:sit_forward)
+  expect decide(counts_with([(:shadow, 1000)]), allowing_shadow(:off)) == :pass
+  expect decide(counts_with([]), allowing_shadow(:up_to(0))) == :pass
+  expect decide(counts_with([(:shadow, 1)]), allowing_shadow(:up_to(0))) == :retake(:sit_forward)
 }
 
 test "a check that has no pixels to look at isn't a pass" {
   var counts = counts_with([])
   counts.tallies[Int(Fault.shadow)] = Tally {}
-  expect decide(counts, Allowances {}) fails NothingToCheck { fault: :shadow }
-  expect decide(counts, Allowances { shadow: :off }) == :pass
+  expect decide(counts, Checks {}) fails NothingToCheck { fault: :shadow }
+  expect decide(counts, allowing_shadow(:off)) == :pass
 }
 
 test "each instruction has its own words in both languages" {
@@ -73,6 +83,7 @@ test "each instruction's words say what it's for" {
     (:sit_forward, "lên phía trước", "farther forward"),
     (:tilt_glasses, "nghiêng kính", "tilt your glasses"),
     (:blot_skin, "chỗ bóng", "shine"),
+    (:fill_guide, "vừa khít khung", "fills the guide"),
   ]
 
   expect cases.map(case => case.0) == Instruction.all

@@ -28,7 +28,7 @@ test "each of a span's pixels is visited once, and no others" (start: u8, more: 
 test "each lane has the plain version's faults" (lanes: Lanes, region: Region, criteria: Criteria) {
   block = any_pixels(64, 1, criteria.levels)
   empty = any_empty_pixels(block)
-  var found: [Lanes; 6] = [0; 6]
+  var found: [Lanes; 7] = [0; 7]
   Planes.new(block).each_fault(Planes.new(empty), lanes, region, criteria, (fault, faulty) => {
     found[Int(fault)] = faulty
   })

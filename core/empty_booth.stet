@@ -1,5 +1,6 @@
 // The picture of the booth with nobody in it, which a shot may be compared with.
 
+import ./advice { Allowance, UnfilledAllowance }
 import ./faults { Percent }
 import ./photo { Photo }
 
@@ -8,6 +9,9 @@ pub data EmptyBooth {
   photo: Photo,  // It's taken with the same camera, exposure and lamps as the shot.
   // The wall has shadow where its brightest channel is below this much of the empty pixel's.
   shadow_percent: Percent = 80,
+  // A backdrop color in the face is `unfilled` if each channel is within this of the empty pixel's.
+  unfilled_level: u8 = 6,
+  unfilled_allowance: Allowance<UnfilledAllowance> = :up_to(30),
 }
 
 pub type EmptyBoothError = different_size

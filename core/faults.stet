@@ -4,7 +4,7 @@
 import ./layout { Region }
 import ./rules
 
-pub type Fault = eye_glare | face_glare | washed_out | blacked_out | shadow | color_cast
+pub type Fault = eye_glare | face_glare | washed_out | blacked_out | shadow | color_cast | unfilled
 
 // A set of faults, with a bit for each.
 pub type FaultSet = u8
@@ -28,10 +28,15 @@ pub data Levels {
 pub type Percent = Int where 0 <= it <= 100
 
 // The levels for comparing a shot with an empty picture, as `EmptyBooth` describes them.
-pub data Comparison { shadow_percent: Percent }
+pub data Comparison { shadow_percent: Percent, unfilled_level: u8 }
 
 // What a pixel is judged by. There's a comparison only if there's an empty picture.
 pub data Criteria { levels: Levels = Levels {}, comparison: Comparison? = none }
+
+// Only an empty picture can show that the face is `unfilled`.
+pub inline fn Criteria.can_test(self, fault: Fault) -> Bool {
+  fault != :unfilled or @comparison is not none
+}
 
 // Passes `visit` the criteria, with a literal for whether they have a comparison. That way a shot
 // with no empty picture gets its own machine code, which doesn't read one.
@@ -45,9 +50,9 @@ pub inline fn Criteria.specialize(self, visit: fn(Criteria)) {
 // The wall alone is judged by its brightness and tint, since it should be white or as it was when
 // the booth was empty, and a person may be any color.
 pub table region_of(fault: Fault) -> Region {
-  :eye_glare                                 => :eyes
-  :face_glare or :washed_out or :blacked_out => :face
-  :shadow or :color_cast                     => :wall
+  :eye_glare             => :eyes
+  :face_glare or :washed_out or :blacked_out or :unfilled => :face
+  :shadow or :color_cast => :wall
 }
 
 pub inline fn Fault.bit(self) -> FaultSet { u8(1) << Int(self) }
@@ -73,6 +78,7 @@ pub inline fn each_fault_of(region: Region, visit: fn(Fault)) {
   if region_of(:blacked_out) == region { visit(:blacked_out) }
   if region_of(:shadow) == region { visit(:shadow) }
   if region_of(:color_cast) == region { visit(:color_cast) }
+  if region_of(:unfilled) == region { visit(:unfilled) }
 }
 
 // Whether a pixel of this color has `fault`, if it's in that fault's region. `behind` is its color
@@ -97,7 +103,25 @@ pub inline fn looks_faulty(color: Color, behind: Color, fault: Fault, criteria: 
       some(_) => is_tinted(color, behind, levels.color_cast)
       none => brightest - dimmest > levels.color_cast
     }
+    :unfilled => match comparison {
+      some(against) => is_backdrop(color) and is_alike(color, behind, against.unfilled_level)
+      none => false
+    }
   }
+}
+
+// This takes in white, light gray and blue, and no well-lit skin.
+pub inline fn is_backdrop(color: Color) -> Bool {
+  claim result == rules.is_backdrop(color)
+
+  color.blue >= 128 and max(color.red, color.blue) - color.blue <= 12
+}
+
+inline fn is_alike(color: Color, behind: Color, level: u8) -> Bool {
+  red = distance(color.red, behind.red)
+  green = distance(color.green, behind.green)
+  blue = distance(color.blue, behind.blue)
+  max(red, max(green, blue)) <= level
 }
 
 inline fn is_shaded(color: Color, behind: Color, percent: Percent) -> Bool {
@@ -108,17 +132,20 @@ inline fn is_shaded(color: Color, behind: Color, percent: Percent) -> Bool {
 // multiplied by that instead, so nothing is rounded, and a black `behind` gives no tint.
 inline fn is_tinted(color: Color, behind: Color, level: u8) -> Bool {
   (bright, bright_behind) = (u16(brightest_of(color)), u16(brightest_of(behind)))
-  red = distance(u16(color.red) * bright_behind, u16(behind.red) * bright)
-  green = distance(u16(color.green) * bright_behind, u16(behind.green) * bright)
-  blue = distance(u16(color.blue) * bright_behind, u16(behind.blue) * bright)
+  red = wide_distance(u16(color.red) * bright_behind, u16(behind.red) * bright)
+  green = wide_distance(u16(color.green) * bright_behind, u16(behind.green) * bright)
+  blue = wide_distance(u16(color.blue) * bright_behind, u16(behind.blue) * bright)
   max(red, max(green, blue)) > u16(level) * bright_behind
 }
 
 inline fn brightest_of(color: Color) -> u8 { max(color.red, max(color.green, color.blue)) }
 
-inline fn distance(a: u16, b: u16) -> u16 { max(a, b) - min(a, b) }
+inline fn distance(a: u8, b: u8) -> u8 { max(a, b) - min(a, b) }
 
-// Darkening a pixel of the eyes or the face gives it no new fault, unless it becomes nearly black.
+inline fn wide_distance(a: u16, b: u16) -> u16 { max(a, b) - min(a, b) }
+
+// Darkening a pixel of the eyes or the face gives it no new fault, unless it becomes nearly black,
+// or a backdrop color that an empty picture could match.
 pub proof fn darker_skin_adds_no_fault(
   lighter: Color,
   darker: Color,
@@ -129,6 +156,7 @@ pub proof fn darker_skin_adds_no_fault(
   require region_of(fault) != :wall
   require darker.red <= lighter.red, darker.green <= lighter.green, darker.blue <= lighter.blue
   require darker.red > 15 or darker.green > 15 or darker.blue > 15
+  require criteria.comparison is none or not is_backdrop(darker)
 
   claim if looks_faulty(darker, behind, fault, criteria) {
     looks_faulty(lighter, behind, fault, criteria)

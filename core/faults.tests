@@ -2,7 +2,7 @@ import ../test/plain
 
 const black = Color { red: 0, green: 0, blue: 0 }
 const blue_backdrop = Color { red: 70, green: 130, blue: 215 }
-const compared = Criteria { comparison: Comparison { shadow_percent: 80 } }
+const compared = Criteria { comparison: Comparison { shadow_percent: 80, unfilled_level: 6 } }
 
 fn is_faulty(
   color: Color,
@@ -64,6 +64,22 @@ test "the scaled empty pixel isn't rounded" {
 
 test "a black pixel of the empty picture gives the wall no fault" (color: Color) {
   expect faults_of(:wall, color.red, color.green, color.blue, black) == []
+}
+
+test "a backdrop color has blue of at least 128, and red at most 12 above it" {
+  expect is_backdrop(Color { red: 140, green: each(0, 255), blue: 128 })
+  expect is_backdrop(Color { red: each(0, 255), green: 255, blue: 255 })
+  expect not is_backdrop(Color { red: 141, green: 128, blue: 128 })
+  expect not is_backdrop(Color { red: 0, green: 127, blue: 127 })
+}
+
+test "the face is unfilled where it's a backdrop color that matches the empty picture" {
+  expect faults_of(:face, 76, 124, 221, blue_backdrop) == [:unfilled]
+  expect faults_of(:face, 63, 130, 215, blue_backdrop) == []
+  expect faults_of(:face, 70, 137, 215, blue_backdrop) == []
+  expect faults_of(:face, 70, 130, 208, blue_backdrop) == []
+  expect faults_of(:face, 41, 36, 32, Color { red: 41, green: 36, blue: 32 }) == []
+  expect faults_of(:eyes, 70, 130, 215, blue_backdrop) == []
 }
 
 test "a pixel has the plain version's faults" (

@@ -20,6 +20,7 @@ pub table mark_color(fault: Fault) -> Color {
   :blacked_out => Color { red: 0, green: 200, blue: 0 }
   :shadow      => Color { red: 0, green: 96, blue: 255 }
   :color_cast  => Color { red: 128, green: 0, blue: 255 }
+  :unfilled    => Color { red: 255, green: 220, blue: 0 }
 }
 
 // Returns the photo's bytes, with each pixel that has one of the `marked` faults painted over. If

@@ -86,7 +86,7 @@ pub spec fn byte_at(rgb: [u8], at: Int) -> u8 {
 pub spec fn region_tested_for(fault: Fault) -> Region {
   match fault {
     :eye_glare => :eyes
-    :face_glare | :washed_out | :blacked_out => :face
+    :face_glare | :washed_out | :blacked_out | :unfilled => :face
     :shadow | :color_cast => :wall
   }
 }
@@ -117,8 +117,15 @@ pub spec fn shows(color: Color, behind: Color, fault: Fault, criteria: Criteria)
         or differ(red, blue, levels.color_cast)
         or differ(green, blue, levels.color_cast)
     }
+    :unfilled => criteria.comparison is some(comparison)
+      and is_backdrop(color)
+      and not differ(red, behind.red, comparison.unfilled_level)
+      and not differ(green, behind.green, comparison.unfilled_level)
+      and not differ(blue, behind.blue, comparison.unfilled_level)
   }
 }
+
+pub spec fn is_backdrop(color: Color) -> Bool { color.blue >= 128 and color.red <= color.blue + 12 }
 
 spec fn differ(a: Int, b: Int, most: Int) -> Bool { a - b > most or b - a > most }
 
@@ -138,6 +145,11 @@ spec fn differs_when_scaled(color: Color, behind: Color, most: Int) -> Bool {
 // picture, `empty` has no bytes.
 pub spec data View { rgb: List<u8>, empty: List<u8>, criteria: Criteria }
 
+// With no empty picture, no pixel is tested for `unfilled`.
+pub spec fn View.can_test(self, fault: Fault) -> Bool {
+  fault != :unfilled or @criteria.comparison is not none
+}
+
 pub spec fn View.shows(self, pixel: Int, fault: Fault) -> Bool {
   shows(color_at(@rgb, pixel), color_at(@empty, pixel), fault, @criteria)
 }
@@ -153,7 +165,11 @@ pub spec fn scene(
   empty: EmptyBooth?,
 ) -> Scene {
   view = if empty is some(booth) {
-    comparison = Comparison { shadow_percent: booth.shadow_percent }
+    comparison = Comparison {
+      shadow_percent: booth.shadow_percent,
+      unfilled_level: booth.unfilled_level,
+    }
+
     View { rgb: photo.rgb, empty: booth.photo.rgb, criteria: Criteria { levels, comparison } }
   } else {
     View { rgb: photo.rgb, empty: [], criteria: Criteria { levels, comparison: none } }
@@ -165,7 +181,7 @@ pub spec fn scene(
 pub spec fn Scene.size(self) -> Int { @regions.size }
 
 pub spec fn Scene.is_tested(self, pixel: Int, fault: Fault) -> Bool {
-  0 <= pixel < @size() and @regions[pixel] == region_tested_for(fault)
+  0 <= pixel < @size() and @regions[pixel] == region_tested_for(fault) and @view.can_test(fault)
 }
 
 pub spec fn Scene.is_faulty(self, pixel: Int, fault: Fault) -> Bool {
@@ -214,6 +230,7 @@ pub spec fn mark_of(fault: Fault) -> Color {
     :blacked_out => Color { red: 0, green: 200, blue: 0 }
     :shadow => Color { red: 0, green: 96, blue: 255 }
     :color_cast => Color { red: 128, green: 0, blue: 255 }
+    :unfilled => Color { red: 255, green: 220, blue: 0 }
   }
 }
 

@@ -93,5 +93,6 @@ pub fn any_empty_pixels(shot: [u8]) -> List<u8> {
 }
 
 pub fn booth_of(photo: Photo, comparison: Comparison) -> EmptyBooth {
-  EmptyBooth { photo, shadow_percent: comparison.shadow_percent }
+  Comparison { shadow_percent, unfilled_level } = comparison
+  EmptyBooth { photo, shadow_percent, unfilled_level }
 }

@@ -15,7 +15,7 @@ import ./rules { Scene, View, byte_at, color_at, region_tested_for }
 pub data Tally { faulty: Size = 0, tested: Size = 0 }
 
 // A pixel that has two faults is counted for both.
-pub data Counts { tallies: [Tally; 6] = [Tally {}; 6] }
+pub data Counts { tallies: [Tally; 7] = [Tally {}; 7] }
 
 pub fn Counts.get(self, fault: Fault) -> Tally { @tallies[Int(fault)] }
 
@@ -34,7 +34,7 @@ fn Counts.add_all(edit self, more: Counts) {
       and @get(fault).tested + more.get(fault).tested <= max_pixels
   }
 
-  claim every k in 0..6 {
+  claim every k in 0..7 {
     @tallies[k].faulty == (old @tallies)[k].faulty + more.tallies[k].faulty
       and @tallies[k].tested == (old @tallies)[k].tested + more.tallies[k].tested
   }
@@ -157,7 +157,9 @@ simd fn scan_band(
         criteria.specialize(known => {
           in_run = scan_run(source, empty, pixels, region, known, edit rgb, edit found)
           each_fault_of(region, fault => {
-            counts.add(fault, Tally { faulty: in_run[Int(fault)], tested: pixels.size() })
+            if known.can_test(fault) {
+              counts.add(fault, Tally { faulty: in_run[Int(fault)], tested: pixels.size() })
+            }
           })
         })
       })
@@ -185,7 +187,7 @@ inline fn scan_run(
   criteria: Criteria,
   edit rgb: [u8],
   edit found: [FaultSet],
-) -> [Int; 6] {
+) -> [Int; 7] {
   spec view = View { rgb: source.rgb, empty: empty.rgb, criteria }
   require 0 <= pixels.start < pixels.end <= max_pixels
   require pixels.end <= found.size * block_pixels, rgb.size == found.size * block_bytes
@@ -202,7 +204,7 @@ inline fn scan_run(
   }
 
   // If the loop added straight to a `Counts`, the compiler would make no version for AVX-512.
-  var in_run = [0; 6]
+  var in_run = [0; 7]
   each_block(pixels, (index, lanes) => {
     // The earlier blocks are copied, and the run's faults in them are noted and counted.
     invariant is_copied(source.rgb, rgb, index) and keeps_notes(old found, found)
@@ -239,7 +241,7 @@ inline fn scan_block(
   criteria: Criteria,
   edit rgb: [u8],
   edit found: [FaultSet],
-  edit in_run: [Int; 6],
+  edit in_run: [Int; 7],
 ) {
   spec view = View { rgb: source.rgb, empty: empty.rgb, criteria }
   spec first = index * block_pixels

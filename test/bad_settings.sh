@@ -8,7 +8,7 @@ expect_refused() {
   cat > tmp/bad_setting.stet <<END
 import retake
 
-pub fn setting(n: Int) {
+pub fn setting(n: Int, photo: retake.Photo) {
   _ = retake.$1
 }
 END
@@ -20,12 +20,19 @@ END
 expect_refused 'Allowances { blacked_out: retake.BlackAllowance.of(n) }'
 expect_refused 'Allowances { shadow: retake.PerMille.of(n) }'
 expect_refused 'Allowances { shadow: :up_to(retake.PerMille.of(n)) }'
+expect_refused 'EmptyBooth { photo, unfilled_allowance: retake.UnfilledAllowance.of(n) }'
 
 # The same goes for every setting, including any that's added later.
-for record in Limits Levels Allowances; do
+for record in Limits Levels Allowances EmptyBooth; do
   fields=$(stet doc retake.stet -v | sed -n "/^pub data $record {$/,/^}/s/^  \([a-z_]*\):.*/\1/p")
   [ -n "$fields" ] || { echo "found no fields of $record"; status=1; }
-  for field in $fields; do expect_refused "$record { $field: none }"; done
+  for field in $fields; do
+    case $record.$field in
+      EmptyBooth.photo) expect_refused "$record { photo: none }" ;;
+      EmptyBooth.*) expect_refused "$record { photo, $field: none }" ;;
+      *) expect_refused "$record { $field: none }" ;;
+    esac
+  done
 done
 
 rm tmp/bad_setting.stet

@@ -57,8 +57,8 @@ pub fn is_faulty(
 
   levels = criteria.levels
   channels = [Int(color.red), Int(color.green), Int(color.blue)]
+  empty = [Int(behind.red), Int(behind.green), Int(behind.blue)]
   if criteria.comparison is some(comparison) and region == :wall {
-    empty = [Int(behind.red), Int(behind.green), Int(behind.blue)]
     (brightest, empty_brightest) = (largest(channels), largest(empty))
     if empty_brightest == 0 { return false }
     if fault == :shadow {
@@ -81,8 +81,14 @@ pub fn is_faulty(
     :shadow => region == :wall and channels.all(c => c < levels.shadow)
     :color_cast =>
       region == :wall and channels.any(a => channels.any(b => a - b > levels.color_cast))
+    :unfilled => region == :face
+      and criteria.comparison is some(comparison)
+      and is_backdrop(color)
+      and [0, 1, 2].all(c => (channels[c] - empty[c]).abs() <= comparison.unfilled_level)
   }
 }
+
+pub fn is_backdrop(color: Color) -> Bool { color.blue >= 128 and Int(color.red) - color.blue <= 12 }
 
 fn largest(channels: [Int; 3]) -> Int { max(channels[0], max(channels[1], channels[2])) }
 
@@ -104,7 +110,8 @@ fn color_behind(empty: EmptyBooth?, x: Int, y: Int) -> Color {
 
 pub fn criteria_of(levels: Levels, empty: EmptyBooth?) -> Criteria {
   booth = empty else return Criteria { levels }
-  Criteria { levels, comparison: Comparison { shadow_percent: booth.shadow_percent } }
+  EmptyBooth { shadow_percent, unfilled_level, .. } = booth
+  Criteria { levels, comparison: Comparison { shadow_percent, unfilled_level } }
 }
 
 pub fn counts(
@@ -118,7 +125,7 @@ pub fn counts(
   require if empty is some(booth) { booth.photo.width == photo.width } else { true }
   claim scene.has_counts(result, scene.size())
 
-  regions: [Region; 6] = [:eyes, :face, :face, :face, :wall, :wall]
+  regions: [Region; 7] = [:eyes, :face, :face, :face, :wall, :wall, :face]
   criteria = criteria_of(levels, empty)
   var totals = Counts {}
   for y in 0..photo.height {
@@ -139,6 +146,7 @@ pub fn counts(
             and totals.get(each).faulty == scene.faulty(each, pixels)
         }
 
+        if fault == :unfilled and empty is none { continue }
         if region == regions[i] { totals.tallies[i].tested += 1 }
         if is_faulty(color, behind, region, fault, criteria) { totals.tallies[i].faulty += 1 }
       }
@@ -156,6 +164,7 @@ fn mark_of(fault: Fault) -> [u8; 3] {
     :blacked_out => [0, 200, 0]
     :shadow => [0, 96, 255]
     :color_cast => [128, 0, 255]
+    :unfilled => [255, 220, 0]
   }
 }
 

@@ -16,6 +16,7 @@ const guide = Guide {
 }
 
 const wall_pixels = 656_817
+const face_pixels = 276_959
 
 type Rgb = [u8; 3]
 
@@ -71,6 +72,36 @@ fn alone(rgb: [u8]) -> Report {
   retake.advise(Photo.new(width, height, rgb), guide, Limits {})
 }
 
+fn preview_at(report: Report, x: Int, y: Int) -> [u8] { report.preview.chunk(y * width + x, 3) }
+
+test "an empty seat fails, and the face is marked, but not the eyes" {
+  rgb = flat(gray(220))
+  report = against(booth(rgb), rgb)
+  expect report.failed == [:unfilled]
+  expect report.counts.get(:unfilled) == Tally { faulty: face_pixels, tested: face_pixels }
+  :retake(instruction) = report.verdict else panic("a check failed")
+  expect instruction.english() == "Please adjust your seat so that your face fills the guide."
+  expect instruction.vietnamese()
+    == "Vui lòng chỉnh chỗ ngồi để khuôn mặt vừa khít khung hướng dẫn."
+  expect preview_at(report, 600, 1000) == [255, 220, 0]
+  expect preview_at(report, each(456, 744), 810) == [220, 220, 220]
+  expect rgb == flat(gray(220))
+}
+
+test "with no empty picture, an empty seat passes, and unfilled counts 0 of 0" {
+  report = alone(flat(gray(220)))
+  expect report.verdict == :pass
+  expect report.counts.get(:unfilled) == Tally { faulty: 0, tested: 0 }
+}
+
+test "an empty seat before a bright wall counts as glare too, but unfilled comes first" {
+  rgb = flat(gray(246))
+  report = against(booth(rgb), rgb)
+  expect report.failed == [:eye_glare, :face_glare, :unfilled]
+  expect report.verdict == :retake(:fill_guide)
+  expect preview_at(report, 600, 1000) == [255, 220, 0]
+}
+
 test "a blue or a dim backdrop passes with any skin, but only against its empty picture" {
   backdrop = each(blue, gray(180))
   empty = flat(backdrop)
@@ -115,6 +146,40 @@ test "a blue wall at half its brightness calls staff about the lamps" {
   empty = flat(blue)
   report = against(booth(empty), seated([35, 65, 107]))
   expect report.failed == [:shadow] and report.verdict == :retake(:call_staff_about_lamps)
+}
+
+const below_eyes = Patch { left: 550, right: 649, top: 1000, bottom: 1099 }
+
+test "backdrop in the face fails past its allowance, and is counted whatever that is" {
+  empty = flat(gray(220))
+  shot = patched(seated(gray(220)), below_eyes, [226, 214, 220])
+  report = against(booth(empty), shot)
+  expect report.failed == [:unfilled] and report.counts.get(:unfilled).faulty == 10_000
+
+  lenient = against(EmptyBooth { ..booth(empty), unfilled_allowance: each(:up_to(40), :off) }, shot)
+  expect lenient.verdict == :pass and lenient.counts.get(:unfilled).faulty == 10_000
+}
+
+test "a color that's past the level isn't the backdrop, and the operator sets that level" {
+  empty = flat(gray(220))
+  shot = patched(seated(gray(220)), below_eyes, [227, 214, 220])
+  expect against(booth(empty), shot).counts.get(:unfilled).faulty == 0
+  expect against(EmptyBooth { ..booth(empty), unfilled_level: 7 }, shot).failed == [:unfilled]
+}
+
+test "a child who sits too low is told to adjust the seat, and not to blot the shine" {
+  empty = flat(gray(246))
+  shot = seated(gray(246), center_y: 1170)
+  report = against(booth(empty), shot)
+  expect report.failed == [:face_glare, :unfilled] and report.verdict == :retake(:fill_guide)
+  expect report.failed.all(fault => report.counts.get(fault).faulty == 78_360)
+  expect alone(shot).verdict == :retake(:blot_skin)
+}
+
+test "light skin that nearly matches a cream wall isn't taken for it" {
+  empty = flat([240, 236, 228])
+  report = against(booth(empty), seated([240, 236, 228], lightest_skin))
+  expect report.verdict == :pass and report.counts.get(:unfilled).faulty == 0
 }
 
 test "an empty picture of another size is refused, even if it has as many pixels" {

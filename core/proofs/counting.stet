@@ -66,7 +66,7 @@ pub proof fn add_block(view: View, fault: Fault, pixels: Span, block: Int, lanes
 // The pixels from `start` up to the run add nothing, and the run adds to its region's faults.
 pub spec fn grows_by_run(scene: Scene, fault: Fault, start: Int, run: Run) -> Bool {
   (first, end) = (run.pixels.start, run.pixels.end)
-  (tested, faulty) = if run.region == region_tested_for(fault) {
+  (tested, faulty) = if run.region == region_tested_for(fault) and scene.view.can_test(fault) {
     (end - first, showing(scene.view, fault, first, end))
   } else {
     (0, 0)
@@ -80,7 +80,7 @@ pub proof fn add_run(scene: Scene, fault: Fault, start: Int, run: Run) {
   require is_next_run(start, run, scene.regions)
   claim grows_by_run(scene, fault, start, run)
 
-  is_tested = run.region == region_tested_for(fault)
+  is_tested = run.region == region_tested_for(fault) and scene.view.can_test(fault)
 
   prove every i in run.pixels.start..run.pixels.end + 1 {
     scene.tested(fault, i)
