@@ -96,17 +96,18 @@ pub fn advise_against(photo: Photo, empty: EmptyBooth, guide: Guide, limits: Lim
   spec scene = rules.scene(photo, guide, limits.hair_margin, limits.levels, empty)
   spec checks = Checks { allowances: limits.allowances, unfilled: empty.unfilled_allowance }
   spec is_guide_valid = rules.is_valid(guide, photo.width, photo.height)
-  spec is_same_size = empty.photo.width == photo.width and empty.photo.height == photo.height
+  spec refusal = refusal_of(empty.photo, photo, scene)
 
   claim never panics
   claim terminates
 
   // A call fails for a bad guide, or else a bad empty picture, or else a check with no pixels.
   claim (fails GuideError(_)) == not is_guide_valid
-  claim (fails EmptyBoothError(_)) == (is_guide_valid and not is_same_size)
+  claim (fails EmptyBoothError(_)) == (is_guide_valid and refusal is not none)
+  claim if fails EmptyBoothError(e) { refusal == e }
   claim succeeds
     == (is_guide_valid
-      and is_same_size
+      and refusal is none
       and every fault: Fault { not lacks_pixels(fault, scene, checks) })
 
   claim if fails NothingToCheck(e) { lacks_pixels(e.fault, scene, checks) }
@@ -125,6 +126,7 @@ pub fn advise_against(photo: Photo, empty: EmptyBooth, guide: Guide, limits: Lim
 
   criteria = Criteria { levels: limits.levels, comparison }
   scanned = scan.scan_photo(photo, empty.photo.rgb, Bands.new(photo), regions, criteria)
+  empty_booth.check_backdrop(scanned.totals)
   all_checks = Checks { allowances: limits.allowances, unfilled: empty.unfilled_allowance }
   report_on(photo, empty.photo.rgb, scanned, regions, criteria, all_checks)
 }
@@ -141,13 +143,13 @@ fn report_on(
   spec scene = Scene { regions: regions.all_regions(), view }
   proved require regions.width == photo.width, regions.height == photo.height
   proved require scan.fits(empty, photo.rgb), scanned.is_of(scene)
-  proved require scene.has_counts(scanned.counts, scene.size())
+  proved require scene.has_counts(scanned.totals.counts, scene.size())
   claim fails == any fault: Fault { lacks_pixels(fault, scene, checks) }
   claim if fails NothingToCheck(e) { lacks_pixels(e.fault, scene, checks) }
   claim if succeeds { is_right(result, scene, checks) }
   claim if succeeds and result.verdict == :pass { result.preview == photo.rgb }
 
-  counts = scanned.counts
+  counts = scanned.totals.counts
   verdict = advice.decide(counts, checks)
   failed = Fault.all.filter(fault => advice.has_failed(fault, counts, checks))
   marked = preview.marked_copy(photo, empty, scanned, Bands.new(photo), regions, criteria, failed)
@@ -162,6 +164,14 @@ pub fn mark_color(fault: Fault) -> Color {
 }
 
 // The rest of this file is for the claims.
+
+// Why an empty picture is refused, if it is.
+spec fn refusal_of(empty: Photo, shot: Photo, scene: Scene) -> EmptyBoothError? {
+  if empty.width != shot.width or empty.height != shot.height { return :different_size }
+  if scene.lacks_backdrop_for(:unfilled) { return :face_not_backdrop }
+  if scene.lacks_backdrop_for(:shadow) { return :wall_not_backdrop }
+  none
+}
 
 // The check is on, and has no pixels to test.
 spec fn lacks_pixels(fault: Fault, scene: Scene, checks: Checks) -> Bool {

@@ -38,6 +38,40 @@ test "a guide for another picture is refused" {
   ) fails GuideError.head_outside_photo
 }
 
+test "a bad guide is reported before a bad empty picture, and a check with no pixels after it" {
+  (shot, dark, light) = (gray_picture(220), gray_picture(127), gray_picture(128))
+  photo = Photo.new(30, 20, shot)
+  limits = Limits { hair_margin: 50 }
+  turned = EmptyBooth { photo: Photo.new(20, 30, dark) }
+  too_dark = EmptyBooth { photo: Photo.new(30, 20, dark) }
+  good = EmptyBooth { photo: Photo.new(30, 20, light) }
+  outside = centered_guide(60, 40)
+  no_wall = Guide { ..centered_guide(30, 20), head_radius_x: 14, head_radius_y: 9 }
+  expect advise_against(photo, turned, outside, limits) fails GuideError.head_outside_photo
+  expect advise_against(photo, too_dark, outside, limits) fails GuideError.head_outside_photo
+  expect advise_against(photo, turned, no_wall, limits) fails EmptyBoothError.different_size
+  expect advise_against(photo, too_dark, no_wall, limits) fails EmptyBoothError.face_not_backdrop
+  expect advise_against(photo, good, no_wall, limits) fails NothingToCheck { fault: :shadow }
+}
+
+test "a bad empty picture is refused even with every check off" {
+  (shot, dark) = (gray_picture(220), gray_picture(127))
+  allowances = Allowances {
+    eye_glare: :off,
+    face_glare: :off,
+    washed_out: :off,
+    blacked_out: :off,
+    shadow: :off,
+    color_cast: :off,
+  }
+
+  empty = EmptyBooth { photo: Photo.new(30, 20, dark), unfilled_allowance: :off }
+  photo = Photo.new(30, 20, shot)
+  expect advise_against(photo, empty, centered_guide(30, 20), Limits {
+    allowances,
+  }) fails EmptyBoothError.face_not_backdrop
+}
+
 test "a report agrees with the plain version, under any limits" (limits: Limits) {
   (width, height) = (between(3, 70), between(3, 24))
   rgb = any_pixels(width, height, limits.levels)

@@ -2,7 +2,7 @@
 // no regard for where its rows end, so that every block fills three cache lines.
 
 import masks
-import ./faults { Color, Criteria, Fault, each_fault_of, looks_faulty }
+import ./faults { Color, Criteria, Fault, each_fault_of, is_backdrop, looks_faulty }
 import ./layout { Region, Span }
 import ./rules { byte_at, color_at }
 
@@ -157,6 +157,15 @@ pub inline fn Planes.faulty(
   }
 
   masks.bitmask_x64(k => looks_faulty(@color(k), behind.color(k), fault, criteria)) & lanes
+}
+
+// Returns those of `lanes` that aren't a backdrop color.
+pub inline fn Planes.off_color(self, lanes: Lanes) -> Lanes {
+  claim every k in 0..block_pixels {
+    has_bit(result, k) == (has_bit(lanes, k) and not rules.is_backdrop(@color(k)))
+  }
+
+  masks.bitmask_x64(k => not is_backdrop(@color(k))) & lanes
 }
 
 // Passes `visit` each of the region's faults in order, with those of `lanes` that have it. If the

@@ -3,6 +3,7 @@
 import ./advice { Allowance, UnfilledAllowance }
 import ./faults { Percent }
 import ./photo { Photo }
+import ./scan { Totals }
 
 // These settings come with the picture, since they mean nothing without one.
 pub data EmptyBooth {
@@ -14,12 +15,23 @@ pub data EmptyBooth {
   unfilled_allowance: Allowance<UnfilledAllowance> = :up_to(30),
 }
 
-pub type EmptyBoothError = different_size
+pub type EmptyBoothError = different_size | face_not_backdrop | wall_not_backdrop
 
 EmptyBoothError is Shown {
   fn text(self) -> Text {
     match self {
       :different_size => "the empty booth's picture must have the shot's width and height"
+      :face_not_backdrop =>
+        "over 5% of the face region in the empty booth's picture isn't white, light gray or blue"
+      :wall_not_backdrop =>
+        "over 5% of the wall in the empty booth's picture isn't white, light gray or blue"
     }
   }
+}
+
+// Refuses a picture that has someone in it, or whose backdrop couldn't be told from skin.
+pub fn check_backdrop(totals: Totals) fails EmptyBoothError {
+  (face, wall) = (totals.counts.get(:unfilled).tested, totals.counts.get(:shadow).tested)
+  if totals.off_color_in(:face) > face / 20 { fail :face_not_backdrop }
+  if totals.off_color_in(:wall) > wall / 20 { fail :wall_not_backdrop }
 }

@@ -5,7 +5,7 @@ import ./empty_booth { EmptyBooth }
 import ./faults { Color, Comparison, Criteria, Fault, Levels }
 import ./layout { Guide, Point, Region }
 import ./photo { Photo }
-import ./scan { Counts }
+import ./scan { Counts, Totals }
 
 // A percentage of a length, rounded up.
 pub spec fn share(length: Int, percent: Int) -> Int { (length * percent + 99) / 100 }
@@ -154,6 +154,11 @@ pub spec fn View.shows(self, pixel: Int, fault: Fault) -> Bool {
   shows(color_at(@rgb, pixel), color_at(@empty, pixel), fault, @criteria)
 }
 
+// There's an empty picture, and this pixel of it isn't a backdrop color.
+pub spec fn View.is_off_color(self, pixel: Int) -> Bool {
+  @criteria.comparison is not none and not is_backdrop(color_at(@empty, pixel))
+}
+
 // All that decides which faults a picture's pixels have.
 pub spec data Scene { regions: List<Region?>, view: View }
 
@@ -220,6 +225,28 @@ pub spec fn Scene.has_counts(self, counts: Counts, pixels: Int) -> Bool {
     counts.get(fault).tested == @tested(fault, pixels)
       and counts.get(fault).faulty == @faulty(fault, pixels)
   }
+}
+
+// How many of the first `pixels` pixels are in a region, and off color in the empty picture.
+pub spec fn Scene.off_color(self, region: Region, pixels: Int) -> Int {
+  opaque
+
+  claim 0 <= result <= max(pixels, 0)
+
+  if pixels <= 0 { return 0 }
+  last = pixels - 1
+  @off_color(region, last)
+    + Int(last < @size() and @regions[last] == region and @view.is_off_color(last))
+}
+
+pub spec fn Scene.has_totals(self, totals: Totals, pixels: Int) -> Bool {
+  @has_counts(totals.counts, pixels)
+    and every region: Region { totals.off_color_in(region) == @off_color(region, pixels) }
+}
+
+// Over 5% of the pixels that are tested for `fault` aren't a backdrop color in the empty picture.
+pub spec fn Scene.lacks_backdrop_for(self, fault: Fault) -> Bool {
+  @off_color(region_tested_for(fault), @size()) * 100 > @tested(fault, @size()) * 5
 }
 
 pub spec fn mark_of(fault: Fault) -> Color {

@@ -8,7 +8,7 @@ import ./blocks { BlockIndex, Blocks, Lanes, Planes, block_bytes, block_pixels, 
 import ./faults { Criteria, Fault, FaultSet, each_fault_of, has_fault }
 import ./layout { Layout, Region, Run, Span, end_before, is_next_run }
 import ./photo { Photo, max_pixels }
-import ./proofs/counting { has_counts_between, showing, showing_in_lanes }
+import ./proofs/counting { has_totals_between, showing, showing_in_lanes }
 import ./rules { Scene, View, byte_at, color_at, region_tested_for }
 
 // How many pixels have a fault, out of those in the region that's tested for it.
@@ -28,22 +28,39 @@ inline fn Counts.add(edit self, fault: Fault, more: Tally) {
   tally.tested += more.tested
 }
 
-fn Counts.add_all(edit self, more: Counts) {
+pub data Totals {
+  counts: Counts = Counts {},
+  // How many of each region's pixels in the empty picture aren't a backdrop color. They're counted
+  // along with the faults, so that the empty picture is read only once.
+  off_color: [Size; 3] = [0; 3],
+}
+
+pub fn Totals.off_color_in(self, region: Region) -> Size { @off_color[Int(region)] }
+
+fn Totals.add_all(edit self, more: Totals) {
   proved require every fault: Fault {
-    @get(fault).faulty + more.get(fault).faulty <= max_pixels
-      and @get(fault).tested + more.get(fault).tested <= max_pixels
+    @counts.get(fault).faulty + more.counts.get(fault).faulty <= max_pixels
+      and @counts.get(fault).tested + more.counts.get(fault).tested <= max_pixels
+  }
+
+  proved require every region: Region {
+    @off_color_in(region) + more.off_color_in(region) <= max_pixels
   }
 
   claim every k in 0..7 {
-    @tallies[k].faulty == (old @tallies)[k].faulty + more.tallies[k].faulty
-      and @tallies[k].tested == (old @tallies)[k].tested + more.tallies[k].tested
+    @counts.tallies[k].faulty == (old @counts).tallies[k].faulty + more.counts.tallies[k].faulty
+      and @counts.tallies[k].tested
+        == (old @counts).tallies[k].tested + more.counts.tallies[k].tested
   }
 
-  for fault in Fault.all { @add(fault, more.get(fault)) }
+  claim every k in 0..3 { @off_color[k] == (old @off_color)[k] + more.off_color[k] }
+
+  for fault in Fault.all { @counts.add(fault, more.counts.get(fault)) }
+  for k in 0..3 { @off_color[k] += more.off_color[k] }
 }
 
 pub data Scan {
-  counts: Counts,
+  totals: Totals,
   rgb: List<u8>,  // A copy of the photo's bytes, padded to a whole number of blocks.
   // Each block's faults. Which to mark isn't known until the whole picture has been counted, and
   // then only the blocks that have those need a second look.
@@ -62,16 +79,16 @@ pub fn scan_photo(
   spec scene = Scene { regions: layout.all_regions(), view }
   proved require fits(empty, photo.rgb)
   proved require bands.are_for(photo), layout.width == photo.width, layout.height == photo.height
-  claim scene.has_counts(result.counts, scene.size())
+  claim scene.has_totals(result.totals, scene.size())
   claim result.is_of(scene)
 
   var found = List<FaultSet>.filled(photo.rgb.size.ceil_div(block_bytes), 0)
   var rgb = List.filled(found.size * block_bytes, u8(0))
-  var band_counts = List.filled(bands.count(), Counts {})
+  var band_totals = List.filled(bands.count(), Totals {})
   (blocks_each, bytes_each) = (bands.blocks_each, bands.blocks_each * block_bytes)
-  parallel.each_index(band_counts.size, k => {
+  parallel.each_index(band_totals.size, k => {
     invariant every j in 0..k {
-      has_counts_between(scene, band_counts[j], bands.start(j), bands.start(j + 1))
+      has_totals_between(scene, band_totals[j], bands.start(j), bands.start(j + 1))
     }
 
     invariant is_copied(photo.rgb, rgb, min(k * blocks_each, found.size))
@@ -88,7 +105,7 @@ pub fn scan_photo(
 
     prove part.view.rgb.size == 3 * part.size()
     prove counting.is_part(part, scene, bands.start(k))
-    band_counts[k] = scan_band(
+    band_totals[k] = scan_band(
       Blocks.new(photo.rgb.chunk_up_to(k, bytes_each)),
       Blocks.new(bands.part_of_empty(k, empty)),
       bands.get(k),
@@ -98,17 +115,17 @@ pub fn scan_photo(
       edit found.chunk_up_to(k, blocks_each),
     )
 
-    proof counting.counts_of_part(part, scene, bands.start(k), band_counts[k])
+    proof counting.totals_of_part(part, scene, bands.start(k), band_totals[k])
   })
 
-  var counts = Counts {}
-  for k, more in band_counts {
-    invariant scene.has_counts(counts, bands.start(k))
+  var totals = Totals {}
+  for k, more in band_totals {
+    invariant scene.has_totals(totals, bands.start(k))
 
-    counts.add_all(more)
+    totals.add_all(more)
   }
 
-  Scan { counts, rgb, found }
+  Scan { totals, rgb, found }
 }
 
 simd fn scan_band(
@@ -119,19 +136,19 @@ simd fn scan_band(
   criteria: Criteria,
   edit rgb: [u8],
   edit found: [FaultSet],
-) -> Counts {
+) -> Totals {
   spec view = View { rgb: source.rgb, empty: empty.rgb, criteria }
   spec scene = Scene { regions: band.regions(layout), view }
   require band.pixels.size() <= found.size * block_pixels, rgb.size == found.size * block_bytes
   proved require band.is_in(layout), source.rgb.size == 3 * band.size()
   proved require has_room(source.rgb, rgb, found), fits(empty.rgb, source.rgb)
-  claim scene.has_counts(result, band.size())
+  claim scene.has_totals(result, band.size())
   claim is_copied(source.rgb, rgb, found.size) and are_faults_noted(scene, found, band.size())
 
   simd512.enable()  // A processor without AVX-512 still gets the version for AVX2.
-  var counts = Counts {}, copied: BlockIndex = 0
+  var totals = Totals {}, copied: BlockIndex = 0
   for y in band.first_row()..=band.last_row() {
-    invariant scene.has_counts(counts, band.row_start(y))
+    invariant scene.has_totals(totals, band.row_start(y))
     invariant is_copied(source.rgb, rgb, copied)
       and are_faults_noted(scene, found, band.row_start(y))
 
@@ -139,13 +156,17 @@ simd fn scan_band(
     for k, run in runs {
       spec start = end_before(k, band.row_start(y), runs)
 
-      invariant scene.has_counts(counts, start)
+      invariant scene.has_totals(totals, start)
       invariant is_copied(source.rgb, rgb, copied) and are_faults_noted(scene, found, start)
 
       pixels = run.pixels
       prove is_next_run(start, run, scene.regions)
       prove every fault: Fault { counting.grows_by_run(scene, fault, start, run) } by {
         counting.add_run(scene, fault, start, run)
+      }
+
+      prove every region: Region { counting.off_color_grows_by_run(scene, region, start, run) } by {
+        counting.add_off_color_run(scene, region, start, run)
       }
 
       if pixels.size() == 0 { continue }
@@ -156,9 +177,13 @@ simd fn scan_band(
       specialize(run.region, region => {
         criteria.specialize(known => {
           in_run = scan_run(source, empty, pixels, region, known, edit rgb, edit found)
+          totals.off_color[Int(region)] += in_run.off_color
           each_fault_of(region, fault => {
             if known.can_test(fault) {
-              counts.add(fault, Tally { faulty: in_run[Int(fault)], tested: pixels.size() })
+              totals.counts.add(fault, Tally {
+                faulty: in_run.faulty[Int(fault)],
+                tested: pixels.size(),
+              })
             }
           })
         })
@@ -167,7 +192,7 @@ simd fn scan_band(
   }
 
   copy_blocks(source, copied, found.size, edit rgb)
-  counts
+  totals
 }
 
 inline fn copy_blocks(source: Blocks, start: BlockIndex, end: BlockIndex, edit rgb: [u8]) {
@@ -178,7 +203,10 @@ inline fn copy_blocks(source: Blocks, start: BlockIndex, end: BlockIndex, edit r
   for index in start..end { source.copy_to(index, edit rgb) }
 }
 
-// Copies the blocks that have some of `pixels`, and returns how many of those have each fault.
+// How many of a run's pixels have each fault, and how many are off color in the empty picture.
+data RunTotals { faulty: [Int; 7] = [0; 7], off_color: Int = 0 }
+
+// Copies the blocks that have some of `pixels`, and counts those pixels.
 inline fn scan_run(
   source: Blocks,
   empty: Blocks,
@@ -187,7 +215,7 @@ inline fn scan_run(
   criteria: Criteria,
   edit rgb: [u8],
   edit found: [FaultSet],
-) -> [Int; 7] {
+) -> RunTotals {
   spec view = View { rgb: source.rgb, empty: empty.rgb, criteria }
   require 0 <= pixels.start < pixels.end <= max_pixels
   require pixels.end <= found.size * block_pixels, rgb.size == found.size * block_bytes
@@ -199,21 +227,25 @@ inline fn scan_run(
   claim is_run_noted(view, region, found, pixels.start, pixels.end)
   claim every fault: Fault {
     if region_tested_for(fault) == region {
-      result[Int(fault)] == showing(view, fault, pixels.start, pixels.end)
+      result.faulty[Int(fault)] == showing(view, :of(fault), pixels.start, pixels.end)
     }
   }
 
+  claim result.off_color == showing(view, :off_color, pixels.start, pixels.end)
+
   // If the loop added straight to a `Counts`, the compiler would make no version for AVX-512.
-  var in_run = [0; 7]
+  var in_run = RunTotals {}
   each_block(pixels, (index, lanes) => {
     // The earlier blocks are copied, and the run's faults in them are noted and counted.
     invariant is_copied(source.rgb, rgb, index) and keeps_notes(old found, found)
     invariant is_run_noted(view, region, found, pixels.start, index * block_pixels)
     invariant every fault: Fault {
       if region_tested_for(fault) == region {
-        in_run[Int(fault)] == showing(view, fault, pixels.start, index * block_pixels)
+        in_run.faulty[Int(fault)] == showing(view, :of(fault), pixels.start, index * block_pixels)
       }
     }
+
+    invariant in_run.off_color == showing(view, :off_color, pixels.start, index * block_pixels)
 
     spec first = index * block_pixels
     spec end = min(first + block_pixels, pixels.end)
@@ -221,11 +253,13 @@ inline fn scan_run(
     scan_block(source, empty, index, lanes, region, criteria, edit rgb, edit found, edit in_run)
     prove every fault: Fault {
       if region_tested_for(fault) == region {
-        in_run[Int(fault)] == showing(view, fault, pixels.start, end)
+        in_run.faulty[Int(fault)] == showing(view, :of(fault), pixels.start, end)
       }
     } by {
-      counting.add_block(view, fault, pixels, index, lanes)
+      counting.add_block(view, :of(fault), pixels, index, lanes)
     }
+
+    proof counting.add_block(view, :off_color, pixels, index, lanes)
   })
 
   in_run
@@ -241,7 +275,7 @@ inline fn scan_block(
   criteria: Criteria,
   edit rgb: [u8],
   edit found: [FaultSet],
-  edit in_run: [Int; 7],
+  edit in_run: RunTotals,
 ) {
   spec view = View { rgb: source.rgb, empty: empty.rgb, criteria }
   spec first = index * block_pixels
@@ -249,9 +283,10 @@ inline fn scan_block(
   proved require first * 3 < source.rgb.size, is_copied(source.rgb, rgb, index)
   proved require index < found.size, rgb.size == found.size * block_bytes
   proved require every fault: Fault {
-    region_tested_for(fault) != region or in_run[Int(fault)] <= max_pixels
+    region_tested_for(fault) != region or in_run.faulty[Int(fault)] <= max_pixels
   }
 
+  proved require in_run.off_color <= max_pixels
   claim is_copied(source.rgb, rgb, index + 1)
   claim keeps_notes(old found, found)
   claim every fault: Fault {
@@ -264,23 +299,29 @@ inline fn scan_block(
 
   claim every fault: Fault {
     if region_tested_for(fault) == region {
-      in_run[Int(fault)]
-        == (old in_run)[Int(fault)] + showing_in_lanes(view, fault, index, lanes, 64)
+      in_run.faulty[Int(fault)]
+        == (old in_run).faulty[Int(fault)] + showing_in_lanes(view, :of(fault), index, lanes, 64)
     }
   }
+
+  claim in_run.off_color
+    == (old in_run).off_color + showing_in_lanes(view, :off_color, index, lanes, 64)
 
   planes = Planes.new(source.get(index))
   prove every k in 0..block_pixels { planes.color(k) == color_at(source.rgb, first + k) }
   behind = empty.behind(index, criteria)
   source.copy_to(index, edit rgb)
+  off_color: Lanes = if criteria.comparison is none { 0 } else { behind.off_color(lanes) }
+  proof counting.count_mask(view, :off_color, index, lanes, off_color)
+  in_run.off_color += off_color.count_ones()
   planes.each_fault(behind, lanes, region, criteria, (fault, faulty) => {
-    proof counting.count_mask(view, fault, index, lanes, faulty)
+    proof counting.count_mask(view, :of(fault), index, lanes, faulty)
     prove every i in first..first + block_pixels {
       if has_bit(lanes, i - first) and view.shows(i, fault) { faulty != 0 }
     }
 
     if faulty != 0 {
-      in_run[Int(fault)] += faulty.count_ones()
+      in_run.faulty[Int(fault)] += faulty.count_ones()
       found[index] |= fault.bit()
     }
   })

@@ -16,7 +16,7 @@ fn checked_counts(
 ) -> Counts {
   layout = Layout.new(photo.width, photo.height, guide, margin)
   criteria = plain.criteria_of(levels, empty)
-  counts = scan_photo(photo, empty?.photo.rgb else [], bands, layout, criteria).counts
+  counts = scan_photo(photo, empty?.photo.rgb else [], bands, layout, criteria).totals.counts
   expect counts == plain.counts(photo, guide, margin, levels, empty)
   counts
 }
@@ -39,6 +39,25 @@ test "so are the counts against an empty picture" (
   empty_rgb = any_empty_pixels(rgb)
   empty = booth_of(Photo.new(width, height, empty_rgb), comparison)
   _ = checked_counts(photo, any_bands(photo), any_guide(width, height), margin, levels, empty)
+}
+
+test "an empty picture is refused just when the plain version refuses it" (margin: HairMargin) {
+  (width, height) = (between(3, 100), between(3, 24))
+  var rgb = List.filled(3 * width * height, u8(128))
+  for _ in 0..width * height / between(10, 30) { rgb[3 * between(0, width * height - 1)] = 141 }
+  photo = Photo.new(width, height, rgb)
+  guide = any_guide(width, height)
+  layout = Layout.new(width, height, guide, margin)
+  criteria = plain.criteria_of(Levels {}, EmptyBooth { photo })
+  shot = any_pixels(width, height, Levels {})
+  scan = scan_photo(Photo.new(width, height, shot), rgb, any_bands(photo), layout, criteria)
+  refusal = plain.refusal(photo, guide, margin)
+  empty_booth.check_backdrop(scan.totals) catch e {
+    expect refusal == e
+    return
+  }
+
+  expect refusal is none
 }
 
 // These totals are counted from the drawing in layout.tests.

@@ -2,7 +2,7 @@
 // its code, so that one slip can't change both. Its claims tie it to the same rules as the package,
 // which is how proved.stet shows that the two agree.
 
-import ../core/empty_booth { EmptyBooth }
+import ../core/empty_booth { EmptyBooth, EmptyBoothError }
 import ../core/faults { Color, Comparison, Criteria, Fault, Levels }
 import ../core/layout { Guide, Point, Region }
 import ../core/photo { Photo }
@@ -154,6 +154,26 @@ pub fn counts(
   }
 
   totals
+}
+
+// Says why an empty picture of the shot's size is refused, if it is.
+pub fn refusal(empty: Photo, guide: Guide, hair_margin: Int) -> EmptyBoothError? {
+  if lacks_backdrop(empty, :face, guide, hair_margin) { return :face_not_backdrop }
+  if lacks_backdrop(empty, :wall, guide, hair_margin) { return :wall_not_backdrop }
+  none
+}
+
+fn lacks_backdrop(empty: Photo, region: Region, guide: Guide, hair_margin: Int) -> Bool {
+  var pixels = 0, off_color = 0
+  for y in 0..empty.height {
+    for x in 0..empty.width {
+      if region_at(x, y, guide, hair_margin) != region { continue }
+      pixels += 1
+      if not is_backdrop(color_at(empty, x, y)) { off_color += 1 }
+    }
+  }
+
+  100 * off_color > 5 * pixels
 }
 
 fn mark_of(fault: Fault) -> [u8; 3] {

@@ -188,3 +188,23 @@ test "an empty picture of another size is refused, even if it has as many pixels
   empty = EmptyBooth { photo: Photo.new(empty_width, empty_height, rgb) }
   expect against(empty, seated(gray(220))) fails EmptyBoothError.different_size
 }
+
+test "an empty picture that's too warm, too dark or has someone in it is refused" {
+  shot = seated(gray(220))
+  empty = each(flat([241, 236, 228]), flat(gray(127)), shot)
+  expect against(booth(empty), shot) fails EmptyBoothError.face_not_backdrop
+}
+
+test "an empty picture may be as dark as gray 128" {
+  empty = flat(gray(128))
+  expect against(booth(empty), seated(gray(220))).verdict == :pass
+}
+
+test "up to 5% of an empty picture's wall may be some other color" {
+  shot = seated(gray(220))
+  within = patched(flat(gray(220)), Patch { ..beside_head, bottom: 1027 }, gray(0))
+  expect against(booth(within), shot).verdict == :pass
+
+  over = patched(flat(gray(220)), Patch { ..beside_head, bottom: 1028 }, gray(0))
+  expect against(booth(over), shot) fails EmptyBoothError.wall_not_backdrop
+}

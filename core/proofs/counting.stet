@@ -1,19 +1,29 @@
 // How a count of pixels can be put together from blocks, runs and bands.
 
 import ../faults { Fault }
-import ../layout { Run, Span, is_next_run }
-import ../scan { Counts }
+import ../layout { Region, Run, Span, is_next_run }
+import ../scan { Totals }
 import ../rules { Scene, View, color_at, region_tested_for }
 
-// How many of the pixels in `start..end` have a color that shows a fault.
-pub spec fn showing(view: View, fault: Fault, start: Int, end: Int) -> Int {
+// What the scan looks for in a pixel's colors.
+pub type Sign = of(Fault) | off_color
+
+pub spec fn has_sign(view: View, pixel: Int, sign: Sign) -> Bool {
+  match sign {
+    :of(fault) => view.shows(pixel, fault)
+    :off_color => view.is_off_color(pixel)
+  }
+}
+
+// How many of the pixels in `start..end` have a sign.
+pub spec fn showing(view: View, sign: Sign, start: Int, end: Int) -> Int {
   opaque
 
   decreases end - start
   claim 0 <= result <= max(end - start, 0)
 
   if end <= start { return 0 }
-  showing(view, fault, start, end - 1) + Int(view.shows(end - 1, fault))
+  showing(view, sign, start, end - 1) + Int(has_sign(view, end - 1, sign))
 }
 
 spec fn low_ones(mask: u64, bits: Int) -> Int {
@@ -23,30 +33,30 @@ spec fn low_ones(mask: u64, bits: Int) -> Int {
 proof fn count_ones_counts_bits(mask: u64) { claim mask.count_ones() == low_ones(mask, 64) }
 
 // The same as `showing`, for those of a block's first `bits` lanes that are in `lanes`.
-pub spec fn showing_in_lanes(view: View, fault: Fault, block: Int, lanes: u64, bits: Int) -> Int {
+pub spec fn showing_in_lanes(view: View, sign: Sign, block: Int, lanes: u64, bits: Int) -> Int {
   opaque
 
   claim 0 <= result <= max(bits, 0)
 
   if bits <= 0 { return 0 }
-  showing_in_lanes(view, fault, block, lanes, bits - 1)
-    + Int(has_bit(lanes, bits - 1) and view.shows(64 * block + bits - 1, fault))
+  showing_in_lanes(view, sign, block, lanes, bits - 1)
+    + Int(has_bit(lanes, bits - 1) and has_sign(view, 64 * block + bits - 1, sign))
 }
 
-pub proof fn count_mask(view: View, fault: Fault, block: Int, lanes: u64, mask: u64) {
+pub proof fn count_mask(view: View, sign: Sign, block: Int, lanes: u64, mask: u64) {
   require every k in 0..64 {
-    has_bit(mask, k) == (has_bit(lanes, k) and view.shows(64 * block + k, fault))
+    has_bit(mask, k) == (has_bit(lanes, k) and has_sign(view, 64 * block + k, sign))
   }
 
-  claim mask.count_ones() == showing_in_lanes(view, fault, block, lanes, 64)
+  claim mask.count_ones() == showing_in_lanes(view, sign, block, lanes, 64)
 
   count_ones_counts_bits(mask)
   prove every k in 0..65 {
-    low_ones(mask, k) == showing_in_lanes(view, fault, block, lanes, k)
+    low_ones(mask, k) == showing_in_lanes(view, sign, block, lanes, k)
   }
 }
 
-pub proof fn add_block(view: View, fault: Fault, pixels: Span, block: Int, lanes: u64) {
+pub proof fn add_block(view: View, sign: Sign, pixels: Span, block: Int, lanes: u64) {
   spec first = 64 * block
 
   require pixels.start < first + 64, first < pixels.end
@@ -54,12 +64,12 @@ pub proof fn add_block(view: View, fault: Fault, pixels: Span, block: Int, lanes
     has_bit(lanes, k) == (pixels.start <= first + k < pixels.end)
   }
 
-  claim showing(view, fault, pixels.start, min(first + 64, pixels.end))
-    == showing(view, fault, pixels.start, first) + showing_in_lanes(view, fault, block, lanes, 64)
+  claim showing(view, sign, pixels.start, min(first + 64, pixels.end))
+    == showing(view, sign, pixels.start, first) + showing_in_lanes(view, sign, block, lanes, 64)
 
   prove every k in 0..65 {
-    showing(view, fault, pixels.start, min(first + k, pixels.end))
-      == showing(view, fault, pixels.start, first) + showing_in_lanes(view, fault, block, lanes, k)
+    showing(view, sign, pixels.start, min(first + k, pixels.end))
+      == showing(view, sign, pixels.start, first) + showing_in_lanes(view, sign, block, lanes, k)
   }
 }
 
@@ -67,7 +77,7 @@ pub proof fn add_block(view: View, fault: Fault, pixels: Span, block: Int, lanes
 pub spec fn grows_by_run(scene: Scene, fault: Fault, start: Int, run: Run) -> Bool {
   (first, end) = (run.pixels.start, run.pixels.end)
   (tested, faulty) = if run.region == region_tested_for(fault) and scene.view.can_test(fault) {
-    (end - first, showing(scene.view, fault, first, end))
+    (end - first, showing(scene.view, :of(fault), first, end))
   } else {
     (0, 0)
   }
@@ -90,7 +100,29 @@ pub proof fn add_run(scene: Scene, fault: Fault, start: Int, run: Run) {
   prove every i in run.pixels.start..run.pixels.end + 1 {
     scene.faulty(fault, i)
       == scene.faulty(fault, start)
-        + if is_tested { showing(scene.view, fault, run.pixels.start, i) } else { 0 }
+        + if is_tested { showing(scene.view, :of(fault), run.pixels.start, i) } else { 0 }
+  }
+}
+
+// The same for the off-color pixels of a region.
+pub spec fn off_color_grows_by_run(scene: Scene, region: Region, start: Int, run: Run) -> Bool {
+  (first, end) = (run.pixels.start, run.pixels.end)
+  more = if run.region == region { showing(scene.view, :off_color, first, end) } else { 0 }
+  scene.off_color(region, end) == scene.off_color(region, start) + more
+}
+
+pub proof fn add_off_color_run(scene: Scene, region: Region, start: Int, run: Run) {
+  require is_next_run(start, run, scene.regions)
+  claim off_color_grows_by_run(scene, region, start, run)
+
+  prove every i in run.pixels.start..run.pixels.end + 1 {
+    scene.off_color(region, i)
+      == scene.off_color(region, start)
+        + if run.region == region {
+          showing(scene.view, :off_color, run.pixels.start, i)
+        } else {
+          0
+        }
   }
 }
 
@@ -116,18 +148,29 @@ proof fn add_part(part: Scene, whole: Scene, start: Int, fault: Fault) {
     == whole.faulty(fault, start) + part.faulty(fault, part.size())
 }
 
-// Whether `counts` are exactly those of the pixels in `start..end`.
-pub spec fn has_counts_between(scene: Scene, counts: Counts, start: Int, end: Int) -> Bool {
-  every fault: Fault {
-    counts.get(fault).tested == scene.tested(fault, end) - scene.tested(fault, start)
-      and counts.get(fault).faulty == scene.faulty(fault, end) - scene.faulty(fault, start)
-  }
+proof fn add_off_color_part(part: Scene, whole: Scene, start: Int, region: Region) {
+  require is_part(part, whole, start)
+  claim whole.off_color(region, start + part.size())
+    == whole.off_color(region, start) + part.off_color(region, part.size())
 }
 
-pub proof fn counts_of_part(part: Scene, whole: Scene, start: Int, counts: Counts) {
-  require is_part(part, whole, start), part.has_counts(counts, part.size())
-  claim has_counts_between(whole, counts, start, start + part.size())
+// Whether `totals` are exactly those of the pixels in `start..end`.
+pub spec fn has_totals_between(scene: Scene, totals: Totals, start: Int, end: Int) -> Bool {
+  counts = totals.counts
+  (every fault: Fault {
+    counts.get(fault).tested == scene.tested(fault, end) - scene.tested(fault, start)
+      and counts.get(fault).faulty == scene.faulty(fault, end) - scene.faulty(fault, start)
+  })
+    and every region: Region {
+      totals.off_color_in(region) == scene.off_color(region, end) - scene.off_color(region, start)
+    }
+}
 
+pub proof fn totals_of_part(part: Scene, whole: Scene, start: Int, totals: Totals) {
+  require is_part(part, whole, start), part.has_totals(totals, part.size())
+  claim has_totals_between(whole, totals, start, start + part.size())
+
+  counts = totals.counts
   prove every fault: Fault {
     counts.get(fault).tested
         == whole.tested(fault, start + part.size()) - whole.tested(fault, start)
@@ -135,6 +178,13 @@ pub proof fn counts_of_part(part: Scene, whole: Scene, start: Int, counts: Count
         == whole.faulty(fault, start + part.size()) - whole.faulty(fault, start)
   } by {
     add_part(part, whole, start, fault)
+  }
+
+  prove every region: Region {
+    totals.off_color_in(region)
+      == whole.off_color(region, start + part.size()) - whole.off_color(region, start)
+  } by {
+    add_off_color_part(part, whole, start, region)
   }
 }
 
