@@ -1,10 +1,13 @@
-// Compares an optimized build with the plain version, under limits and guides of every kind. The
-// argument is a seed, so that each run can try other shots.
+// Compares an optimized build with the plain version, under limits, guides and empty pictures of
+// every kind. The argument is a seed, so that each run can try other shots.
 
+import arrays
 import random { Rng }
 import retake {
-  Allowance, Allowances, Fault, Guide, Levels, Limits, NothingToCheck, PerMille, Photo, Point,
+  Allowance, Allowances, EmptyBooth, EmptyBoothError, Fault, Guide, Levels, Limits, NothingToCheck,
+  PerMille, Photo, Point,
 }
+import ../test/either { advise_either }
 import ../test/plain
 
 const shots = 150
@@ -130,34 +133,122 @@ fn any_pixels(pixels: Int, levels: Levels, edit rng: Rng) -> List<u8> {
   rgb
 }
 
+// Returns a color that's on the edge of the backdrop colors, or well inside it.
+fn any_backdrop(edit rng: Rng) -> [u8; 3] {
+  blue = max(any_level(215, edit rng), 128)
+  reddest = min(Int(blue) + 12, 255)
+  red = if rng.below(2) == 0 { reddest } else { rng.below(reddest + 1) }
+  [u8(red), any_level(130, edit rng), blue]
+}
+
+// Returns a backdrop with stray pixels, of which there may be too many.
+fn any_empty_pixels(pixels: Int, edit rng: Rng) -> List<u8> {
+  flat = any_backdrop(edit rng)
+  var rgb = List.filled_by(3 * pixels, at => flat[at % 3])
+  for _ in 0..pixels / (4 + rng.below(30)) {
+    color = match rng.below(4) {
+      0 => any_backdrop(edit rng)
+      1 => [u8(0); 3]
+      else => arrays.map(flat, channel => any_level(channel, edit rng))
+    }
+
+    rgb.chunk(rng.below(pixels), 3).copy_from(color)
+  }
+
+  rgb
+}
+
+fn any_booth(photo: Photo, edit rng: Rng) -> EmptyBooth {
+  percents = [0, 80, 100, rng.below(101)]
+  allowance = any_allowance(0, edit rng)
+  EmptyBooth {
+    photo,
+    shadow_percent: percents[rng.below(percents.size)],
+    unfilled_level: any_level(6, edit rng),
+    unfilled_allowance: if allowance is :up_to(share) { :up_to(share / 2) } else { :off },
+  }
+}
+
+// Makes some of a shot's pixels differ from the empty picture's by one of the levels, or just
+// beside it.
+fn show_backdrop(edit rgb: [u8], empty: EmptyBooth, levels: Levels, edit rng: Rng) {
+  pixels = rgb.size / 3
+  distances = [0, Int(empty.unfilled_level), Int(levels.color_cast)]
+  for _ in 0..pixels >> rng.below(8) {
+    at = 3 * rng.below(pixels)
+    percent = if rng.below(2) == 0 { 100 } else { empty.shadow_percent }
+    for k in at..at + 3 { rgb[k] = u8(empty.photo.rgb[k] * percent / 100) }
+    distance = distances[rng.below(distances.size)] + rng.below(2)
+    edit channel = rgb[at + rng.below(3)]
+    channel = u8.wrap(if rng.below(2) == 0 { channel + distance } else { channel - distance })
+  }
+}
+
 // Returns the faults that were marked.
-fn compare_any_shot(shot: Int, edit rng: Rng) -> List<Fault> {
+fn compare_any_shot(shot: Int, is_against_empty: Bool, edit rng: Rng) -> List<Fault> {
   limits = any_limits(edit rng)
   (width, height) = any_size(edit rng)
   guide = any_guide(width, height, edit rng)
-  rgb = any_pixels(width * height, limits.levels, edit rng)
-  photo = Photo.new(width, height, rgb)
+  var rgb = any_pixels(width * height, limits.levels, edit rng)
+  if not is_against_empty {
+    return compare(shot, Photo.new(width, height, rgb), none, guide, limits)
+  }
 
-  counts = plain.counts(photo, guide, limits.hair_margin, limits.levels)
-  report = retake.advise(photo, guide, limits) catch NothingToCheck(e) {
+  empty_rgb = any_empty_pixels(width * height, edit rng)
+  empty = any_booth(Photo.new(width, height, empty_rgb), edit rng)
+  show_backdrop(edit rgb, empty, limits.levels, edit rng)
+  refusal = plain.refusal(empty.photo, guide, limits.hair_margin)
+  marked = compare(
+    shot,
+    Photo.new(width, height, rgb),
+    empty,
+    guide,
+    limits,
+  ) catch EmptyBoothError(e) {
+    if refusal != e { fail Mismatch { shot, part: "refusal of the empty picture" } }
+    return []
+  }
+
+  if refusal is not none {
+    fail Mismatch { shot, part: "acceptance of the empty picture" }
+  }
+
+  marked
+}
+
+fn compare(
+  shot: Int,
+  photo: Photo,
+  empty: EmptyBooth?,
+  guide: Guide,
+  limits: Limits,
+) -> List<Fault> {
+  counts = plain.counts(photo, guide, limits.hair_margin, limits.levels, empty)
+  report = advise_either(photo, empty, guide, limits) catch NothingToCheck(e) {
     if counts.get(e.fault).tested > 0 { fail Mismatch { shot, part: "refusal" } }
     return []
   }
 
   if report.counts != counts { fail Mismatch { shot, part: "counts" } }
-  preview = plain.preview(photo, guide, limits.hair_margin, limits.levels, report.failed)
+  preview = plain.preview(photo, guide, limits.hair_margin, limits.levels, report.failed, empty)
   if report.preview != preview { fail Mismatch { shot, part: "preview" } }
   report.failed
 }
 
 fn main() {
   seed = Env.args().first()?.to_int() else panic("give a number as the seed")
-  var rng = random.new(seed), marked = List<Fault>()
-  for shot in 0..shots { marked.append(compare_any_shot(shot, edit rng)) }
-  for fault in Fault.all {
-    if fault == :unfilled { continue }
-    times = marked.count(each => each == fault)
-    if times == 0 { fail NeverMarked { fault } }
-    Console.print("{fault.name} was marked in {times} of {shots} shots")
+  var rng = random.new(seed)
+  for is_against_empty in [false, true] {
+    var marked = List<Fault>()
+    for shot in 0..shots {
+      marked.append(compare_any_shot(shot, is_against_empty, edit rng))
+    }
+
+    for fault in Fault.all {
+      if fault == :unfilled and not is_against_empty { continue }
+      times = marked.count(each => each == fault)
+      if times == 0 { fail NeverMarked { fault } }
+      Console.print("{fault.name} was marked in {times} of {shots} shots")
+    }
   }
 }

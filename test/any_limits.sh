@@ -1,6 +1,6 @@
 #!/bin/sh
-# optimized.sh keeps to the default limits and the demo's guide. This tries all kinds of both, with
-# each set of vector instructions, and on several numbers of cores.
+# optimized.sh keeps to the default limits and the demo's guide. This tries all kinds of both, and of
+# empty picture, with each set of vector instructions, and on several numbers of cores.
 set -e
 stet build bench/compare.stet -o tmp/compare
 tmp/compare 1
