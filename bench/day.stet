@@ -1,9 +1,11 @@
 // Times a busy booth's day of 1,000 shots, which are advised one after another. The answers go to
-// standard output, so that two builds can be compared, and the times go to standard error.
+// standard output, so that two builds can be compared, and the times go to standard error. With
+// the argument `against`, each shot is compared with a picture of the empty booth.
 
 import random { Rng }
-import retake { Fault, Guide, Limits, Photo, Point }
+import retake { EmptyBooth, Fault, Guide, Limits, Photo, Point }
 import ../demo/booth { Mishap, Shot }
+import ../test/either { advise_either }
 
 table Format | width: Int | height: Int | shots: Int {
   small      | 1200       | 1800        | 700
@@ -83,9 +85,17 @@ simd fn add_noise(clean: [u8], noise: [u8], edit row: [u8]) {
   }
 }
 
+// This has its own random numbers, so that the day's shots are the same with it and without.
+fn empty_picture(format: Format, noise: [u8]) -> List<u8> {
+  var rng = random.new(format.width)
+  var rgb = List.filled(3 * format.width * format.height, u8(0))
+  capture(any_scene(format, edit rng).emptied(), noise, edit rng, edit rgb)
+  rgb
+}
+
 // Returns the report as a line of text, with a sample of the preview's bytes added up.
-fn summary(photo: Photo, guide: Guide) -> Text {
-  report = retake.advise(photo, guide, Limits {})
+fn summary(photo: Photo, empty: EmptyBooth?, guide: Guide) -> Text {
+  report = advise_either(photo, empty, guide, Limits {})
   var sum = 0
   for i in 0..61 { sum += report.preview[report.preview.size * i / 61] }
   "{report.verdict} {report.failed} {Fault.all.map(fault => report.counts.get(fault).faulty)} {sum}"
@@ -97,6 +107,9 @@ fn main() {
   var day = Format.all.flat_map(format => List.filled(format.shots, format))
   rng.shuffle(edit day)
 
+  is_against_empty = Env.args().any(arg => arg == "against")
+  empty_pictures = Format.all.map(format => empty_picture(format, noise))
+
   // The camera writes every shot into the same memory.
   var camera = List.filled(3 * Format.large.width * Format.large.height, u8(0))
   var times = [0s; 3]
@@ -105,10 +118,16 @@ fn main() {
     size = 3 * format.width * format.height
     capture(scene, noise, edit rng, edit camera[..size])
 
+    empty_photo = Photo.new(format.width, format.height, empty_pictures[Int(format)])
+    empty = if is_against_empty { EmptyBooth { photo: empty_photo } } else { none }
+
     // The time includes freeing the preview.
     start = Clock.monotonic()
-    line =
-      summary(Photo.new(format.width, format.height, camera[..size]), zoomed_guide(scene.guide()))
+    line = summary(
+      Photo.new(format.width, format.height, camera[..size]),
+      empty,
+      zoomed_guide(scene.guide()),
+    )
     times[Int(format)] += Clock.monotonic() - start
     Console.print(line)
   }

@@ -1,4 +1,4 @@
-// Stands in for a booth's camera, by drawing a customer in front of a white wall.
+// Stands in for a booth's camera, by drawing a customer in front of a wall.
 
 import retake { Color, Guide, Point }
 
@@ -20,7 +20,12 @@ pub data Shot {
   mishaps: List<Mishap> = [],
   has_hair: Bool = true,                // The hair is long, and hides the ears.
   shift: Point = Point { x: 0, y: 0 },  // How far the head is from its usual place.
+  backdrop: Color = white_wall,
+  is_seated: Bool = true,
 }
+
+pub const white_wall = hex_color(0xf4f4f2)
+pub const blue_backdrop = hex_color(0x4682d7)
 
 // The ten tones of the Monk Skin Tone Scale, from the lightest to the darkest.
 pub const skin_tones: List<Color> = [
@@ -42,6 +47,9 @@ pub fn Shot.guide(self) -> Guide {
     ],
   }
 }
+
+// The same booth, with nobody in it and its lamps working.
+pub fn Shot.emptied(self) -> Shot { Shot { ..self, mishaps: [], is_seated: false } }
 
 pub fn Shot.rgb(self) -> List<u8> {
   guide = @guide()
@@ -77,10 +85,11 @@ fn Shot.wall_at(self, spot: Spot) -> Color {
     light *= (spot.distance(0.5, 0.25, 1.1, 1.1) * 2.0 - 1.2).clamp(0.6, 1.0)
   }
 
-  lit(hex_color(0xf4f4f2), light)
+  lit(@backdrop, light)
 }
 
 fn Shot.person_at(self, spot: Spot) -> Color? {
+  if not @is_seated { return none }
   if spot.distance(0.0, 0.0, 0.95, 1.0) < 1.0 and spot.y > 0.3 * spot.x * spot.x - 0.62 {
     return @face_at(spot)
   }

@@ -1,4 +1,4 @@
-import retake { Allowances, HairMargin, Instruction, Levels, Limits, Photo, Report }
+import retake { Allowances, EmptyBooth, HairMargin, Instruction, Levels, Limits, Photo, Report }
 
 fn small_shot(skin: Color, mishaps: [Mishap]) -> Shot {
   Shot { width: 80, height: 120, skin, mishaps }
@@ -8,6 +8,14 @@ fn report_on(shot: Shot, limits: Limits = Limits {}) -> Report {
   rgb = shot.rgb()
   retake.advise(Photo.new(shot.width, shot.height, rgb), shot.guide(), limits)
 }
+
+fn report_against_empty(shot: Shot, limits: Limits = Limits {}) -> Report {
+  (rgb, empty_rgb) = (shot.rgb(), shot.emptied().rgb())
+  empty = EmptyBooth { photo: Photo.new(shot.width, shot.height, empty_rgb) }
+  retake.advise_against(Photo.new(shot.width, shot.height, rgb), empty, shot.guide(), limits)
+}
+
+const backdrops = [white_wall, hex_color(0xb4b4b4), blue_backdrop]
 
 test "a good shot passes with every skin tone" {
   expect report_on(small_shot(skin_tones[each(0..10)], [])).verdict == :pass
@@ -53,6 +61,37 @@ test "each mishap brings the same instruction with every skin tone" {
   for (mishap, instruction) in cases {
     expect report_on(small_shot(skin, [mishap])).verdict == :retake(instruction)
   }
+}
+
+test "against an empty picture, every skin tone passes before any backdrop" {
+  shot = Shot { ..small_shot(skin_tones[each(0..10)], []), backdrop: backdrops[each(0..3)] }
+  expect report_against_empty(shot).verdict == :pass
+  expect report_against_empty(shot.emptied()).verdict == :retake(:fill_guide)
+}
+
+test "each mishap brings the same instruction against an empty picture" {
+  cases: List<(Mishap, Instruction)> = [
+    (:glasses_glare, :tilt_glasses),
+    (:turned_from_lamp, :uncover_face),
+    (:close_to_wall, :sit_forward),
+    (:yellow_lamp, :call_staff_about_color),
+    (:wall_lamp_out, :call_staff_about_lamps),
+  ]
+
+  (skin, backdrop) = (skin_tones[each(0, 4, 9)], backdrops[each(0..3)])
+  for (mishap, instruction) in cases {
+    shot = Shot { ..small_shot(skin, [mishap]), backdrop }
+    expect report_against_empty(shot).verdict == :retake(instruction)
+  }
+}
+
+// README.md gives this limit.
+test "shine that matches a white wall is taken for the wall" {
+  shot = small_shot(skin_tones[5], [:shiny_forehead])
+  expect report_against_empty(Shot { ..shot, backdrop: hex_color(0xfaf8f5) }).failed
+    == [:face_glare, :unfilled]
+  expect report_against_empty(Shot { ..shot, backdrop: blue_backdrop }).verdict
+    == :retake(:blot_skin)
 }
 
 test "a strong lamp fails only the skin that it washes out" {
