@@ -1,28 +1,39 @@
-// Rules that compare calls of `advise`. The rules about one call are claims on `advise` itself.
+// Rules that compare calls, with an empty picture or without one. The rules about one call are
+// claims on `advise` and `advise_against` themselves.
 
+import ./core/advice { Checks }
 import ./core/proofs/counting
 import ./core/proofs/ovals
-import ./core/rules { color_at }
-import ./retake { Color, Fault, Guide, HairMargin, Levels, Limits, Photo, advise }
+import ./core/rules { Scene, color_at }
+import ./retake {
+  Color, EmptyBooth, Fault, Guide, HairMargin, Levels, Limits, Photo, Report, advise,
+  advise_against, is_right,
+}
+import ./test/either { advise_either }
 import ./test/plain
 
 // The counts and the preview are exactly those of the plain version.
-pub proof fn matches_the_plain_version(photo: Photo, guide: Guide, limits: Limits) {
-  claim if advise(photo, guide, limits) returns report
-      and plain.counts(photo, guide, limits.hair_margin, limits.levels) returns counts {
+pub proof fn matches_the_plain_version(
+  photo: Photo,
+  empty: EmptyBooth?,
+  guide: Guide,
+  limits: Limits,
+) {
+  claim if advise_either(photo, empty, guide, limits) returns report
+      and plain.counts(photo, guide, limits.hair_margin, limits.levels, empty) returns counts {
     report.counts == counts
   }
 
-  claim if advise(photo, guide, limits) returns report
+  claim if advise_either(photo, empty, guide, limits) returns report
       and plain.preview(
-        photo, guide, limits.hair_margin, limits.levels, report.failed,
+        photo, guide, limits.hair_margin, limits.levels, report.failed, empty,
       ) returns preview {
     report.preview == preview
   }
 
-  if advise(photo, guide, limits) returns report {
+  if advise_either(photo, empty, guide, limits) returns report {
     if plain.preview(
-      photo, guide, limits.hair_margin, limits.levels, report.failed,
+      photo, guide, limits.hair_margin, limits.levels, report.failed, empty,
     ) returns preview {
       same_colors(report.preview, preview, photo.width * photo.height)
     }
@@ -33,10 +44,13 @@ spec fn is_dimmed(lighter: Color, darker: Color) -> Bool {
   darker.red <= lighter.red and darker.green <= lighter.green and darker.blue <= lighter.blue
 }
 
-// No channel has got brighter, and the color hasn't become nearly black.
-spec fn is_darkened(lighter: Color, darker: Color) -> Bool {
+// No channel has got brighter, and the color hasn't become nearly black. If there's an empty
+// picture, it hasn't become a backdrop color either.
+spec fn is_darkened(lighter: Color, darker: Color, empty: EmptyBooth?) -> Bool {
   darker == lighter
-    or (is_dimmed(lighter, darker) and (darker.red > 15 or darker.green > 15 or darker.blue > 15))
+    or (is_dimmed(lighter, darker)
+      and (darker.red > 15 or darker.green > 15 or darker.blue > 15)
+      and (empty is none or not rules.is_backdrop(darker)))
 }
 
 // Where a customer who sits in the guide may have skin: the head, the neck and the shoulders. Ears
@@ -52,19 +66,26 @@ spec fn is_on_person(x: Int, y: Int, guide: Guide) -> Bool {
 
 // Two customers sit in front of the same wall, and differ only in that one is darker. Under any
 // limits, the darker one gets a verdict too, fails no more checks, and passes if the other does.
-pub proof fn dark_skin_fails_no_check(lighter: Photo, darker: Photo, guide: Guide, limits: Limits) {
+pub proof fn dark_skin_fails_no_check(
+  lighter: Photo,
+  darker: Photo,
+  empty: EmptyBooth?,
+  guide: Guide,
+  limits: Limits,
+) {
   require darker.width == lighter.width, darker.height == lighter.height
   require every pixel in 0..lighter.width * lighter.height {
     if is_on_person(pixel % lighter.width, pixel / lighter.width, guide) {
-      is_darkened(color_at(lighter.rgb, pixel), color_at(darker.rgb, pixel))
+      is_darkened(color_at(lighter.rgb, pixel), color_at(darker.rgb, pixel), empty)
     } else {
       color_at(darker.rgb, pixel) == color_at(lighter.rgb, pixel)
     }
   }
 
-  claim (advise(darker, guide, limits) succeeds) == (advise(lighter, guide, limits) succeeds)
-  claim if advise(lighter, guide, limits) returns before
-      and advise(darker, guide, limits) returns after {
+  claim (advise_either(darker, empty, guide, limits) succeeds)
+    == (advise_either(lighter, empty, guide, limits) succeeds)
+  claim if advise_either(lighter, empty, guide, limits) returns before
+      and advise_either(darker, empty, guide, limits) returns after {
     (every fault in after.failed { before.failed.has(fault) })
       and (before.verdict != :pass or after.verdict == :pass)
   }
@@ -82,7 +103,7 @@ pub proof fn dark_skin_fails_no_check(lighter: Photo, darker: Photo, guide: Guid
       )
     }
 
-    only_the_wall_must_be_light(lighter, darker, guide, limits)
+    only_the_wall_must_be_light(lighter, darker, empty, guide, limits)
   }
 }
 
@@ -90,6 +111,7 @@ pub proof fn dark_skin_fails_no_check(lighter: Photo, darker: Photo, guide: Guid
 pub proof fn only_the_wall_must_be_light(
   lighter: Photo,
   darker: Photo,
+  empty: EmptyBooth?,
   guide: Guide,
   limits: Limits,
 ) {
@@ -100,22 +122,56 @@ pub proof fn only_the_wall_must_be_light(
     if region == :wall {
       color_at(darker.rgb, pixel) == color_at(lighter.rgb, pixel)
     } else {
-      is_darkened(color_at(lighter.rgb, pixel), color_at(darker.rgb, pixel))
+      is_darkened(color_at(lighter.rgb, pixel), color_at(darker.rgb, pixel), empty)
     }
   }
 
-  claim (advise(darker, guide, limits) succeeds) == (advise(lighter, guide, limits) succeeds)
-  claim if advise(lighter, guide, limits) returns before
-      and advise(darker, guide, limits) returns after {
+  claim (advise_either(darker, empty, guide, limits) succeeds)
+    == (advise_either(lighter, empty, guide, limits) succeeds)
+  claim if advise_either(lighter, empty, guide, limits) returns before
+      and advise_either(darker, empty, guide, limits) returns after {
     (every fault in after.failed { before.failed.has(fault) })
       and (before.verdict != :pass or after.verdict == :pass)
   }
 
-  light = rules.scene(lighter, guide, limits.hair_margin, limits.levels, none)
-  dark = rules.scene(darker, guide, limits.hair_margin, limits.levels, none)
+  light = rules.scene(lighter, guide, limits.hair_margin, limits.levels, empty)
+  dark = rules.scene(darker, guide, limits.hair_margin, limits.levels, empty)
   prove every fault: Fault { counting.has_no_more(dark, light, fault) } by {
     counting.fewer_faults_count_less(dark, light, fault)
   }
+
+  if advise_either(lighter, empty, guide, limits) returns before
+      and advise_either(darker, empty, guide, limits) returns after {
+    fewer_faults_fail_less(before, light, after, dark, checks_of(limits, empty))
+  }
+}
+
+proof fn fewer_faults_fail_less(
+  before: Report,
+  more: Scene,
+  after: Report,
+  fewer: Scene,
+  checks: Checks,
+) {
+  require is_right(before, more, checks), is_right(after, fewer, checks)
+  require every fault: Fault { counting.has_no_more(fewer, more, fault) }
+  claim every fault in after.failed { before.failed.has(fault) }
+  claim before.verdict != :pass or after.verdict == :pass
+}
+
+// Skin of any color that isn't a backdrop color is never taken for the backdrop, whatever that is.
+pub proof fn skin_fills_the_guide(photo: Photo, empty: EmptyBooth, guide: Guide, limits: Limits) {
+  spec scene = rules.scene(photo, guide, limits.hair_margin, limits.levels, empty)
+
+  require every pixel, region in scene.regions {
+    region != :face or not rules.is_backdrop(color_at(photo.rgb, pixel))
+  }
+
+  claim if advise_against(photo, empty, guide, limits) returns report {
+    report.counts.get(:unfilled).faulty == 0 and not report.failed.has(:unfilled)
+  }
+
+  prove every pixels in 0..scene.size() + 1 { scene.faulty(:unfilled, pixels) == 0 }
 }
 
 // Only the wall is tested for shadow and tint. It never takes in the head, the ears, the neck or
@@ -132,18 +188,24 @@ pub proof fn the_person_is_never_wall(x: Int, y: Int, guide: Guide, margin: Hair
 }
 
 // Whatever the operator sets, a face is too dark only if over 5% of it has no channel above 15.
-pub proof fn only_near_black_is_too_dark(photo: Photo, guide: Guide, limits: Limits) {
+pub proof fn only_near_black_is_too_dark(
+  photo: Photo,
+  empty: EmptyBooth?,
+  guide: Guide,
+  limits: Limits,
+) {
   spec near_black = rules.scene(photo, guide, limits.hair_margin, Levels { blacked_out: 15 }, none)
   spec pixels = near_black.size()
-  claim if advise(photo, guide, limits) returns report and report.failed.has(:blacked_out) {
+  claim if advise_either(photo, empty, guide, limits) returns report
+      and report.failed.has(:blacked_out) {
     near_black.faulty(:blacked_out, pixels) * 20 > near_black.tested(:blacked_out, pixels)
   }
 
-  scene = rules.scene(photo, guide, limits.hair_margin, limits.levels, none)
+  scene = rules.scene(photo, guide, limits.hair_margin, limits.levels, empty)
   counting.fewer_faults_count_less(scene, near_black, :blacked_out)
 
   // Saying that no allowance is below 5% keeps the proof quick.
-  if advise(photo, guide, limits) returns report and report.failed.has(:blacked_out) {
+  if advise_either(photo, empty, guide, limits) returns report and report.failed.has(:blacked_out) {
     tally = report.counts.get(:blacked_out)
     if limits.allowances.blacked_out is :up_to(share) {
       prove tally.tested * share >= tally.tested * 50
@@ -153,34 +215,135 @@ pub proof fn only_near_black_is_too_dark(photo: Photo, guide: Guide, limits: Lim
 
 // Sitting back takes a customer farther from the lamp, and sitting forward brings them nearer. That
 // change in the light adds no pixel to a check that had failed.
-pub proof fn moving_worsens_no_failed_check(near: Photo, far: Photo, guide: Guide, limits: Limits) {
+pub proof fn moving_worsens_no_failed_check(
+  near: Photo,
+  far: Photo,
+  empty: EmptyBooth?,
+  guide: Guide,
+  limits: Limits,
+) {
   require far.width == near.width, far.height == near.height
   require every pixel in 0..near.width * near.height {
     is_dimmed(color_at(near.rgb, pixel), color_at(far.rgb, pixel))
   }
 
-  claim if advise(near, guide, limits) returns before
-      and advise(far, guide, limits) returns after
+  claim if advise_either(near, empty, guide, limits) returns before
+      and advise_either(far, empty, guide, limits) returns after
       and before.verdict == :retake(:sit_back) {
     every fault in before.failed {
       after.counts.get(fault).faulty <= before.counts.get(fault).faulty
     }
   }
 
-  claim if advise(far, guide, limits) returns before
-      and advise(near, guide, limits) returns after
+  claim if advise_either(far, empty, guide, limits) returns before
+      and advise_either(near, empty, guide, limits) returns after
       and before.verdict == :retake(:sit_forward) {
     every fault in before.failed {
       after.counts.get(fault).faulty <= before.counts.get(fault).faulty
     }
   }
 
-  bright = rules.scene(near, guide, limits.hair_margin, limits.levels, none)
-  dim = rules.scene(far, guide, limits.hair_margin, limits.levels, none)
+  bright = rules.scene(near, guide, limits.hair_margin, limits.levels, empty)
+  dim = rules.scene(far, guide, limits.hair_margin, limits.levels, empty)
   counting.fewer_faults_count_less(dim, bright, :eye_glare)
   counting.fewer_faults_count_less(dim, bright, :face_glare)
   counting.fewer_faults_count_less(dim, bright, :washed_out)
   counting.fewer_faults_count_less(bright, dim, :shadow)
+
+  if advise_either(near, empty, guide, limits) returns lit
+      and advise_either(far, empty, guide, limits) returns dimmed {
+    a_move_adds_no_failed_fault(lit, bright, dimmed, dim, checks_of(limits, empty))
+  }
+}
+
+proof fn a_move_adds_no_failed_fault(
+  near: Report,
+  bright: Scene,
+  far: Report,
+  dim: Scene,
+  checks: Checks,
+) {
+  require is_right(near, bright, checks), is_right(far, dim, checks)
+  require counting.has_no_more(dim, bright, :eye_glare),
+    counting.has_no_more(dim, bright, :face_glare)
+  require counting.has_no_more(dim, bright, :washed_out), counting.has_no_more(bright, dim, :shadow)
+  claim if near.verdict == :retake(:sit_back) {
+    every fault in near.failed {
+      far.counts.get(fault).faulty <= near.counts.get(fault).faulty
+    }
+  }
+
+  claim if far.verdict == :retake(:sit_forward) {
+    every fault in far.failed {
+      near.counts.get(fault).faulty <= far.counts.get(fault).faulty
+    }
+  }
+}
+
+// A shot that's the same as the empty picture never passes while `unfilled` is on.
+pub proof fn an_empty_seat_never_passes(empty: EmptyBooth, guide: Guide, limits: Limits) {
+  require empty.unfilled_allowance != :off
+  claim if advise_against(empty.photo, empty, guide, limits) returns report {
+    report.verdict == :retake(:fill_guide)
+  }
+
+  // Each pixel of the face either is unfilled or counts toward refusing the picture.
+  scene = rules.scene(empty.photo, guide, limits.hair_margin, limits.levels, empty)
+  prove every pixels in 0..scene.size() + 1 {
+    scene.faulty(:unfilled, pixels) + scene.off_color(:face, pixels)
+      == scene.tested(:unfilled, pixels)
+  }
+
+  if empty.unfilled_allowance is :up_to(share) {
+    tested = scene.tested(:unfilled, scene.size())
+    prove tested * share <= tested * 500
+  }
+}
+
+// An empty picture changes no count of glare or of lost detail.
+pub proof fn the_face_is_judged_as_before(
+  photo: Photo,
+  empty: EmptyBooth,
+  guide: Guide,
+  limits: Limits,
+) {
+  claim if advise(photo, guide, limits) returns alone
+      and advise_against(photo, empty, guide, limits) returns compared {
+    every fault: Fault {
+      if fault is :eye_glare | :face_glare | :washed_out | :blacked_out {
+        compared.counts.get(fault) == alone.counts.get(fault)
+      }
+    }
+  }
+
+  without = rules.scene(photo, guide, limits.hair_margin, limits.levels, none)
+  against = rules.scene(photo, guide, limits.hair_margin, limits.levels, empty)
+  prove every fault: Fault {
+    if fault is :eye_glare | :face_glare | :washed_out | :blacked_out {
+      counting.has_no_more(without, against, fault)
+        and counting.has_no_more(against, without, fault)
+    }
+  } by {
+    if fault is :eye_glare | :face_glare | :washed_out | :blacked_out {
+      counting.fewer_faults_count_less(without, against, fault)
+      counting.fewer_faults_count_less(against, without, fault)
+    }
+  }
+}
+
+// With no empty picture, `unfilled` counts 0 of 0, and never fails.
+pub proof fn unfilled_needs_an_empty_picture(photo: Photo, guide: Guide, limits: Limits) {
+  claim if advise(photo, guide, limits) returns report {
+    tally = report.counts.get(:unfilled)
+    tally.faulty == 0 and tally.tested == 0 and not report.failed.has(:unfilled)
+  }
+
+  scene = rules.scene(photo, guide, limits.hair_margin, limits.levels, none)
+  prove every pixels in 0..scene.size() + 1 { scene.tested(:unfilled, pixels) == 0 }
+}
+
+spec fn checks_of(limits: Limits, empty: EmptyBooth?) -> Checks {
+  Checks { allowances: limits.allowances, unfilled: empty?.unfilled_allowance else :off }
 }
 
 proof fn same_colors(a: [u8], b: [u8], pixels: Int) {

@@ -179,7 +179,8 @@ spec fn lacks_pixels(fault: Fault, scene: Scene, checks: Checks) -> Bool {
 }
 
 // The counts and the preview are right for every pixel, and the verdict follows from those counts.
-spec fn is_right(report: Report, scene: Scene, checks: Checks) -> Bool {
+internal spec fn is_right(report: Report, scene: Scene, checks: Checks) -> Bool {
+  opaque
   Report { verdict, failed, counts, preview: marked } = report
   scene.has_counts(counts, scene.size())
     and scene.has_preview(marked, failed)

@@ -20,6 +20,8 @@ pub type Lanes = u64
 
 const all_lanes: Lanes = u64.max_value()
 
+const black_block = [u8(0); block_bytes]
+
 // A picture's bytes, as whole blocks.
 pub type Blocks {
   pub readonly rgb: [u8],
@@ -40,7 +42,7 @@ pub fn Blocks.new(rgb: [u8]) -> Blocks {
 
 pub inline fn Blocks.get(self, index: BlockIndex) -> [u8] {
   claim result.size == block_bytes
-  claim if index * block_bytes < @rgb.size or @rgb.is_empty() {
+  claim if index * block_bytes < @rgb.size {
     every k in 0..block_bytes { result[k] == byte_at(@rgb, index * block_bytes + k) }
   }
 
@@ -73,17 +75,16 @@ pub inline fn Blocks.copy_to(self, index: BlockIndex, edit target: [u8]) {
   }
 }
 
-// Returns a block of the empty picture, and asks for a later one. With no comparison, nothing uses
-// the result, so this is compiled away.
+// Returns a block of the empty picture, and asks for a later one. If there's no such picture, the
+// block is black and nothing uses it, so this is compiled away.
 pub inline fn Blocks.behind(self, index: BlockIndex, criteria: Criteria) -> Planes {
-  proved require index * block_bytes < @rgb.size or @rgb.is_empty()
   claim every k in 0..block_pixels { result.color(k) == color_at(@rgb, index * block_pixels + k) }
 
   if criteria.comparison is not none {
     prefetch_block(@rgb, index * block_bytes + prefetch_distance)
   }
 
-  Planes.new(@get(index))
+  Planes.new(if index * block_bytes < @rgb.size { @get(index) } else { black_block[..] })
 }
 
 // Asks for a block's worth of bytes to be brought into the cache. They may be past the end.
@@ -96,17 +97,21 @@ pub inline fn each_block(pixels: Span, visit: fn(Int, Lanes)) {
   require 0 <= pixels.start < pixels.end <= 1 << 32
 
   (first, last) = (pixels.start, pixels.end - 1)
-  var lanes = all_lanes <<% (first % block_pixels)
-  for index in first / block_pixels..last / block_pixels {
-    invariant every k in 0..block_pixels {
-      has_bit(lanes, k) == (first <= index * block_pixels + k)
-    }
+  last_block = last / block_pixels
+  for index in first / block_pixels..last_block { visit(index, lanes_from(first, index)) }
 
-    visit(index, lanes)
-    lanes = all_lanes
+  up_to_last = all_lanes >> (block_pixels - 1 - last % block_pixels)
+  visit(last_block, lanes_from(first, last_block) & up_to_last)
+}
+
+// Returns a block's lanes from the picture's pixel `first` on. That's in this block or an earlier
+// one.
+inline fn lanes_from(first: Size, index: Int) -> Lanes {
+  claim if index >= first / block_pixels {
+    every k in 0..block_pixels { has_bit(result, k) == (first <= index * block_pixels + k) }
   }
 
-  visit(last / block_pixels, lanes & (all_lanes >> (block_pixels - 1 - last % block_pixels)))
+  if index == first / block_pixels { all_lanes <<% (first % block_pixels) } else { all_lanes }
 }
 
 pub inline fn paint(edit block: [u8], lanes: Lanes, color: Color) {

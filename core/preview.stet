@@ -110,7 +110,7 @@ simd fn mark_band(
   spec view = View { rgb: old rgb, empty: empty.rgb, criteria }
   spec marking = Marking { scene: Scene { regions: band.regions(layout), view }, found, marked }
   require band.pixels.size() <= found.size * block_pixels, rgb.size == found.size * block_bytes
-  proved require band.is_in(layout), empty.rgb.is_empty() or empty.rgb.size == 3 * band.size()
+  proved require band.is_in(layout)
   claim marking.is_done_up_to(band.size(), rgb)
 
   simd512.enable()
@@ -159,7 +159,6 @@ inline fn mark_run(
   spec marking = RunMarking { view, found, start: pixels.start, region, marked }
   require 0 <= pixels.start < pixels.end <= max_pixels
   require pixels.end <= found.size * block_pixels, rgb.size == found.size * block_bytes
-  proved require empty.rgb.is_empty() or 3 * pixels.end <= empty.rgb.size
   claim marking.is_done_up_to(pixels.end, rgb)
 
   each_block(pixels, (index, lanes) => {

@@ -37,6 +37,12 @@ pub data Totals {
 
 pub fn Totals.off_color_in(self, region: Region) -> Size { @off_color[Int(region)] }
 
+inline fn Totals.add_off_color(edit self, region: Region, more: Size) {
+  proved require @off_color_in(region) + more <= max_pixels
+
+  @off_color[Int(region)] += more
+}
+
 fn Totals.add_all(edit self, more: Totals) {
   proved require every fault: Fault {
     @counts.get(fault).faulty + more.counts.get(fault).faulty <= max_pixels
@@ -141,7 +147,7 @@ simd fn scan_band(
   spec scene = Scene { regions: band.regions(layout), view }
   require band.pixels.size() <= found.size * block_pixels, rgb.size == found.size * block_bytes
   proved require band.is_in(layout), source.rgb.size == 3 * band.size()
-  proved require has_room(source.rgb, rgb, found), fits(empty.rgb, source.rgb)
+  proved require has_room(source.rgb, rgb, found)
   claim scene.has_totals(result, band.size())
   claim is_copied(source.rgb, rgb, found.size) and are_faults_noted(scene, found, band.size())
 
@@ -177,7 +183,7 @@ simd fn scan_band(
       specialize(run.region, region => {
         criteria.specialize(known => {
           in_run = scan_run(source, empty, pixels, region, known, edit rgb, edit found)
-          totals.off_color[Int(region)] += in_run.off_color
+          totals.add_off_color(region, in_run.off_color)
           each_fault_of(region, fault => {
             if known.can_test(fault) {
               totals.counts.add(fault, Tally {
@@ -204,7 +210,13 @@ inline fn copy_blocks(source: Blocks, start: BlockIndex, end: BlockIndex, edit r
 }
 
 // How many of a run's pixels have each fault, and how many are off color in the empty picture.
-data RunTotals { faulty: [Int; 7] = [0; 7], off_color: Int = 0 }
+data RunTotals { faulty: [Size; 7] = [0; 7], off_color: Size = 0 }
+
+inline fn add_lanes(edit count: Size, lanes: Lanes) {
+  proved require count <= max_pixels
+
+  count += lanes.count_ones()
+}
 
 // Copies the blocks that have some of `pixels`, and counts those pixels.
 inline fn scan_run(
@@ -219,7 +231,7 @@ inline fn scan_run(
   spec view = View { rgb: source.rgb, empty: empty.rgb, criteria }
   require 0 <= pixels.start < pixels.end <= max_pixels
   require pixels.end <= found.size * block_pixels, rgb.size == found.size * block_bytes
-  proved require 3 * pixels.end <= source.rgb.size, fits(empty.rgb, source.rgb)
+  proved require 3 * pixels.end <= source.rgb.size
   proved require has_room(source.rgb, rgb, found),
     is_copied(source.rgb, rgb, pixels.start / block_pixels)
   claim is_copied(source.rgb, rgb, pixels.end.ceil_div(block_pixels))
@@ -279,7 +291,6 @@ inline fn scan_block(
 ) {
   spec view = View { rgb: source.rgb, empty: empty.rgb, criteria }
   spec first = index * block_pixels
-  proved require fits(empty.rgb, source.rgb)
   proved require first * 3 < source.rgb.size, is_copied(source.rgb, rgb, index)
   proved require index < found.size, rgb.size == found.size * block_bytes
   proved require every fault: Fault {
@@ -313,7 +324,7 @@ inline fn scan_block(
   source.copy_to(index, edit rgb)
   off_color: Lanes = if criteria.comparison is none { 0 } else { behind.off_color(lanes) }
   proof counting.count_mask(view, :off_color, index, lanes, off_color)
-  in_run.off_color += off_color.count_ones()
+  add_lanes(edit in_run.off_color, off_color)
   planes.each_fault(behind, lanes, region, criteria, (fault, faulty) => {
     proof counting.count_mask(view, :of(fault), index, lanes, faulty)
     prove every i in first..first + block_pixels {
@@ -321,9 +332,12 @@ inline fn scan_block(
     }
 
     if faulty != 0 {
-      in_run.faulty[Int(fault)] += faulty.count_ones()
+      add_lanes(edit in_run.faulty[Int(fault)], faulty)
       found[index] |= fault.bit()
     }
+
+    prove in_run.faulty[Int(fault)]
+      == (old in_run).faulty[Int(fault)] + showing_in_lanes(view, :of(fault), index, lanes, 64)
   })
 
   // Saying this of the block's own note keeps the proof quick.

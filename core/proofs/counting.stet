@@ -195,7 +195,7 @@ pub spec fn has_no_more(fewer: Scene, more: Scene, fault: Fault) -> Bool {
 }
 
 pub proof fn fewer_faults_count_less(fewer: Scene, more: Scene, fault: Fault) {
-  require fewer.regions == more.regions
+  require fewer.regions == more.regions, fewer.view.can_test(fault) == more.view.can_test(fault)
   require every i in 0..more.size() { not fewer.is_faulty(i, fault) or more.is_faulty(i, fault) }
   claim has_no_more(fewer, more, fault)
 }
