@@ -204,12 +204,29 @@ pub proof fn only_near_black_is_too_dark(
   scene = rules.scene(photo, guide, limits.hair_margin, limits.levels, empty)
   counting.fewer_faults_count_less(scene, near_black, :blacked_out)
 
-  // Saying that no allowance is below 5% keeps the proof quick.
-  if advise_either(photo, empty, guide, limits) returns report and report.failed.has(:blacked_out) {
-    tally = report.counts.get(:blacked_out)
-    if limits.allowances.blacked_out is :up_to(share) {
-      prove tally.tested * share >= tally.tested * 50
-    }
+  if advise_either(photo, empty, guide, limits) returns report {
+    no_black_allowance_is_below_5_percent(report, scene, near_black, checks_of(limits, empty))
+  }
+}
+
+proof fn no_black_allowance_is_below_5_percent(
+  report: Report,
+  scene: Scene,
+  near_black: Scene,
+  checks: Checks,
+) {
+  spec pixels = near_black.size()
+
+  require is_right(report, scene, checks), counting.has_no_more(scene, near_black, :blacked_out)
+  require not advice.is_on(:blacked_out, checks) or scene.tested(:blacked_out, scene.size()) > 0
+
+  claim if report.failed.has(:blacked_out) {
+    near_black.faulty(:blacked_out, pixels) * 20 > near_black.tested(:blacked_out, pixels)
+  }
+
+  tally = report.counts.get(:blacked_out)
+  if checks.allowances.blacked_out is :up_to(share) {
+    prove tally.tested * share >= tally.tested * 50
   }
 }
 
