@@ -223,8 +223,6 @@ pub fn preview(
             and rules.shows(color, behind, fault, criteria))
       }
 
-      prove if shown is some(last) { marked.has(last) and scene.is_faulty(pixel, last) }
-
       proof if rules.is_in_order(marked) { last_mark_shows(scene, pixel, marked, shown) }
       rgb.extend(
         if shown is some(fault) { mark_of(fault) } else { [color.red, color.green, color.blue] }

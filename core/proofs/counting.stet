@@ -184,7 +184,7 @@ pub proof fn totals_of_part(part: Scene, whole: Scene, start: Int, totals: Total
     totals.off_color_in(region)
       == whole.off_color(region, start + part.size()) - whole.off_color(region, start)
   } by {
-    add_off_color_part(part, whole, start, region)
+    add_off_color_part(part, whole, start, region)  // This is by induction on the part's pixels.
   }
 }
 
