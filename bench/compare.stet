@@ -1,7 +1,6 @@
 // Compares an optimized build with the plain version, under limits, guides and empty pictures of
 // every kind. The argument is a seed, so that each run can try other shots.
 
-import arrays
 import random { Rng }
 import retake {
   Allowance, Allowances, EmptyBooth, EmptyBoothError, Fault, Guide, Levels, Limits, NothingToCheck,
@@ -149,7 +148,11 @@ fn any_empty_pixels(pixels: Int, edit rng: Rng) -> List<u8> {
     color = match rng.below(4) {
       0 => any_backdrop(edit rng)
       1 => [u8(0); 3]
-      else => arrays.map(flat, channel => any_level(channel, edit rng))
+      else => [
+        any_level(flat[0], edit rng),
+        any_level(flat[1], edit rng),
+        any_level(flat[2], edit rng),
+      ]
     }
 
     rgb.chunk(rng.below(pixels), 3).copy_from(color)
