@@ -1,6 +1,7 @@
 # retake
 Checks a passport photo's lighting and background, pixel by pixel, before the customer pays. It
-returns a marked preview, and either a pass or one instruction, in Vietnamese and English.
+returns a marked preview, and either a pass or one instruction, in Vietnamese and English. Given a
+picture of the empty booth too, it notices an empty seat, and accepts a blue backdrop.
 
 ## Using it
 Add the package to your program with `stet add PATH/TO/THIS/FOLDER booth/retake`.
@@ -62,7 +63,8 @@ The demo draws a customer with each mishap, prints the advice, and saves the pre
 A check fails when its fault covers more of its region than its allowance. `Limits.levels` sets the
 levels. `Limits.allowances` sets each allowance to `:up_to(n)`, in tenths of a percent, or to `:off`,
 which is the only way to turn a check off. The defaults below are estimates that have only been tried
-on drawn pictures, so tune them on the booth's own shots.
+on drawn pictures, so tune them on the booth's own shots. This section is about `advise`, and the
+next says what an empty picture changes.
 
 | Fault | Region | A pixel has it when | Allowance | Mark | Instruction |
 |-|-|-|-|-|-|
@@ -96,29 +98,99 @@ lighter skin may pass where dark skin fails:
   first. The darkest Monk tone fails at about a fifth of its usual values, or 38% at the strictest
   level. A face that's dim but still has color passes, and so does a shadow on it.
 
-The wall has to be white or gray. A colored backdrop counts as a color cast, and so does a tinted
-shadow over more than a quarter of the wall, so both call staff.
+With no empty picture, the wall has to be white or gray. A colored backdrop counts as a color cast,
+and so does a tinted shadow over more than a quarter of the wall, so both call staff.
 
 A pass means only that these checks succeeded. They don't notice sunglasses, a colored reflection in
 a lens, a shadow within the hair margin or below the chin, a tinted face before a pure white wall,
-or an empty seat.
+or, with no empty picture, an empty seat.
+
+## Comparing with the empty booth
+Take a picture of the booth with nobody in it, with the same camera, exposure and lamps as the shots.
+Then call `advise_against` in place of `advise`. It gives the same kind of report.
+
+```stet
+import booth/retake { EmptyBooth, Guide, Limits, Photo, Report }
+
+fn check_shot(rgb: [u8], empty_rgb: [u8], guide: Guide) -> Report {
+  // This operator allows the backdrop to show in 4% of the face.
+  empty = EmptyBooth { photo: Photo.new(1200, 1800, empty_rgb), unfilled_allowance: :up_to(40) }
+  retake.advise_against(Photo.new(1200, 1800, rgb), empty, guide, Limits {})
+}
+```
+
+| `EmptyBooth`'s setting | Default | Range | Type to test a number with |
+|-|-|-|-|
+| `shadow_percent` | 80 | 0 to 100 | `Percent` |
+| `unfilled_level` | 6 | 0 to 255 | `u8` |
+| `unfilled_allowance` | `:up_to(30)`, which is 3% | `:up_to(0)` to `:up_to(500)`, or `:off` | `UnfilledAllowance` |
+
+A *backdrop color* has blue of at least 128, and red at most 12 above its blue. That takes in white,
+light gray and blue, and no well-lit skin. Each pixel is judged against the same pixel of the empty
+picture:
+
+| Fault | Region | A pixel has it when |
+|-|-|-|
+| `shadow` | wall | its brightest channel is below `shadow_percent` of the empty pixel's brightest. `Levels.shadow` isn't used. |
+| `color_cast` | wall | a channel differs by more than `Levels.color_cast` from the empty pixel's, once that's scaled until its brightest equals the shot's. So a plain shadow on blue is no cast. |
+| `unfilled` | face | it's a backdrop color, and each channel is within `unfilled_level` of the empty pixel's. |
+
+A black pixel of the empty picture gives neither `shadow` nor `color_cast`. Those two keep their
+allowances, marks and instructions, and the counts for glare, `washed_out` and `blacked_out` don't
+change.
+
+`unfilled` means that the backdrop shows where the face should be, as when the seat is empty or a
+child sits too low. It's listed last in `failed`, and its yellow mark covers the others. Its
+instruction, `:fill_guide`, asks the customer to adjust their seat. That comes before every other,
+calls for staff included, since the other checks assume a face in the guide. With no empty picture,
+`unfilled` is off and counts 0 of 0. Its allowance isn't in `Allowances`, whose `get` gives `none`
+for it.
+
+A bad empty picture fails the call with an `EmptyBoothError`, whichever checks are on. A `GuideError`
+comes before these, and `NothingToCheck` after them.
+
+| The first of these that applies | Means |
+|-|-|
+| `:different_size` | Its width or height isn't the shot's. |
+| `:face_not_backdrop` | Over 5% of its face region isn't a backdrop color. |
+| `:wall_not_backdrop` | Over 5% of its wall isn't a backdrop color. |
+
+The comparison has these limits:
+- **The empty picture is taken as right.** Retake it when the backdrop, the lamps or the exposure
+  change. A shadow or a tint that's in it too is no fault.
+- **Glare that matches a white wall counts as `unfilled`,** so a customer with that much shine may be
+  told to adjust their seat.
+- **Shaded backdrop doesn't count as `unfilled`,** since it no longer matches. Nor does hair or
+  clothing of another color, so a pass doesn't show that what fills the guide is a face.
+- **The promise on dark skin covers skin of any color that isn't a backdrop color.** Very light skin
+  in dim or bluish light can be one, and is `unfilled` where it also matches the backdrop.
 
 ## Speed
 One pass copies the photo and tests each pixel's region and color, 64 pixels at a time, on up to 12
 cores. If a check fails, a second pass marks just the blocks of pixels that had its fault. Nearly all
-of the time goes to getting the preview's memory and filling it.
+of the time goes to getting the preview's memory and filling it. An empty picture is checked and
+compared in that first pass, which reads just the regions that are tested. It adds about 30% to the
+time.
 
 These are average times for a whole call, preview included, on a Xeon server with four cores. They're
 from a day of 1,000 drawn shots, about half of which fail.
 
 | Picture | Shots | AVX-512 | AVX2 | AVX-512 on one core |
 |-|-|-|-|-|
-| 1200 × 1800 | 700 | 0.64 ms | 0.75 ms | 2.0 ms |
-| 3000 × 4000 | 200 | 4.7 ms | 5.1 ms | 13 ms |
-| 4000 × 6000 | 100 | 8.3 ms | 9.3 ms | 24 ms |
-| The whole day | 1,000 | 2.2 s | 2.5 s | 6.3 s |
+| 1200 × 1800 | 700 | 0.42 ms | 0.43 ms | 1.1 ms |
+| 3000 × 4000 | 200 | 3.9 ms | 3.9 ms | 9.4 ms |
+| 4000 × 6000 | 100 | 7.6 ms | 7.3 ms | 19 ms |
+| The whole day | 1,000 | 1.8 s | 1.8 s | 4.6 s |
+
+| Against an empty picture | Shots | AVX-512 | AVX2 | AVX-512 on one core |
+|-|-|-|-|-|
+| 1200 × 1800 | 700 | 0.56 ms | 0.63 ms | 1.6 ms |
+| 3000 × 4000 | 200 | 4.8 ms | 4.9 ms | 12 ms |
+| 4000 × 6000 | 100 | 9.4 ms | 9.5 ms | 25 ms |
+| The whole day | 1,000 | 2.3 s | 2.4 s | 6.0 s |
 
     stet build bench/day.stet -o tmp/day && tmp/day > tmp/answers.txt
+    tmp/day against > tmp/answers-against.txt
 
 Each call makes a new, full-size preview, and needs one more byte for every 64 pixels. `STET_CORES`
 limits the cores that it uses, and inside a server's request it uses only one. The answers are the
@@ -127,13 +199,14 @@ same on any number.
 bench/main.stet times single shots beside the plain version, which takes over 100 times as long.
 
 ## What's proved, and what's tested
-The compiler enforces that the photograph is never altered, since it's only lent for reading.
+The compiler enforces that the photograph and the empty picture are never altered, since they're
+only lent for reading.
 
 core/rules.stet states the regions, the faults and the marks one pixel at a time. The claims on
-`advise` (retake.stet) tie the package to those rules, and proved.stet has the rules that compare
-calls. core/proofs/ only helps the prover.
+`advise` and `advise_against` (retake.stet) tie the package to those rules, and proved.stet has the
+rules that compare calls. core/proofs/ only helps the prover.
 
-Proved of `advise`, for every photo, guide and set of limits:
+Proved of both calls, for every photo, empty picture, guide and set of limits:
 - **The counts are exact.** Each pixel is counted once, for its own region's faults, however the
   picture falls into blocks and bands. The counts equal those of the plain version, test/plain.stet.
 - **So is the preview.** A pixel with a failed check's fault has that fault's `mark_color`, and
@@ -141,17 +214,22 @@ Proved of `advise`, for every photo, guide and set of limits:
   photo.
 - **A photo passes exactly when** every check that's on had pixels to test and stayed within its
   allowance. `failed` lists exactly the checks that didn't.
-- **The instruction** is the first that applies, as "The checks" describes, including when to call
-  staff. It's for a check that failed. It's never to sit back when `shadow` or `blacked_out` failed,
-  or to sit forward when any check but `shadow` did. If sitting back only dims the picture, or
-  sitting forward only brightens it, no failed check gains a pixel, glare included.
+- **The instruction** is the first that applies, as described above, including when to call staff.
+  It's for a check that failed. It's never to sit back when `shadow` or `blacked_out` failed, or to
+  sit forward when any check but `shadow` did. If sitting back only dims the shot, or sitting
+  forward only brightens it, no failed check gains a pixel, glare included.
 - **Dark skin fails no check.** Darken any pixels but the wall's, leaving each of them a channel
-  above 15. The photo then fails no new check, and still passes if it did. The guide's head with
-  25% more for the ears, and what's straight below that or below the chin, is never wall.
-  `blacked_out` fails only if over 5% of the face has no channel above 15.
-- **A valid call gets a report.** A call fails only for a bad guide, with `GuideError`, or for a
-  check that's on and has no pixels, with `NothingToCheck`. `Photo.new` accepts every picture whose
-  sides are from 1 to 65,535 and whose bytes match them.
+  above 15 and, if there's an empty picture, not a backdrop color. The photo then fails no new
+  check, and still passes if it did. The guide's head with 25% more for the ears, and what's
+  straight below that or below the chin, is never wall. `blacked_out` fails only if over 5% of the
+  face has no channel above 15. A face with no backdrop color has no `unfilled` pixel.
+- **An empty seat never passes.** If a shot is the same as the empty picture and `unfilled` is on,
+  any report says to fill the guide. With no empty picture, `unfilled` counts 0 of 0.
+- **The empty picture changes no count** for glare, `washed_out` or `blacked_out`.
+- **A valid call gets a report.** A call fails just for a bad guide, with `GuideError`, or else for
+  a bad empty picture, with the `EmptyBoothError` in the table above, or else for a check that's on
+  and has no pixels, with `NothingToCheck`. `Photo.new` accepts every picture whose sides are from 1
+  to 65,535 and whose bytes match them.
 - **A call always ends.**
 
 **No call panics.** That's proved for everything that an importer can call, with any arguments
@@ -162,20 +240,21 @@ Where the proofs stop:
 - They're about the source. They trust the compiler's vector code, Stet's standard library, and that
   a parallel loop gives a plain loop's result. They don't cover running out of memory.
 - They take the guide's word for where the person is. Skin past the hair margin is judged as wall.
-- They cover sitting back and sitting forward, but not turning. A customer whose face is too dark is
-  told to face the lamp, which may add to `washed_out` or glare.
-- They don't show that the levels suit a camera, or that real skin stays above 15 in its light.
-- They start from the `Limits` that the caller built. A number that wasn't tested, as "Using it"
-  shows, and is out of its type's range panics in the caller's own code.
+- They cover sitting back and sitting forward, but not facing the lamp or filling the guide, which
+  any good photo needs. Either may add to another failed check, such as `washed_out` or glare.
+- They don't show that the levels suit a camera, or that real skin in its light stays above 15 and
+  isn't a backdrop color.
+- They start from the `Limits` and the `EmptyBooth` that the caller built. A number that wasn't
+  tested, as "Using it" shows, and is out of its type's range panics in the caller's own code.
 
 Only tested:
 - Optimized builds give the plain version's counts and preview, with and without AVX-512. That's
-  tried under generated limits and guides on one core and on several (test/any_limits.sh), and under
-  the default limits on up to 24 megapixels (test/optimized.sh).
+  tried under generated limits, guides and empty pictures on one core and on several
+  (test/any_limits.sh), and under the default limits on up to 24 megapixels (test/optimized.sh).
 - A drawn customer passes in each of the ten Monk skin tones, and each mishap brings its
   instruction. One whose only failed check is `shadow`, from being outside the guide, is asked into
-  it first.
+  it first. Against an empty picture, each tone passes before white, gray and blue.
 - No setting accepts `none` or the result of `of` (test/bad_settings.sh), and test/importer.stet
   leaves out no public call (test/public_calls.sh).
-- The instructions' words, the default limits, and which case of `GuideError` or `PhotoError` is
+- The instructions' words, the default limits and settings, and which case of `GuideError` or `PhotoError` is
   given.

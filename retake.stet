@@ -3,6 +3,8 @@
 //
 //     report = retake.advise(retake.Photo.new(width, height, rgb), guide, retake.Limits {})
 //     if report.verdict is :retake(instruction) { Console.print(instruction.vietnamese()) }
+//
+// A booth that has a picture of itself with nobody in it calls `advise_against` instead.
 
 pub module
 

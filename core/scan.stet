@@ -1,5 +1,6 @@
 // Copies a picture, and tests its pixels with vector instructions on the way. The copy has to wait
-// for memory, so the tests add next to nothing to its time.
+// for memory, so the tests add next to nothing to its time. An empty picture is read in the same
+// pass.
 
 import parallel
 import cpu/simd512
