@@ -256,5 +256,5 @@ Only tested:
   it first. Against an empty picture, each tone passes before white, gray and blue.
 - No setting accepts `none` or the result of `of` (test/bad_settings.sh), and test/importer.stet
   leaves out no public call (test/public_calls.sh).
-- The instructions' words, the default limits and settings, and which case of `GuideError` or `PhotoError` is
-  given.
+- The instructions' words, the default limits and settings, and which case of `GuideError` or
+  `PhotoError` is given.
