@@ -193,7 +193,7 @@ internal spec fn is_right(report: Report, scene: Scene, checks: Checks) -> Bool 
     and rules.is_in_order(failed)
     and if verdict is :retake(instruction) {
       advice.is_helpful(instruction, counts, checks)
-        and advice.comes_first(instruction, counts, checks)
+        and advice.comes_next(instruction, counts, checks, [])
     } else {
       true
     }

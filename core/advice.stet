@@ -73,6 +73,7 @@ pub type Instruction =
   | tilt_glasses
   | blot_skin
   | fill_guide
+  | call_staff
 
 pub table Instruction.vietnamese(self) -> Str {
   :call_staff_about_color => "Màu ảnh bị lệch. Vui lòng gọi nhân viên."
@@ -83,6 +84,7 @@ pub table Instruction.vietnamese(self) -> Str {
   :tilt_glasses           => "Vui lòng nghiêng kính xuống một chút hoặc tháo kính ra."
   :blot_skin              => "Vui lòng dùng khăn giấy thấm nhẹ chỗ bóng trên mặt."
   :fill_guide             => "Vui lòng chỉnh chỗ ngồi để khuôn mặt vừa khít khung hướng dẫn."
+  :call_staff             => "Chưa chụp được ảnh đạt yêu cầu. Vui lòng gọi nhân viên."
 }
 
 pub table Instruction.english(self) -> Str {
@@ -94,6 +96,7 @@ pub table Instruction.english(self) -> Str {
   :tilt_glasses           => "Please tilt your glasses down a little, or take them off."
   :blot_skin              => "Please blot the shine on your face with a tissue."
   :fill_guide             => "Please adjust your seat so that your face fills the guide."
+  :call_staff             => "We couldn't get a good photo. Please call a member of staff."
 }
 
 pub type Verdict = pass | retake(Instruction)
@@ -105,14 +108,16 @@ NothingToCheck is Shown {
   fn text(self) -> Text { "the guide leaves no pixels for the {@fault.name} check" }
 }
 
-pub fn decide(counts: Counts, checks: Checks) -> Verdict fails NothingToCheck {
+// `tried` has the instructions that this customer has already followed.
+pub fn decide(counts: Counts, checks: Checks, tried: [Instruction] = []) -> Verdict
+    fails NothingToCheck {
   proved require are_of_one_picture(counts)
   claim fails == any fault: Fault { has_nothing_to_check(fault, counts, checks) }
   claim if fails NothingToCheck(e) { has_nothing_to_check(e.fault, counts, checks) }
   claim (succeeds and result == :pass) == every fault: Fault { is_satisfied(fault, counts, checks) }
 
   claim if succeeds and result is :retake(instruction) {
-    is_helpful(instruction, counts, checks) and comes_first(instruction, counts, checks)
+    is_helpful(instruction, counts, checks) and comes_next(instruction, counts, checks, tried)
   }
 
   for fault in Fault.all {
@@ -122,21 +127,32 @@ pub fn decide(counts: Counts, checks: Checks) -> Verdict fails NothingToCheck {
   }
 
   // The other checks assume a face in the guide.
-  if has_failed(:unfilled, counts, checks) { return :retake(:fill_guide) }
+  if has_failed(:unfilled, counts, checks) {
+    return :retake(if tried.has(:fill_guide) { :call_staff } else { :fill_guide })
+  }
 
   if has_failed(:color_cast, counts, checks) { return :retake(:call_staff_about_color) }
   if are_lamps_at_fault(counts, checks) { return :retake(:call_staff_about_lamps) }
 
-  // Sitting back would make the dark part of a face darker still, so that's brought into the light
-  // first.
-  if has_failed(:blacked_out, counts, checks) { return :retake(:uncover_face) }
+  // Sitting back would make the dark part of a face darker still, so it waits until that's been
+  // brought into the light.
+  is_blacked_out = has_failed(:blacked_out, counts, checks)
+  if is_blacked_out and not tried.has(:uncover_face) { return :retake(:uncover_face) }
+  if has_failed(:washed_out, counts, checks) and not is_blacked_out and not tried.has(:sit_back) {
+    return :retake(:sit_back)
+  }
 
-  if has_failed(:washed_out, counts, checks) { return :retake(:sit_back) }
+  // Sitting forward is nearer the lamp and would add to any glare, so it waits until that's gone.
+  has_eye_glare = has_failed(:eye_glare, counts, checks)
+  has_face_glare = has_failed(:face_glare, counts, checks)
+  if has_eye_glare and not tried.has(:tilt_glasses) { return :retake(:tilt_glasses) }
+  if has_face_glare and not tried.has(:blot_skin) { return :retake(:blot_skin) }
+  has_glare = has_eye_glare or has_face_glare
+  if has_failed(:shadow, counts, checks) and not has_glare and not tried.has(:sit_forward) {
+    return :retake(:sit_forward)
+  }
 
-  // Sitting forward is nearer the lamp and would add to any glare, so that's mended first.
-  if has_failed(:eye_glare, counts, checks) { return :retake(:tilt_glasses) }
-  if has_failed(:face_glare, counts, checks) { return :retake(:blot_skin) }
-  if has_failed(:shadow, counts, checks) { return :retake(:sit_forward) }
+  if Fault.all.any(fault => has_failed(fault, counts, checks)) { return :retake(:call_staff) }
   :pass
 }
 
@@ -222,8 +238,45 @@ pub spec fn is_helpful(instruction: Instruction, counts: Counts, checks: Checks)
     and (instruction != :sit_forward or is_satisfied(:face_glare, counts, checks))
 }
 
+// The shot's usual instruction is given unless it's used up. Either way, the instruction is the
+// most urgent of those that are left.
+pub spec fn comes_next(
+  instruction: Instruction,
+  counts: Counts,
+  checks: Checks,
+  tried: [Instruction],
+) -> Bool {
+  Instruction.all.all(
+    usual => instruction == usual
+      or not comes_first(usual, counts, checks)
+      or is_used_up(usual, tried)
+  )
+    and is_left(instruction, counts, checks, tried)
+    and Instruction.all.all(
+      other => urgency(other) <= urgency(instruction) or not is_left(other, counts, checks, tried)
+    )
+}
+
+spec fn is_left(
+  instruction: Instruction,
+  counts: Counts,
+  checks: Checks,
+  tried: [Instruction],
+) -> Bool {
+  is_called_for(instruction, counts, checks)
+    and is_helpful(instruction, counts, checks)
+    and not is_used_up(instruction, tried)
+    and (is_satisfied(:unfilled, counts, checks) or instruction is :fill_guide | :call_staff)
+}
+
+// A call for staff is never used up.
+spec fn is_used_up(instruction: Instruction, tried: [Instruction]) -> Bool {
+  tried.has(instruction)
+    and instruction is not :call_staff_about_color | :call_staff_about_lamps | :call_staff
+}
+
 // The instruction is called for, and no more urgent one is.
-pub spec fn comes_first(instruction: Instruction, counts: Counts, checks: Checks) -> Bool {
+spec fn comes_first(instruction: Instruction, counts: Counts, checks: Checks) -> Bool {
   is_called_for(instruction, counts, checks)
     and Instruction.all.all(
       other => urgency(other) <= urgency(instruction) or not is_called_for(other, counts, checks)
@@ -240,6 +293,7 @@ spec fn urgency(instruction: Instruction) -> Int {
     :tilt_glasses => 3
     :blot_skin => 2
     :sit_forward => 1
+    :call_staff => 0
   }
 }
 
@@ -267,5 +321,6 @@ spec fn mends(instruction: Instruction, fault: Fault) -> Bool {
     :tilt_glasses => fault == :eye_glare
     :blot_skin => fault == :face_glare
     :fill_guide => fault == :unfilled
+    :call_staff => true
   }
 }

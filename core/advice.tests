@@ -5,8 +5,8 @@ fn counts_with(faulty: [(Fault, Size)]) -> Counts {
   counts
 }
 
-fn verdict_on(faulty: [(Fault, Size)]) -> Verdict {
-  decide(counts_with(faulty), Checks { unfilled: :up_to(30) })
+fn verdict_on(faulty: [(Fault, Size)], tried: [Instruction] = []) -> Verdict {
+  decide(counts_with(faulty), Checks { unfilled: :up_to(30) }, tried)
 }
 
 fn allowing_shadow(shadow: Allowance<PerMille>) -> Checks {
@@ -55,6 +55,52 @@ test "a customer isn't blamed for a dead lamp" {
   expect verdict_on([(:blacked_out, 751)]) == :retake(:call_staff_about_lamps)
 }
 
+// Returns what a customer hears, up to the first call for staff, if nothing that they try helps.
+fn instructions_for(failed: [Fault]) -> List<Instruction> {
+  var heard = List<Instruction>()
+  for _ in Instruction.all {
+    :retake(instruction) = verdict_on(failed.map(fault => (fault, 300)), heard) else break
+    heard.push(instruction)
+    if instruction.english().ends_with("Please call a member of staff.") { break }
+  }
+
+  heard
+}
+
+test "a customer hears each instruction that would help once, and is then told to call staff" {
+  expect instructions_for([:washed_out, :eye_glare, :face_glare])
+    == [:sit_back, :tilt_glasses, :blot_skin, :call_staff]
+  expect instructions_for([:blacked_out, :shadow]) == [:uncover_face, :sit_forward, :call_staff]
+}
+
+test "a customer whose face stays too dark isn't sent back from the lamp" {
+  expect instructions_for([:blacked_out, :washed_out]) == [:uncover_face, :call_staff]
+  expect instructions_for([:blacked_out, :washed_out, :face_glare])
+    == [:uncover_face, :blot_skin, :call_staff]
+}
+
+test "a customer whose glare stays isn't sent nearer the lamp" {
+  expect instructions_for([:eye_glare, :shadow]) == [:tilt_glasses, :call_staff]
+  expect instructions_for([:face_glare, :shadow]) == [:blot_skin, :call_staff]
+}
+
+test "if adjusting the seat didn't fill the guide, no other check is believed" {
+  expect verdict_on([(each(Fault.all), 1000), (:unfilled, 31)], [:fill_guide])
+    == :retake(:call_staff)
+}
+
+test "a call for staff is never skipped" (tried: List<Instruction>) {
+  expect verdict_on([(:color_cast, 300), (:eye_glare, 30)], tried)
+    == :retake(:call_staff_about_color)
+  expect verdict_on([(:shadow, 751), (:eye_glare, 30)], tried) == :retake(:call_staff_about_lamps)
+}
+
+test "an instruction that has nothing to do with the shot changes nothing" {
+  others = Instruction.all.filter(it => it != :blot_skin)
+  expect verdict_on([(:face_glare, 30)], others) == :retake(:blot_skin)
+  expect verdict_on([], Instruction.all) == :pass
+}
+
 test "a check that's off fails nothing, and an allowance of zero allows nothing" {
   expect decide(counts_with([(:shadow, 1000)]), allowing_shadow(:off)) == :pass
   expect decide(counts_with([]), allowing_shadow(:up_to(0))) == :pass
@@ -84,6 +130,7 @@ test "each instruction's words say what it's for" {
     (:tilt_glasses, "nghiêng kính", "tilt your glasses"),
     (:blot_skin, "chỗ bóng", "shine"),
     (:fill_guide, "vừa khít khung", "fills the guide"),
+    (:call_staff, "Chưa chụp được ảnh", "couldn't get a good photo"),
   ]
 
   expect cases.map(case => case.0) == Instruction.all
