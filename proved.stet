@@ -153,7 +153,7 @@ proof fn fewer_faults_fail_less(
   fewer: Scene,
   checks: Checks,
 ) {
-  require is_right(before, more, checks), is_right(after, fewer, checks)
+  require is_right(before, more, checks, []), is_right(after, fewer, checks, [])
   require every fault: Fault { counting.has_no_more(fewer, more, fault) }
   claim every fault in after.failed { before.failed.has(fault) }
   claim before.verdict != :pass or after.verdict == :pass
@@ -217,7 +217,7 @@ proof fn no_black_allowance_is_below_5_percent(
 ) {
   spec pixels = near_black.size()
 
-  require is_right(report, scene, checks), counting.has_no_more(scene, near_black, :blacked_out)
+  require is_right(report, scene, checks, []), counting.has_no_more(scene, near_black, :blacked_out)
   require not advice.is_on(:blacked_out, checks) or scene.tested(:blacked_out, scene.size()) > 0
 
   claim if report.failed.has(:blacked_out) {
@@ -280,7 +280,7 @@ proof fn a_move_adds_no_failed_fault(
   dim: Scene,
   checks: Checks,
 ) {
-  require is_right(near, bright, checks), is_right(far, dim, checks)
+  require is_right(near, bright, checks, []), is_right(far, dim, checks, [])
   require counting.has_no_more(dim, bright, :eye_glare),
     counting.has_no_more(dim, bright, :face_glare)
   require counting.has_no_more(dim, bright, :washed_out), counting.has_no_more(bright, dim, :shadow)

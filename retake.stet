@@ -66,8 +66,9 @@ pub data Report {
   preview: List<u8>,    // A copy of the photo's bytes, with the failed checks' pixels marked.
 }
 
-// Checks a shot against the operator's limits.
-pub fn advise(photo: Photo, guide: Guide, limits: Limits) -> Report
+// Checks a shot against the operator's limits. `tried` has the instructions that this customer has
+// already followed, in any order. None of them is given again, unless it's to call staff.
+pub fn advise(photo: Photo, guide: Guide, limits: Limits, tried: [Instruction] = []) -> Report
     fails GuideError | NothingToCheck {
   spec scene = rules.scene(photo, guide, limits.hair_margin, limits.levels, none)
   spec checks = Checks { allowances: limits.allowances, unfilled: :off }
@@ -82,19 +83,24 @@ pub fn advise(photo: Photo, guide: Guide, limits: Limits) -> Report
       and every fault: Fault { not lacks_pixels(fault, scene, checks) })
 
   claim if fails NothingToCheck(e) { lacks_pixels(e.fault, scene, checks) }
-  claim if succeeds { is_right(result, scene, checks) }
+  claim if succeeds { is_right(result, scene, checks, tried) }
   claim if succeeds and result.verdict == :pass { result.preview == photo.rgb }
 
   regions = Layout.new(photo.width, photo.height, guide, limits.hair_margin)
   criteria = Criteria { levels: limits.levels }
   scanned = scan.scan_photo(photo, [], Bands.new(photo), regions, criteria)
-  report_on(photo, [], scanned, regions, criteria, Checks { allowances: limits.allowances })
+  report_on(photo, [], scanned, regions, criteria, Checks { allowances: limits.allowances }, tried)
 }
 
 // Checks a shot against the operator's limits, and against a picture of the same booth when it's
 // empty. This is a call of its own so that `advise` can't fail with an `EmptyBoothError`.
-pub fn advise_against(photo: Photo, empty: EmptyBooth, guide: Guide, limits: Limits) -> Report
-    fails GuideError | EmptyBoothError | NothingToCheck {
+pub fn advise_against(
+  photo: Photo,
+  empty: EmptyBooth,
+  guide: Guide,
+  limits: Limits,
+  tried: [Instruction] = [],
+) -> Report fails GuideError | EmptyBoothError | NothingToCheck {
   spec scene = rules.scene(photo, guide, limits.hair_margin, limits.levels, empty)
   spec checks = Checks { allowances: limits.allowances, unfilled: empty.unfilled_allowance }
   spec is_guide_valid = rules.is_valid(guide, photo.width, photo.height)
@@ -113,7 +119,7 @@ pub fn advise_against(photo: Photo, empty: EmptyBooth, guide: Guide, limits: Lim
       and every fault: Fault { not lacks_pixels(fault, scene, checks) })
 
   claim if fails NothingToCheck(e) { lacks_pixels(e.fault, scene, checks) }
-  claim if succeeds { is_right(result, scene, checks) }
+  claim if succeeds { is_right(result, scene, checks, tried) }
   claim if succeeds and result.verdict == :pass { result.preview == photo.rgb }
 
   regions = Layout.new(photo.width, photo.height, guide, limits.hair_margin)
@@ -130,7 +136,7 @@ pub fn advise_against(photo: Photo, empty: EmptyBooth, guide: Guide, limits: Lim
   scanned = scan.scan_photo(photo, empty.photo.rgb, Bands.new(photo), regions, criteria)
   empty_booth.check_backdrop(scanned.totals)
   all_checks = Checks { allowances: limits.allowances, unfilled: empty.unfilled_allowance }
-  report_on(photo, empty.photo.rgb, scanned, regions, criteria, all_checks)
+  report_on(photo, empty.photo.rgb, scanned, regions, criteria, all_checks, tried)
 }
 
 fn report_on(
@@ -140,6 +146,7 @@ fn report_on(
   regions: Layout,
   criteria: Criteria,
   checks: Checks,
+  tried: [Instruction],
 ) -> Report fails NothingToCheck {
   spec view = rules.View { rgb: photo.rgb, empty, criteria }
   spec scene = Scene { regions: regions.all_regions(), view }
@@ -148,11 +155,11 @@ fn report_on(
   proved require scene.has_counts(scanned.totals.counts, scene.size())
   claim fails == any fault: Fault { lacks_pixels(fault, scene, checks) }
   claim if fails NothingToCheck(e) { lacks_pixels(e.fault, scene, checks) }
-  claim if succeeds { is_right(result, scene, checks) }
+  claim if succeeds { is_right(result, scene, checks, tried) }
   claim if succeeds and result.verdict == :pass { result.preview == photo.rgb }
 
   counts = scanned.totals.counts
-  verdict = advice.decide(counts, checks)
+  verdict = advice.decide(counts, checks, tried)
   failed = Fault.all.filter(fault => advice.has_failed(fault, counts, checks))
   marked = preview.marked_copy(photo, empty, scanned, Bands.new(photo), regions, criteria, failed)
   Report { verdict, failed, counts, preview: marked }
@@ -180,8 +187,14 @@ spec fn lacks_pixels(fault: Fault, scene: Scene, checks: Checks) -> Bool {
   advice.is_on(fault, checks) and scene.tested(fault, scene.size()) == 0
 }
 
-// The counts and the preview are right for every pixel, and the verdict follows from those counts.
-internal spec fn is_right(report: Report, scene: Scene, checks: Checks) -> Bool {
+// The counts and the preview are right for every pixel, and the verdict follows from those counts
+// and from what's been tried.
+internal spec fn is_right(
+  report: Report,
+  scene: Scene,
+  checks: Checks,
+  tried: [Instruction],
+) -> Bool {
   opaque
   Report { verdict, failed, counts, preview: marked } = report
   scene.has_counts(counts, scene.size())
@@ -193,7 +206,7 @@ internal spec fn is_right(report: Report, scene: Scene, checks: Checks) -> Bool 
     and rules.is_in_order(failed)
     and if verdict is :retake(instruction) {
       advice.is_helpful(instruction, counts, checks)
-        and advice.comes_next(instruction, counts, checks, [])
+        and advice.comes_next(instruction, counts, checks, tried)
     } else {
       true
     }

@@ -10,13 +10,25 @@ import retake {
 }
 
 // A booth that has no empty picture has no failure of one to handle.
-pub fn take_a_shot(width: Int, height: Int, rgb: [u8], guide: Guide, limits: Limits)
-    fails PhotoError | GuideError | NothingToCheck {
-  _ = retake.advise(Photo.new(width, height, rgb), guide, limits)
+pub fn take_a_shot(
+  width: Int,
+  height: Int,
+  rgb: [u8],
+  guide: Guide,
+  limits: Limits,
+  tried: [Instruction],
+) fails PhotoError | GuideError | NothingToCheck {
+  _ = retake.advise(Photo.new(width, height, rgb), guide, limits, tried)
 }
 
-pub fn compare_a_shot(photo: Photo, empty: EmptyBooth, guide: Guide, limits: Limits) {
-  _ = retake.advise_against(photo, empty, guide, limits)
+pub fn compare_a_shot(
+  photo: Photo,
+  empty: EmptyBooth,
+  guide: Guide,
+  limits: Limits,
+  tried: [Instruction],
+) {
+  _ = retake.advise_against(photo, empty, guide, limits, tried)
 }
 
 pub fn look_up(fault: Fault, counts: Counts, allowances: Allowances) {
