@@ -6,7 +6,7 @@ import ./core/proofs/counting
 import ./core/proofs/ovals
 import ./core/rules { Scene, color_at }
 import ./retake {
-  Color, EmptyBooth, Fault, Guide, HairMargin, Levels, Limits, Photo, Report, advise,
+  Color, EmptyBooth, Fault, Guide, HairMargin, Instruction, Levels, Limits, Photo, Report, advise,
   advise_against, is_right,
 }
 import ./test/either { advise_either }
@@ -18,20 +18,21 @@ pub proof fn matches_the_plain_version(
   empty: EmptyBooth?,
   guide: Guide,
   limits: Limits,
+  tried: [Instruction],
 ) {
-  claim if advise_either(photo, empty, guide, limits) returns report
+  claim if advise_either(photo, empty, guide, limits, tried) returns report
       and plain.counts(photo, guide, limits.hair_margin, limits.levels, empty) returns counts {
     report.counts == counts
   }
 
-  claim if advise_either(photo, empty, guide, limits) returns report
+  claim if advise_either(photo, empty, guide, limits, tried) returns report
       and plain.preview(
         photo, guide, limits.hair_margin, limits.levels, report.failed, empty,
       ) returns preview {
     report.preview == preview
   }
 
-  if advise_either(photo, empty, guide, limits) returns report {
+  if advise_either(photo, empty, guide, limits, tried) returns report {
     if plain.preview(
       photo, guide, limits.hair_margin, limits.levels, report.failed, empty,
     ) returns preview {
@@ -72,6 +73,7 @@ pub proof fn dark_skin_fails_no_check(
   empty: EmptyBooth?,
   guide: Guide,
   limits: Limits,
+  tried: [Instruction],
 ) {
   require darker.width == lighter.width, darker.height == lighter.height
   require every pixel in 0..lighter.width * lighter.height {
@@ -82,10 +84,10 @@ pub proof fn dark_skin_fails_no_check(
     }
   }
 
-  claim (advise_either(darker, empty, guide, limits) succeeds)
-    == (advise_either(lighter, empty, guide, limits) succeeds)
-  claim if advise_either(lighter, empty, guide, limits) returns before
-      and advise_either(darker, empty, guide, limits) returns after {
+  claim (advise_either(darker, empty, guide, limits, tried) succeeds)
+    == (advise_either(lighter, empty, guide, limits, tried) succeeds)
+  claim if advise_either(lighter, empty, guide, limits, tried) returns before
+      and advise_either(darker, empty, guide, limits, tried) returns after {
     (every fault in after.failed { before.failed.has(fault) })
       and (before.verdict != :pass or after.verdict == :pass)
   }
@@ -103,7 +105,7 @@ pub proof fn dark_skin_fails_no_check(
       )
     }
 
-    only_the_wall_must_be_light(lighter, darker, empty, guide, limits)
+    only_the_wall_must_be_light(lighter, darker, empty, guide, limits, tried)
   }
 }
 
@@ -114,6 +116,7 @@ pub proof fn only_the_wall_must_be_light(
   empty: EmptyBooth?,
   guide: Guide,
   limits: Limits,
+  tried: [Instruction],
 ) {
   spec regions = rules.regions(lighter.width, lighter.height, guide, limits.hair_margin)
 
@@ -126,10 +129,10 @@ pub proof fn only_the_wall_must_be_light(
     }
   }
 
-  claim (advise_either(darker, empty, guide, limits) succeeds)
-    == (advise_either(lighter, empty, guide, limits) succeeds)
-  claim if advise_either(lighter, empty, guide, limits) returns before
-      and advise_either(darker, empty, guide, limits) returns after {
+  claim (advise_either(darker, empty, guide, limits, tried) succeeds)
+    == (advise_either(lighter, empty, guide, limits, tried) succeeds)
+  claim if advise_either(lighter, empty, guide, limits, tried) returns before
+      and advise_either(darker, empty, guide, limits, tried) returns after {
     (every fault in after.failed { before.failed.has(fault) })
       and (before.verdict != :pass or after.verdict == :pass)
   }
@@ -140,9 +143,9 @@ pub proof fn only_the_wall_must_be_light(
     counting.fewer_faults_count_less(dark, light, fault)
   }
 
-  if advise_either(lighter, empty, guide, limits) returns before
-      and advise_either(darker, empty, guide, limits) returns after {
-    fewer_faults_fail_less(before, light, after, dark, checks_of(limits, empty))
+  if advise_either(lighter, empty, guide, limits, tried) returns before
+      and advise_either(darker, empty, guide, limits, tried) returns after {
+    fewer_faults_fail_less(before, light, after, dark, checks_of(limits, empty), tried)
   }
 }
 
@@ -152,22 +155,29 @@ proof fn fewer_faults_fail_less(
   after: Report,
   fewer: Scene,
   checks: Checks,
+  tried: [Instruction],
 ) {
-  require is_right(before, more, checks, []), is_right(after, fewer, checks, [])
+  require is_right(before, more, checks, tried), is_right(after, fewer, checks, tried)
   require every fault: Fault { counting.has_no_more(fewer, more, fault) }
   claim every fault in after.failed { before.failed.has(fault) }
   claim before.verdict != :pass or after.verdict == :pass
 }
 
 // Skin of any color that isn't a backdrop color is never taken for the backdrop, whatever that is.
-pub proof fn skin_fills_the_guide(photo: Photo, empty: EmptyBooth, guide: Guide, limits: Limits) {
+pub proof fn skin_fills_the_guide(
+  photo: Photo,
+  empty: EmptyBooth,
+  guide: Guide,
+  limits: Limits,
+  tried: [Instruction],
+) {
   spec scene = rules.scene(photo, guide, limits.hair_margin, limits.levels, empty)
 
   require every pixel, region in scene.regions {
     region != :face or not rules.is_backdrop(color_at(photo.rgb, pixel))
   }
 
-  claim if advise_against(photo, empty, guide, limits) returns report {
+  claim if advise_against(photo, empty, guide, limits, tried) returns report {
     report.counts.get(:unfilled).faulty == 0 and not report.failed.has(:unfilled)
   }
 
@@ -193,10 +203,11 @@ pub proof fn only_near_black_is_too_dark(
   empty: EmptyBooth?,
   guide: Guide,
   limits: Limits,
+  tried: [Instruction],
 ) {
   spec near_black = rules.scene(photo, guide, limits.hair_margin, Levels { blacked_out: 15 }, none)
   spec pixels = near_black.size()
-  claim if advise_either(photo, empty, guide, limits) returns report
+  claim if advise_either(photo, empty, guide, limits, tried) returns report
       and report.failed.has(:blacked_out) {
     near_black.faulty(:blacked_out, pixels) * 20 > near_black.tested(:blacked_out, pixels)
   }
@@ -204,8 +215,14 @@ pub proof fn only_near_black_is_too_dark(
   scene = rules.scene(photo, guide, limits.hair_margin, limits.levels, empty)
   counting.fewer_faults_count_less(scene, near_black, :blacked_out)
 
-  if advise_either(photo, empty, guide, limits) returns report {
-    no_black_allowance_is_below_5_percent(report, scene, near_black, checks_of(limits, empty))
+  if advise_either(photo, empty, guide, limits, tried) returns report {
+    no_black_allowance_is_below_5_percent(
+      report,
+      scene,
+      near_black,
+      checks_of(limits, empty),
+      tried,
+    )
   }
 }
 
@@ -214,10 +231,12 @@ proof fn no_black_allowance_is_below_5_percent(
   scene: Scene,
   near_black: Scene,
   checks: Checks,
+  tried: [Instruction],
 ) {
   spec pixels = near_black.size()
 
-  require is_right(report, scene, checks, []), counting.has_no_more(scene, near_black, :blacked_out)
+  require is_right(report, scene, checks, tried),
+    counting.has_no_more(scene, near_black, :blacked_out)
   require not advice.is_on(:blacked_out, checks) or scene.tested(:blacked_out, scene.size()) > 0
 
   claim if report.failed.has(:blacked_out) {
@@ -238,22 +257,23 @@ pub proof fn moving_worsens_no_failed_check(
   empty: EmptyBooth?,
   guide: Guide,
   limits: Limits,
+  tried: [Instruction],
 ) {
   require far.width == near.width, far.height == near.height
   require every pixel in 0..near.width * near.height {
     is_dimmed(color_at(near.rgb, pixel), color_at(far.rgb, pixel))
   }
 
-  claim if advise_either(near, empty, guide, limits) returns before
-      and advise_either(far, empty, guide, limits) returns after
+  claim if advise_either(near, empty, guide, limits, tried) returns before
+      and advise_either(far, empty, guide, limits, tried) returns after
       and before.verdict == :retake(:sit_back) {
     every fault in before.failed {
       after.counts.get(fault).faulty <= before.counts.get(fault).faulty
     }
   }
 
-  claim if advise_either(far, empty, guide, limits) returns before
-      and advise_either(near, empty, guide, limits) returns after
+  claim if advise_either(far, empty, guide, limits, tried) returns before
+      and advise_either(near, empty, guide, limits, tried) returns after
       and before.verdict == :retake(:sit_forward) {
     every fault in before.failed {
       after.counts.get(fault).faulty <= before.counts.get(fault).faulty
@@ -266,10 +286,11 @@ pub proof fn moving_worsens_no_failed_check(
   counting.fewer_faults_count_less(dim, bright, :face_glare)
   counting.fewer_faults_count_less(dim, bright, :washed_out)
   counting.fewer_faults_count_less(bright, dim, :shadow)
+  counting.fewer_faults_count_less(bright, dim, :blacked_out)
 
-  if advise_either(near, empty, guide, limits) returns lit
-      and advise_either(far, empty, guide, limits) returns dimmed {
-    a_move_adds_no_failed_fault(lit, bright, dimmed, dim, checks_of(limits, empty))
+  if advise_either(near, empty, guide, limits, tried) returns lit
+      and advise_either(far, empty, guide, limits, tried) returns dimmed {
+    a_move_adds_no_failed_fault(lit, bright, dimmed, dim, checks_of(limits, empty), tried)
   }
 }
 
@@ -279,11 +300,13 @@ proof fn a_move_adds_no_failed_fault(
   far: Report,
   dim: Scene,
   checks: Checks,
+  tried: [Instruction],
 ) {
-  require is_right(near, bright, checks, []), is_right(far, dim, checks, [])
+  require is_right(near, bright, checks, tried), is_right(far, dim, checks, tried)
   require counting.has_no_more(dim, bright, :eye_glare),
     counting.has_no_more(dim, bright, :face_glare)
   require counting.has_no_more(dim, bright, :washed_out), counting.has_no_more(bright, dim, :shadow)
+  require counting.has_no_more(bright, dim, :blacked_out)
   claim if near.verdict == :retake(:sit_back) {
     every fault in near.failed {
       far.counts.get(fault).faulty <= near.counts.get(fault).faulty
@@ -298,10 +321,15 @@ proof fn a_move_adds_no_failed_fault(
 }
 
 // A shot that's the same as the empty picture never passes while `unfilled` is on.
-pub proof fn an_empty_seat_never_passes(empty: EmptyBooth, guide: Guide, limits: Limits) {
+pub proof fn an_empty_seat_never_passes(
+  empty: EmptyBooth,
+  guide: Guide,
+  limits: Limits,
+  tried: [Instruction],
+) {
   require empty.unfilled_allowance != :off
-  claim if advise_against(empty.photo, empty, guide, limits) returns report {
-    report.verdict == :retake(:fill_guide)
+  claim if advise_against(empty.photo, empty, guide, limits, tried) returns report {
+    report.verdict == :retake(if tried.has(:fill_guide) { :call_staff } else { :fill_guide })
   }
 
   // Each pixel of the face either is unfilled or counts toward refusing the picture.
@@ -323,9 +351,10 @@ pub proof fn the_face_is_judged_as_before(
   empty: EmptyBooth,
   guide: Guide,
   limits: Limits,
+  tried: [Instruction],
 ) {
-  claim if advise(photo, guide, limits) returns alone
-      and advise_against(photo, empty, guide, limits) returns compared {
+  claim if advise(photo, guide, limits, tried) returns alone
+      and advise_against(photo, empty, guide, limits, tried) returns compared {
     every fault: Fault {
       if fault is :eye_glare | :face_glare | :washed_out | :blacked_out {
         compared.counts.get(fault) == alone.counts.get(fault)
@@ -349,8 +378,13 @@ pub proof fn the_face_is_judged_as_before(
 }
 
 // With no empty picture, `unfilled` counts 0 of 0, and never fails.
-pub proof fn unfilled_needs_an_empty_picture(photo: Photo, guide: Guide, limits: Limits) {
-  claim if advise(photo, guide, limits) returns report {
+pub proof fn unfilled_needs_an_empty_picture(
+  photo: Photo,
+  guide: Guide,
+  limits: Limits,
+  tried: [Instruction],
+) {
+  claim if advise(photo, guide, limits, tried) returns report {
     tally = report.counts.get(:unfilled)
     tally.faulty == 0 and tally.tested == 0 and not report.failed.has(:unfilled)
   }
