@@ -393,6 +393,46 @@ pub proof fn unfilled_needs_an_empty_picture(
   prove every pixels in 0..scene.size() + 1 { scene.tested(:unfilled, pixels) == 0 }
 }
 
+// A customer is never given an instruction that they've already tried, unless it's to call staff.
+pub proof fn nothing_is_asked_twice(
+  photo: Photo,
+  empty: EmptyBooth?,
+  guide: Guide,
+  limits: Limits,
+  tried: [Instruction],
+) {
+  claim if advise_either(photo, empty, guide, limits, tried) returns report
+      and report.verdict is :retake(instruction)
+      and tried.has(instruction) {
+    instruction is :call_staff_about_color | :call_staff_about_lamps | :call_staff
+  }
+}
+
+// What's been tried never changes whether a call is refused or a photo passes, or the failed
+// checks, the counts or the preview.
+pub proof fn trying_changes_only_the_instruction(
+  photo: Photo,
+  empty: EmptyBooth?,
+  guide: Guide,
+  limits: Limits,
+  tried: [Instruction],
+) {
+  claim (advise_either(photo, empty, guide, limits, tried) succeeds)
+    == (advise_either(photo, empty, guide, limits) succeeds)
+  claim if advise_either(photo, empty, guide, limits) returns first
+      and advise_either(photo, empty, guide, limits, tried) returns later {
+    (later.verdict == :pass) == (first.verdict == :pass)
+      and later.failed == first.failed
+      and later.counts == first.counts
+      and later.preview == first.preview
+  }
+
+  if advise_either(photo, empty, guide, limits) returns first
+      and advise_either(photo, empty, guide, limits, tried) returns later {
+    same_colors(later.preview, first.preview, photo.width * photo.height)
+  }
+}
+
 spec fn checks_of(limits: Limits, empty: EmptyBooth?) -> Checks {
   Checks { allowances: limits.allowances, unfilled: empty?.unfilled_allowance else :off }
 }
