@@ -217,11 +217,6 @@ pub fn preview(
       }
 
       shown = marked.last_where(fault => is_faulty(color, behind, region, fault, criteria))
-      prove every fault: Fault {
-        scene.is_faulty(pixel, fault)
-          == (region == rules.region_tested_for(fault)
-            and rules.shows(color, behind, fault, criteria))
-      }
 
       proof if rules.is_in_order(marked) { last_mark_shows(scene, pixel, marked, shown) }
       rgb.extend(

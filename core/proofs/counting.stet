@@ -171,6 +171,8 @@ pub proof fn totals_of_part(part: Scene, whole: Scene, start: Int, totals: Total
   claim has_totals_between(whole, totals, start, start + part.size())
 
   counts = totals.counts
+
+  // Each of the part's counts is what it adds to the whole picture's.
   prove every fault: Fault {
     counts.get(fault).tested
         == whole.tested(fault, start + part.size()) - whole.tested(fault, start)
