@@ -1,7 +1,8 @@
 # retake
 Checks a passport photo's lighting and background, pixel by pixel, before the customer pays. It
 returns a marked preview, and either a pass or one instruction, in Vietnamese and English. Given a
-picture of the empty booth too, it notices an empty seat, and accepts a blue backdrop.
+picture of the empty booth too, it notices an empty seat, and accepts a blue backdrop. Given
+the instructions that the customer has already tried, it doesn't repeat one that didn't help.
 
 ## Using it
 Add the package to your program with `stet add PATH/TO/THIS/FOLDER booth/retake`.
@@ -75,9 +76,9 @@ next says what an empty picture changes.
 | `face_glare` | face | every channel is 240 or more | 2% | magenta | Blot the shine |
 | `shadow` | wall | every channel is below 190 | 5% | blue | Keep inside the guide, or else sit farther forward |
 
-The first failed check in the table gives the instruction. But where no way of sitting would help,
-the customer is told to call staff about the lamps. That's when `shadow` or `blacked_out` fails on
-over three quarters of its region, or `washed_out` and `shadow` both fail.
+The first failed check in the table gives the usual instruction. But where no way of sitting would
+help, the customer is told to call staff about the lamps. That's when `shadow` or `blacked_out`
+fails on over three quarters of its region, or `washed_out` and `shadow` both fail.
 
 - **The face** is the head's oval at 80% of its size, from halfway between the crown and the eyes
   downward, less the eyes.
@@ -165,6 +166,44 @@ The comparison has these limits:
 - **The promise on dark skin covers skin of any color that isn't a backdrop color.** Very light skin
   in dim or bluish light can be one, and is `unfilled` where it also matches the backdrop.
 
+## Not repeating an instruction
+Both calls take an optional last argument: the instructions that this customer has already tried.
+The package remembers nothing between calls, so the booth collects them from shot to shot, and
+starts afresh for the next customer.
+
+```stet
+import booth/retake { Guide, Instruction, Limits, Photo, Report }
+
+// Make a new one for each customer, with `var visit = Visit {}`.
+type Visit { tried: List<Instruction> = [] }
+
+fn Visit.check_shot(edit self, photo: Photo, guide: Guide) -> Report {
+  // With an empty picture, this is `advise_against(photo, empty, guide, Limits {}, @tried)`.
+  report = retake.advise(photo, guide, Limits {}, @tried)
+  if report.verdict is :retake(instruction) {
+    Console.print(instruction.vietnamese())
+    @tried.push(instruction)
+  }
+
+  report
+}
+```
+
+- **If the shot's usual instruction hasn't been tried,** it's given.
+- **If it has,** the customer gets the next untried instruction that would help, going down the
+  failed checks in the order of "The checks". A move that would add to another failed check wouldn't
+  help. So they aren't told to sit back while `blacked_out` fails, and don't get the instruction for
+  `shadow` while `eye_glare` or `face_glare` fails.
+- **If there's none,** they get `:call_staff`: "We couldn't get a good photo. Please call a member
+  of staff."
+- **A call for staff is never skipped,** even if it's among those tried.
+- **If `unfilled` fails and `:fill_guide` has been tried,** they get `:call_staff` whatever else
+  failed, since the other checks assume a face in the guide.
+
+The tried instructions may come in any order, and with repeats. One that has nothing to do with this
+shot changes nothing. They never change whether the photo passes or the call fails, or `failed`,
+`counts` or `preview`.
+
 ## Speed
 One pass copies the photo and tests each pixel's region and color, 64 pixels at a time, on up to 12
 cores. If a check fails, a second pass marks just the blocks of pixels that had its fault. Nearly all
@@ -206,7 +245,8 @@ core/rules.stet states the regions, the faults and the marks one pixel at a time
 `advise` and `advise_against` (retake.stet) tie the package to those rules, and proved.stet has the
 rules that compare calls. core/proofs/ only helps the prover.
 
-Proved of both calls, for every photo, empty picture, guide and set of limits:
+Proved of both calls, for every photo, empty picture, guide, set of limits and list of tried
+instructions:
 - **The counts are exact.** Each pixel is counted once, for its own region's faults, however the
   picture falls into blocks and bands. The counts equal those of the plain version, test/plain.stet.
 - **So is the preview.** A pixel with a failed check's fault has that fault's `mark_color`, and
@@ -214,17 +254,22 @@ Proved of both calls, for every photo, empty picture, guide and set of limits:
   photo.
 - **A photo passes exactly when** every check that's on had pixels to test and stayed within its
   allowance. `failed` lists exactly the checks that didn't.
-- **The instruction** is the first that applies, as described above, including when to call staff.
-  It's for a check that failed. It's never to sit back when `shadow` or `blacked_out` failed, or to
-  sit forward when any check but `shadow` did. If sitting back only dims the shot, or sitting
-  forward only brightens it, no failed check gains a pixel, glare included.
+- **The instruction** is the first that applies, as described above, including which to pass over
+  and when to call staff. It's for a check that failed. It's never to sit back when `shadow` or
+  `blacked_out` failed, or to sit forward when any check but `shadow` and `blacked_out` did. If
+  sitting back only dims the shot, or sitting forward only brightens it, no failed check gains a
+  pixel, glare included.
+- **An instruction that's been tried is never given again,** unless it's to call staff.
+- **What's been tried changes only the instruction,** and never whether the call fails or the photo
+  passes, or the failed checks, the counts or the preview.
 - **Dark skin fails no check.** Darken any pixels but the wall's, leaving each of them a channel
   above 15 and, if there's an empty picture, not a backdrop color. The photo then fails no new
   check, and still passes if it did. The guide's head with 25% more for the ears, and what's
   straight below that or below the chin, is never wall. `blacked_out` fails only if over 5% of the
   face has no channel above 15. A face with no backdrop color has no `unfilled` pixel.
 - **An empty seat never passes.** If a shot is the same as the empty picture and `unfilled` is on,
-  any report says to fill the guide. With no empty picture, `unfilled` counts 0 of 0.
+  any report says to fill the guide, or to call staff if that's been tried. With no empty picture,
+  `unfilled` counts 0 of 0.
 - **The empty picture changes no count** for glare, `washed_out` or `blacked_out`.
 - **A valid call gets a report.** A call fails just for a bad guide, with `GuideError`, or else for
   a bad empty picture, with the `EmptyBoothError` in the table above, or else for a check that's on
@@ -251,9 +296,9 @@ Only tested:
 - Optimized builds give the plain version's counts and preview, with and without AVX-512. That's
   tried under generated limits, guides and empty pictures on one core and on several
   (test/any_limits.sh), and under the default limits on up to 24 megapixels (test/optimized.sh).
-- A drawn customer passes in each of the ten Monk skin tones, and each mishap brings its
-  instruction. One whose only failed check is `shadow`, from being outside the guide, is asked into
-  it first. Against an empty picture, each tone passes before white, gray and blue.
+- A drawn customer passes in each of the ten Monk skin tones, and with nothing tried, each mishap
+  brings its instruction. One whose only failed check is `shadow`, from being outside the guide, is
+  asked into it first. Against an empty picture, each tone passes before white, gray and blue.
 - No setting accepts `none` or the result of `of` (test/bad_settings.sh), and test/importer.stet
   leaves out no public call (test/public_calls.sh).
 - The instructions' words, the default limits and settings, and which case of `GuideError` or
