@@ -159,6 +159,8 @@ comes before these, and `NothingToCheck` after them.
 The comparison has these limits:
 - **The empty picture is taken as right.** Retake it when the backdrop, the lamps or the exposure
   change. A shadow or a tint that's in it too is no fault.
+- **An empty seat can pass if the light has changed** by more than `unfilled_level`, which is about
+  3% by default. Against an empty picture of gray 220, an empty seat of gray 213 or 227 passes.
 - **Glare that matches a white wall counts as `unfilled`,** so a customer with that much shine may be
   told to adjust their seat.
 - **Shaded backdrop doesn't count as `unfilled`,** since it no longer matches. Nor does hair or
@@ -249,27 +251,29 @@ Proved of both calls, for every photo, empty picture, guide, set of limits and l
 instructions:
 - **The counts are exact.** Each pixel is counted once, for its own region's faults, however the
   picture falls into blocks and bands. The counts equal those of the plain version, test/plain.stet.
-- **So is the preview.** A pixel with a failed check's fault has that fault's `mark_color`, and
-  every other pixel is as it was. It equals the plain version's, and a pass's preview equals the
-  photo.
+- **So is the preview.** A pixel with a failed check's fault has that fault's `mark_color`. If it
+  has several, the one that's last in `failed` shows. Every other pixel is as it was. The preview
+  equals the plain version's, and a pass's preview equals the photo.
 - **A photo passes exactly when** every check that's on had pixels to test and stayed within its
   allowance. `failed` lists exactly the checks that didn't.
 - **The instruction** is the first that applies, as described above, including which to pass over
-  and when to call staff. It's for a check that failed. It's never to sit back when `shadow` or
-  `blacked_out` failed, or to sit forward when any check but `shadow` and `blacked_out` did. If
-  sitting back only dims the shot, or sitting forward only brightens it, no failed check gains a
-  pixel, glare included.
+  and when to call staff. It's for a check that failed.
+- **Being told to sit back or forward worsens no failed check,** provided that sitting back only
+  dims the shot, and sitting forward only brightens it. The customer isn't told to sit back if
+  `shadow` or `blacked_out` failed, or to sit forward if any check but those two did.
 - **An instruction that's been tried is never given again,** unless it's to call staff.
 - **What's been tried changes only the instruction,** and never whether the call fails or the photo
   passes, or the failed checks, the counts or the preview.
-- **Dark skin fails no check.** Darken any pixels but the wall's, leaving each of them a channel
-  above 15 and, if there's an empty picture, not a backdrop color. The photo then fails no new
-  check, and still passes if it did. The guide's head with 25% more for the ears, and what's
-  straight below that or below the chin, is never wall. `blacked_out` fails only if over 5% of the
-  face has no channel above 15. A face with no backdrop color has no `unfilled` pixel.
-- **An empty seat never passes.** If a shot is the same as the empty picture and `unfilled` is on,
-  any report says to fill the guide, or to call staff if that's been tried. With no empty picture,
-  `unfilled` counts 0 of 0.
+- **Dark skin fails no check, if it's inside the guide and not near black.** Darkening the customer
+  adds no failed check, so a photo that passed still does. Each darkened pixel has to keep a channel
+  above 15 and, if there's an empty picture, mustn't be a backdrop color. "Inside the guide" covers
+  the head with 25% more for the ears, what's straight below that, and everything below the chin.
+- **A face is too dark only if it's near black.** `blacked_out` fails only if over 5% of the face
+  has no channel above 15.
+- **Only a backdrop color counts as `unfilled`.** With no empty picture, it counts 0 of 0.
+- **A shot that's exactly the empty picture never passes** while `unfilled` is on. Any report says
+  to fill the guide, or to call staff if that's been tried. That doesn't cover a fresh shot of an
+  empty seat, which can pass if the light has changed.
 - **The empty picture changes no count** for glare, `washed_out` or `blacked_out`.
 - **A valid call gets a report.** A call fails just for a bad guide, with `GuideError`, or else for
   a bad empty picture, with the `EmptyBoothError` in the table above, or else for a check that's on
@@ -285,10 +289,12 @@ Where the proofs stop:
 - They're about the source. They trust the compiler's vector code, Stet's standard library, and that
   a parallel loop gives a plain loop's result. They don't cover running out of memory.
 - They take the guide's word for where the person is. Skin past the hair margin is judged as wall.
+  Eyes count as side by side unless they have the same `x`, even if one is far above the other.
 - They cover sitting back and sitting forward, but not facing the lamp or filling the guide, which
   any good photo needs. Either may add to another failed check, such as `washed_out` or glare.
 - They don't show that the levels suit a camera, or that real skin in its light stays above 15 and
-  isn't a backdrop color.
+  isn't a backdrop color. A check that's on may be set so loosely that it can't fail, as with a
+  `shadow` level of 0.
 - They start from the `Limits` and the `EmptyBooth` that the caller built. A number that wasn't
   tested, as "Using it" shows, and is out of its type's range panics in the caller's own code.
 
