@@ -16,3 +16,7 @@ awk '/^```/ && ++fences == 2 { exit } fences && !/^```/' "$package/README.md" >>
 stet prove --thorough
 stet release --no-tests
 [ "$(out/main)" = "Ảnh đạt yêu cầu." ]
+
+# So is one that has every public call, with any arguments.
+sed 's|^import retake|import booth/retake|' "$package/test/importer.stet" > src/importer.stet
+stet prove src/importer.stet --thorough
