@@ -283,7 +283,9 @@ instructions:
 
 **No call panics.** That's proved for everything that an importer can call, with any arguments
 (test/importer.stet). Some indexes and sums are still tested at run time, but it's proved that those
-tests can't fail.
+tests can't fail. So a booth's program can say `must not panic`, and be proved and released.
+slow/booth_project.sh tries that in a project of its own, which takes a few minutes, so it isn't
+part of the gate. Run it after changing a claim.
 
 Where the proofs stop:
 - They're about the source. They trust the compiler's vector code, Stet's standard library, and that

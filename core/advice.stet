@@ -2,6 +2,7 @@
 
 import ./faults { Fault }
 import ./photo { max_pixels }
+import ./rules { tally_of }
 import ./scan { Counts, Tally }
 
 // Tenths of a percent.
@@ -191,7 +192,7 @@ fn is_lamp_out(darkness: Fault, counts: Counts, checks: Checks) -> Bool {
 
 spec fn are_of_one_picture(counts: Counts) -> Bool {
   every fault: Fault {
-    counts.get(fault).faulty <= max_pixels and counts.get(fault).tested <= max_pixels
+    tally_of(counts, fault).faulty <= max_pixels and tally_of(counts, fault).tested <= max_pixels
   }
 }
 
@@ -218,13 +219,13 @@ spec fn allowance_for(fault: Fault, checks: Checks) -> Allowance<PerMille> {
 
 // Whether a check is off, or was made and found no more than its allowance.
 pub spec fn is_satisfied(fault: Fault, counts: Counts, checks: Checks) -> Bool {
-  is_within(counts.get(fault), allowance_for(fault, checks))
+  is_within(tally_of(counts, fault), allowance_for(fault, checks))
 }
 
 pub spec fn is_on(fault: Fault, checks: Checks) -> Bool { allowance_for(fault, checks) != :off }
 
 spec fn has_nothing_to_check(fault: Fault, counts: Counts, checks: Checks) -> Bool {
-  is_on(fault, checks) and counts.get(fault).tested == 0
+  is_on(fault, checks) and tally_of(counts, fault).tested == 0
 }
 
 // The customer is never sent to mend what's fine, or to a seat that would add to a shadow, to
@@ -306,8 +307,8 @@ spec fn is_called_for(instruction: Instruction, counts: Counts, checks: Checks) 
 
   has_shadow = not is_satisfied(:shadow, counts, checks)
   is_blacked_out = not is_satisfied(:blacked_out, counts, checks)
-  (has_shadow and not is_within(counts.get(:shadow), :up_to(750)))
-    or (is_blacked_out and not is_within(counts.get(:blacked_out), :up_to(750)))
+  (has_shadow and not is_within(tally_of(counts, :shadow), :up_to(750)))
+    or (is_blacked_out and not is_within(tally_of(counts, :blacked_out), :up_to(750)))
     or (has_shadow and not is_satisfied(:washed_out, counts, checks))
 }
 

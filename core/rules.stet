@@ -5,7 +5,7 @@ import ./empty_booth { EmptyBooth }
 import ./faults { Color, Comparison, Criteria, Fault, Levels }
 import ./layout { Guide, Point, Region }
 import ./photo { Photo }
-import ./scan { Counts, Totals }
+import ./scan { Counts, Tally, Totals }
 
 // A percentage of a length, rounded up.
 pub spec fn share(length: Int, percent: Int) -> Int { (length * percent + 99) / 100 }
@@ -219,11 +219,15 @@ pub spec fn Scene.faulty(self, fault: Fault, pixels: Int) -> Int {
   }
 }
 
+// This reads the field, where code would call `Counts.get`. A claim that calls ordinary code is
+// only proved if that code returns, and a booth's `must not panic` can't rely on such a claim.
+pub spec fn tally_of(counts: Counts, fault: Fault) -> Tally { counts.tallies[Int(fault)] }
+
 // Whether `counts` are exactly those of the first `pixels` pixels.
 pub spec fn Scene.has_counts(self, counts: Counts, pixels: Int) -> Bool {
   every fault: Fault {
-    counts.get(fault).tested == @tested(fault, pixels)
-      and counts.get(fault).faulty == @faulty(fault, pixels)
+    tally_of(counts, fault).tested == @tested(fault, pixels)
+      and tally_of(counts, fault).faulty == @faulty(fault, pixels)
   }
 }
 
@@ -241,7 +245,7 @@ pub spec fn Scene.off_color(self, region: Region, pixels: Int) -> Int {
 
 pub spec fn Scene.has_totals(self, totals: Totals, pixels: Int) -> Bool {
   @has_counts(totals.counts, pixels)
-    and every region: Region { totals.off_color_in(region) == @off_color(region, pixels) }
+    and every region: Region { totals.off_color[Int(region)] == @off_color(region, pixels) }
 }
 
 // Over 5% of the pixels that are tested for `fault` aren't a backdrop color in the empty picture.

@@ -10,7 +10,7 @@ import ./faults { Criteria, Fault, FaultSet, each_fault_of, has_fault }
 import ./layout { Layout, Region, Run, Span, end_before, is_next_run }
 import ./photo { Photo, max_pixels }
 import ./proofs/counting { has_totals_between, showing, showing_in_lanes }
-import ./rules { Scene, View, byte_at, color_at, region_tested_for }
+import ./rules { Scene, View, byte_at, color_at, region_tested_for, tally_of }
 
 // How many pixels have a fault, out of those in the region that's tested for it.
 pub data Tally { faulty: Size = 0, tested: Size = 0 }
@@ -18,11 +18,15 @@ pub data Tally { faulty: Size = 0, tested: Size = 0 }
 // A pixel that has two faults is counted for both.
 pub data Counts { tallies: [Tally; 7] = [Tally {}; 7] }
 
-pub fn Counts.get(self, fault: Fault) -> Tally { @tallies[Int(fault)] }
+pub fn Counts.get(self, fault: Fault) -> Tally {
+  claim result == tally_of(self, fault)
+
+  @tallies[Int(fault)]
+}
 
 inline fn Counts.add(edit self, fault: Fault, more: Tally) {
-  proved require @get(fault).faulty + more.faulty <= max_pixels
-  proved require @get(fault).tested + more.tested <= max_pixels
+  proved require tally_of(self, fault).faulty + more.faulty <= max_pixels
+  proved require tally_of(self, fault).tested + more.tested <= max_pixels
 
   edit tally = @tallies[Int(fault)]
   tally.faulty += more.faulty
@@ -39,19 +43,19 @@ pub data Totals {
 pub fn Totals.off_color_in(self, region: Region) -> Size { @off_color[Int(region)] }
 
 inline fn Totals.add_off_color(edit self, region: Region, more: Size) {
-  proved require @off_color_in(region) + more <= max_pixels
+  proved require @off_color[Int(region)] + more <= max_pixels
 
   @off_color[Int(region)] += more
 }
 
 fn Totals.add_all(edit self, more: Totals) {
   proved require every fault: Fault {
-    @counts.get(fault).faulty + more.counts.get(fault).faulty <= max_pixels
-      and @counts.get(fault).tested + more.counts.get(fault).tested <= max_pixels
+    tally_of(@counts, fault).faulty + tally_of(more.counts, fault).faulty <= max_pixels
+      and tally_of(@counts, fault).tested + tally_of(more.counts, fault).tested <= max_pixels
   }
 
   proved require every region: Region {
-    @off_color_in(region) + more.off_color_in(region) <= max_pixels
+    @off_color[Int(region)] + more.off_color[Int(region)] <= max_pixels
   }
 
   claim every k in 0..7 {
@@ -375,7 +379,7 @@ pub spec fn is_copied(source: [u8], rgb: [u8], blocks: Int) -> Bool {
 }
 
 pub spec fn is_noted(found: [FaultSet], pixel: Int, fault: Fault) -> Bool {
-  0 <= pixel < found.size * block_pixels and has_fault(found[pixel / block_pixels], fault)
+  0 <= pixel < found.size * block_pixels and has_bit(found[pixel / block_pixels], Int(fault))
 }
 
 // Every fault of the first `pixels` pixels is noted for its block.

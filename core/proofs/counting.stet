@@ -3,7 +3,7 @@
 import ../faults { Fault }
 import ../layout { Region, Run, Span, is_next_run }
 import ../scan { Totals }
-import ../rules { Scene, View, color_at, region_tested_for }
+import ../rules { Scene, View, color_at, region_tested_for, tally_of }
 
 // What the scan looks for in a pixel's colors.
 pub type Sign = of(Fault) | off_color
@@ -158,11 +158,11 @@ proof fn add_off_color_part(part: Scene, whole: Scene, start: Int, region: Regio
 pub spec fn has_totals_between(scene: Scene, totals: Totals, start: Int, end: Int) -> Bool {
   counts = totals.counts
   (every fault: Fault {
-    counts.get(fault).tested == scene.tested(fault, end) - scene.tested(fault, start)
-      and counts.get(fault).faulty == scene.faulty(fault, end) - scene.faulty(fault, start)
+    tally_of(counts, fault).tested == scene.tested(fault, end) - scene.tested(fault, start)
+      and tally_of(counts, fault).faulty == scene.faulty(fault, end) - scene.faulty(fault, start)
   })
     and every region: Region {
-      totals.off_color_in(region) == scene.off_color(region, end) - scene.off_color(region, start)
+      totals.off_color[Int(region)] == scene.off_color(region, end) - scene.off_color(region, start)
     }
 }
 
@@ -174,16 +174,16 @@ pub proof fn totals_of_part(part: Scene, whole: Scene, start: Int, totals: Total
 
   // Each of the part's counts is what it adds to the whole picture's.
   prove every fault: Fault {
-    counts.get(fault).tested
+    tally_of(counts, fault).tested
         == whole.tested(fault, start + part.size()) - whole.tested(fault, start)
-      and counts.get(fault).faulty
+      and tally_of(counts, fault).faulty
         == whole.faulty(fault, start + part.size()) - whole.faulty(fault, start)
   } by {
     add_part(part, whole, start, fault)
   }
 
   prove every region: Region {
-    totals.off_color_in(region)
+    totals.off_color[Int(region)]
       == whole.off_color(region, start + part.size()) - whole.off_color(region, start)
   } by {
     add_off_color_part(part, whole, start, region)  // This is by induction on the part's pixels.
