@@ -109,3 +109,10 @@ test "any guide is refused or stays inside the picture" (guide: Guide, margin: H
     expect layout.regions(y) == plain_regions(40, y, guide, margin)
   }
 }
+
+test "a third of the head's radius isn't rounded" {
+  eyes = [Point { x: 18, y: 27 }, Point { x: 21, y: 27 }]
+  guide = Guide { ..centered_guide(40, 60), eyes }
+  expect Layout.new(40, 60, Guide { ..guide, head_radius_x: 9 }, 25).width == 40
+  expect Layout.new(40, 60, Guide { ..guide, head_radius_x: 10 }, 25) fails :eyes_in_one_column
+}

@@ -1,7 +1,8 @@
 // Shots that start from README.md's example, at its full size.
 
-import retake { Allowances, Guide, Limits, Photo, Point, Report, Tally }
+import retake { Allowances, Guide, GuideError, Limits, Photo, Point, Report, Tally }
 import ../test/plain
+import ./shots
 
 const width = 1200
 const height = 1800
@@ -112,4 +113,27 @@ test "staff are called about a dead lamp before any glare is mended" {
   report = report_on(picture_with([eye_glare], background: 100))
   expect report.failed == [:eye_glare, :shadow]
   expect report.verdict == :retake(:call_staff_about_lamps)
+}
+
+fn report_with_eyes(eyes: [(Int, Int); 2], is_mirrored: Bool) -> Report {
+  [first, second] = eyes.map(((x, y)) => Point { x, y }) else panic("there are two eyes")
+  moved = Guide { ..guide, eyes: if is_mirrored { [second, first] } else { [first, second] } }
+  rgb = shots.seated(shots.gray(220))
+  retake.advise(Photo.new(width, height, rgb), moved, Limits {})
+}
+
+test "eyes that are too close, or no farther apart across than up and down, are refused" {
+  eyes = each(
+    [(600, 666), (601, 954)],
+    [(600, 810), (601, 810)],
+    [(541, 810), (660, 810)],
+    [(500, 710), (700, 910)],
+  )
+
+  expect report_with_eyes(eyes, each(false, true)) fails GuideError.eyes_in_one_column
+}
+
+test "eyes that are only just side by side are accepted" {
+  eyes = each([(540, 810), (660, 810)], [(500, 711), (700, 910)])
+  expect report_with_eyes(eyes, each(false, true)).verdict == :pass
 }
