@@ -6,8 +6,8 @@ import ./core/proofs/counting
 import ./core/proofs/ovals
 import ./core/rules { Scene, color_at }
 import ./retake {
-  Color, EmptyBooth, Fault, Guide, HairMargin, Instruction, Levels, Limits, Photo, Report, advise,
-  advise_against, is_right,
+  Color, EmptyBooth, Fault, Guide, HairMargin, Instruction, Levels, Limits, Photo, Point, Report,
+  advise, advise_against, is_right,
 }
 import ./test/either { advise_either }
 import ./test/plain
@@ -195,6 +195,31 @@ pub proof fn the_person_is_never_wall(x: Int, y: Int, guide: Guide, margin: Hair
   (outline_x, outline_y) =
     (rules.share(guide.head_radius_x, 100 + margin), rules.share(guide.head_radius_y, 100 + margin))
   ovals.larger_oval_has_it(x, y, guide.head_center, person_x, person_y, outline_x, outline_y)
+}
+
+// No guide that's accepted shrinks the test for `eye_glare` to a speck. Whatever is within a tenth
+// of the head's radius of an eye, and in the face's part of the picture, counts as the eyes.
+pub proof fn an_eye_is_more_than_a_speck(
+  photo: Photo,
+  empty: EmptyBooth?,
+  guide: Guide,
+  limits: Limits,
+  eye: Point,
+  pixel: Point,
+) {
+  spec reach = rules.share(guide.head_radius_x, 10)
+
+  require guide.eyes.has(eye), rules.is_in_oval(pixel.x, pixel.y, eye, reach, reach)
+
+  claim if advise_either(photo, empty, guide, limits) succeeds {
+    rules.region_at(pixel.x, pixel.y, guide, limits.hair_margin) != :face
+  }
+
+  if rules.is_valid(guide, photo.width, photo.height) {
+    apart = (guide.eyes[0].x - guide.eyes[1].x).abs()
+    (lens_x, lens_y) = (rules.share(apart, 40), rules.share(apart, 30))
+    ovals.larger_oval_has_it(pixel.x, pixel.y, eye, reach, reach, lens_x, lens_y)
+  }
 }
 
 // Whatever the operator sets, a face is too dark only if over 5% of it has no channel above 15.
