@@ -42,7 +42,9 @@ fn main() {
 
 A call fails, and gives no verdict, if the bytes don't match the size (`PhotoError`), if the head
 isn't wholly in the picture or the eyes aren't side by side in the face (`GuideError`), or if a check
-is on and its region has no pixels (`NothingToCheck`). A side can be up to 65,535 pixels.
+is on and its region has no pixels (`NothingToCheck`). A side can be up to 65,535 pixels. Eyes are
+side by side if they're farther apart across than up and down, and their distance across is at least
+a third of `head_radius_x`, without rounding. Any others give `:eyes_in_one_column`.
 
 If the limits come from a file or a form, test each number with its type's `of`, and refuse one that's
 out of range. The result of `of` can't go straight into a setting, since that doesn't compile.
@@ -268,6 +270,8 @@ instructions:
   adds no failed check, so a photo that passed still does. Each darkened pixel has to keep a channel
   above 15 and, if there's an empty picture, mustn't be a backdrop color. "Inside the guide" covers
   the head with 25% more for the ears, what's straight below that, and everything below the chin.
+- **The test for eye glare never shrinks to a speck.** With any guide that's accepted, what's within
+  a tenth of `head_radius_x` of an eye is never judged as face in place of eyes.
 - **A face is too dark only if it's near black.** `blacked_out` fails only if over 5% of the face
   has no channel above 15.
 - **Only a backdrop color counts as `unfilled`.** With no empty picture, it counts 0 of 0.
@@ -291,7 +295,6 @@ Where the proofs stop:
 - They're about the source. They trust the compiler's vector code, Stet's standard library, and that
   a parallel loop gives a plain loop's result. They don't cover running out of memory.
 - They take the guide's word for where the person is. Skin past the hair margin is judged as wall.
-  Eyes count as side by side unless they have the same `x`, even if one is far above the other.
 - They cover sitting back and sitting forward, but not facing the lamp or filling the guide, which
   any good photo needs. Either may add to another failed check, such as `washed_out` or glare.
 - They don't show that the levels suit a camera, or that real skin in its light stays above 15 and

@@ -79,7 +79,8 @@ fn any_guide(width: Int, height: Int, edit rng: Rng) -> Guide {
       any_eye(center, radius_x, radius_y, edit rng),
       any_eye(center, radius_x, radius_y, edit rng),
     ]
-    if eyes[0].x != eyes[1].x {
+    across = (eyes[0].x - eyes[1].x).abs()
+    if across > (eyes[0].y - eyes[1].y).abs() and 3 * across >= radius_x {
       return Guide { head_center: center, head_radius_x: radius_x, head_radius_y: radius_y, eyes }
     }
   }

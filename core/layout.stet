@@ -85,14 +85,15 @@ pub fn Layout.new(width: Side, height: Side, guide: Guide, margin: HairMargin) -
   }
 
   (left, right) = if eyes[0].x < eyes[1].x { (eyes[0], eyes[1]) } else { (eyes[1], eyes[0]) }
-  if left.x == right.x { fail :eyes_in_one_column }
+  across = right.x - left.x
+  if across <= (right.y - left.y).abs() or 3 * across < radius_x { fail :eyes_in_one_column }
   layout = Layout {
     width,
     height,
     outline: head.scaled(100 + margin),
     face,
-    left_eye: lens(left, right.x - left.x),
-    right_eye: lens(right, right.x - left.x),
+    left_eye: lens(left, across),
+    right_eye: lens(right, across),
     hairline: (center.y - radius_y + min(left.y, right.y)) / 2,
     chin: center.y + radius_y,
   }

@@ -41,7 +41,8 @@ pub spec fn is_valid(guide: Guide, width: Int, height: Int) -> Bool {
     and center.y + radius_y < height
     and is_in_head(eyes[0].x, eyes[0].y, guide, 80)
     and is_in_head(eyes[1].x, eyes[1].y, guide, 80)
-    and eyes[0].x != eyes[1].x
+    and (eyes[0].x - eyes[1].x).abs() > (eyes[0].y - eyes[1].y).abs()
+    and (eyes[0].x - eyes[1].x).abs() * 3 >= radius_x
 }
 
 pub spec fn region_at(x: Int, y: Int, guide: Guide, margin: Int) -> Region? {

@@ -22,14 +22,18 @@ pub fn any_guide(width: Int, height: Int) -> Guide {
   x = between(radius_x, width - 1 - radius_x)
   y = between(radius_y, height - 1 - radius_y)
   (reach_x, reach_y) = if radius_x == 1 { (1, 0) } else { (radius_x / 2, radius_y / 2) }
-  first = Point { x: x + between(-reach_x, reach_x), y: y + between(-reach_y, reach_y) }
-  var second = Point { x: x + between(-reach_x, reach_x - 1), y: y + between(-reach_y, reach_y) }
-  if second.x >= first.x { second.x += 1 }
+  across = between(radius_x.ceil_div(3), 2 * reach_x)
+  left = Point { x: x + between(-reach_x, reach_x - across), y: y + between(-reach_y, reach_y) }
+  right = Point {
+    x: left.x + across,
+    y: between(max(y - reach_y, left.y - across + 1), min(y + reach_y, left.y + across - 1)),
+  }
+
   Guide {
     head_center: Point { x, y },
     head_radius_x: radius_x,
     head_radius_y: radius_y,
-    eyes: [first, second],
+    eyes: if between(0, 1) == 0 { [left, right] } else { [right, left] },
   }
 }
 
