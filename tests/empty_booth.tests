@@ -1,7 +1,9 @@
 // Shots that are compared with a picture of the empty booth, at the size of README.md's example.
 
 import retake { Allowances, EmptyBooth, EmptyBoothError, Fault, Limits, Photo, Report, Tally }
-import ./shots { Patch, Rgb, blue, booth, flat, gray, guide, height, patched, seated, width }
+import ./shots {
+  Patch, Rgb, blue, booth, flat, gray, guide, height, noisy, patched, seated, width, with_head,
+}
 
 const wall_pixels = 656_817
 const face_pixels = 276_959
@@ -152,4 +154,11 @@ test "up to 5% of an empty picture's wall may be some other color" {
 
   over = patched(flat(gray(220)), Patch { ..beside_head, bottom: 1028 }, gray(0))
   expect against(booth(over), shot) fails EmptyBoothError.wall_not_backdrop
+}
+
+test "a little camera noise on a warm gray wall doesn't stop the booth" {
+  wall = flat([226, 222, 218])
+  (empty, shot) = (noisy(wall, 3, seed: 1), noisy(wall, 3, seed: 2))
+  expect against(booth(empty), with_head(shot)).verdict == :pass
+  expect against(booth(empty), shot).failed == [:unfilled]
 }

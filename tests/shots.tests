@@ -1,5 +1,6 @@
 // Paints shots at the size of README.md's example, for several test files.
 
+import random
 import retake { EmptyBooth, Guide, Photo, Point }
 
 pub const width = 1200
@@ -41,9 +42,19 @@ pub fn patched(take rgb: List<u8>, patch: Patch, color: Rgb) -> List<u8> {
   rgb
 }
 
-// Fills an oval that's the size of the guide's head with skin.
+// Moves each channel of each pixel at random, by up to `most`.
+pub fn noisy(take rgb: List<u8>, most: Int, seed: Int) -> List<u8> {
+  var rng = random.new(seed)
+  for edit channel in rgb { channel = u8(channel + rng.below(2 * most + 1) - most) }
+  rgb
+}
+
 pub fn seated(backdrop: Rgb, skin: Rgb = brown_skin, center_y: Int = 810) -> List<u8> {
-  var rgb = flat(backdrop)
+  with_head(flat(backdrop), skin, center_y)
+}
+
+// Fills an oval that's the size of the guide's head with skin.
+pub fn with_head(take rgb: List<u8>, skin: Rgb = brown_skin, center_y: Int = 810) -> List<u8> {
   row = row_of(skin, width)
   for down in -540..=540 {
     reach = (360 * 360 * (540 * 540 - down * down) / (540 * 540)).isqrt()
