@@ -155,8 +155,11 @@ comes before these, and `NothingToCheck` after them.
 | The first of these that applies | Means |
 |-|-|
 | `:different_size` | Its width or height isn't the shot's. |
-| `:face_not_backdrop` | Over 5% of its face region isn't a backdrop color. |
-| `:wall_not_backdrop` | Over 5% of its wall isn't a backdrop color. |
+| `:face_not_backdrop` | Over a quarter of its face region isn't a backdrop color. |
+| `:wall_not_backdrop` | Over a quarter of its wall isn't a backdrop color. |
+
+The camera's noise counts toward that quarter. A wall of (226, 222, 218) with noise of 3 uses about
+6%, but one that's right at the edge of the backdrop colors can be refused for its noise alone.
 
 The comparison has these limits:
 - **The empty picture is taken as right.** Retake it when the backdrop, the lamps or the exposure

@@ -145,7 +145,7 @@ fn any_backdrop(edit rng: Rng) -> [u8; 3] {
 fn any_empty_pixels(pixels: Int, edit rng: Rng) -> List<u8> {
   flat = any_backdrop(edit rng)
   var rgb = List.filled_by(3 * pixels, at => flat[at % 3])
-  for _ in 0..pixels / (4 + rng.below(30)) {
+  for _ in 0..2 * pixels / (1 + rng.below(10)) {
     color = match rng.below(4) {
       0 => any_backdrop(edit rng)
       1 => [u8(0); 3]

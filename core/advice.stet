@@ -12,7 +12,7 @@ pub type PerMille = Int where 0 <= it <= 1000
 // allow less than 5% for them, which would fail people by their color.
 pub type BlackAllowance = Int where 50 <= it <= 1000
 
-// At least 95% of an empty picture's face region is backdrop, so an empty seat fails any of these.
+// At least 75% of an empty picture's face region is backdrop, so an empty seat fails any of these.
 pub type UnfilledAllowance = Int where 0 <= it <= 500
 
 // This isn't an optional, since `of` gives `none` for a bad number, and that must never turn a

@@ -21,17 +21,17 @@ EmptyBoothError is Shown {
   fn text(self) -> Text {
     match self {
       :different_size => "the empty booth's picture must have the shot's width and height"
-      :face_not_backdrop =>
-        "over 5% of the face region in the empty booth's picture isn't white, light gray or blue"
+      :face_not_backdrop => "over a quarter of the face region in the empty booth's picture isn't white, light gray or blue"
       :wall_not_backdrop =>
-        "over 5% of the wall in the empty booth's picture isn't white, light gray or blue"
+        "over a quarter of the wall in the empty booth's picture isn't white, light gray or blue"
     }
   }
 }
 
-// Refuses a picture that has someone in it, or whose backdrop couldn't be told from skin.
+// Refuses a picture that has someone in it, or whose backdrop couldn't be told from skin. The
+// quarter leaves room for a camera's noise on a wall that's near the edge of the backdrop colors.
 pub fn check_backdrop(totals: Totals) fails EmptyBoothError {
   (face, wall) = (totals.counts.get(:unfilled).tested, totals.counts.get(:shadow).tested)
-  if totals.off_color_in(:face) > face / 20 { fail :face_not_backdrop }
-  if totals.off_color_in(:wall) > wall / 20 { fail :wall_not_backdrop }
+  if totals.off_color_in(:face) > face / 4 { fail :face_not_backdrop }
+  if totals.off_color_in(:wall) > wall / 4 { fail :wall_not_backdrop }
 }

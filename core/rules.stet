@@ -249,9 +249,9 @@ pub spec fn Scene.has_totals(self, totals: Totals, pixels: Int) -> Bool {
     and every region: Region { totals.off_color[Int(region)] == @off_color(region, pixels) }
 }
 
-// Over 5% of the pixels that are tested for `fault` aren't a backdrop color in the empty picture.
+// Over 25% of the pixels that are tested for `fault` aren't a backdrop color in the empty picture.
 pub spec fn Scene.lacks_backdrop_for(self, fault: Fault) -> Bool {
-  @off_color(region_tested_for(fault), @size()) * 100 > @tested(fault, @size()) * 5
+  @off_color(region_tested_for(fault), @size()) * 100 > @tested(fault, @size()) * 25
 }
 
 pub spec fn mark_of(fault: Fault) -> Color {

@@ -44,7 +44,7 @@ test "so are the counts against an empty picture" (
 test "an empty picture is refused just when the plain version refuses it" (margin: HairMargin) {
   (width, height) = (between(3, 100), between(3, 24))
   var rgb = List.filled(3 * width * height, u8(128))
-  for _ in 0..width * height / between(10, 30) { rgb[3 * between(0, width * height - 1)] = 141 }
+  for _ in 0..width * height / between(2, 5) { rgb[3 * between(0, width * height - 1)] = 141 }
   photo = Photo.new(width, height, rgb)
   guide = any_guide(width, height)
   layout = Layout.new(width, height, guide, margin)

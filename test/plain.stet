@@ -173,7 +173,7 @@ fn lacks_backdrop(empty: Photo, region: Region, guide: Guide, hair_margin: Int) 
     }
   }
 
-  100 * off_color > 5 * pixels
+  100 * off_color > 25 * pixels
 }
 
 fn mark_of(fault: Fault) -> [u8; 3] {

@@ -147,13 +147,20 @@ test "an empty picture may be as dark as gray 128" {
   expect against(booth(empty), seated(gray(220))).verdict == :pass
 }
 
-test "up to 5% of an empty picture's wall may be some other color" {
+// These patches have 164,204 of the wall's pixels.
+test "up to a quarter of an empty picture's wall may be some other color" {
   shot = seated(gray(220))
-  within = patched(flat(gray(220)), Patch { ..beside_head, bottom: 1027 }, gray(0))
-  expect against(booth(within), shot).verdict == :pass
+  var empty = patched(flat(gray(220)), Patch { left: 0, right: 1199, top: 0, bottom: 134 }, gray(0))
+  empty = patched(empty, Patch { left: 0, right: 3, top: 135, bottom: 685 }, gray(0))
+  expect against(booth(empty), shot).verdict == :pass
 
-  over = patched(flat(gray(220)), Patch { ..beside_head, bottom: 1028 }, gray(0))
-  expect against(booth(over), shot) fails EmptyBoothError.wall_not_backdrop
+  empty = patched(empty, Patch { left: 4, right: 4, top: 135, bottom: 135 }, gray(0))
+  expect against(booth(empty), shot) fails EmptyBoothError.wall_not_backdrop
+}
+
+test "the failures' words give that share" {
+  expect "{EmptyBoothError.face_not_backdrop}".starts_with("over a quarter of the face region")
+  expect "{EmptyBoothError.wall_not_backdrop}".starts_with("over a quarter of the wall")
 }
 
 test "a little camera noise on a warm gray wall doesn't stop the booth" {
