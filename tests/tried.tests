@@ -26,8 +26,13 @@ fn report_on(rgb: [u8], tried: [Instruction], limits: Limits = Limits {}) -> Rep
   retake.advise(Photo.new(width, height, rgb), guide, limits, tried)
 }
 
-fn report_against(empty: [u8], rgb: [u8], tried: [Instruction]) -> Report {
-  retake.advise_against(Photo.new(width, height, rgb), booth(empty), guide, Limits {}, tried)
+fn report_against(
+  empty: [u8],
+  rgb: [u8],
+  tried: [Instruction],
+  limits: Limits = Limits {},
+) -> Report {
+  retake.advise_against(Photo.new(width, height, rgb), booth(empty), guide, limits, tried)
 }
 
 test "each flaw fails just its own check" {
@@ -110,11 +115,24 @@ test "a customer who has tried everything can still pass, or hear what's wrong w
     == :retake(:call_staff_about_lamps)
 }
 
-test "a child who still sits too low is told to call staff, and not to blot the shine" {
+test "before a white wall, shine is blotted once adjusting the seat has been tried" {
+  (shot, empty) = (shot_with([:shine], gray(246)), flat(gray(246)))
+  expect report_against(empty, shot, []).verdict == :retake(:fill_guide)
+  expect report_against(empty, shot, [:blot_skin]).verdict == :retake(:fill_guide)
+  expect report_against(empty, shot, [:fill_guide]).verdict == :retake(:blot_skin)
+  expect report_against(empty, shot, [:fill_guide, :blot_skin]).verdict == :retake(:call_staff)
+
+  limits = Limits { allowances: Allowances { face_glare: :off } }
+  expect report_against(empty, shot, [:fill_guide], limits).verdict == :retake(:call_staff)
+}
+
+test "a child who stays too low before a white wall hears of the seat, the shine and then staff" {
   (shot, empty) = (seated(gray(246), center_y: 1170), flat(gray(246)))
   first = report_against(empty, shot, [])
   expect first.failed == [:face_glare, :unfilled] and first.verdict == :retake(:fill_guide)
   expect first.failed.all(fault => first.counts.get(fault).faulty == 78_360)
   expect report_against(empty, shot, [:fill_guide])
+    == Report { ..first, verdict: :retake(:blot_skin) }
+  expect report_against(empty, shot, [:fill_guide, :blot_skin])
     == Report { ..first, verdict: :retake(:call_staff) }
 }
