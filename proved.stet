@@ -433,6 +433,21 @@ pub proof fn nothing_is_asked_twice(
   }
 }
 
+// Nobody is given up on for shine that they haven't been asked to blot.
+pub proof fn shine_is_blotted_before_giving_up(
+  photo: Photo,
+  empty: EmptyBooth?,
+  guide: Guide,
+  limits: Limits,
+  tried: [Instruction],
+) {
+  claim if advise_either(photo, empty, guide, limits, tried) returns report
+      and report.verdict == :retake(:call_staff)
+      and report.failed.has(:face_glare) {
+    tried.has(:blot_skin)
+  }
+}
+
 // What's been tried never changes whether a call is refused or a photo passes, or the failed
 // checks, the counts or the preview.
 pub proof fn trying_changes_only_the_instruction(
