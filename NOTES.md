@@ -35,5 +35,5 @@
 - An instruction that's been tried gives way to the next untried one that would help, or else to the
   call for staff that names no cause. A move that rule 5 forbids wouldn't help: sitting back while
   `blacked_out` fails, or sitting forward while there's a failed check for glare.
-- A call for staff is never skipped. If `unfilled` fails and adjusting the seat has been tried, the
-  call is the one that names no cause, even if the colors or the lamps look wrong too.
+- A call for staff is never skipped. If `unfilled` fails and adjusting the seat has been tried,
+  any call is the one that names no cause, even if the colors or the lamps look wrong too.

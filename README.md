@@ -166,8 +166,8 @@ The comparison has these limits:
   change. A shadow or a tint that's in it too is no fault.
 - **An empty seat can pass if the light has changed** by more than `unfilled_level`, which is about
   3% by default. Against an empty picture of gray 220, an empty seat of gray 213 or 227 passes.
-- **Glare that matches a white wall counts as `unfilled`,** so a customer with that much shine may be
-  told to adjust their seat.
+- **Glare that matches a white wall counts as `unfilled`,** so a customer with that much shine is
+  told to adjust their seat first, and only then to blot it.
 - **Shaded backdrop doesn't count as `unfilled`,** since it no longer matches. Nor does hair or
   clothing of another color, so a pass doesn't show that what fills the guide is a face.
 - **The promise on dark skin covers skin of any color that isn't a backdrop color.** Very light skin
@@ -204,8 +204,10 @@ fn Visit.check_shot(edit self, photo: Photo, guide: Guide) -> Report {
 - **If there's none,** they get `:call_staff`: "We couldn't get a good photo. Please call a member
   of staff."
 - **A call for staff is never skipped,** even if it's among those tried.
-- **If `unfilled` fails and `:fill_guide` has been tried,** they get `:call_staff` whatever else
-  failed, since the other checks assume a face in the guide.
+- **If `unfilled` fails and `:fill_guide` has been tried,** they're told to blot the shine if
+  `face_glare` fails too and that hasn't been tried, since shine looks just like a white wall.
+  Otherwise they get `:call_staff`. Whatever else failed makes no difference, since the other checks
+  assume a face in the guide.
 
 The tried instructions may come in any order, and with repeats. One that has nothing to do with this
 shot changes nothing. They never change whether the photo passes or the call fails, or `failed`,
@@ -267,6 +269,8 @@ instructions:
   dims the shot, and sitting forward only brightens it. The customer isn't told to sit back if
   `shadow` or `blacked_out` failed, or to sit forward if any check but those two did.
 - **An instruction that's been tried is never given again,** unless it's to call staff.
+- **Shine is blotted before giving up.** While `face_glare` fails, `:call_staff` comes only if
+  blotting has been tried.
 - **What's been tried changes only the instruction,** and never whether the call fails or the photo
   passes, or the failed checks, the counts or the preview.
 - **Dark skin fails no check, if it's inside the guide and not near black.** Darkening the customer
@@ -279,8 +283,8 @@ instructions:
   has no channel above 15.
 - **Only a backdrop color counts as `unfilled`.** With no empty picture, it counts 0 of 0.
 - **A shot that's exactly the empty picture never passes** while `unfilled` is on. Any report says
-  to fill the guide, or to call staff if that's been tried. That doesn't cover a fresh shot of an
-  empty seat, which can pass if the light has changed.
+  to fill the guide, or what "Not repeating an instruction" gives after that. That doesn't cover a
+  fresh shot of an empty seat, which can pass if the light has changed.
 - **The empty picture changes no count** for glare, `washed_out` or `blacked_out`.
 - **A valid call gets a report.** A call fails just for a bad guide, with `GuideError`, or else for
   a bad empty picture, with the `EmptyBoothError` in the table above, or else for a check that's on

@@ -345,6 +345,12 @@ proof fn a_move_adds_no_failed_fault(
   }
 }
 
+spec fn instruction_when_unfilled(report: Report, tried: [Instruction]) -> Instruction {
+  if not tried.has(:fill_guide) { return :fill_guide }
+  if report.failed.has(:face_glare) and not tried.has(:blot_skin) { return :blot_skin }
+  :call_staff
+}
+
 // A shot that's the same as the empty picture never passes while `unfilled` is on.
 pub proof fn an_empty_seat_never_passes(
   empty: EmptyBooth,
@@ -354,7 +360,7 @@ pub proof fn an_empty_seat_never_passes(
 ) {
   require empty.unfilled_allowance != :off
   claim if advise_against(empty.photo, empty, guide, limits, tried) returns report {
-    report.verdict == :retake(if tried.has(:fill_guide) { :call_staff } else { :fill_guide })
+    report.verdict == :retake(instruction_when_unfilled(report, tried))
   }
 
   // Each pixel of the face either is unfilled or counts toward refusing the picture.
@@ -444,6 +450,23 @@ pub proof fn shine_is_blotted_before_giving_up(
   claim if advise_either(photo, empty, guide, limits, tried) returns report
       and report.verdict == :retake(:call_staff)
       and report.failed.has(:face_glare) {
+    tried.has(:blot_skin)
+  }
+
+  scene = rules.scene(photo, guide, limits.hair_margin, limits.levels, empty)
+  if advise_either(photo, empty, guide, limits, tried) returns report {
+    blotting_comes_before_staff(report, scene, checks_of(limits, empty), tried)
+  }
+}
+
+proof fn blotting_comes_before_staff(
+  report: Report,
+  scene: Scene,
+  checks: Checks,
+  tried: [Instruction],
+) {
+  require is_right(report, scene, checks, tried)
+  claim if report.verdict == :retake(:call_staff) and report.failed.has(:face_glare) {
     tried.has(:blot_skin)
   }
 }

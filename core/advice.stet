@@ -127,9 +127,13 @@ pub fn decide(counts: Counts, checks: Checks, tried: [Instruction] = []) -> Verd
     }
   }
 
-  // The other checks assume a face in the guide.
+  // The other checks assume a face in the guide. But shine looks just like a white wall, so that's
+  // worth a try once the seat has been adjusted.
+  has_face_glare = has_failed(:face_glare, counts, checks)
   if has_failed(:unfilled, counts, checks) {
-    return :retake(if tried.has(:fill_guide) { :call_staff } else { :fill_guide })
+    if not tried.has(:fill_guide) { return :retake(:fill_guide) }
+    if has_face_glare and not tried.has(:blot_skin) { return :retake(:blot_skin) }
+    return :retake(:call_staff)
   }
 
   if has_failed(:color_cast, counts, checks) { return :retake(:call_staff_about_color) }
@@ -145,7 +149,6 @@ pub fn decide(counts: Counts, checks: Checks, tried: [Instruction] = []) -> Verd
 
   // Sitting forward is nearer the lamp and would add to any glare, so it waits until that's gone.
   has_eye_glare = has_failed(:eye_glare, counts, checks)
-  has_face_glare = has_failed(:face_glare, counts, checks)
   if has_eye_glare and not tried.has(:tilt_glasses) { return :retake(:tilt_glasses) }
   if has_face_glare and not tried.has(:blot_skin) { return :retake(:blot_skin) }
   has_glare = has_eye_glare or has_face_glare
@@ -267,7 +270,8 @@ spec fn is_left(
   is_called_for(instruction, counts, checks)
     and is_helpful(instruction, counts, checks)
     and not is_used_up(instruction, tried)
-    and (is_satisfied(:unfilled, counts, checks) or instruction is :fill_guide | :call_staff)
+    and (is_satisfied(:unfilled, counts, checks)
+      or instruction is :fill_guide | :blot_skin | :call_staff)
 }
 
 // A call for staff is never used up.

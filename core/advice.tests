@@ -84,9 +84,13 @@ test "a customer whose glare stays isn't sent nearer the lamp" {
   expect instructions_for([:face_glare, :shadow]) == [:blot_skin, :call_staff]
 }
 
-test "if adjusting the seat didn't fill the guide, no other check is believed" {
-  expect verdict_on([(each(Fault.all), 1000), (:unfilled, 31)], [:fill_guide])
-    == :retake(:call_staff)
+test "if adjusting the seat didn't fill the guide, no other check but shine is believed" {
+  other: (Fault, Size) = (each(Fault.all.filter(fault => fault != :face_glare)), 1000)
+  expect verdict_on([other, (:unfilled, 31)], [:fill_guide]) == :retake(:call_staff)
+
+  shiny: List<(Fault, Size)> = [other, (:unfilled, 31), (:face_glare, 21)]
+  expect verdict_on(shiny, [:fill_guide]) == :retake(:blot_skin)
+  expect verdict_on(shiny, [:fill_guide, :blot_skin]) == :retake(:call_staff)
 }
 
 test "a call for staff is never skipped" (tried: List<Instruction>) {
