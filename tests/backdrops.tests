@@ -1,6 +1,6 @@
 // Booths with every kind of backdrop, in small pictures.
 
-import retake { EmptyBooth, Limits, Photo, Report }
+import retake { EmptyBooth, Limits, Percent, Photo, Report }
 import ../core/samples { between, centered_guide }
 import ./shots { Rgb, noisy }
 
@@ -10,7 +10,7 @@ const guide = centered_guide(width, height)
 
 // Returns a backdrop color that's still one, and isn't clipped, if any channel moves by `room`.
 fn any_backdrop(room: Int) -> Rgb {
-  blue = between(128 + room, 255 - room)
+  blue = if between(0, 1) == 0 { between(128, 140) + room } else { between(128 + room, 255 - room) }
   reddest = min(blue + 12, 255) - room
   red = if between(0, 1) == 0 { reddest } else { between(room, reddest) }
   [u8(red), u8(between(room, 255 - room)), u8(blue)]
@@ -30,4 +30,40 @@ test "a noisy picture of a good backdrop is accepted, and shows up an empty seat
   wall = flat(any_backdrop(room: 3))
   empty = with_noise(wall, 3)
   expect against(booth(empty), with_noise(wall, 3)).failed.has(:unfilled)
+}
+
+fn brightest(color: Rgb) -> Int { color.max() else panic("a color has channels") }
+
+// Returns a color in some other light, from the edge of shadow up to `most` in its brightest
+// channel. The camera may round in any one way.
+fn in_any_light(color: Rgb, shadow_percent: Percent, most: Int) -> Rgb {
+  from = brightest(color)
+  least = (from * shadow_percent).ceil_div(100)
+  to = [least, most, between(least, most), between(least, most)][between(0, 3)]
+  rounding = between(0, from - 1)
+  var relit = color
+  for edit channel in relit { channel = u8((channel * to + rounding) / from) }
+  relit
+}
+
+test "all of an empty seat is unfilled in any even light, under any settings" (
+  shadow_percent: Percent,
+  unfilled_level: u8,
+) {
+  wall = any_backdrop(room: 0)
+  rgb = flat(wall)
+  empty = EmptyBooth { ..booth(rgb), shadow_percent, unfilled_level }
+  report = against(empty, flat(in_any_light(wall, shadow_percent, most: 255)))
+  expect report.counts.get(:unfilled).faulty == report.counts.get(:unfilled).tested
+  expect report.verdict == :retake(:fill_guide)
+}
+
+test "most of it still is with noise, and with something dark before the wall" (_run: u8) {
+  wall = any_backdrop(room: 3)
+  var empty = with_noise(flat(wall), 2)
+  var shot = with_noise(flat(in_any_light(wall, 81, most: 253)), 2)
+  empty[..3 * width * between(0, 4)].fill(0)
+  shot[3 * width * 5..3 * width * between(5, 9)].fill(40)
+  tally = against(booth(empty), shot).counts.get(:unfilled)
+  expect tally.faulty * 4 > tally.tested * 3
 }
