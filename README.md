@@ -136,7 +136,7 @@ picture:
 |-|-|-|
 | `shadow` | wall | its brightest channel is below `shadow_percent` of the empty pixel's brightest. `Levels.shadow` isn't used. |
 | `color_cast` | wall | a channel differs by more than `Levels.color_cast` from the empty pixel's, once that's scaled until its brightest equals the shot's. So a plain shadow on blue is no cast. |
-| `unfilled` | face | it's a backdrop color, and each channel is within `unfilled_level` of the empty pixel's. |
+| `unfilled` | face | it's a backdrop color, and each channel is within `unfilled_level` of the empty pixel's. Or it matches that pixel in the shot's light, as below. |
 
 A black pixel of the empty picture gives neither `shadow` nor `color_cast`. Those two keep their
 allowances, marks and instructions, and the counts for glare, `washed_out` and `blacked_out` don't
@@ -161,17 +161,41 @@ comes before these, and `NothingToCheck` after them.
 The camera's noise counts toward that quarter. A wall of (226, 222, 218) with noise of 3 uses about
 6%, but one that's right at the edge of the backdrop colors can be refused for its noise alone.
 
-The comparison has these limits:
+### When the light has changed
+The lamps may have drifted since the empty picture, so the wall is used to measure them.
+
+1. **The measured pixels** are those of the wall that are a backdrop color in the empty picture, and
+   don't have `shadow` in the shot. That's so even if the check for `shadow` is off.
+2. **The light** is the total of their brightest channels in the shot, divided by that total in the
+   empty picture, and rounded down to millionths. If no pixel is measured, it's 1.
+3. **A face pixel is also `unfilled`** if it's a backdrop color, and each channel is within
+   `unfilled_level` of the empty pixel's times the light. That product may be rounded down or up,
+   whichever is nearer the shot.
+
+The light can take a dim or a warm backdrop out of the backdrop colors, as when gray 140 becomes 120.
+So step 3 also takes a color whose blue is at least 128 times the light, rounded down, and whose red
+is above its blue by at most 12 times the light, rounded up. Such a *relit backdrop color* has to
+match within 6 as well, if `unfilled_level` is higher.
+
+If the shot's wall is the same as the empty picture's, the light is 1, and this adds nothing.
+
+### The comparison's limits
 - **The empty picture is taken as right.** Retake it when the backdrop, the lamps or the exposure
   change. A shadow or a tint that's in it too is no fault.
-- **An empty seat can pass if the light has changed** by more than `unfilled_level`, which is about
-  3% by default. Against an empty picture of gray 220, an empty seat of gray 213 or 227 passes.
+- **Only an even change of light is followed,** from where the wall counts as `shadow` up to where a
+  channel clips. An empty seat can pass if the light has changed more behind the face than on the
+  wall, or the other way round, or if its color has changed. A faint shadow over much of the wall
+  does the same, and so does a guide that leaves no wall to measure.
+- **`unfilled_level` has to cover the noise** of both pictures. Brighter light scales up the empty
+  picture's noise too.
 - **Glare that matches a white wall counts as `unfilled`,** so a customer with that much shine is
   told to adjust their seat first, and only then to blot it.
 - **Shaded backdrop doesn't count as `unfilled`,** since it no longer matches. Nor does hair or
   clothing of another color, so a pass doesn't show that what fills the guide is a face.
-- **The promise on dark skin covers skin of any color that isn't a backdrop color.** Very light skin
-  in dim or bluish light can be one, and is `unfilled` where it also matches the backdrop.
+- **The promise on dark skin covers skin of any color that the backdrop can't have.** That leaves out
+  the backdrop colors, and relit ones that are within 6 of the empty pixel in the shot's light. Very
+  light skin in dim or bluish light can be one, and is `unfilled` where it also matches the backdrop.
+  The relit ones are gray or bluish, and by default their blue is at least 102.
 
 ## Not repeating an instruction
 Both calls take an optional last argument: the instructions that this customer has already tried.
@@ -217,8 +241,8 @@ shot changes nothing. They never change whether the photo passes or the call fai
 One pass copies the photo and tests each pixel's region and color, 64 pixels at a time, on up to 12
 cores. If a check fails, a second pass marks just the blocks of pixels that had its fault. Nearly all
 of the time goes to getting the preview's memory and filling it. An empty picture is checked and
-compared in that first pass, which reads just the regions that are tested. It adds about 30% to the
-time.
+compared in that first pass, which reads just the regions that are tested. Before it, a shorter pass
+reads the wall in both pictures, to measure the light.
 
 These are average times for a whole call, preview included, on a Xeon server with four cores. They're
 from a day of 1,000 drawn shots, about half of which fail.
@@ -275,16 +299,19 @@ instructions:
   passes, or the failed checks, the counts or the preview.
 - **Dark skin fails no check, if it's inside the guide and not near black.** Darkening the customer
   adds no failed check, so a photo that passed still does. Each darkened pixel has to keep a channel
-  above 15 and, if there's an empty picture, mustn't be a backdrop color. "Inside the guide" covers
-  the head with 25% more for the ears, what's straight below that, and everything below the chin.
+  above 15 and, if there's an empty picture, mustn't be a color that the backdrop may have. "Inside
+  the guide" covers the head with 25% more for the ears, what's straight below that, and everything
+  below the chin.
 - **The test for eye glare never shrinks to a speck.** With any guide that's accepted, what's within
   a tenth of `head_radius_x` of an eye is never judged as face in place of eyes.
 - **A face is too dark only if it's near black.** `blacked_out` fails only if over 5% of the face
   has no channel above 15.
-- **Only a backdrop color counts as `unfilled`.** With no empty picture, it counts 0 of 0.
+- **Only a color that the backdrop may have counts as `unfilled`.** That's a backdrop color, or a
+  relit one that's within 6 of the empty pixel in the shot's light. If it's only the second, the
+  light isn't 1, its red is less than 2 above 110% of its blue, and its blue is at least
+  `shadow_percent` of 128, rounded down. With no empty picture, `unfilled` counts 0 of 0.
 - **A shot that's exactly the empty picture never passes** while `unfilled` is on. Any report says
-  to fill the guide, or what "Not repeating an instruction" gives after that. That doesn't cover a
-  fresh shot of an empty seat, which can pass if the light has changed.
+  to fill the guide, or what "Not repeating an instruction" gives after that.
 - **The empty picture changes no count** for glare, `washed_out` or `blacked_out`.
 - **A valid call gets a report.** A call fails just for a bad guide, with `GuideError`, or else for
   a bad empty picture, with the `EmptyBoothError` in the table above, or else for a check that's on
@@ -317,6 +344,8 @@ Only tested:
 - A drawn customer passes in each of the ten Monk skin tones, and with nothing tried, each mishap
   brings its instruction. One whose only failed check is `shadow`, from being outside the guide, is
   asked into it first. Against an empty picture, each tone passes before white, gray and blue.
+- An empty seat fails in any even light, before any flat backdrop and under any `shadow_percent` and
+  `unfilled_level`. With the default settings, it does with a little noise too.
 - No setting accepts `none` or the result of `of` (test/bad_settings.sh), and test/importer.stet
   leaves out no public call (test/public_calls.sh).
 - The instructions' words, the default limits and settings, and which case of `GuideError` or

@@ -3,8 +3,9 @@
 
 import ./core/advice { Checks }
 import ./core/proofs/counting
+import ./core/proofs/lighting
 import ./core/proofs/ovals
-import ./core/rules { Scene, color_at }
+import ./core/rules { Scene, View, color_at }
 import ./retake {
   Color, EmptyBooth, Fault, Guide, HairMargin, Instruction, Levels, Limits, Photo, Point, Report,
   advise, advise_against, is_right,
@@ -46,12 +47,13 @@ spec fn is_dimmed(lighter: Color, darker: Color) -> Bool {
 }
 
 // No channel has got brighter, and the color hasn't become nearly black. If there's an empty
-// picture, it hasn't become a backdrop color either.
-spec fn is_darkened(lighter: Color, darker: Color, empty: EmptyBooth?) -> Bool {
+// picture, it hasn't become a color that the backdrop may have in that shot either.
+spec fn is_darkened(lighter: Color, shot: View, pixel: Int) -> Bool {
+  darker = color_at(shot.rgb, pixel)
   darker == lighter
     or (is_dimmed(lighter, darker)
       and (darker.red > 15 or darker.green > 15 or darker.blue > 15)
-      and (empty is none or not rules.is_backdrop(darker)))
+      and not shot.may_be_backdrop(pixel))
 }
 
 // Where a customer who sits in the guide may have skin: the head, the neck and the shoulders. Ears
@@ -75,10 +77,12 @@ pub proof fn dark_skin_fails_no_check(
   limits: Limits,
   tried: [Instruction],
 ) {
+  spec dark = rules.scene(darker, guide, limits.hair_margin, limits.levels, empty)
+
   require darker.width == lighter.width, darker.height == lighter.height
   require every pixel in 0..lighter.width * lighter.height {
     if is_on_person(pixel % lighter.width, pixel / lighter.width, guide) {
-      is_darkened(color_at(lighter.rgb, pixel), color_at(darker.rgb, pixel), empty)
+      is_darkened(color_at(lighter.rgb, pixel), dark.view, pixel)
     } else {
       color_at(darker.rgb, pixel) == color_at(lighter.rgb, pixel)
     }
@@ -119,13 +123,14 @@ pub proof fn only_the_wall_must_be_light(
   tried: [Instruction],
 ) {
   spec regions = rules.regions(lighter.width, lighter.height, guide, limits.hair_margin)
+  spec dark = rules.scene(darker, guide, limits.hair_margin, limits.levels, empty)
 
   require darker.width == lighter.width, darker.height == lighter.height
   require every pixel, region in regions {
     if region == :wall {
       color_at(darker.rgb, pixel) == color_at(lighter.rgb, pixel)
     } else {
-      is_darkened(color_at(lighter.rgb, pixel), color_at(darker.rgb, pixel), empty)
+      is_darkened(color_at(lighter.rgb, pixel), dark.view, pixel)
     }
   }
 
@@ -138,7 +143,13 @@ pub proof fn only_the_wall_must_be_light(
   }
 
   light = rules.scene(lighter, guide, limits.hair_margin, limits.levels, empty)
-  dark = rules.scene(darker, guide, limits.hair_margin, limits.levels, empty)
+  if empty is some(booth) {
+    lighting.same_walls_show_the_same_light(
+      rules.walls(lighter, guide, limits.hair_margin, booth),
+      rules.walls(darker, guide, limits.hair_margin, booth),
+    )
+  }
+
   prove every fault: Fault { counting.has_no_more(dark, light, fault) } by {
     counting.fewer_faults_count_less(dark, light, fault)
   }
@@ -163,7 +174,7 @@ proof fn fewer_faults_fail_less(
   claim before.verdict != :pass or after.verdict == :pass
 }
 
-// Skin of any color that isn't a backdrop color is never taken for the backdrop, whatever that is.
+// Skin of any color that the backdrop can't have is never taken for it.
 pub proof fn skin_fills_the_guide(
   photo: Photo,
   empty: EmptyBooth,
@@ -174,7 +185,7 @@ pub proof fn skin_fills_the_guide(
   spec scene = rules.scene(photo, guide, limits.hair_margin, limits.levels, empty)
 
   require every pixel, region in scene.regions {
-    region != :face or not rules.is_backdrop(color_at(photo.rgb, pixel))
+    region != :face or not scene.view.may_be_backdrop(pixel)
   }
 
   claim if advise_against(photo, empty, guide, limits, tried) returns report {
@@ -182,6 +193,28 @@ pub proof fn skin_fills_the_guide(
   }
 
   prove every pixels in 0..scene.size() + 1 { scene.faulty(:unfilled, pixels) == 0 }
+}
+
+// The rules above leave out the backdrop colors, and a few more. Those few need the light to have
+// changed, and are neither warm nor much darker than a backdrop color.
+pub proof fn only_gray_or_blue_may_be_backdrop(
+  photo: Photo,
+  empty: EmptyBooth,
+  guide: Guide,
+  limits: Limits,
+  pixel: Int,
+) {
+  spec scene = rules.scene(photo, guide, limits.hair_margin, limits.levels, empty)
+  spec walls = rules.walls(photo, guide, limits.hair_margin, empty)
+  spec color = color_at(photo.rgb, pixel)
+
+  require scene.view.may_be_backdrop(pixel), not rules.is_backdrop(color)
+
+  claim walls.light() != 1_000_000
+  claim color.red * 10 < color.blue * 11 + 20
+  claim color.blue >= 128 * empty.shadow_percent / 100
+
+  lighting.light_is_above_shadow(walls)
 }
 
 // Only the wall is tested for shadow and tint. It never takes in the head, the ears, the neck or

@@ -16,6 +16,7 @@ import ./core/bands { Bands }
 import ./core/empty_booth
 import ./core/faults { Comparison, Criteria }
 import ./core/layout { Layout }
+import ./core/light
 import ./core/photo as photos
 import ./core/preview
 import ./core/rules { Scene }
@@ -130,6 +131,7 @@ pub fn advise_against(
   comparison = Comparison {
     shadow_percent: empty.shadow_percent,
     unfilled_level: empty.unfilled_level,
+    light: light.measure(photo, empty.photo.rgb, Bands.new(photo), regions, empty.shadow_percent),
   }
 
   criteria = Criteria { levels: limits.levels, comparison }

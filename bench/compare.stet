@@ -173,15 +173,21 @@ fn any_booth(photo: Photo, edit rng: Rng) -> EmptyBooth {
   }
 }
 
-// Makes some of a shot's pixels differ from the empty picture's by one of the levels, or just
-// beside it.
+// Makes some of a shot's pixels differ by one of the levels, or just beside it, from the empty
+// picture's. Those may be in another light.
 fn show_backdrop(edit rgb: [u8], empty: EmptyBooth, levels: Levels, edit rng: Rng) {
   pixels = rgb.size / 3
   distances = [0, Int(empty.unfilled_level), Int(levels.color_cast)]
+  light = rng.below(200)
+  if rng.below(3) == 0 {
+    for k in 0..rgb.size { rgb[k] = u8(min(empty.photo.rgb[k] * light / 100, 255)) }
+  }
+
+  percents = [100, empty.shadow_percent, light]
   for _ in 0..pixels >> rng.below(8) {
     at = 3 * rng.below(pixels)
-    percent = if rng.below(2) == 0 { 100 } else { empty.shadow_percent }
-    for k in at..at + 3 { rgb[k] = u8(empty.photo.rgb[k] * percent / 100) }
+    percent = percents[rng.below(percents.size)]
+    for k in at..at + 3 { rgb[k] = u8(min(empty.photo.rgb[k] * percent / 100, 255)) }
     distance = distances[rng.below(distances.size)] + rng.below(2)
     edit channel = rgb[at + rng.below(3)]
     channel = u8.wrap(if rng.below(2) == 0 { channel + distance } else { channel - distance })

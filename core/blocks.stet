@@ -4,6 +4,7 @@
 import masks
 import ./faults { Color, Criteria, Fault, each_fault_of, is_backdrop, looks_faulty }
 import ./layout { Region, Span }
+import ./photo { Side }
 import ./rules { byte_at, color_at }
 
 pub const block_pixels = 64
@@ -73,6 +74,16 @@ pub inline fn Blocks.copy_to(self, index: BlockIndex, edit target: [u8]) {
   for line in 0..3 {
     for k in 0..line_bytes { copied[line * line_bytes + k] = lines[line][k] }
   }
+}
+
+// Returns a block, and asks for what's just below it in a picture of this width. That suits a pass
+// which skips the middle of each row.
+pub inline fn Blocks.read(self, index: BlockIndex, width: Side) -> Planes {
+  proved require index * block_bytes < @rgb.size
+  claim every k in 0..block_pixels { result.color(k) == color_at(@rgb, index * block_pixels + k) }
+
+  prefetch_block(@rgb, index * block_bytes + 3 * width)
+  Planes.new(@get(index))
 }
 
 // Returns a block of the empty picture, and asks for a later one. If there's no such picture, the

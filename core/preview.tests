@@ -1,6 +1,6 @@
 import ./empty_booth { EmptyBooth }
 import ./faults { Comparison, Levels }
-import ./layout { HairMargin }
+import ./layout { Guide, HairMargin }
 import ./scan { scan_photo }
 import ../test/plain
 import ./samples {
@@ -10,13 +10,15 @@ import ./samples {
 fn preview_of(
   photo: Photo,
   bands: Bands,
-  layout: Layout,
+  guide: Guide,
+  margin: HairMargin,
   levels: Levels,
   marked: [Fault],
   empty: EmptyBooth? = none,
 ) -> List<u8> {
   empty_rgb = empty?.photo.rgb else []
-  criteria = plain.criteria_of(levels, empty)
+  layout = Layout.new(photo.width, photo.height, guide, margin)
+  criteria = plain.criteria_of(photo, guide, margin, levels, empty)
   scan = scan_photo(photo, empty_rgb, bands, layout, criteria)
   marked_copy(photo, empty_rgb, scan, bands, layout, criteria, marked)
 }
@@ -27,8 +29,7 @@ test "the preview is the plain version's" (margin: HairMargin, levels: Levels) {
   photo = Photo.new(width, height, rgb)
   guide = any_guide(width, height)
   marked = Fault.all.filter(_ => between(0, 1) == 1)
-  preview =
-    preview_of(photo, any_bands(photo), Layout.new(width, height, guide, margin), levels, marked)
+  preview = preview_of(photo, any_bands(photo), guide, margin, levels, marked)
   expect preview == plain.preview(photo, guide, margin, levels, marked)
 }
 
@@ -43,17 +44,15 @@ test "so is the preview against an empty picture" (
   empty_rgb = any_empty_pixels(rgb)
   empty = booth_of(Photo.new(width, height, empty_rgb), comparison)
   guide = any_guide(width, height)
-  layout = Layout.new(width, height, guide, margin)
   marked = Fault.all.filter(_ => between(0, 1) == 1)
-  expect preview_of(photo, any_bands(photo), layout, levels, marked, empty)
+  expect preview_of(photo, any_bands(photo), guide, margin, levels, marked, empty)
     == plain.preview(photo, guide, margin, levels, marked, empty)
 }
 
 test "only the faults that were asked for are marked" {
   black = List.filled(3 * 30 * 20, u8(0))
-  layout = Layout.new(30, 20, centered_guide(30, 20), 25)
   photo = Photo.new(30, 20, black)
-  rgb = preview_of(photo, Bands.new(photo), layout, Levels {}, [:shadow])
+  rgb = preview_of(photo, Bands.new(photo), centered_guide(30, 20), 25, Levels {}, [:shadow])
   preview = Photo.new(30, 20, rgb)
   expect plain.color_at(preview, 0, 0) == mark_color(:shadow)
   expect plain.color_at(preview, 15, 12) == Color { red: 0, green: 0, blue: 0 }

@@ -2,7 +2,7 @@
 // and it calls none of the package's code, so that a slip there can't change the rules too.
 
 import ./empty_booth { EmptyBooth }
-import ./faults { Color, Comparison, Criteria, Fault, Levels }
+import ./faults { Color, Comparison, Criteria, Fault, Levels, Light }
 import ./layout { Guide, Point, Region }
 import ./photo { Photo }
 import ./scan { Counts, Tally, Totals }
@@ -107,7 +107,7 @@ pub spec fn shows(color: Color, behind: Color, fault: Fault, criteria: Criteria)
     :blacked_out =>
       red <= levels.blacked_out and green <= levels.blacked_out and blue <= levels.blacked_out
     :shadow => if criteria.comparison is some(comparison) {
-      brightest(color) * 100 < brightest(behind) * comparison.shadow_percent
+      is_shaded(color, behind, comparison.shadow_percent)
     } else {
       red < levels.shadow and green < levels.shadow and blue < levels.shadow
     }
@@ -119,18 +119,56 @@ pub spec fn shows(color: Color, behind: Color, fault: Fault, criteria: Criteria)
         or differ(green, blue, levels.color_cast)
     }
     :unfilled => criteria.comparison is some(comparison)
-      and is_backdrop(color)
-      and not differ(red, behind.red, comparison.unfilled_level)
-      and not differ(green, behind.green, comparison.unfilled_level)
-      and not differ(blue, behind.blue, comparison.unfilled_level)
+      and is_unfilled(color, behind, comparison.unfilled_level, comparison.light)
   }
+}
+
+spec fn is_unfilled(color: Color, behind: Color, level: Int, light: Int) -> Bool {
+  if is_backdrop(color) {
+    is_alike(color, behind, level) or is_alike_in(light, color, behind, level)
+  } else {
+    is_backdrop_in(light, color) and is_alike_in(light, color, behind, min(level, 6))
+  }
+}
+
+pub spec fn is_alike(color: Color, behind: Color, level: Int) -> Bool {
+  not differ(color.red, behind.red, level)
+    and not differ(color.green, behind.green, level)
+    and not differ(color.blue, behind.blue, level)
+}
+
+// Light is in millionths. Each channel is within `level` of the empty pixel's, once that's been
+// multiplied by the light, and rounded either way.
+pub spec fn is_alike_in(light: Int, color: Color, behind: Color, level: Int) -> Bool {
+  most = level * 1_000_000 + 999_999
+  not differ(color.red * 1_000_000, behind.red * light, most)
+    and not differ(color.green * 1_000_000, behind.green * light, most)
+    and not differ(color.blue * 1_000_000, behind.blue * light, most)
+}
+
+// The 128 and the 12 of a backdrop color are multiplied by the light, and rounded outward.
+pub spec fn is_backdrop_in(light: Int, color: Color) -> Bool {
+  (color.blue + 1) * 1_000_000 > 128 * light
+    and (color.red - color.blue - 1) * 1_000_000 < 12 * light
+}
+
+// The color is a backdrop color, or can't be told from what the light has made of one.
+pub spec fn may_be_backdrop(color: Color, behind: Color, criteria: Criteria) -> Bool {
+  criteria.comparison is some(comparison)
+    and (is_backdrop(color)
+      or (is_backdrop_in(comparison.light, color)
+        and is_alike_in(comparison.light, color, behind, 6)))
 }
 
 pub spec fn is_backdrop(color: Color) -> Bool { color.blue >= 128 and color.red <= color.blue + 12 }
 
 spec fn differ(a: Int, b: Int, most: Int) -> Bool { a - b > most or b - a > most }
 
-spec fn brightest(color: Color) -> Int { max(max(color.red, color.green), color.blue) }
+pub spec fn brightest(color: Color) -> Int { max(max(color.red, color.green), color.blue) }
+
+pub spec fn is_shaded(color: Color, behind: Color, percent: Int) -> Bool {
+  brightest(color) * 100 < brightest(behind) * percent
+}
 
 // Each channel of `behind` is scaled by `to / from`. Every term is multiplied by `from`, to keep
 // the numbers whole.
@@ -140,6 +178,50 @@ spec fn differs_when_scaled(color: Color, behind: Color, most: Int) -> Bool {
     and (differ(behind.red * to, color.red * from, most * from)
       or differ(behind.green * to, color.green * from, most * from)
       or differ(behind.blue * to, color.blue * from, most * from))
+}
+
+// All that decides a shot's light.
+pub spec data Walls { regions: List<Region?>, rgb: List<u8>, empty: List<u8>, shadow_percent: Int }
+
+// The pixel is wall, is a backdrop color in the empty picture, and has no shadow in the shot.
+pub spec fn Walls.is_measured(self, pixel: Int) -> Bool {
+  0 <= pixel < @regions.size
+    and @regions[pixel] == :wall
+    and is_backdrop(color_at(@empty, pixel))
+    and not is_shaded(color_at(@rgb, pixel), color_at(@empty, pixel), @shadow_percent)
+}
+
+// What a pixel adds to the brightness of `picture`, which is the shot or the empty picture.
+pub spec fn Walls.part(self, picture: [u8], pixel: Int) -> Int {
+  if @is_measured(pixel) { brightest(color_at(picture, pixel)) } else { 0 }
+}
+
+// What its first `pixels` pixels add up to.
+pub spec fn Walls.total(self, picture: [u8], pixels: Int) -> Int {
+  opaque
+
+  claim 0 <= result <= 255 * max(pixels, 0)
+
+  if pixels <= 0 { 0 } else { @total(picture, pixels - 1) + @part(picture, pixels - 1) }
+}
+
+pub spec fn Walls.light(self) -> Light {
+  (shot, empty) = (@total(@rgb, @regions.size), @total(@empty, @regions.size))
+  proof @has_under_twice_the_light(@regions.size)
+  if empty == 0 { 1_000_000 } else { shot * 1_000_000 / empty }
+}
+
+pub proof fn Walls.has_under_twice_the_light(self, pixels: Int) {
+  claim @total(@rgb, pixels) * 128 <= @total(@empty, pixels) * 255
+}
+
+pub spec fn walls(photo: Photo, guide: Guide, margin: Int, empty: EmptyBooth) -> Walls {
+  Walls {
+    regions: regions(photo.width, photo.height, guide, margin),
+    rgb: photo.rgb,
+    empty: empty.photo.rgb,
+    shadow_percent: empty.shadow_percent,
+  }
 }
 
 // All that decides which faults a picture's colors show, whatever their regions. With no empty
@@ -153,6 +235,10 @@ pub spec fn View.can_test(self, fault: Fault) -> Bool {
 
 pub spec fn View.shows(self, pixel: Int, fault: Fault) -> Bool {
   shows(color_at(@rgb, pixel), color_at(@empty, pixel), fault, @criteria)
+}
+
+pub spec fn View.may_be_backdrop(self, pixel: Int) -> Bool {
+  may_be_backdrop(color_at(@rgb, pixel), color_at(@empty, pixel), @criteria)
 }
 
 // There's an empty picture, and this pixel of it isn't a backdrop color.
@@ -174,6 +260,7 @@ pub spec fn scene(
     comparison = Comparison {
       shadow_percent: booth.shadow_percent,
       unfilled_level: booth.unfilled_level,
+      light: walls(photo, guide, margin, booth).light(),
     }
 
     View { rgb: photo.rgb, empty: booth.photo.rgb, criteria: Criteria { levels, comparison } }

@@ -97,6 +97,6 @@ pub fn any_empty_pixels(shot: [u8]) -> List<u8> {
 }
 
 pub fn booth_of(photo: Photo, comparison: Comparison) -> EmptyBooth {
-  Comparison { shadow_percent, unfilled_level } = comparison
+  Comparison { shadow_percent, unfilled_level, .. } = comparison
   EmptyBooth { photo, shadow_percent, unfilled_level }
 }

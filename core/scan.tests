@@ -15,7 +15,7 @@ fn checked_counts(
   empty: EmptyBooth? = none,
 ) -> Counts {
   layout = Layout.new(photo.width, photo.height, guide, margin)
-  criteria = plain.criteria_of(levels, empty)
+  criteria = plain.criteria_of(photo, guide, margin, levels, empty)
   counts = scan_photo(photo, empty?.photo.rgb else [], bands, layout, criteria).totals.counts
   expect counts == plain.counts(photo, guide, margin, levels, empty)
   counts
@@ -48,7 +48,7 @@ test "an empty picture is refused just when the plain version refuses it" (margi
   photo = Photo.new(width, height, rgb)
   guide = any_guide(width, height)
   layout = Layout.new(width, height, guide, margin)
-  criteria = plain.criteria_of(Levels {}, EmptyBooth { photo })
+  criteria = plain.criteria_of(photo, guide, margin, Levels {}, EmptyBooth { photo })
   shot = any_pixels(width, height, Levels {})
   scan = scan_photo(Photo.new(width, height, shot), rgb, any_bands(photo), layout, criteria)
   refusal = plain.refusal(photo, guide, margin)

@@ -3,7 +3,7 @@
 // which is how proved.stet shows that the two agree.
 
 import ../core/empty_booth { EmptyBooth, EmptyBoothError }
-import ../core/faults { Color, Comparison, Criteria, Fault, Levels }
+import ../core/faults { Color, Comparison, Criteria, Fault, Levels, Light }
 import ../core/layout { Guide, Point, Region }
 import ../core/photo { Photo }
 import ../core/rules
@@ -56,8 +56,7 @@ pub fn is_faulty(
     == (region == rules.region_tested_for(fault) and rules.shows(color, behind, fault, criteria))
 
   levels = criteria.levels
-  channels = [Int(color.red), Int(color.green), Int(color.blue)]
-  empty = [Int(behind.red), Int(behind.green), Int(behind.blue)]
+  (channels, empty) = (channels_of(color), channels_of(behind))
   if criteria.comparison is some(comparison) and region == :wall {
     (brightest, empty_brightest) = (largest(channels), largest(empty))
     if empty_brightest == 0 { return false }
@@ -83,10 +82,33 @@ pub fn is_faulty(
       region == :wall and channels.any(a => channels.any(b => a - b > levels.color_cast))
     :unfilled => region == :face
       and criteria.comparison is some(comparison)
-      and is_backdrop(color)
-      and [0, 1, 2].all(c => (channels[c] - empty[c]).abs() <= comparison.unfilled_level)
+      and is_unfilled(color, behind, comparison)
   }
 }
+
+const million = 1_000_000
+
+fn is_unfilled(color: Color, behind: Color, comparison: Comparison) -> Bool {
+  (level, light) = (Int(comparison.unfilled_level), comparison.light)
+  if is_backdrop(color) {
+    return matches(color, behind, million, level) or matches(color, behind, light, level)
+  }
+
+  color.blue >= 128 * light / million
+    and Int(color.red) - color.blue <= (12 * light).ceil_div(million)
+    and matches(color, behind, light, min(level, 6))
+}
+
+// Each channel is within `level` of the empty pixel's in that light, rounded down or up.
+fn matches(color: Color, behind: Color, light: Light, level: Int) -> Bool {
+  (channels, empty) = (channels_of(color), channels_of(behind))
+  [0, 1, 2].all(c => {
+    relit = empty[c] * light
+    relit / million - level <= channels[c] <= relit.ceil_div(million) + level
+  })
+}
+
+fn channels_of(color: Color) -> [Int; 3] { [Int(color.red), Int(color.green), Int(color.blue)] }
 
 pub fn is_backdrop(color: Color) -> Bool { color.blue >= 128 and Int(color.red) - color.blue <= 12 }
 
@@ -108,10 +130,51 @@ fn color_behind(empty: EmptyBooth?, x: Int, y: Int) -> Color {
   }
 }
 
-pub fn criteria_of(levels: Levels, empty: EmptyBooth?) -> Criteria {
+pub fn light_of(photo: Photo, guide: Guide, hair_margin: Int, empty: EmptyBooth) -> Light {
+  spec walls = rules.walls(photo, guide, hair_margin, empty)
+  require empty.photo.width == photo.width
+  claim result == walls.light()
+
+  var in_shot = 0, in_empty = 0
+  for y in 0..photo.height {
+    for x in 0..photo.width {
+      spec pixel = y * photo.width + x
+
+      // The totals are those of the pixels before this one.
+      invariant in_shot == walls.total(walls.rgb, pixel)
+      invariant in_empty == walls.total(walls.empty, pixel)
+
+      region = region_at(x, y, guide, hair_margin)
+      prove pixel < walls.regions.size and region == walls.regions[pixel] by {
+        index_splits(y, x, photo.width)
+      }
+
+      if region != :wall { continue }
+      (color, behind) = (color_at(photo, x, y), color_at(empty.photo, x, y))
+      (brightest, empty_brightest) = (largest(channels_of(color)), largest(channels_of(behind)))
+      if is_backdrop(behind) and 100 * brightest >= empty.shadow_percent * empty_brightest {
+        in_shot += brightest
+        in_empty += empty_brightest
+      }
+    }
+  }
+
+  if in_empty == 0 { million } else { in_shot * million / in_empty }
+}
+
+pub fn criteria_of(
+  photo: Photo,
+  guide: Guide,
+  hair_margin: Int,
+  levels: Levels,
+  empty: EmptyBooth?,
+) -> Criteria {
+  claim result == rules.scene(photo, guide, hair_margin, levels, empty).view.criteria
+
   booth = empty else return Criteria { levels }
   EmptyBooth { shadow_percent, unfilled_level, .. } = booth
-  Criteria { levels, comparison: Comparison { shadow_percent, unfilled_level } }
+  light = light_of(photo, guide, hair_margin, booth)
+  Criteria { levels, comparison: Comparison { shadow_percent, unfilled_level, light } }
 }
 
 pub fn counts(
@@ -126,7 +189,7 @@ pub fn counts(
   claim scene.has_counts(result, scene.size())
 
   regions: [Region; 7] = [:eyes, :face, :face, :face, :wall, :wall, :face]
-  criteria = criteria_of(levels, empty)
+  criteria = criteria_of(photo, guide, hair_margin, levels, empty)
   var totals = Counts {}
   for y in 0..photo.height {
     for x in 0..photo.width {
@@ -200,7 +263,7 @@ pub fn preview(
   require if empty is some(booth) { booth.photo.width == photo.width } else { true }
   claim if rules.is_in_order(marked) { scene.has_preview(result, marked) }
 
-  criteria = criteria_of(levels, empty)
+  criteria = criteria_of(photo, guide, hair_margin, levels, empty)
   var rgb = List<u8>()
   for y in 0..photo.height {
     invariant is_preview_so_far(rgb, y * photo.width, scene, marked)
