@@ -242,24 +242,24 @@ One pass copies the photo and tests each pixel's region and color, 64 pixels at 
 cores. If a check fails, a second pass marks just the blocks of pixels that had its fault. Nearly all
 of the time goes to getting the preview's memory and filling it. An empty picture is checked and
 compared in that first pass, which reads just the regions that are tested. Before it, a shorter pass
-reads the wall in both pictures, to measure the light.
+reads the wall in both pictures, to measure the light. Together they add 30% to 55% to the time.
 
 These are average times for a whole call, preview included, on a Xeon server with four cores. They're
 from a day of 1,000 drawn shots, about half of which fail.
 
 | Picture | Shots | AVX-512 | AVX2 | AVX-512 on one core |
 |-|-|-|-|-|
-| 1200 × 1800 | 700 | 0.42 ms | 0.43 ms | 1.1 ms |
-| 3000 × 4000 | 200 | 3.9 ms | 3.9 ms | 9.4 ms |
-| 4000 × 6000 | 100 | 7.6 ms | 7.3 ms | 19 ms |
-| The whole day | 1,000 | 1.8 s | 1.8 s | 4.6 s |
+| 1200 × 1800 | 700 | 0.62 ms | 0.70 ms | 1.5 ms |
+| 3000 × 4000 | 200 | 4.4 ms | 4.5 ms | 11 ms |
+| 4000 × 6000 | 100 | 7.9 ms | 8.4 ms | 21 ms |
+| The whole day | 1,000 | 2.1 s | 2.2 s | 5.3 s |
 
 | Against an empty picture | Shots | AVX-512 | AVX2 | AVX-512 on one core |
 |-|-|-|-|-|
-| 1200 × 1800 | 700 | 0.56 ms | 0.63 ms | 1.6 ms |
-| 3000 × 4000 | 200 | 4.8 ms | 4.9 ms | 12 ms |
-| 4000 × 6000 | 100 | 9.4 ms | 9.5 ms | 25 ms |
-| The whole day | 1,000 | 2.3 s | 2.4 s | 6.0 s |
+| 1200 × 1800 | 700 | 0.89 ms | 1.2 ms | 2.6 ms |
+| 3000 × 4000 | 200 | 5.6 ms | 6.8 ms | 16 ms |
+| 4000 × 6000 | 100 | 10 ms | 13 ms | 30 ms |
+| The whole day | 1,000 | 2.8 s | 3.4 s | 8.0 s |
 
     stet build bench/day.stet -o tmp/day && tmp/day > tmp/answers.txt
     tmp/day against > tmp/answers-against.txt

@@ -2,7 +2,9 @@
 // no regard for where its rows end, so that every block fills three cache lines.
 
 import masks
-import ./faults { Color, Criteria, Fault, each_fault_of, is_backdrop, looks_faulty }
+import ./faults {
+  Color, Criteria, Fault, each_fault_of, is_backdrop, is_relit_backdrop, looks_faulty,
+}
 import ./layout { Region, Span }
 import ./photo { Side }
 import ./rules { byte_at, color_at }
@@ -170,6 +172,13 @@ pub inline fn Planes.faulty(
   claim every k in 0..block_pixels {
     has_bit(result, k)
       == (has_bit(lanes, k) and rules.shows(@color(k), behind.color(k), fault, criteria))
+  }
+
+  // Most of a face is plainly skin, and comparing it in the shot's light takes 32 bits a lane.
+  if fault == :unfilled and criteria.comparison is some(against) {
+    backdrop =
+      masks.bitmask_x64(k => is_backdrop(@color(k)) or is_relit_backdrop(@color(k), against.light))
+    if (backdrop & lanes) == 0 { return 0 }
   }
 
   masks.bitmask_x64(k => looks_faulty(@color(k), behind.color(k), fault, criteria)) & lanes

@@ -136,7 +136,7 @@ inline fn is_unfilled(color: Color, behind: Color, level: u8, light: Light) -> B
 const stray_level: u8 = 6
 
 // Whether this is what a backdrop color could become in `light`.
-inline fn is_relit_backdrop(color: Color, light: Light) -> Bool {
+pub inline fn is_relit_backdrop(color: Color, light: Light) -> Bool {
   least_blue = u8(128 * light / same_light)
   most_warmth = u8((12 * light).ceil_div(same_light))
   color.blue >= least_blue and max(color.red, color.blue) - color.blue <= most_warmth
