@@ -312,6 +312,12 @@ instructions:
   `shadow_percent` of 128, rounded down. With no empty picture, `unfilled` counts 0 of 0.
 - **A shot that's exactly the empty picture never passes** while `unfilled` is on. Any report says
   to fill the guide, or what "Not repeating an instruction" gives after that.
+- **Nor does an empty seat in evenly changed light,** where each channel is the empty picture's times
+  one factor, rounded to the nearest. Some of the wall has to be measured, the factor has to be at
+  least 5%, `unfilled_level` at least 1, and the backdrop's red in the face at most 11 above its
+  blue. Noise, and the cases past those three numbers, are only tested.
+- **Following the light only adds to `unfilled`,** and adds nothing if the shot's wall is the same as
+  the empty picture's.
 - **The empty picture changes no count** for glare, `washed_out` or `blacked_out`.
 - **A valid call gets a report.** A call fails just for a bad guide, with `GuideError`, or else for
   a bad empty picture, with the `EmptyBoothError` in the table above, or else for a check that's on

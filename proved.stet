@@ -396,16 +396,102 @@ pub proof fn an_empty_seat_never_passes(
     report.verdict == :retake(instruction_when_unfilled(report, tried))
   }
 
-  // Each pixel of the face either is unfilled or counts toward refusing the picture.
-  scene = rules.scene(empty.photo, guide, limits.hair_margin, limits.levels, empty)
+  backdrop_in_the_face_fails(empty.photo, empty, guide, limits, tried)
+}
+
+// Nor does an empty seat in other light, where each channel is the empty picture's times `light`,
+// in millionths, and rounded to the nearest. That rounding is why the level has to be at least 1,
+// and why the backdrop mustn't be as warm as it can be.
+pub proof fn an_empty_seat_fails_in_even_light(
+  photo: Photo,
+  empty: EmptyBooth,
+  light: Int,
+  guide: Guide,
+  limits: Limits,
+  tried: [Instruction],
+) {
+  spec scene = rules.scene(photo, guide, limits.hair_margin, limits.levels, empty)
+  spec walls = rules.walls(photo, guide, limits.hair_margin, empty)
+
+  require empty.unfilled_allowance != :off, empty.unfilled_level >= 1, light >= 50_000
+  require any pixel in 0..scene.size() { walls.is_measured(pixel) }
+  require every pixel in 0..scene.size() {
+    lighting.is_relit(color_at(photo.rgb, pixel), color_at(empty.photo.rgb, pixel), light)
+  }
+
+  require every pixel, region in scene.regions {
+    behind = color_at(empty.photo.rgb, pixel)
+    region != :face or not rules.is_backdrop(behind) or behind.red < behind.blue + 12
+  }
+
+  claim if advise_against(photo, empty, guide, limits, tried) returns report {
+    report.verdict == :retake(instruction_when_unfilled(report, tried))
+  }
+
+  lighting.even_light_is_found(walls, light)
+  prove every pixel, region in scene.regions {
+    region != :face or scene.view.is_off_color(pixel) or scene.view.shows(pixel, :unfilled)
+  } by {
+    (color, behind) = (color_at(photo.rgb, pixel), color_at(empty.photo.rgb, pixel))
+    lighting.relit_backdrop_is_unfilled(color, behind, light, scene.view.criteria)
+  }
+
+  backdrop_in_the_face_fails(photo, empty, guide, limits, tried)
+}
+
+proof fn backdrop_in_the_face_fails(
+  photo: Photo,
+  empty: EmptyBooth,
+  guide: Guide,
+  limits: Limits,
+  tried: [Instruction],
+) {
+  spec scene = rules.scene(photo, guide, limits.hair_margin, limits.levels, empty)
+
+  require empty.unfilled_allowance != :off
+  require every pixel, region in scene.regions {
+    region != :face or scene.view.is_off_color(pixel) or scene.view.shows(pixel, :unfilled)
+  }
+
+  claim if advise_against(photo, empty, guide, limits, tried) returns report {
+    report.verdict == :retake(instruction_when_unfilled(report, tried))
+  }
+
+  // Each pixel of the face is unfilled, or counts toward refusing the picture.
   prove every pixels in 0..scene.size() + 1 {
     scene.faulty(:unfilled, pixels) + scene.off_color(:face, pixels)
-      == scene.tested(:unfilled, pixels)
+      >= scene.tested(:unfilled, pixels)
   }
 
   if empty.unfilled_allowance is :up_to(share) {
     tested = scene.tested(:unfilled, scene.size())
     prove tested * share <= tested * 500
+  }
+}
+
+// A backdrop color that matches the empty pixel as it is looks unfilled in any light. If the shot's
+// wall is the same as the empty picture's, nothing else does.
+pub proof fn light_only_adds_to_unfilled(
+  photo: Photo,
+  empty: EmptyBooth,
+  guide: Guide,
+  limits: Limits,
+  pixel: Int,
+) {
+  spec scene = rules.scene(photo, guide, limits.hair_margin, limits.levels, empty)
+  spec color = color_at(photo.rgb, pixel)
+  spec matches = rules.is_backdrop(color)
+    and rules.is_alike(color, color_at(empty.photo.rgb, pixel), empty.unfilled_level)
+  spec has_same_wall = every i, region in scene.regions {
+    region != :wall or color_at(photo.rgb, i) == color_at(empty.photo.rgb, i)
+  }
+
+  claim if matches { scene.view.shows(pixel, :unfilled) }
+  claim if has_same_wall { scene.view.shows(pixel, :unfilled) == matches }
+
+  if has_same_wall {
+    walls = rules.walls(photo, guide, limits.hair_margin, empty)
+    lighting.same_walls_show_the_same_light(walls, rules.Walls { ..walls, rgb: walls.empty })
   }
 }
 
