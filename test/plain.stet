@@ -145,9 +145,7 @@ pub fn light_of(photo: Photo, guide: Guide, hair_margin: Int, empty: EmptyBooth)
       invariant in_empty == walls.total(walls.empty, pixel)
 
       region = region_at(x, y, guide, hair_margin)
-      prove pixel < walls.regions.size and region == walls.regions[pixel] by {
-        index_splits(y, x, photo.width)
-      }
+      prove pixel < walls.regions.size and region == walls.regions[pixel]
 
       if region != :wall { continue }
       (color, behind) = (color_at(photo, x, y), color_at(empty.photo, x, y))

@@ -22,11 +22,6 @@ proof fn skip(walls: Walls, start: Int, end: Int) {
   require 0 <= start <= end <= walls.regions.size
   require every i in start..end { walls.regions[i] != :wall }
   claim Brightness {}.is_of(walls, start, end)
-
-  prove every i in start..end + 1 { walls.total(walls.rgb, i) == walls.total(walls.rgb, start) }
-  prove every i in start..end + 1 {
-    walls.total(walls.empty, i) == walls.total(walls.empty, start)
-  }
 }
 
 proof fn add_block(walls: Walls, picture: [u8], pixels: Span, block: Int, row: Row) {

@@ -11,7 +11,6 @@ pub proof fn same_walls_show_the_same_light(a: Walls, b: Walls) {
 
   claim a.light() == b.light()
 
-  prove every pixels in 0..a.regions.size + 1 { a.total(a.rgb, pixels) == b.total(b.rgb, pixels) }
   prove every pixels in 0..a.regions.size + 1 {
     a.total(a.empty, pixels) == b.total(b.empty, pixels)
   }
