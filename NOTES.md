@@ -6,7 +6,7 @@ rules below clash there. If an empty picture of gray 140 dims to 120, the empty 
 But gray 120 isn't a backdrop color, and the promise on dark skin was given for every such color. No
 rule can tell that seat from a face of gray 120. For now the shot fails, and rule 2 leaves out just
 the *relit backdrop colors* that are within 6 of the backdrop in that light, as README.md defines
-them. No setting widens the 6, and brown skin is never among them. If the promise should stay whole,
+them. No setting widens the 6, and they're all gray or bluish. If the promise should stay whole,
 an empty seat would pass before a backdrop whose blue has dimmed below 128.
 
 ## Rules that must always hold

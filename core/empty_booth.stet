@@ -10,7 +10,8 @@ pub data EmptyBooth {
   photo: Photo,  // It's taken with the same camera, exposure and lamps as the shot.
   // The wall has shadow where its brightest channel is below this much of the empty pixel's.
   shadow_percent: Percent = 80,
-  // A backdrop color in the face is `unfilled` if each channel is within this of the empty pixel's.
+  // A backdrop color in the face is `unfilled` if each channel is within this of the empty pixel's,
+  // as that is or in the shot's light.
   unfilled_level: u8 = 6,
   unfilled_allowance: Allowance<UnfilledAllowance> = :up_to(30),
 }
