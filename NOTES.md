@@ -1,13 +1,13 @@
 # Notes
 
 ## Open question
-**May a gray that isn't a backdrop color count as `unfilled` when the light has changed?** Two of the
-rules below clash there. If an empty picture of gray 140 dims to 120, the empty seat mustn't pass.
-But gray 120 isn't a backdrop color, and the promise on dark skin was given for every such color. No
-rule can tell that seat from a face of gray 120. For now the shot fails, and rule 2 leaves out just
-the *relit backdrop colors* that are within 6 of the backdrop in that light, as README.md defines
-them. No setting widens the 6, and they're all gray or bluish. If the promise should stay whole,
-an empty seat would pass before a backdrop whose blue has dimmed below 128.
+**May a gray that isn't a backdrop color count as `unfilled` when the light has changed?** Two of
+the rules below clash there. If an empty picture of gray 140 dims to 120, the empty seat mustn't
+pass. But gray 120 isn't a backdrop color, and the promise on dark skin was given for every such
+color. No rule can tell that seat from a face of gray 120. For now the shot fails, and rule 2 leaves
+out just the *relit backdrop colors* that are within 6 of the backdrop in that light, as README.md
+defines them. No setting widens the 6, and they're all gray or bluish. If the promise should stay
+whole, an empty seat would pass before a backdrop whose blue has dimmed below 128.
 
 ## Rules that must always hold
 1. My photograph is never altered, and nor is the picture of the empty booth. The marks go on a copy.

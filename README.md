@@ -172,10 +172,10 @@ The lamps may have drifted since the empty picture, so the wall is used to measu
    `unfilled_level` of the empty pixel's times the light. That product may be rounded down or up,
    whichever is nearer the shot.
 
-The light can take a dim or a warm backdrop out of the backdrop colors, as when gray 140 becomes 120.
-So step 3 also takes a color whose blue is at least 128 times the light, rounded down, and whose red
-is above its blue by at most 12 times the light, rounded up. Such a *relit backdrop color* has to
-match within 6 as well, if `unfilled_level` is higher.
+The light can take a dim or a warm backdrop out of the backdrop colors, as when gray 140 becomes
+120. So step 3 also takes a color whose blue is at least 128 times the light, rounded down, and
+whose red is above its blue by at most 12 times the light, rounded up. Such a *relit backdrop color*
+has to match within 6 as well, if `unfilled_level` is higher.
 
 If the shot's wall is the same as the empty picture's, the light is 1, and this adds nothing.
 
@@ -192,10 +192,10 @@ If the shot's wall is the same as the empty picture's, the light is 1, and this 
   told to adjust their seat first, and only then to blot it.
 - **Shaded backdrop doesn't count as `unfilled`,** since it no longer matches. Nor does hair or
   clothing of another color, so a pass doesn't show that what fills the guide is a face.
-- **The promise on dark skin covers skin of any color that the backdrop can't have.** That leaves out
-  the backdrop colors, and relit ones that are within 6 of the empty pixel in the shot's light. Very
-  light skin in dim or bluish light can be one, and is `unfilled` where it also matches the backdrop.
-  The relit ones are gray or bluish, and by default their blue is at least 102.
+- **The promise on dark skin covers skin of any color that the backdrop can't have.** That leaves
+  out the backdrop colors, and relit ones that are within 6 of the empty pixel in the shot's light.
+  Very light skin in dim or bluish light can be one, and is `unfilled` where it also matches the
+  backdrop. The relit ones are gray or bluish, and by default their blue is at least 102.
 
 ## Not repeating an instruction
 Both calls take an optional last argument: the instructions that this customer has already tried.
@@ -312,12 +312,12 @@ instructions:
   `shadow_percent` of 128, rounded down. With no empty picture, `unfilled` counts 0 of 0.
 - **A shot that's exactly the empty picture never passes** while `unfilled` is on. Any report says
   to fill the guide, or what "Not repeating an instruction" gives after that.
-- **Nor does an empty seat in evenly changed light,** where each channel is the empty picture's times
-  one factor, rounded to the nearest. Some of the wall has to be measured, the factor has to be at
-  least 5%, `unfilled_level` at least 1, and the backdrop's red in the face at most 11 above its
-  blue. Noise, and the cases past those three numbers, are only tested.
-- **Following the light only adds to `unfilled`,** and adds nothing if the shot's wall is the same as
-  the empty picture's.
+- **Nor does an empty seat in evenly changed light,** where each channel is the empty picture's
+  times one factor, rounded to the nearest. Some of the wall has to be measured, the factor has to
+  be at least 5%, `unfilled_level` at least 1, and the backdrop's red in the face at most 11 above
+  its blue. Noise, and the cases past those three numbers, are only tested.
+- **Following the light only adds to `unfilled`,** and adds nothing if the shot's wall is the same
+  as the empty picture's.
 - **The empty picture changes no count** for glare, `washed_out` or `blacked_out`.
 - **A valid call gets a report.** A call fails just for a bad guide, with `GuideError`, or else for
   a bad empty picture, with the `EmptyBoothError` in the table above, or else for a check that's on
