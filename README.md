@@ -172,8 +172,8 @@ The lamps may have drifted since the empty picture, so the wall is used to measu
    `unfilled_level` of the empty pixel's times the light. That product may be rounded down or up,
    whichever is nearer the shot.
 
-The light can take a dim or a warm backdrop out of the backdrop colors, as when gray 140 becomes
-120. So step 3 also takes a color whose blue is at least 128 times the light, rounded down, and
+The light can take a dim or a warm backdrop out of the backdrop colors, as when gray 140 dims to
+gray 120. So step 3 also takes a color whose blue is at least 128 times the light, rounded down, and
 whose red is above its blue by at most 12 times the light, rounded up. Such a *relit backdrop color*
 has to match within 6 as well, if `unfilled_level` is higher.
 

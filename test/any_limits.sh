@@ -3,8 +3,13 @@
 # empty picture, with each set of vector instructions, and on several numbers of cores.
 set -e
 stet build bench/compare.stet -o tmp/compare
-tmp/compare 1
-STET_CORES=3 tmp/compare 2
 stet build bench/compare.stet --no-avx512 -o tmp/compare-no-avx512
-tmp/compare-no-avx512 3
-STET_CORES=1 tmp/compare-no-avx512 4
+
+# The plain version takes most of the time, on one core, so the runs go side by side.
+tmp/compare 1 & runs=$!
+STET_CORES=3 tmp/compare 2 & runs="$runs $!"
+tmp/compare-no-avx512 3 & runs="$runs $!"
+STET_CORES=1 tmp/compare-no-avx512 4 & runs="$runs $!"
+status=0
+for run in $runs; do wait "$run" || status=1; done
+exit $status
