@@ -46,14 +46,18 @@ spec fn is_dimmed(lighter: Color, darker: Color) -> Bool {
   darker.red <= lighter.red and darker.green <= lighter.green and darker.blue <= lighter.blue
 }
 
-// No channel has got brighter, and the color hasn't become nearly black. If there's an empty
-// picture, it hasn't become a color that the backdrop may have in that shot either.
+// This takes in the five darker Monk tones. It mustn't depend on the light, the settings or the
+// rule for `unfilled`, or a change to those could wear away the promise on dark skin.
+spec fn may_be_dark_skin(color: Color) -> Bool { color.blue < 102 }
+
+// No channel has got brighter, and the color hasn't become nearly black. It may have become any
+// dark skin's color, or any other that the backdrop can't have in that shot.
 spec fn is_darkened(lighter: Color, shot: View, pixel: Int) -> Bool {
   darker = color_at(shot.rgb, pixel)
   darker == lighter
     or (is_dimmed(lighter, darker)
       and (darker.red > 15 or darker.green > 15 or darker.blue > 15)
-      and not shot.may_be_backdrop(pixel))
+      and (may_be_dark_skin(darker) or not shot.may_be_backdrop(pixel)))
 }
 
 // Where a customer who sits in the guide may have skin: the head, the neck and the shoulders. Ears
@@ -174,7 +178,19 @@ proof fn fewer_faults_fail_less(
   claim before.verdict != :pass or after.verdict == :pass
 }
 
-// Skin of any color that the backdrop can't have is never taken for it.
+// No pixel of dark skin is taken for the backdrop, whatever the rest of the face looks like.
+pub proof fn dark_skin_is_never_unfilled(
+  photo: Photo,
+  empty: EmptyBooth,
+  guide: Guide,
+  limits: Limits,
+  pixel: Int,
+) {
+  spec scene = rules.scene(photo, guide, limits.hair_margin, limits.levels, empty)
+  claim if may_be_dark_skin(color_at(photo.rgb, pixel)) { not scene.is_faulty(pixel, :unfilled) }
+}
+
+// Nor is skin of any color that the backdrop can't have.
 pub proof fn skin_fills_the_guide(
   photo: Photo,
   empty: EmptyBooth,

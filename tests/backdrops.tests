@@ -2,6 +2,7 @@
 
 import retake { EmptyBooth, Limits, Percent, Photo, Report }
 import ../core/samples { between, centered_guide }
+import ../test/plain
 import ./shots { Rgb, noisy }
 
 const width = 60
@@ -66,4 +67,37 @@ test "most of it still is with noise, and with something dark before the wall" (
   shot[3 * width * 5..3 * width * between(5, 9)].fill(40)
   tally = against(booth(empty), shot).counts.get(:unfilled)
   expect tally.faulty * 4 > tally.tested * 3
+}
+
+fn seated(wall: Rgb, skin: Rgb) -> List<u8> {
+  var rgb = flat(wall)
+  for pixel in 0..width * height {
+    (x, y) = (pixel % width, pixel / width)
+    if plain.is_in_oval(x, y, guide.head_center, guide.head_radius_x, guide.head_radius_y) {
+      rgb.chunk(pixel, 3).copy_from(skin)
+    }
+  }
+
+  rgb
+}
+
+// Returns a color that's about as near the wall's as dark skin can be, short of near black.
+fn dark_skin_like(wall: Rgb) -> Rgb {
+  var skin = wall
+  for edit channel in skin { channel = u8((channel + between(-6, 6)).clamp(16, 239)) }
+  skin[2] = min(skin[2], 101)
+  skin
+}
+
+test "dark skin that looks like the wall fails just what light skin does, under any settings" (
+  shadow_percent: Percent,
+  unfilled_level: u8,
+) {
+  backdrop = any_backdrop(room: 0)
+  rgb = flat(backdrop)
+  empty = EmptyBooth { ..booth(rgb), shadow_percent, unfilled_level }
+  wall = in_any_light(backdrop, shadow_percent, most: 255)
+  report = against(empty, seated(wall, dark_skin_like(wall)))
+  expect report.counts.get(:unfilled).faulty == 0
+  expect report.failed == against(empty, seated(wall, [234, 218, 186])).failed
 }
