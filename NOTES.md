@@ -1,20 +1,13 @@
 # Notes
 
-## Open question
-**May a gray that isn't a backdrop color count as `unfilled` when the light has changed?** Two of
-the rules below clash there. If an empty picture of gray 140 dims to 120, the empty seat mustn't
-pass. But gray 120 isn't a backdrop color, and the promise on dark skin was given for every such
-color. No rule can tell that seat from a face of gray 120. For now the shot fails, and rule 2 leaves
-out just the *relit backdrop colors* that are within 6 of the backdrop in that light, as README.md
-defines them. No setting widens the 6, and they're all gray or bluish. If the promise should stay
-whole, an empty seat would pass before a backdrop whose blue has dimmed below 128.
-
 ## Rules that must always hold
 1. My photograph is never altered, and nor is the picture of the empty booth. The marks go on a copy.
 2. Dark skin alone never fails my photo, whatever the backdrop, and whatever limits the operator
-   sets. With an empty picture, that covers skin of any color that isn't a backdrop color, apart
-   from those in the open question. Being outside the guide is a reason of its own, and so is light
-   so poor that the camera records near black.
+   sets. Darkening me to a color whose blue is below 102 never adds a failed check, whatever the
+   light and the empty picture. Nor does darkening me to any other color, unless there's an empty
+   picture and it's a backdrop color, or a relit one within 6 of the backdrop, as README.md defines
+   them. Being outside the guide is a reason of its own, and so is light so poor that the camera
+   records near black.
 3. I'm told that my photo passed only if every check that the operator turned on was made, and
    succeeded.
 4. The pixel count for each fault is exactly what a plain, pixel-by-pixel version finds.
@@ -26,7 +19,8 @@ whole, an empty seat would pass before a backdrop whose blue has dimmed below 12
 7. No call of the package panics.
 8. A shot that's the same as the empty picture never passes while `unfilled` is on. Nor does an
    empty seat pass just because the light has changed evenly, from where the wall counts as `shadow`
-   up to where a channel clips.
+   up to where a channel clips, while the backdrop's blue is at least 102. Below that, rule 2
+   outranks this one.
 9. The empty picture never changes the counts for glare, `washed_out` or `blacked_out`.
 10. I'm never given an instruction that I've already tried, unless it's to call staff.
 11. What I've tried never changes whether my photo passes or the call is refused, or the failed

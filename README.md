@@ -175,7 +175,10 @@ The lamps may have drifted since the empty picture, so the wall is used to measu
 The light can take a dim or a warm backdrop out of the backdrop colors, as when gray 140 dims to
 gray 120. So step 3 also takes a color whose blue is at least 128 times the light, rounded down, and
 whose red is above its blue by at most 12 times the light, rounded up. Such a *relit backdrop color*
-has to match within 6 as well, if `unfilled_level` is higher.
+also has to have blue of at least 102, and to match within 6, if `unfilled_level` is higher.
+
+So **a pixel whose blue is below 102 is never `unfilled`,** whatever the light, the empty picture
+and the settings. That covers the five darker Monk tones.
 
 If the shot's wall is the same as the empty picture's, the light is 1, and this adds nothing.
 
@@ -186,16 +189,19 @@ If the shot's wall is the same as the empty picture's, the light is 1, and this 
   channel clips. An empty seat can pass if the light has changed more behind the face than on the
   wall, or the other way round, or if its color has changed. A faint shadow over much of the wall
   does the same, and so does a guide that leaves no wall to measure.
+- **An empty seat may pass once the backdrop has dimmed until its blue is below 102,** since it
+  could then be dark skin. That takes a `shadow_percent` below 80. At 80 or more, a wall that dim
+  counts as `shadow`.
 - **`unfilled_level` has to cover the noise** of both pictures. Brighter light scales up the empty
   picture's noise too.
 - **Glare that matches a white wall counts as `unfilled`,** so a customer with that much shine is
   told to adjust their seat first, and only then to blot it.
 - **Shaded backdrop doesn't count as `unfilled`,** since it no longer matches. Nor does hair or
   clothing of another color, so a pass doesn't show that what fills the guide is a face.
-- **The promise on dark skin covers skin of any color that the backdrop can't have.** That leaves
-  out the backdrop colors, and relit ones that are within 6 of the empty pixel in the shot's light.
-  Very light skin in dim or bluish light can be one, and is `unfilled` where it also matches the
-  backdrop. The relit ones are gray or bluish, and by default their blue is at least 102.
+- **Skin whose blue is 102 or more can be taken for the backdrop,** if it's a backdrop color, or a
+  relit one that's within 6 of the empty pixel in the shot's light. The relit ones are gray or
+  bluish. Very light skin in dim or bluish light can be either, and is `unfilled` where it also
+  matches the backdrop.
 
 ## Not repeating an instruction
 Both calls take an optional last argument: the instructions that this customer has already tried.
@@ -299,9 +305,10 @@ instructions:
   passes, or the failed checks, the counts or the preview.
 - **Dark skin fails no check, if it's inside the guide and not near black.** Darkening the customer
   adds no failed check, so a photo that passed still does. Each darkened pixel has to keep a channel
-  above 15 and, if there's an empty picture, mustn't be a color that the backdrop may have. "Inside
-  the guide" covers the head with 25% more for the ears, what's straight below that, and everything
-  below the chin.
+  above 15. If there's an empty picture, it also has to have blue below 102, or be some other color
+  that the backdrop can't have. "Inside the guide" covers the head with 25% more for the ears,
+  what's straight below that, and everything below the chin.
+- **A pixel whose blue is below 102 is never `unfilled`.**
 - **The test for eye glare never shrinks to a speck.** With any guide that's accepted, what's within
   a tenth of `head_radius_x` of an eye is never judged as face in place of eyes.
 - **A face is too dark only if it's near black.** `blacked_out` fails only if over 5% of the face
@@ -313,9 +320,10 @@ instructions:
 - **A shot that's exactly the empty picture never passes** while `unfilled` is on. Any report says
   to fill the guide, or what "Not repeating an instruction" gives after that.
 - **Nor does an empty seat in evenly changed light,** where each channel is the empty picture's
-  times one factor, rounded to the nearest. Some of the wall has to be measured, the factor has to
-  be at least 5%, `unfilled_level` at least 1, and the backdrop's red in the face at most 11 above
-  its blue. Noise, and the cases past those three numbers, are only tested.
+  times one factor, rounded to the nearest. If `shadow_percent` is below 80, the backdrop in the
+  face has to keep a blue of at least 102. Some of the wall has to be measured, `unfilled_level` has
+  to be at least 1, and the backdrop's red in the face at most 11 above its blue. Noise, and the
+  cases past those last two numbers, are only tested.
 - **Following the light only adds to `unfilled`,** and adds nothing if the shot's wall is the same
   as the empty picture's.
 - **The empty picture changes no count** for glare, `washed_out` or `blacked_out`.
@@ -350,8 +358,9 @@ Only tested:
 - A drawn customer passes in each of the ten Monk skin tones, and with nothing tried, each mishap
   brings its instruction. One whose only failed check is `shadow`, from being outside the guide, is
   asked into it first. Against an empty picture, each tone passes before white, gray and blue.
-- An empty seat fails in any even light, before any flat backdrop and under any `shadow_percent` and
-  `unfilled_level`. With the default settings, it does with a little noise too.
+- An empty seat fails in any even light that leaves its blue at 102 or more, before any flat
+  backdrop and under any `shadow_percent` and `unfilled_level`. With the default settings, it does
+  with a little noise too.
 - No setting accepts `none` or the result of `of` (test/bad_settings.sh), and test/importer.stet
   leaves out no public call (test/public_calls.sh).
 - The instructions' words, the default limits and settings, and which case of `GuideError` or

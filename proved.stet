@@ -417,7 +417,8 @@ pub proof fn an_empty_seat_never_passes(
 
 // Nor does an empty seat in other light, where each channel is the empty picture's times `light`,
 // in millionths, and rounded to the nearest. That rounding is why the level has to be at least 1,
-// and why the backdrop mustn't be as warm as it can be.
+// and why the backdrop mustn't be as warm as it can be. If `shadow_percent` is below 80, it also
+// mustn't have dimmed until it may be dark skin.
 pub proof fn an_empty_seat_fails_in_even_light(
   photo: Photo,
   empty: EmptyBooth,
@@ -429,7 +430,7 @@ pub proof fn an_empty_seat_fails_in_even_light(
   spec scene = rules.scene(photo, guide, limits.hair_margin, limits.levels, empty)
   spec walls = rules.walls(photo, guide, limits.hair_margin, empty)
 
-  require empty.unfilled_allowance != :off, empty.unfilled_level >= 1, light >= 50_000
+  require empty.unfilled_allowance != :off, empty.unfilled_level >= 1, light >= 0
   require any pixel in 0..scene.size() { walls.is_measured(pixel) }
   require every pixel in 0..scene.size() {
     lighting.is_relit(color_at(photo.rgb, pixel), color_at(empty.photo.rgb, pixel), light)
@@ -440,11 +441,16 @@ pub proof fn an_empty_seat_fails_in_even_light(
     region != :face or not rules.is_backdrop(behind) or behind.red < behind.blue + 12
   }
 
+  require empty.shadow_percent >= 80 or every pixel, region in scene.regions {
+    region != :face or scene.view.is_off_color(pixel) or color_at(photo.rgb, pixel).blue >= 102
+  }
+
   claim if advise_against(photo, empty, guide, limits, tried) returns report {
     report.verdict == :retake(instruction_when_unfilled(report, tried))
   }
 
   lighting.even_light_is_found(walls, light)
+  lighting.light_is_above_shadow(walls)
   prove every pixel, region in scene.regions {
     region != :face or scene.view.is_off_color(pixel) or scene.view.shows(pixel, :unfilled)
   } by {

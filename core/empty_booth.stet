@@ -9,6 +9,7 @@ import ./scan { Totals }
 pub data EmptyBooth {
   photo: Photo,  // It's taken with the same camera, exposure and lamps as the shot.
   // The wall has shadow where its brightest channel is below this much of the empty pixel's.
+  // Below 80, the backdrop may dim until it looks like dark skin, and then an empty seat may pass.
   shadow_percent: Percent = 80,
   // A backdrop color in the face is `unfilled` if each channel is within this of the empty pixel's,
   // as that is or in the shot's light.

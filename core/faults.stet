@@ -132,12 +132,15 @@ inline fn is_unfilled(color: Color, behind: Color, level: u8, light: Light) -> B
 }
 
 // A change of light can take the backdrop out of the backdrop colors, where it has to match at
-// least this closely. The operator can't loosen that, since dark skin is out there too.
+// least this closely. The operator can't loosen that, since skin is out there too.
 const stray_level: u8 = 6
 
-// Whether this is what a backdrop color could become in `light`.
+// A color with less blue may be dark skin, which outranks noticing an empty seat.
+const least_relit_blue: u8 = 102
+
+// Whether this is what a backdrop color could become in `light`, short of dark skin's colors.
 pub inline fn is_relit_backdrop(color: Color, light: Light) -> Bool {
-  least_blue = u8(128 * light / same_light)
+  least_blue = max(u8(128 * light / same_light), least_relit_blue)
   most_warmth = u8((12 * light).ceil_div(same_light))
   color.blue >= least_blue and max(color.red, color.blue) - color.blue <= most_warmth
 }

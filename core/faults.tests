@@ -113,6 +113,13 @@ test "it also has to be what a backdrop color could become" {
   expect not is_unfilled_in(1_100_000, [235, 227, 220], [212, 206, 200])
 }
 
+test "however dim the light, its blue has to be at least 102" {
+  level = u8(each(6, 255))
+  expect is_unfilled_in(400_000, [102; 3], [255; 3], level)
+  expect not is_unfilled_in(400_000, [102, 102, 101], [255; 3], level)
+  expect is_unfilled_in(500_000, [35, 65, 102], [70, 130, 204], level)
+}
+
 test "the darkest skin isn't taken for the backdrop in any light, at any level" {
   expect not is_unfilled_in(each(0..200) * 10_000, [41, 36, 32], [each(128, 220); 3], 255)
 }

@@ -146,9 +146,11 @@ pub spec fn is_alike_in(light: Int, color: Color, behind: Color, level: Int) -> 
     and not differ(color.blue * 1_000_000, behind.blue * light, most)
 }
 
-// The 128 and the 12 of a backdrop color are multiplied by the light, and rounded outward.
+// The 128 and the 12 of a backdrop color are multiplied by the light, and rounded outward. The blue
+// also has to be at least 102, however dim the light is.
 pub spec fn is_backdrop_in(light: Int, color: Color) -> Bool {
-  (color.blue + 1) * 1_000_000 > 128 * light
+  color.blue >= 102
+    and (color.blue + 1) * 1_000_000 > 128 * light
     and (color.red - color.blue - 1) * 1_000_000 < 12 * light
 }
 

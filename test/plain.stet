@@ -89,6 +89,8 @@ pub fn is_faulty(
 const million = 1_000_000
 
 fn is_unfilled(color: Color, behind: Color, comparison: Comparison) -> Bool {
+  if color.blue < 102 { return false }
+
   (level, light) = (Int(comparison.unfilled_level), comparison.light)
   if is_backdrop(color) {
     return matches(color, behind, million, level) or matches(color, behind, light, level)

@@ -47,16 +47,21 @@ fn in_any_light(color: Rgb, shadow_percent: Percent, most: Int) -> Rgb {
   relit
 }
 
-test "all of an empty seat is unfilled in any even light, under any settings" (
+test "all of an empty seat is unfilled in any even light, until its blue is below 102" (
   shadow_percent: Percent,
   unfilled_level: u8,
 ) {
   wall = any_backdrop(room: 0)
   rgb = flat(wall)
   empty = EmptyBooth { ..booth(rgb), shadow_percent, unfilled_level }
-  report = against(empty, flat(in_any_light(wall, shadow_percent, most: 255)))
-  expect report.counts.get(:unfilled).faulty == report.counts.get(:unfilled).tested
-  expect report.verdict == :retake(:fill_guide)
+  relit = in_any_light(wall, shadow_percent, most: 255)
+  report = against(empty, flat(relit))
+  if relit[2] >= 102 {
+    expect report.counts.get(:unfilled).faulty == report.counts.get(:unfilled).tested
+    expect report.verdict == :retake(:fill_guide)
+  } else {
+    expect report.counts.get(:unfilled).faulty == 0 and shadow_percent < 80
+  }
 }
 
 test "most of it still is with noise, and with something dark before the wall" (_run: u8) {

@@ -63,18 +63,22 @@ pub proof fn even_light_is_found(walls: Walls, light: Int) {
   }
 }
 
+// A backdrop color's blue is still 102 in 80% of the light.
 pub proof fn relit_backdrop_is_unfilled(
   color: Color,
   behind: Color,
   light: Int,
   criteria: Criteria,
 ) {
-  require is_relit(color, behind, light), light >= 50_000
+  spec is_light_enough =
+    color.blue >= 102 or (criteria.comparison is some(comparison) and comparison.light >= 800_000)
+
+  require is_relit(color, behind, light)
   require criteria.comparison is some(comparison)
     and comparison.unfilled_level >= 1
     and is_close(comparison.light, light)
 
-  claim if rules.is_backdrop(behind) and behind.red < behind.blue + 12 {
+  claim if rules.is_backdrop(behind) and behind.red < behind.blue + 12 and is_light_enough {
     rules.shows(color, behind, :unfilled, criteria)
   }
 }
