@@ -9,36 +9,26 @@
    them. Being outside the guide is a reason of its own, and so is light so poor that the camera
    records near black.
 3. I'm told that my photo passed only if every check that the operator turned on was made, and
-   succeeded.
-4. The pixel count for each fault is exactly what a plain, pixel-by-pixel version finds.
+   succeeded. Only the operator turns a check off, and a bad number never does.
+4. The pixel count for each fault is exactly what a plain, pixel-by-pixel version finds. Glare,
+   `washed_out` and `blacked_out` are counted from my shot alone, even if there's an empty picture.
 5. If my photo fails, I get one instruction. It's about a check that really failed, and it never
    tells me to move in a way that makes another failed check worse, glare included. Facing the lamp
-   and filling the guide are needed for any good photo, so neither counts as a move. That holds
-   whatever I've already tried.
-6. A check is off only if the operator turned it off. A bad number never does that.
-7. No call of the package panics.
-8. A shot that's the same as the empty picture never passes while `unfilled` is on. Nor does an
+   and filling the guide are needed for any good photo, so neither counts as a move.
+6. What I've already tried changes only which instruction I get, within rule 5. I'm never given one
+   that I've tried, unless it's to call staff.
+7. A shot that's the same as the empty picture never passes while `unfilled` is on. Nor does an
    empty seat pass just because the light has changed evenly, from where the wall counts as `shadow`
    up to where a channel clips, while the backdrop's blue is at least 102. Below that, rule 2
    outranks this one.
-9. The empty picture never changes the counts for glare, `washed_out` or `blacked_out`.
-10. I'm never given an instruction that I've already tried, unless it's to call staff.
-11. What I've tried never changes whether my photo passes or the call is refused, or the failed
-    checks, the counts or the preview.
+8. No call of the package panics.
 
 ## Other rules
 - The lenses' radii are 40% and 30% of the distance across between the eyes. They stay upright when
-  the head tilts. Every scaled radius is rounded up, and a pixel on an oval's edge is inside it.
-- The two eyes share one count and one allowance.
-- The wall may be pure white. Nothing in the hair margin or below the chin is ever faulty, and hair
-  that reaches past the margin is judged as wall.
-- A pixel with two faults counts for both. In the preview, `unfilled` covers every other mark,
-  `washed_out` covers `face_glare`, and `color_cast` covers `shadow`.
+  the head tilts, and the two share one count and one allowance.
+- Every scaled radius is rounded up, and a pixel on an oval's edge is inside it.
+- The wall may be pure white.
+- A pixel with two faults counts for both. `failed` is in the order `eye_glare`, `face_glare`,
+  `washed_out`, `blacked_out`, `shadow`, `color_cast`, `unfilled`.
 - A check that's off is still counted, but never marked. With every check off, any photo passes.
-- An empty picture whose face region and wall are both bad is refused for its face region. Its other
-  pixels, the eyes' included, may be any color.
-- An instruction that's been tried gives way to the next untried one that would help, or else to the
-  call for staff that names no cause. A move that rule 5 forbids wouldn't help: sitting back while
-  `blacked_out` fails, or sitting forward while there's a failed check for glare.
-- A call for staff is never skipped. If `unfilled` fails and adjusting the seat has been tried,
-  any call is the one that names no cause, even if the colors or the lamps look wrong too.
+- Outside its face region and its wall, an empty picture may be any color, even at the eyes.
