@@ -1,7 +1,5 @@
 import ./test/plain
-import ./core/samples { any_guide, any_pixels, between, centered_guide }
-
-fn gray_picture(level: u8) -> List<u8> { List.filled(3 * 30 * 20, level) }
+import ./core/samples { any_guide, any_pixels, between, centered_guide, gray_picture }
 
 test "a passing photo's preview has no marks, even on faults that were allowed" {
   var rgb = gray_picture(220)

@@ -2,7 +2,9 @@ import ../test/plain
 import ./empty_booth { EmptyBooth }
 import ./layout { HairMargin }
 import ./faults { Levels }
-import ./samples { any_bands, any_empty_pixels, any_guide, any_pixels, between, centered_guide }
+import ./samples {
+  any_bands, any_empty_pixels, any_guide, any_pixels, between, centered_guide, gray_picture,
+}
 
 test "the light is the plain version's" (margin: HairMargin, shadow_percent: Percent) {
   (width, height) = (between(3, 100), between(3, 24))
@@ -14,8 +16,6 @@ test "the light is the plain version's" (margin: HairMargin, shadow_percent: Per
   expect measure(photo, empty_rgb, any_bands(photo), layout, shadow_percent)
     == plain.light_of(photo, guide, margin, empty)
 }
-
-fn gray_picture(level: u8) -> List<u8> { List.filled(3 * 30 * 20, level) }
 
 fn light_of(rgb: [u8], empty: [u8]) -> Light {
   photo = Photo.new(30, 20, rgb)

@@ -5,6 +5,7 @@ import ./scan { scan_photo }
 import ../test/plain
 import ./samples {
   any_bands, any_empty_pixels, any_guide, any_pixels, between, booth_of, centered_guide,
+  gray_picture,
 }
 
 fn preview_of(
@@ -50,7 +51,7 @@ test "so is the preview against an empty picture" (
 }
 
 test "only the faults that were asked for are marked" {
-  black = List.filled(3 * 30 * 20, u8(0))
+  black = gray_picture(0)
   photo = Photo.new(30, 20, black)
   rgb = preview_of(photo, Bands.new(photo), centered_guide(30, 20), 25, Levels {}, [:shadow])
   preview = Photo.new(30, 20, rgb)

@@ -51,6 +51,9 @@ pub fn centered_guide(width: Int, height: Int) -> Guide {
   }
 }
 
+// Returns the bytes of a flat picture of 30 by 20, whose regions are drawn in layout.tests.
+pub fn gray_picture(level: u8) -> List<u8> { List.filled(3 * 30 * 20, level) }
+
 // Returns pixels that crowd around the levels, where a test that's off by one would show. Some rows
 // are one flat color, so that a fault can be missing from a whole row.
 pub fn any_pixels(width: Int, height: Int, levels: Levels) -> List<u8> {

@@ -4,6 +4,7 @@ import ./layout { Guide, HairMargin }
 import ../test/plain
 import ./samples {
   any_bands, any_empty_pixels, any_guide, any_pixels, between, booth_of, centered_guide,
+  gray_picture,
 }
 
 fn checked_counts(
@@ -62,7 +63,7 @@ test "an empty picture is refused just when the plain version refuses it" (margi
 
 // These totals are counted from the drawing in layout.tests.
 test "a black picture is shadow and lost detail, and nothing else" {
-  rgb = List.filled(3 * 30 * 20, u8(0))
+  rgb = gray_picture(0)
   photo = Photo.new(30, 20, rgb)
   counts = checked_counts(photo, Bands.new(photo), centered_guide(30, 20), 25, Levels {})
   expect counts.get(:blacked_out) == Tally { faulty: 46, tested: 46 }
@@ -79,7 +80,7 @@ test "a count doesn't wrap when the widest row is all faulty" {
 }
 
 test "a fault is noted only for the block that has it" {
-  var rgb = List.filled(3 * 30 * 20, u8(220))
+  var rgb = gray_picture(220)
   rgb.chunk(2 * 30 + 4, 3).fill(0)  // This is on the wall, and is the second block's first pixel.
   rgb.chunk(19 * 30, 3).fill(0)     // This is on the shoulder.
   photo = Photo.new(30, 20, rgb)

@@ -1,32 +1,17 @@
 // Customers who may be outside the guide, in front of a wall that has no shadow at all.
 
-import retake { Color, Limits, Photo, Point }
-import ../core/samples { centered_guide }
-import ../demo/booth { skin_tones }
-import ../test/plain
-
-const width = 40
-const height = 60
-const guide = centered_guide(width, height)
+import retake { Color }
+import ../demo/booth as demo { skin_tones }
+import ./shots { Patch, Picture, flat, frame_of, gray, report_on }
 
 // The head's size is a percentage of the guide's, and it's `aside` pixels off center.
 data Pose { size: Int, aside: Int, has_hand_up: Bool }
 
-fn Pose.picture(self, skin: Color) -> List<u8> {
-  center = Point { ..guide.head_center, x: guide.head_center.x + @aside }
-  radius_x = plain.share(guide.head_radius_x, @size)
-  radius_y = plain.share(guide.head_radius_y, @size)
-  var rgb = List.filled(3 * width * height, u8(220))
-  for y in 0..height {
-    for x in 0..width {
-      is_hand = @has_hand_up and x < width / 6 and y > height / 2
-      if is_hand or plain.is_in_oval(x, y, center, radius_x, radius_y) {
-        rgb.chunk(y * width + x, 3).copy_from([skin.red, skin.green, skin.blue])
-      }
-    }
-  }
-
-  rgb
+fn Pose.picture(self, tone: Color) -> Picture {
+  skin = [tone.red, tone.green, tone.blue]
+  hand = Patch { left: 0, right: 5, top: 31, bottom: 59 }
+  picture = flat(gray(220), frame_of(40, 60)).with_head(skin, percent: @size, aside: @aside)
+  if @has_hand_up { picture.patched(hand, skin) } else { picture }
 }
 
 test "if the pose is all that's wrong, a customer is first asked to mend the pose" {
@@ -35,8 +20,7 @@ test "if the pose is all that's wrong, a customer is first asked to mend the pos
   // At 4 pixels aside, the sliver that's past the hair margin is within the allowance.
   is_in_guide = pose.size == 100 and pose.aside.abs() <= 4 and not pose.has_hand_up
   for skin in skin_tones {
-    rgb = pose.picture(skin)
-    report = retake.advise(Photo.new(width, height, rgb), guide, Limits {})
+    report = report_on(pose.picture(skin))
     if is_in_guide { expect report.verdict == :pass }
     if skin == skin_tones[9] and not is_in_guide { expect report.failed == [:shadow] }
     :retake(instruction) = report.verdict else continue
