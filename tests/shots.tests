@@ -1,8 +1,8 @@
 // Paints shots and gets their reports, for all the tests in this folder.
 
 import random
-import retake { EmptyBooth, Guide, Instruction, Limits, Photo, Point, Report }
-import ../core/samples { centered_guide }
+import retake { EmptyBooth, Guide, Instruction, Limits, Percent, Photo, Point, Report }
+import ../core/samples { between, centered_guide }
 import ../test/either { advise_either }
 
 // A camera's size of picture, and where its guide is.
@@ -30,6 +30,8 @@ pub fn frame_of(width: Int, height: Int) -> Frame {
   Frame { width, height, guide: centered_guide(width, height) }
 }
 
+pub const small = frame_of(60, 90)
+
 pub type Rgb = [u8; 3]
 
 pub const blue: Rgb = [70, 130, 215]
@@ -40,6 +42,33 @@ pub const brown_skin: Rgb = [160, 126, 86]
 pub const darkest_skin: Rgb = [41, 36, 32]
 
 pub fn gray(level: u8) -> Rgb { [level; 3] }
+
+// Returns a backdrop color that's still one, and isn't clipped, if any channel moves by `room`.
+pub fn any_backdrop(room: Int) -> Rgb {
+  blueness = if between(0, 1) == 0 {
+    between(128, 140) + room
+  } else {
+    between(128 + room, 255 - room)
+  }
+
+  reddest = min(blueness + 12, 255) - room
+  red = if between(0, 1) == 0 { reddest } else { between(room, reddest) }
+  [u8(red), u8(between(room, 255 - room)), u8(blueness)]
+}
+
+fn brightest(color: Rgb) -> Int { color.max() else panic("a color has channels") }
+
+// Returns a color in some other light, from the edge of shadow up to `most` in its brightest
+// channel. The camera may round in any one way.
+pub fn in_any_light(color: Rgb, shadow_percent: Percent, most: Int) -> Rgb {
+  from = brightest(color)
+  least = (from * shadow_percent).ceil_div(100)
+  to = [least, most, between(least, most), between(least, most)][between(0, 3)]
+  rounding = between(0, from - 1)
+  var relit = color
+  for edit channel in relit { channel = u8((channel * to + rounding) / from) }
+  relit
+}
 
 // Both ends of each side are included.
 pub data Patch { left: Int, right: Int, top: Int, bottom: Int }
@@ -112,6 +141,8 @@ pub fn Picture.noisy(take self, most: Int, seed: Int) -> Picture {
   for edit channel in picture.rgb { channel = u8(channel + rng.below(2 * most + 1) - most) }
   picture
 }
+
+pub fn any_seed() -> Int { between(0, 999_999) }
 
 // What can be wrong with a customer who's seated in the example. Each fails one check.
 pub type Flaw = lens | shine | bright | black | shade

@@ -1,19 +1,36 @@
-// Customers who have already tried some instructions, at the size of README.md's example.
+// Which instruction comes first, and which follow once that has been tried.
 
-import retake { Allowances, Fault, Instruction, Limits, Report }
-import ./shots { Flaw, blue, booth, flat, gray, report_on, shot_with }
+import retake { Allowances, Instruction, Limits, Report, Tally }
+import ./shots {
+  below_nose, beside_head, blue, booth, eye_pixels, flat, gray, left_eye, report_on, shot_with,
+}
 
-test "each flaw fails just its own check" {
-  (flaw, fault, pixels) = each(
-    (Flaw.lens, Fault.eye_glare, 4200),
-    (Flaw.shine, Fault.face_glare, 10_000),
-    (Flaw.bright, Fault.washed_out, 30_000),
-    (Flaw.black, Fault.blacked_out, 30_000),
-    (Flaw.shade, Fault.shadow, 60_000),
-  )
+test "glasses are tilted before the customer is sent nearer the lamp" {
+  report = report_on(flat(gray(220)).patched(beside_head, gray(150)).patched(left_eye, gray(250)))
+  expect report.counts.get(:shadow).faulty == 60_000
+  expect report.counts.get(:eye_glare) == Tally { faulty: 1600, tested: eye_pixels }
+  expect report.failed == [:eye_glare, :shadow]
+  expect report.verdict == :retake(:tilt_glasses)
+}
 
-  report = report_on(shot_with([flaw]))
-  expect report.failed == [fault] and report.counts.get(fault).faulty == pixels
+test "shine is blotted after the glasses are tilted, and before sitting forward" {
+  shot = flat(gray(220)).patched(beside_head, gray(150)).patched(below_nose, gray(250))
+  report = report_on(shot)
+  expect report.counts.get(:face_glare).faulty == 10_000
+  expect report.verdict == :retake(:blot_skin)
+  expect report_on(shot.patched(left_eye, gray(250))).verdict == :retake(:tilt_glasses)
+}
+
+test "glare that isn't checked doesn't hold up the instruction for shadow" {
+  shot = flat(gray(220)).patched(beside_head, gray(150)).patched(left_eye, gray(250))
+  report = report_on(shot, limits: Limits { allowances: Allowances { eye_glare: :off } })
+  expect report.failed == [:shadow] and report.verdict == :retake(:sit_forward)
+}
+
+test "staff are called about a dead lamp before any glare is mended" {
+  report = report_on(flat(gray(100)).patched(left_eye, gray(250)))
+  expect report.failed == [:eye_glare, :shadow]
+  expect report.verdict == :retake(:call_staff_about_lamps)
 }
 
 test "what's been tried changes the instruction, and nothing else in the report" {
@@ -95,15 +112,4 @@ test "before a white wall, shine is blotted once adjusting the seat has been tri
   limits = Limits { allowances: Allowances { face_glare: :off } }
   expect report_on(shot, against: empty, limits: limits, tried: [:fill_guide]).verdict
     == :retake(:call_staff)
-}
-
-test "a child who stays too low before a white wall hears of the seat, the shine and then staff" {
-  (shot, empty) = (flat(gray(246)).with_low_child(), booth(flat(gray(246))))
-  first = report_on(shot, against: empty)
-  expect first.failed == [:face_glare, :unfilled] and first.verdict == :retake(:fill_guide)
-  expect first.failed.all(fault => first.counts.get(fault).faulty == 78_360)
-  expect report_on(shot, against: empty, tried: [:fill_guide])
-    == Report { ..first, verdict: :retake(:blot_skin) }
-  expect report_on(shot, against: empty, tried: [:fill_guide, :blot_skin])
-    == Report { ..first, verdict: :retake(:call_staff) }
 }
