@@ -1,8 +1,13 @@
 // Which guides are accepted, and what happens to a customer who is outside theirs.
 
-import retake { Color, GuideError, Point, Report }
+import retake { Color, GuideError, Limits, Point, Report, Tally }
 import ../demo/booth as demo { skin_tones }
-import ./shots { Patch, Picture, darkest_skin, example, flat, frame_of, gray, report_on, seated }
+import ./shots {
+  Patch, Picture, booth, darkest_skin, example, flat, frame_of, gray, report_on, seated,
+  wall_pixels,
+}
+
+import ../demo/booth as demo { skin_tones }
 
 fn report_with_eyes(eyes: [(Int, Int); 2], is_mirrored: Bool) -> Report {
   [first, second] = eyes.map(((x, y)) => Point { x, y }) else panic("there are two eyes")
@@ -74,4 +79,29 @@ test "if the pose is all that's wrong, a customer is first asked to mend the pos
         .starts_with("Vui lòng giữ đầu trong khung hướng dẫn và hạ tay xuống.")
     }
   }
+}
+
+fn bare_shoulders_from(top: Int) -> Picture {
+  shoulders = Patch { left: 0, right: 1199, top, bottom: 1799 }
+  seated(gray(220), darkest_skin).patched(shoulders, darkest_skin)
+}
+
+test "shoulders are judged as wall only where they're above the chin" {
+  low = report_on(bare_shoulders_from(1350))
+  expect low.verdict == :pass and low.counts.get(:shadow).faulty == 0
+
+  high = report_on(bare_shoulders_from(1230))
+  expect high.failed == [:shadow] and high.verdict == :retake(:sit_forward)
+  expect high.counts.get(:shadow) == Tally { faulty: 35_880, tested: wall_pixels }
+}
+
+test "hair past the margin is judged as wall, and the operator can widen the margin" {
+  shot = flat(gray(220)).with_head(gray(24), percent: 130).with_head()
+  usual = report_on(shot)
+  expect usual.failed == [:shadow]
+  expect usual.counts.get(:shadow) == Tally { faulty: 43_355, tested: wall_pixels }
+
+  wider = report_on(shot, limits: Limits { hair_margin: 30 })
+  expect wider.verdict == :pass
+  expect wider.counts.get(:shadow) == Tally { faulty: 0, tested: 598_476 }
 }

@@ -97,6 +97,11 @@ pub fn seated(backdrop: Rgb, skin: Rgb = brown_skin, frame: Frame = example) -> 
   flat(backdrop, frame).with_head(skin)
 }
 
+// A backdrop of the example's size, whose lower half is another color.
+pub fn two_tone(upper: Rgb, lower: Rgb) -> Picture {
+  flat(upper).patched(Patch { left: 0, right: 1199, top: 900, bottom: 1799 }, lower)
+}
+
 // The child's head is 360 pixels below the example's guide.
 pub fn Picture.with_low_child(take self) -> Picture { @with_head(lower: 360) }
 

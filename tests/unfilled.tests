@@ -4,7 +4,7 @@ import retake { EmptyBooth, Percent, Report, Tally }
 import ../core/samples { between }
 import ./shots {
   Rgb, any_backdrop, any_seed, below_nose, blue, booth, brown_skin, chin, darkest_skin, face_pixels,
-  flat, forehead, gray, in_any_light, lightest_skin, preview_at, report_on, seated, small,
+  flat, forehead, gray, in_any_light, lightest_skin, preview_at, report_on, seated, small, two_tone,
 }
 
 test "an empty seat fails, and the face is marked, but not the eyes" {
@@ -67,6 +67,15 @@ test "in the same light, a gray beard or shine isn't taken for the backdrop" {
   expect report.failed == [:face_glare] and report.verdict == :retake(:blot_skin)
 }
 
+test "a beard that matches the backdrop is taken for it, if there's an empty picture" {
+  shot = seated(gray(220)).patched(chin, gray(218))
+  expect report_on(shot).verdict == :pass
+
+  report = report_on(shot, against: booth(flat(gray(220))))
+  expect report.failed == [:unfilled] and report.verdict == :retake(:fill_guide)
+  expect report.counts.get(:unfilled).faulty == 20_000
+}
+
 const dimmed_blue: Rgb = [67, 125, 206]
 
 test "an empty seat fails in dimmer or brighter light" {
@@ -87,6 +96,12 @@ test "a seated customer passes in that light, with any skin" {
   shot = seated(gray(each(176, 213, 227, 239)), each(darkest_skin, brown_skin, lightest_skin))
   report = report_on(shot, against: booth(flat(gray(220))))
   expect report.verdict == :pass and report.counts.get(:unfilled).faulty == 0
+}
+
+test "an empty seat fails in dimmer light before a backdrop that isn't flat" {
+  empty = booth(two_tone(gray(220), gray(160)))
+  report = report_on(two_tone(gray(198), gray(144)), against: empty)
+  expect report.failed == [:unfilled] and report.counts.get(:unfilled).faulty == face_pixels
 }
 
 test "by default, an empty seat fails in the dimmest light that isn't shadow" {

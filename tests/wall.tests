@@ -2,7 +2,8 @@
 
 import retake { Allowances, EmptyBooth, Fault, Limits, Tally }
 import ./shots {
-  beside_head, blue, booth, darkest_skin, flat, gray, lightest_skin, report_on, seated, wall_pixels,
+  beside_head, blue, booth, darkest_skin, flat, gray, lightest_skin, report_on, seated, two_tone,
+  wall_pixels,
 }
 
 test "a wall that's all shadow passes only if the operator says so, and is still counted" {
@@ -58,4 +59,12 @@ test "a blue wall at half its brightness calls staff about the lamps" {
   empty = booth(flat(blue))
   report = report_on(seated([35, 65, 107]), against: empty)
   expect report.failed == [:shadow] and report.verdict == :retake(:call_staff_about_lamps)
+}
+
+test "a backdrop that's darker below is shadow, unless the empty picture shows that too" {
+  backdrop = two_tone(gray(220), gray(160))
+  shot = backdrop.with_head()
+  report = report_on(shot)
+  expect report.failed == [:shadow] and report.counts.get(:shadow).faulty == 134_550
+  expect report_on(shot, against: booth(backdrop)).verdict == :pass
 }
