@@ -1,6 +1,8 @@
+import ./faults { fault_count }
+
 // Every region has 1,000 pixels, so that a count is also a share in tenths of a percent.
 fn counts_with(faulty: [(Fault, Size)]) -> Counts {
-  var counts = Counts { tallies: [Tally { faulty: 0, tested: 1000 }; 7] }
+  var counts = Counts { tallies: [Tally { faulty: 0, tested: 1000 }; fault_count] }
   for (fault, pixels) in faulty { counts.tallies[Int(fault)].faulty = pixels }
   counts
 }

@@ -1,7 +1,7 @@
 // Cuts a picture into bands of whole blocks, for threads to share.
 
 import ./blocks { BlockIndex, block_bytes, block_pixels }
-import ./layout { Layout, Region, Run, Span, are_runs_from, end_before, is_next_run }
+import ./layout { Layout, Region, Run, Span, are_runs_from, end_before, is_next_run, runs_per_row }
 import ./photo { Photo, PixelCount, Side, max_pixels, max_side }
 
 // A large preview goes in new pages of 2 MB, and two threads that reach one together both clear it.
@@ -78,15 +78,15 @@ pub inline fn Band.row(self, y: Int) -> Span {
 }
 
 // Returns the band's part of each run of row `y`, from left to right. Any may be empty.
-pub fn Band.runs(self, layout: Layout, y: Int) -> [Run; 7] {
+pub fn Band.runs(self, layout: Layout, y: Int) -> [Run; runs_per_row] {
   require 0 <= y < layout.height
   claim result.all(run => run.pixels.end <= @pixels.end - @pixels.start)
   claim if @is_in(layout) { are_runs_from(@row_start(y), result, @regions(layout)) }
-  claim if @is_in(layout) { result[6].pixels.end == @row_start(y + 1) }
+  claim if @is_in(layout) { result[runs_per_row - 1].pixels.end == @row_start(y + 1) }
 
   whole = layout.runs(y)
   var parts = whole
-  for k in 0..7 {
+  for k in 0..runs_per_row {
     // Each of the earlier runs has been clipped to the band.
     invariant every j in 0..k { @is_part_of(y, whole[j], parts[j]) }
 
@@ -94,7 +94,7 @@ pub fn Band.runs(self, layout: Layout, y: Int) -> [Run; 7] {
   }
 
   proof if @is_in(layout) {
-    prove every k in 0..7 {
+    prove every k in 0..runs_per_row {
       is_next_run(end_before(k, @row_start(y), parts), parts[k], @regions(layout))
     } by {
       @part_is_next_run(layout, y, end_before(k, 0, whole), whole[k], parts[k])

@@ -13,6 +13,7 @@ pub const block_pixels = 64
 pub const block_bytes = 3 * block_pixels
 
 const line_bytes = 64
+const block_lines = block_bytes / line_bytes
 const prefetch_distance = 2048  // Anything from 1 to 8 KB does about as well.
 
 // The largest picture has fewer than 2^32 pixels.
@@ -67,13 +68,13 @@ pub inline fn Blocks.copy_to(self, index: BlockIndex, edit target: [u8]) {
   prefetch_block(target, at + prefetch_distance)
 
   block = @get(index)
-  var lines = [[u8(0); line_bytes]; 3]
-  for line in 0..3 {
+  var lines = [[u8(0); line_bytes]; block_lines]
+  for line in 0..block_lines {
     for k in 0..line_bytes { lines[line][k] = block[line * line_bytes + k] }
   }
 
   edit copied = target[at..at + block_bytes]
-  for line in 0..3 {
+  for line in 0..block_lines {
     for k in 0..line_bytes { copied[line * line_bytes + k] = lines[line][k] }
   }
 }
@@ -102,7 +103,7 @@ pub inline fn Blocks.behind(self, index: BlockIndex, criteria: Criteria) -> Plan
 
 // Asks for a block's worth of bytes to be brought into the cache. They may be past the end.
 inline fn prefetch_block(rgb: [u8], at: Size) {
-  for line in 0..3 { rgb.prefetch(at + line * line_bytes) }
+  for line in 0..block_lines { rgb.prefetch(at + line * line_bytes) }
 }
 
 // Calls `visit` for each block that has some of `pixels`, with its index and their lanes in it.

@@ -1,4 +1,5 @@
 import ../test/plain
+import ./faults { fault_count }
 import ./photo { Photo }
 import ./samples { any_empty_pixels, any_pixels }
 
@@ -28,7 +29,7 @@ test "each of a span's pixels is visited once, and no others" (start: u8, more: 
 test "each lane has the plain version's faults" (lanes: Lanes, region: Region, criteria: Criteria) {
   block = any_pixels(64, 1, criteria.levels)
   empty = any_empty_pixels(block)
-  var found: [Lanes; 7] = [0; 7]
+  var found: [Lanes; fault_count] = [0; fault_count]
   Planes.new(block).each_fault(Planes.new(empty), lanes, region, criteria, (fault, faulty) => {
     found[Int(fault)] = faulty
   })

@@ -6,6 +6,8 @@ import ./rules
 
 pub type Fault = eye_glare | face_glare | washed_out | blacked_out | shadow | color_cast | unfilled
 
+pub const fault_count = Fault.all.size
+
 // A set of faults, with a bit for each.
 pub type FaultSet = u8
 

@@ -32,11 +32,16 @@ pub type HairMargin = Int where 25 <= it <= 50
 // A pixel that's in none of these is hair, an ear, the neck or clothing, and may be any color.
 pub type Region = eyes | face | wall
 
+pub const region_count = Region.all.size
+
 // The pixels of a row, or of the whole picture, from `start` up to, but not including, `end`.
 pub data Span { start: Int, end: Int } where start <= end
 
 // Part of one row, all in one region.
 pub data Run { region: Region, pixels: Span } where 0 <= pixels.start and pixels.end <= max_pixels
+
+// A row crosses the wall, the face, an eye, the face, the other eye, the face and the wall.
+pub const runs_per_row = 7
 
 // There's room for the largest head with the widest margin, and a fourth power still fits an Int.
 type Radius = Int where 1 <= it <= 50_000
@@ -108,9 +113,9 @@ pub fn Layout.new(width: Side, height: Side, guide: Guide, margin: HairMargin) -
 }
 
 // Returns the runs of row `y`, from left to right. They never overlap, and any may be empty.
-pub fn Layout.runs(self, y: Int) -> [Run; 7] {
+pub fn Layout.runs(self, y: Int) -> [Run; runs_per_row] {
   require 0 <= y < @height
-  claim are_runs_from(0, result, @row_regions(y)) and result[6].pixels.end == @width
+  claim are_runs_from(0, result, @row_regions(y)) and result[runs_per_row - 1].pixels.end == @width
 
   row = Span { start: 0, end: @width }
   face = if y >= @hairline { @face.span(y) } else { @face.no_span() }

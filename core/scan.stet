@@ -6,8 +6,8 @@ import parallel
 import cpu/simd512
 import ./bands { Band, Bands, specialize }
 import ./blocks { BlockIndex, Blocks, Lanes, Planes, block_bytes, block_pixels, each_block }
-import ./faults { Criteria, Fault, FaultSet, each_fault_of, has_fault }
-import ./layout { Layout, Region, Run, Span, end_before, is_next_run }
+import ./faults { Criteria, Fault, FaultSet, each_fault_of, fault_count, has_fault }
+import ./layout { Layout, Region, Run, Span, end_before, is_next_run, region_count }
 import ./photo { Photo, max_pixels }
 import ./proofs/counting { has_totals_between, showing, showing_in_lanes }
 import ./rules { Scene, View, byte_at, color_at, region_tested_for, tally_of }
@@ -16,7 +16,7 @@ import ./rules { Scene, View, byte_at, color_at, region_tested_for, tally_of }
 pub data Tally { faulty: Size = 0, tested: Size = 0 }
 
 // A pixel that has two faults is counted for both.
-pub data Counts { tallies: [Tally; 7] = [Tally {}; 7] }
+pub data Counts { tallies: [Tally; fault_count] = [Tally {}; fault_count] }
 
 pub fn Counts.get(self, fault: Fault) -> Tally {
   claim result == tally_of(self, fault)
@@ -37,7 +37,7 @@ pub data Totals {
   counts: Counts = Counts {},
   // How many of each region's pixels in the empty picture aren't a backdrop color. They're counted
   // along with the faults, so that the empty picture is read only once.
-  off_color: [Size; 3] = [0; 3],
+  off_color: [Size; region_count] = [0; region_count],
 }
 
 pub fn Totals.off_color_in(self, region: Region) -> Size { @off_color[Int(region)] }
@@ -58,16 +58,16 @@ fn Totals.add_all(edit self, more: Totals) {
     @off_color[Int(region)] + more.off_color[Int(region)] <= max_pixels
   }
 
-  claim every k in 0..7 {
+  claim every k in 0..fault_count {
     @counts.tallies[k].faulty == (old @counts).tallies[k].faulty + more.counts.tallies[k].faulty
       and @counts.tallies[k].tested
         == (old @counts).tallies[k].tested + more.counts.tallies[k].tested
   }
 
-  claim every k in 0..3 { @off_color[k] == (old @off_color)[k] + more.off_color[k] }
+  claim every k in 0..region_count { @off_color[k] == (old @off_color)[k] + more.off_color[k] }
 
   for fault in Fault.all { @counts.add(fault, more.counts.get(fault)) }
-  for k in 0..3 { @off_color[k] += more.off_color[k] }
+  for k in 0..region_count { @off_color[k] += more.off_color[k] }
 }
 
 pub data Scan {
@@ -215,7 +215,7 @@ inline fn copy_blocks(source: Blocks, start: BlockIndex, end: BlockIndex, edit r
 }
 
 // How many of a run's pixels have each fault, and how many are off color in the empty picture.
-data RunTotals { faulty: [Size; 7] = [0; 7], off_color: Size = 0 }
+data RunTotals { faulty: [Size; fault_count] = [0; fault_count], off_color: Size = 0 }
 
 inline fn add_lanes(edit count: Size, lanes: Lanes) {
   proved require count <= max_pixels

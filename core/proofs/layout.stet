@@ -33,8 +33,8 @@ pub spec fn Layout.row_regions(self, y: Int) -> List<Region?> {
 }
 
 // Where the run before the `k`th one ends.
-pub spec fn end_before(k: Int, start: Int, runs: [Run; 7]) -> Int {
-  if 1 <= k <= 7 { runs[k - 1].pixels.end } else { start }
+pub spec fn end_before(k: Int, start: Int, runs: [Run; runs_per_row]) -> Int {
+  if 1 <= k <= runs_per_row { runs[k - 1].pixels.end } else { start }
 }
 
 // The run's pixels are all in its region, and those between `start` and the run are in none.
@@ -45,8 +45,8 @@ pub spec fn is_next_run(start: Int, run: Run, regions: [Region?]) -> Bool {
     and (every i in run.pixels.start..run.pixels.end { regions[i] == run.region })
 }
 
-pub spec fn are_runs_from(start: Int, runs: [Run; 7], regions: [Region?]) -> Bool {
-  every k in 0..7 { is_next_run(end_before(k, start, runs), runs[k], regions) }
+pub spec fn are_runs_from(start: Int, runs: [Run; runs_per_row], regions: [Region?]) -> Bool {
+  every k in 0..runs_per_row { is_next_run(end_before(k, start, runs), runs[k], regions) }
 }
 
 proof fn Oval.is_within_radii(self, x: Int, y: Int) {
