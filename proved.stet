@@ -144,6 +144,9 @@ pub proof fn only_the_wall_must_be_light(
       and advise_either(darker, empty, guide, limits, tried) returns after {
     (every fault in after.failed { before.failed.has(fault) })
       and (before.verdict != :pass or after.verdict == :pass)
+      and every fault: Fault {
+        after.counts.get(fault).faulty <= before.counts.get(fault).faulty
+      }
   }
 
   light = rules.scene(lighter, guide, limits.hair_margin, limits.levels, empty)
@@ -176,6 +179,9 @@ proof fn fewer_faults_fail_less(
   require every fault: Fault { counting.has_no_more(fewer, more, fault) }
   claim every fault in after.failed { before.failed.has(fault) }
   claim before.verdict != :pass or after.verdict == :pass
+  claim every fault: Fault {
+    after.counts.get(fault).faulty <= before.counts.get(fault).faulty
+  }
 }
 
 // No pixel of dark skin is taken for the backdrop, whatever the rest of the face looks like.

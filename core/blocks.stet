@@ -2,9 +2,8 @@
 // no regard for where its rows end, so that every block fills three cache lines.
 
 import masks
-import ./faults {
-  Color, Criteria, Fault, each_fault_of, is_backdrop, is_relit_backdrop, looks_faulty,
-}
+import ./backdrop
+import ./faults { Color, Criteria, Fault, each_fault_of, is_shaded, is_tinted, looks_faulty }
 import ./layout { Region, Span }
 import ./photo { Side }
 import ./rules { byte_at, color_at }
@@ -128,6 +127,11 @@ inline fn lanes_from(first: Size, index: Int) -> Lanes {
   if index == first / block_pixels { all_lanes <<% (first % block_pixels) } else { all_lanes }
 }
 
+// Returns those of `lanes` that pass a test. Every lane is tested, all at once.
+pub inline fn lanes_where(lanes: Lanes, passes: fn(masks.Lane64) -> Bool) -> Lanes {
+  masks.bitmask_x64(k => passes(k)) & lanes
+}
+
 pub inline fn paint(edit block: [u8], lanes: Lanes, color: Color) {
   require block.size == block_bytes
   claim every k in 0..block_pixels {
@@ -175,23 +179,21 @@ pub inline fn Planes.faulty(
       == (has_bit(lanes, k) and rules.shows(@color(k), behind.color(k), fault, criteria))
   }
 
-  // Most of a face is plainly skin, and comparing it in the shot's light takes 32 bits a lane.
-  if fault == :unfilled and criteria.comparison is some(against) {
-    backdrop =
-      masks.bitmask_x64(k => is_backdrop(@color(k)) or is_relit_backdrop(@color(k), against.light))
-    if (backdrop & lanes) == 0 { return 0 }
+  levels = criteria.levels
+  if criteria.comparison is some(against) {
+    match fault {
+      :shadow => return lanes_where(
+        lanes,
+        k => is_shaded(@color(k), behind.color(k), against.shadow_percent),
+      )
+      :color_cast =>
+        return lanes_where(lanes, k => is_tinted(@color(k), behind.color(k), levels.color_cast))
+      :unfilled => return backdrop.unfilled(self, behind, lanes, against)
+      :eye_glare | :face_glare | :washed_out | :blacked_out => {}
+    }
   }
 
-  masks.bitmask_x64(k => looks_faulty(@color(k), behind.color(k), fault, criteria)) & lanes
-}
-
-// Returns those of `lanes` that aren't a backdrop color.
-pub inline fn Planes.off_color(self, lanes: Lanes) -> Lanes {
-  claim every k in 0..block_pixels {
-    has_bit(result, k) == (has_bit(lanes, k) and not rules.is_backdrop(@color(k)))
-  }
-
-  masks.bitmask_x64(k => not is_backdrop(@color(k))) & lanes
+  lanes_where(lanes, k => looks_faulty(@color(k), fault, levels))
 }
 
 // Passes `visit` each of the region's faults in order, with those of `lanes` that have it. If the

@@ -1,4 +1,6 @@
 import ../test/plain
+import ./light { same_light }
+import ./samples { flat_planes }
 
 const black = Color { red: 0, green: 0, blue: 0 }
 const blue_backdrop = Color { red: 70, green: 130, blue: 215 }
@@ -14,7 +16,8 @@ fn is_faulty(
   fault: Fault,
   criteria: Criteria,
 ) -> Bool {
-  region_of(fault) == region and looks_faulty(color, behind, fault, criteria)
+  region_of(fault) == region
+    and flat_planes(color).faulty(flat_planes(behind), 1, fault, criteria) == 1
 }
 
 // There's an empty picture only if `behind` is given.
@@ -69,13 +72,6 @@ test "a black pixel of the empty picture gives the wall no fault" (color: Color)
   expect faults_of(:wall, color.red, color.green, color.blue, black) == []
 }
 
-test "a backdrop color has blue of at least 128, and red at most 12 above it" {
-  expect is_backdrop(Color { red: 140, green: each(0, 255), blue: 128 })
-  expect is_backdrop(Color { red: each(0, 255), green: 255, blue: 255 })
-  expect not is_backdrop(Color { red: 141, green: 128, blue: 128 })
-  expect not is_backdrop(Color { red: 0, green: 127, blue: 127 })
-}
-
 test "the face is unfilled where it's a backdrop color that matches the empty picture" {
   expect faults_of(:face, 76, 124, 221, blue_backdrop) == [:unfilled]
   expect faults_of(:face, 63, 130, 215, blue_backdrop) == []
@@ -83,45 +79,6 @@ test "the face is unfilled where it's a backdrop color that matches the empty pi
   expect faults_of(:face, 70, 130, 208, blue_backdrop) == []
   expect faults_of(:face, 41, 36, 32, Color { red: 41, green: 36, blue: 32 }) == []
   expect faults_of(:eyes, 70, 130, 215, blue_backdrop) == []
-}
-
-fn is_unfilled_in(light: Light, rgb: [u8; 3], behind: [u8; 3], unfilled_level: u8 = 6) -> Bool {
-  looks_faulty(
-    Color { red: rgb[0], green: rgb[1], blue: rgb[2] },
-    Color { red: behind[0], green: behind[1], blue: behind[2] },
-    :unfilled,
-    Criteria { comparison: Comparison { shadow_percent: 0, unfilled_level, light } },
-  )
-}
-
-// In this light, 215 becomes 193.5.
-test "it may match the empty pixel as that is, or in the shot's light and rounded either way" {
-  expect is_unfilled_in(900_000, [each(187, 200, 209, 221); 3], [215; 3])
-  expect not is_unfilled_in(900_000, [each(186, 201, 208, 222); 3], [215; 3])
-}
-
-test "what the light takes out of the backdrop colors has to match within 6, whatever the level" {
-  level = u8(each(6, 255))
-  expect is_unfilled_in(800_000, [each(106, 118); 3], [140; 3], level)
-  expect not is_unfilled_in(800_000, [each(105, 119); 3], [140; 3], level)
-}
-
-test "it also has to be what a backdrop color could become" {
-  expect is_unfilled_in(800_000, [112, 107, 102], [140, 134, 128])
-  expect not is_unfilled_in(800_000, each([113, 107, 102], [111, 107, 101]), [140, 134, 128])
-  expect is_unfilled_in(1_100_000, [234, 227, 220], [212, 206, 200])
-  expect not is_unfilled_in(1_100_000, [235, 227, 220], [212, 206, 200])
-}
-
-test "however dim the light, its blue has to be at least 102" {
-  level = u8(each(6, 255))
-  expect is_unfilled_in(400_000, [102; 3], [255; 3], level)
-  expect not is_unfilled_in(400_000, [102, 102, 101], [255; 3], level)
-  expect is_unfilled_in(500_000, [35, 65, 102], [70, 130, 204], level)
-}
-
-test "the darkest skin isn't taken for the backdrop in any light, at any level" {
-  expect not is_unfilled_in(each(0..200) * 10_000, [41, 36, 32], [each(128, 220); 3], 255)
 }
 
 test "a pixel has the plain version's faults" (

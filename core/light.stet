@@ -3,14 +3,21 @@
 
 import parallel
 import cpu/simd512
+import ./backdrop { is_backdrop }
 import ./bands { Band, Bands }
 import ./blocks { BlockIndex, Blocks, Lanes, Planes, block_pixels, each_block }
-import ./faults { Light, Percent, brightest_of, is_backdrop, is_shaded, same_light }
+import ./faults { Percent, brightest_of, is_shaded }
 import ./layout { Layout, Span, end_before, is_next_run }
 import ./photo { Photo, max_pixels }
 import ./rules { Walls }
 
 part proofs/light
+
+// How bright a shot is, in millionths of the empty picture's brightness. A backdrop color is over
+// half as bright as white, so the light can't double.
+pub type Light = Int where 0 <= it < 2 * same_light
+
+pub const same_light = 1_000_000
 
 // The total of the measured pixels' brightest channels, in each picture.
 data Brightness { shot: Size = 0, empty: Size = 0 }

@@ -2,8 +2,9 @@
 // and it calls none of the package's code, so that a slip there can't change the rules too.
 
 import ./empty_booth { EmptyBooth }
-import ./faults { Color, Comparison, Criteria, Fault, Levels, Light }
+import ./faults { Color, Comparison, Criteria, Fault, Levels }
 import ./layout { Guide, Point, Region }
+import ./light { Light }
 import ./photo { Photo }
 import ./scan { Counts, Tally, Totals }
 
@@ -123,7 +124,7 @@ pub spec fn shows(color: Color, behind: Color, fault: Fault, criteria: Criteria)
   }
 }
 
-spec fn is_unfilled(color: Color, behind: Color, level: Int, light: Int) -> Bool {
+pub spec fn is_unfilled(color: Color, behind: Color, level: Int, light: Int) -> Bool {
   if is_backdrop(color) {
     is_alike(color, behind, level) or is_alike_in(light, color, behind, level)
   } else {

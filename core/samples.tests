@@ -3,8 +3,9 @@
 import random
 import sim
 import ./bands { Bands }
+import ./blocks { Planes, block_bytes }
 import ./empty_booth { EmptyBooth }
-import ./faults { Comparison, Levels }
+import ./faults { Color, Comparison, Levels }
 import ./layout { Guide, Point }
 import ./photo { Photo }
 
@@ -53,6 +54,11 @@ pub fn centered_guide(width: Int, height: Int) -> Guide {
 
 // Returns the bytes of a flat picture of 30 by 20, whose regions are drawn in layout.tests.
 pub fn gray_picture(level: u8) -> List<u8> { List.filled(3 * 30 * 20, level) }
+
+// Returns a block that's all one color.
+pub fn flat_planes(color: Color) -> Planes {
+  Planes.new(List.filled_by(block_bytes, at => [color.red, color.green, color.blue][at % 3]))
+}
 
 // Returns pixels that crowd around the levels, where a test that's off by one would show. Some rows
 // are one flat color, so that a fault can be missing from a whole row.

@@ -4,6 +4,7 @@
 
 import parallel
 import cpu/simd512
+import ./backdrop
 import ./bands { Band, Bands, specialize }
 import ./blocks { BlockIndex, Blocks, Lanes, Planes, block_bytes, block_pixels, each_block }
 import ./faults { Criteria, Fault, FaultSet, each_fault_of, fault_count, has_fault }
@@ -327,7 +328,7 @@ inline fn scan_block(
   prove every k in 0..block_pixels { planes.color(k) == color_at(source.rgb, first + k) }
   behind = empty.behind(index, criteria)
   source.copy_to(index, edit rgb)
-  off_color: Lanes = if criteria.comparison is none { 0 } else { behind.off_color(lanes) }
+  off_color: Lanes = if criteria.comparison is none { 0 } else { backdrop.off_color(behind, lanes) }
   proof counting.count_mask(view, :off_color, index, lanes, off_color)
   add_lanes(edit in_run.off_color, off_color)
   planes.each_fault(behind, lanes, region, criteria, (fault, faulty) => {

@@ -3,8 +3,9 @@
 // which is how proved.stet shows that the two agree.
 
 import ../core/empty_booth { EmptyBooth, EmptyBoothError }
-import ../core/faults { Color, Comparison, Criteria, Fault, Levels, Light }
+import ../core/faults { Color, Comparison, Criteria, Fault, Levels }
 import ../core/layout { Guide, Point, Region }
+import ../core/light { Light }
 import ../core/photo { Photo }
 import ../core/rules
 import ../core/scan { Counts }
