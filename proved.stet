@@ -3,7 +3,7 @@
 
 import ./core/advice { Checks }
 import ./core/proofs/counting
-import ./core/proofs/lighting
+import ./core/proofs/changed_light
 import ./core/proofs/ovals
 import ./core/rules { Scene, View, color_at }
 import ./retake {
@@ -151,7 +151,7 @@ pub proof fn only_the_wall_must_be_light(
 
   light = rules.scene(lighter, guide, limits.hair_margin, limits.levels, empty)
   if empty is some(booth) {
-    lighting.same_walls_show_the_same_light(
+    changed_light.same_walls_show_the_same_light(
       rules.walls(lighter, guide, limits.hair_margin, booth),
       rules.walls(darker, guide, limits.hair_margin, booth),
     )
@@ -236,7 +236,7 @@ pub proof fn only_gray_or_blue_may_be_backdrop(
   claim color.red * 10 < color.blue * 11 + 20
   claim color.blue >= 128 * empty.shadow_percent / 100
 
-  lighting.light_is_above_shadow(walls)
+  changed_light.light_is_above_shadow(walls)
 }
 
 // Only the wall is tested for shadow and tint. It never takes in the head, the ears, the neck or
@@ -439,7 +439,7 @@ pub proof fn an_empty_seat_fails_in_even_light(
   require empty.unfilled_allowance != :off, empty.unfilled_level >= 1, light >= 0
   require any pixel in 0..scene.size() { walls.is_measured(pixel) }
   require every pixel in 0..scene.size() {
-    lighting.is_relit(color_at(photo.rgb, pixel), color_at(empty.photo.rgb, pixel), light)
+    changed_light.is_relit(color_at(photo.rgb, pixel), color_at(empty.photo.rgb, pixel), light)
   }
 
   require every pixel, region in scene.regions {
@@ -455,13 +455,13 @@ pub proof fn an_empty_seat_fails_in_even_light(
     report.verdict == :retake(instruction_when_unfilled(report, tried))
   }
 
-  lighting.even_light_is_found(walls, light)
-  lighting.light_is_above_shadow(walls)
+  changed_light.even_light_is_found(walls, light)
+  changed_light.light_is_above_shadow(walls)
   prove every pixel, region in scene.regions {
     region != :face or scene.view.is_off_color(pixel) or scene.view.shows(pixel, :unfilled)
   } by {
     (color, behind) = (color_at(photo.rgb, pixel), color_at(empty.photo.rgb, pixel))
-    lighting.relit_backdrop_is_unfilled(color, behind, light, scene.view.criteria)
+    changed_light.relit_backdrop_is_unfilled(color, behind, light, scene.view.criteria)
   }
 
   backdrop_in_the_face_fails(photo, empty, guide, limits, tried)
@@ -519,7 +519,7 @@ pub proof fn light_only_adds_to_unfilled(
 
   if has_same_wall {
     walls = rules.walls(photo, guide, limits.hair_margin, empty)
-    lighting.same_walls_show_the_same_light(walls, rules.Walls { ..walls, rgb: walls.empty })
+    changed_light.same_walls_show_the_same_light(walls, rules.Walls { ..walls, rgb: walls.empty })
   }
 }
 

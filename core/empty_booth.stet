@@ -33,6 +33,8 @@ EmptyBoothError is Shown {
 // Refuses a picture that has someone in it, or whose backdrop couldn't be told from skin. The
 // quarter leaves room for a camera's noise on a wall that's near the edge of the backdrop colors.
 pub fn check_backdrop(totals: Totals) fails EmptyBoothError {
+  // A tally tests every pixel of its fault's region, even if its check is off. So the scan has
+  // already measured the face and the wall, in these two tallies as in any of their others.
   (face, wall) = (totals.counts.get(:unfilled).tested, totals.counts.get(:shadow).tested)
   if totals.off_color_in(:face) > face / 4 { fail :face_not_backdrop }
   if totals.off_color_in(:wall) > wall / 4 { fail :wall_not_backdrop }

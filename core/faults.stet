@@ -24,7 +24,9 @@ pub data Levels {
   washed_out: u8 = 254,         // Some channel is at least this.
   blacked_out: BlackLevel = 8,  // All three channels are at most this.
   shadow: u8 = 190,             // All three channels are below this, if there's no empty picture.
-  color_cast: u8 = 20,          // Two channels differ by more than this.
+  // Two channels differ by more than this. If there's an empty picture, one channel differs by more
+  // than this from the empty pixel's, once that's scaled to the same brightness.
+  color_cast: u8 = 20,
 }
 
 pub type Percent = Int where 0 <= it <= 100

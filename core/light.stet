@@ -11,7 +11,7 @@ import ./layout { Layout, Span, end_before, is_next_run }
 import ./photo { Photo, max_pixels }
 import ./rules { Walls }
 
-part proofs/light
+part proofs/brightness_sums
 
 // How bright a shot is, in millionths of the empty picture's brightness. A backdrop color is over
 // half as bright as white, so the light can't double.
