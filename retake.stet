@@ -13,8 +13,10 @@ must not panic
 
 import ./core/advice { Checks }
 import ./core/bands { Bands }
+import ./core/blocks { Blocks }
 import ./core/empty_booth
-import ./core/faults { Comparison, Criteria }
+import ./core/faults
+import ./core/judge { Comparison, EmptyPicture, Judge }
 import ./core/layout { Layout }
 import ./core/light
 import ./core/photo as photos
@@ -88,9 +90,9 @@ pub fn advise(photo: Photo, guide: Guide, limits: Limits, tried: [Instruction] =
   claim if succeeds and result.verdict == :pass { result.preview == photo.rgb }
 
   regions = Layout.new(photo.width, photo.height, guide, limits.hair_margin)
-  criteria = Criteria { levels: limits.levels }
-  scanned = scan.scan_photo(photo, [], Bands.new(photo), regions, criteria)
-  report_on(photo, [], scanned, regions, criteria, Checks { allowances: limits.allowances }, tried)
+  judge = Judge { levels: limits.levels, empty: none }
+  scanned = scan.scan_photo(photo, Bands.new(photo), regions, judge)
+  report_on(photo, scanned, regions, judge, Checks { allowances: limits.allowances }, tried)
 }
 
 // Checks a shot against the operator's limits, and against a picture of the same booth when it's
@@ -134,26 +136,29 @@ pub fn advise_against(
     light: light.measure(photo, empty.photo.rgb, Bands.new(photo), regions, empty.shadow_percent),
   }
 
-  criteria = Criteria { levels: limits.levels, comparison }
-  scanned = scan.scan_photo(photo, empty.photo.rgb, Bands.new(photo), regions, criteria)
+  judge = Judge {
+    levels: limits.levels,
+    empty: EmptyPicture { blocks: Blocks.new(empty.photo.rgb), comparison },
+  }
+
+  scanned = scan.scan_photo(photo, Bands.new(photo), regions, judge)
   empty_booth.check_backdrop(scanned.totals)
   all_checks = Checks { allowances: limits.allowances, unfilled: empty.unfilled_allowance }
-  report_on(photo, empty.photo.rgb, scanned, regions, criteria, all_checks, tried)
+  report_on(photo, scanned, regions, judge, all_checks, tried)
 }
 
 fn report_on(
   photo: Photo,
-  empty: [u8],
   take scanned: Scan,
   regions: Layout,
-  criteria: Criteria,
+  judge: Judge,
   checks: Checks,
   tried: [Instruction],
 ) -> Report fails NothingToCheck {
-  spec view = rules.View { rgb: photo.rgb, empty, criteria }
+  spec view = judge.view_of(photo.rgb)
   spec scene = Scene { regions: regions.all_regions(), view }
   proved require regions.width == photo.width, regions.height == photo.height
-  proved require scan.fits(empty, photo.rgb), scanned.is_of(scene)
+  proved require judge.covers(photo.width * photo.height), scanned.is_of(scene)
   proved require scene.has_counts(scanned.totals.counts, scene.size())
   claim fails == any fault: Fault { lacks_pixels(fault, scene, checks) }
   claim if fails NothingToCheck(e) { lacks_pixels(e.fault, scene, checks) }
@@ -163,7 +168,7 @@ fn report_on(
   counts = scanned.totals.counts
   verdict = advice.decide(counts, checks, tried)
   failed = Fault.all.filter(fault => advice.has_failed(fault, counts, checks))
-  marked = preview.marked_copy(photo, empty, scanned, Bands.new(photo), regions, criteria, failed)
+  marked = preview.marked_copy(photo, scanned, Bands.new(photo), regions, judge, failed)
   Report { verdict, failed, counts, preview: marked }
 }
 

@@ -2,7 +2,8 @@
 // backdrop could have its color, and it matches the same pixel of the empty picture.
 
 import ./blocks { Lanes, Planes, block_pixels, lanes_where }
-import ./faults { Color, Comparison }
+import ./faults { Color }
+import ./judge { Comparison }
 import ./light { Light, same_light }
 import ./rules
 
@@ -37,15 +38,6 @@ pub inline fn unfilled(planes: Planes, behind: Planes, lanes: Lanes, against: Co
   candidates = lanes_where(lanes, k => could_be_backdrop(planes.color(k), against.light))
   if candidates == 0 { return 0 }
   lanes_where(candidates, k => matches(planes.color(k), behind.color(k), against))
-}
-
-// Returns those of `lanes` that aren't a backdrop color.
-pub inline fn off_color(planes: Planes, lanes: Lanes) -> Lanes {
-  claim every k in 0..block_pixels {
-    has_bit(result, k) == (has_bit(lanes, k) and not rules.is_backdrop(planes.color(k)))
-  }
-
-  lanes_where(lanes, k => not is_backdrop(planes.color(k)))
 }
 
 pub inline fn is_backdrop(color: Color) -> Bool {

@@ -1,6 +1,6 @@
 // Cuts a picture into bands of whole blocks, for threads to share.
 
-import ./blocks { BlockIndex, block_bytes, block_pixels }
+import ./blocks { BlockIndex, block_pixels }
 import ./layout { Layout, Region, Run, Span, are_runs_from, end_before, is_next_run, runs_per_row }
 import ./photo { Photo, PixelCount, Side, max_pixels, max_side }
 
@@ -42,13 +42,6 @@ pub fn Bands.get(self, index: Size) -> Band {
     width: @width,
     pixels: Span { start: index * size, end: min((index + 1) * size, @pixels) },
   }
-}
-
-// Returns a band's part of the empty picture's bytes. With no such picture, neither has any.
-pub fn Bands.part_of_empty(self, index: Size, empty: [u8]) -> [u8] {
-  require index < @count(), empty.is_empty() or empty.size == 3 * @pixels
-
-  if empty.is_empty() { empty } else { empty.chunk_up_to(index, @blocks_each * block_bytes) }
 }
 
 // A band may begin and end in the middle of a row.
@@ -102,16 +95,6 @@ pub fn Band.runs(self, layout: Layout, y: Int) -> [Run; runs_per_row] {
   }
 
   parts
-}
-
-// Passes `visit` the region as a literal. That gives each region its own machine code, which has
-// only that region's tests.
-pub inline fn specialize(region: Region, visit: fn(Region)) {
-  match region {
-    :eyes => visit(:eyes)
-    :face => visit(:face)
-    :wall => visit(:wall)
-  }
 }
 
 inline fn Band.part_of(self, y: Int, columns: Span) -> Span {

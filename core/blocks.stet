@@ -2,10 +2,8 @@
 // no regard for where its rows end, so that every block fills three cache lines.
 
 import masks
-import ./backdrop
-import ./faults { Color, Criteria, Fault, each_fault_of, is_shaded, is_tinted, looks_faulty }
-import ./layout { Region, Span }
-import ./photo { Side }
+import ./faults { Color }
+import ./layout { Span }
 import ./rules { byte_at, color_at }
 
 pub const block_pixels = 64
@@ -22,8 +20,6 @@ pub type BlockIndex = Int where 0 <= it <= 1 << 26
 pub type Lanes = u64
 
 const all_lanes: Lanes = u64.max_value()
-
-const black_block = [u8(0); block_bytes]
 
 // A picture's bytes, as whole blocks.
 pub type Blocks {
@@ -78,26 +74,13 @@ pub inline fn Blocks.copy_to(self, index: BlockIndex, edit target: [u8]) {
   }
 }
 
-// Returns a block, and asks for what's just below it in a picture of this width. That suits a pass
-// which skips the middle of each row.
-pub inline fn Blocks.read(self, index: BlockIndex, width: Side) -> Planes {
+// Returns a block, and asks for the one that's `ahead` bytes later.
+pub inline fn Blocks.read(self, index: BlockIndex, ahead: u32 = prefetch_distance) -> Planes {
   proved require index * block_bytes < @rgb.size
   claim every k in 0..block_pixels { result.color(k) == color_at(@rgb, index * block_pixels + k) }
 
-  prefetch_block(@rgb, index * block_bytes + 3 * width)
+  prefetch_block(@rgb, index * block_bytes + ahead)
   Planes.new(@get(index))
-}
-
-// Returns a block of the empty picture, and asks for a later one. If there's no such picture, the
-// block is black and nothing uses it, so this is compiled away.
-pub inline fn Blocks.behind(self, index: BlockIndex, criteria: Criteria) -> Planes {
-  claim every k in 0..block_pixels { result.color(k) == color_at(@rgb, index * block_pixels + k) }
-
-  if criteria.comparison is not none {
-    prefetch_block(@rgb, index * block_bytes + prefetch_distance)
-  }
-
-  Planes.new(if index * block_bytes < @rgb.size { @get(index) } else { black_block[..] })
 }
 
 // Asks for a block's worth of bytes to be brought into the cache. They may be past the end.
@@ -164,47 +147,4 @@ pub inline fn Planes.new(block: [u8]) -> Planes {
 
 pub inline fn Planes.color(self, lane: masks.Lane64) -> Color {
   Color { red: @red[lane], green: @green[lane], blue: @blue[lane] }
-}
-
-// Returns those of `lanes` whose color has the fault. `behind` is the empty picture's block.
-pub inline fn Planes.faulty(
-  self,
-  behind: Planes,
-  lanes: Lanes,
-  fault: Fault,
-  criteria: Criteria,
-) -> Lanes {
-  claim every k in 0..block_pixels {
-    has_bit(result, k)
-      == (has_bit(lanes, k) and rules.shows(@color(k), behind.color(k), fault, criteria))
-  }
-
-  levels = criteria.levels
-  if criteria.comparison is some(against) {
-    match fault {
-      :shadow => return lanes_where(
-        lanes,
-        k => is_shaded(@color(k), behind.color(k), against.shadow_percent),
-      )
-      :color_cast =>
-        return lanes_where(lanes, k => is_tinted(@color(k), behind.color(k), levels.color_cast))
-      :unfilled => return backdrop.unfilled(self, behind, lanes, against)
-      :eye_glare | :face_glare | :washed_out | :blacked_out => {}
-    }
-  }
-
-  lanes_where(lanes, k => looks_faulty(@color(k), fault, levels))
-}
-
-// Passes `visit` each of the region's faults in order, with those of `lanes` that have it. If the
-// region is a literal, the other regions' tests are compiled away.
-pub inline fn Planes.each_fault(
-  self,
-  behind: Planes,
-  lanes: Lanes,
-  region: Region,
-  criteria: Criteria,
-  visit: fn(Fault, Lanes),
-) {
-  each_fault_of(region, fault => visit(fault, @faulty(behind, lanes, fault, criteria)))
 }

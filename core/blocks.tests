@@ -1,9 +1,4 @@
-import ../test/plain
-import ./faults { fault_count }
-import ./photo { Photo }
-import ./samples { any_empty_pixels, any_pixels }
-
-fn has_lane(lanes: Lanes, lane: Int) -> Bool { ((lanes >> lane) & 1) == 1 }
+import ./samples { has_lane }
 
 test "the blocks hold the picture's bytes, and then zeros" {
   pixels = each(1, 63, 64, 65, 128, 191)
@@ -24,24 +19,6 @@ test "each of a span's pixels is visited once, and no others" (start: u8, more: 
   })
 
   expect visited == List.filled_by(Int(more) + 1, i => start + i)
-}
-
-test "each lane has the plain version's faults" (lanes: Lanes, region: Region, criteria: Criteria) {
-  block = any_pixels(64, 1, criteria.levels)
-  empty = any_empty_pixels(block)
-  var found: [Lanes; fault_count] = [0; fault_count]
-  Planes.new(block).each_fault(Planes.new(empty), lanes, region, criteria, (fault, faulty) => {
-    found[Int(fault)] = faulty
-  })
-
-  for lane in 0..64 {
-    color = plain.color_at(Photo.new(64, 1, block), lane, 0)
-    behind = plain.color_at(Photo.new(64, 1, empty), lane, 0)
-    for fault in Fault.all {
-      expect has_lane(found[Int(fault)], lane)
-        == (has_lane(lanes, lane) and plain.is_faulty(color, behind, region, fault, criteria))
-    }
-  }
 }
 
 test "only the given lanes are painted" (lanes: Lanes) {

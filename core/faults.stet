@@ -2,7 +2,6 @@
 // empty booth's picture if there is one. The rule for `unfilled` is in backdrop.stet.
 
 import ./layout { Region }
-import ./light { Light }
 
 pub type Fault = eye_glare | face_glare | washed_out | blacked_out | shadow | color_cast | unfilled
 
@@ -30,27 +29,6 @@ pub data Levels {
 }
 
 pub type Percent = Int where 0 <= it <= 100
-
-// The levels for comparing a shot with an empty picture, as `EmptyBooth` describes them, and the
-// light that its wall shows.
-pub data Comparison { shadow_percent: Percent, unfilled_level: u8, light: Light }
-
-// What a pixel is judged by. There's a comparison only if there's an empty picture.
-pub data Criteria { levels: Levels = Levels {}, comparison: Comparison? = none }
-
-// Only an empty picture can show that the face is `unfilled`.
-pub inline fn Criteria.can_test(self, fault: Fault) -> Bool {
-  fault != :unfilled or @comparison is not none
-}
-
-// Passes `visit` the criteria, with a literal for whether they have a comparison. That way a shot
-// with no empty picture gets its own machine code, which doesn't read one.
-pub inline fn Criteria.specialize(self, visit: fn(Criteria)) {
-  match @comparison {
-    some(comparison) => visit(Criteria { levels: @levels, comparison })
-    none => visit(Criteria { levels: @levels, comparison: none })
-  }
-}
 
 // The wall alone is judged by its brightness and tint, since it should be white or as it was when
 // the booth was empty, and a person may be any color.

@@ -1,6 +1,8 @@
 import ../test/plain
+import ./judge { Comparison }
 import ./light { same_light }
-import ./samples { flat_planes }
+import ./rules { Criteria }
+import ./samples { block_judge_of, flat_planes }
 
 const black = Color { red: 0, green: 0, blue: 0 }
 const blue_backdrop = Color { red: 70, green: 130, blue: 215 }
@@ -17,7 +19,7 @@ fn is_faulty(
   criteria: Criteria,
 ) -> Bool {
   region_of(fault) == region
-    and flat_planes(color).faulty(flat_planes(behind), 1, fault, criteria) == 1
+    and block_judge_of(criteria, flat_planes(behind)).faulty(flat_planes(color), 1, fault) == 1
 }
 
 // There's an empty picture only if `behind` is given.

@@ -34,6 +34,16 @@ pub type Region = eyes | face | wall
 
 pub const region_count = Region.all.size
 
+// Passes `visit` the region as a literal. It's only for speed: each region gets its own machine
+// code, which has just that region's tests.
+pub inline fn specialize_by_region(region: Region, visit: fn(Region)) {
+  match region {
+    :eyes => visit(:eyes)
+    :face => visit(:face)
+    :wall => visit(:wall)
+  }
+}
+
 // The pixels of a row, or of the whole picture, from `start` up to, but not including, `end`.
 pub data Span { start: Int, end: Int } where start <= end
 

@@ -118,7 +118,9 @@ inline fn measure_run(
   each_block(pixels, (index, lanes) => {
     invariant total.is_of(walls, pixels.start, max(pixels.start, index * block_pixels))
 
-    (planes, behind) = (source.read(index, layout.width), empty.read(index, layout.width))
+    // This pass skips the middle of each row, so what it needs next is just below.
+    row_bytes = u32(3 * layout.width)
+    (planes, behind) = (source.read(index, row_bytes), empty.read(index, row_bytes))
     (in_shot, in_empty) = measured(planes, behind, lanes, shadow_percent)
     proof {
       add_block(walls, walls.rgb, pixels, index, in_shot)

@@ -2,13 +2,14 @@
 
 import parallel
 import cpu/simd512
-import ./bands { Band, Bands, specialize }
-import ./blocks { Blocks, Lanes, Planes, block_bytes, block_pixels, each_block, paint }
-import ./faults { Color, Criteria, Fault, FaultSet, has_fault, set_of }
-import ./layout { Layout, Region, Span, end_before, is_next_run }
+import ./bands { Band, Bands }
+import ./blocks { Lanes, Planes, block_bytes, block_pixels, each_block, paint }
+import ./faults { Color, Fault, FaultSet, each_fault_of, has_fault, set_of }
+import ./judge { BlockJudge, Judge }
+import ./layout { Layout, Region, Span, end_before, is_next_run, specialize_by_region }
 import ./photo { Photo, max_pixels }
-import ./rules { Scene, View, color_at, mark_of, region_tested_for, shows }
-import ./scan { Scan, are_faults_noted, fits }
+import ./rules { Criteria, Scene, View, color_at, mark_of, region_tested_for, shows }
+import ./scan { Scan, are_faults_noted }
 
 part proofs/preview
 
@@ -27,17 +28,16 @@ pub table mark_color(fault: Fault) -> Color {
 // it has several, the one that comes last in `Fault` shows.
 pub fn marked_copy(
   photo: Photo,
-  empty: [u8],
   take scan: Scan,
   bands: Bands,
   layout: Layout,
-  criteria: Criteria,
+  judge: Judge,
   marked: [Fault],
 ) -> List<u8> {
-  spec view = View { rgb: photo.rgb, empty, criteria }
+  spec view = judge.view_of(photo.rgb)
   spec scene = Scene { regions: layout.all_regions(), view }
   proved require bands.are_for(photo), layout.width == photo.width, layout.height == photo.height
-  proved require scan.is_of(scene), fits(empty, photo.rgb)
+  proved require scan.is_of(scene), judge.covers(bands.pixels)
   claim scene.has_preview(result, marked)
   claim if marked.is_empty() { result == photo.rgb }
 
@@ -50,16 +50,13 @@ pub fn marked_copy(
     parallel.each_index(bands.count(), k => {
       invariant marking.is_done_up_to(bands.start(k), rgb)
 
+      band_judge = judge.for_band(bands, k)
       spec start = bands.start(k)
       spec before = rgb
       spec part = Marking {
         scene: Scene {
           regions: bands.get(k).regions(layout),
-          view: View {
-            rgb: rgb.chunk_up_to(k, bytes_each),
-            empty: bands.part_of_empty(k, empty),
-            criteria,
-          },
+          view: band_judge.view_of(rgb.chunk_up_to(k, bytes_each)),
         },
         found: found.chunk_up_to(k, blocks_each),
         marked: faults,
@@ -71,17 +68,16 @@ pub fn marked_copy(
       }
 
       prove every i in 0..size {
-        color_at(part.scene.view.empty, i) == color_at(empty, start + i)
+        color_at(part.scene.view.empty, i) == color_at(view.empty, start + i)
       }
 
       prove every i in 0..size { part.color(i) == marking.color(start + i) }
       mark_band(
         edit rgb.chunk_up_to(k, bytes_each),
-        Blocks.new(bands.part_of_empty(k, empty)),
         found.chunk_up_to(k, blocks_each),
         bands.get(k),
         layout,
-        criteria,
+        band_judge,
         faults,
       )
 
@@ -97,23 +93,33 @@ pub fn marked_copy(
   rgb
 }
 
-// Runs never overlap, so each one's pixels still have the photo's colors when they're tested.
 simd fn mark_band(
   edit rgb: [u8],
-  empty: Blocks,
   found: [FaultSet],
   band: Band,
   layout: Layout,
-  criteria: Criteria,
+  judge: Judge,
   marked: FaultSet,
 ) {
-  spec view = View { rgb: old rgb, empty: empty.rgb, criteria }
+  simd512.enable()
+  judge.specialize_by_empty(known => mark_rows(edit rgb, found, band, layout, known, marked))
+}
+
+// Runs never overlap, so each one's pixels still have the photo's colors when they're tested.
+inline fn mark_rows(
+  edit rgb: [u8],
+  found: [FaultSet],
+  band: Band,
+  layout: Layout,
+  judge: Judge,
+  marked: FaultSet,
+) {
+  spec view = judge.view_of(old rgb)
   spec marking = Marking { scene: Scene { regions: band.regions(layout), view }, found, marked }
   require band.pixels.size() <= found.size * block_pixels, rgb.size == found.size * block_bytes
-  proved require band.is_in(layout)
+  proved require band.is_in(layout), judge.covers(band.size())
   claim marking.is_done_up_to(band.size(), rgb)
 
-  simd512.enable()
   for y in band.first_row()..=band.last_row() {
     row = band.row(y)
     if not may_any_have(found, row, marked) { continue }
@@ -125,10 +131,8 @@ simd fn mark_band(
       invariant marking.is_done_up_to(start, rgb)
 
       if run.pixels.size() == 0 { continue }
-      specialize(run.region, region => {
-        criteria.specialize(
-          known => mark_run(edit rgb, empty, found, run.pixels, region, known, marked)
-        )
+      specialize_by_region(run.region, region => {
+        mark_run(edit rgb, found, run.pixels, region, judge, marked)
       })
     }
   }
@@ -148,17 +152,17 @@ inline fn may_any_have(found: [FaultSet], pixels: Span, faults: FaultSet) -> Boo
 
 inline fn mark_run(
   edit rgb: [u8],
-  empty: Blocks,
   found: [FaultSet],
   pixels: Span,
   region: Region,
-  criteria: Criteria,
+  judge: Judge,
   marked: FaultSet,
 ) {
-  spec view = View { rgb: old rgb, empty: empty.rgb, criteria }
+  spec view = judge.view_of(old rgb)
   spec marking = RunMarking { view, found, start: pixels.start, region, marked }
   require 0 <= pixels.start < pixels.end <= max_pixels
   require pixels.end <= found.size * block_pixels, rgb.size == found.size * block_bytes
+  proved require judge.covers(pixels.end)
   claim marking.is_done_up_to(pixels.end, rgb)
 
   each_block(pixels, (index, lanes) => {
@@ -166,38 +170,39 @@ inline fn mark_run(
     invariant marking.is_done_up_to(index * block_pixels, rgb)
 
     if (found[index] & marked) != 0 {
-      behind = empty.behind(index, criteria)
-      mark_block(edit rgb.chunk(index, block_bytes), behind, lanes, region, criteria, marked)
+      block_judge = judge.for_block(index)
+      mark_block(edit rgb.chunk(index, block_bytes), lanes, region, block_judge, marked)
     }
   })
 }
 
 inline fn mark_block(
   edit block: [u8],
-  behind: Planes,
   lanes: Lanes,
   region: Region,
-  criteria: Criteria,
+  judge: BlockJudge,
   marked: FaultSet,
 ) {
   require block.size == block_bytes
   claim every k in 0..block_pixels {
     color_at(block, k)
       == if has_bit(lanes, k) {
-        painted(color_at(old block, k), behind.color(k), region, criteria, marked)
+        painted(color_at(old block, k), judge.color_behind(k), region, judge.criteria(), marked)
       } else {
         color_at(old block, k)
       }
   }
 
-  Planes.new(block).each_fault(behind, lanes, region, criteria, (fault, faulty) => {
+  planes = Planes.new(block)
+  each_fault_of(region, fault => {
+    faulty = judge.faulty(planes, lanes, fault)
     spec before = block
     if has_fault(marked, fault) and faulty != 0 { paint(edit block, faulty, mark_color(fault)) }
     prove every k in 0..block_pixels {
       color_at(block, k)
         == if has_bit(lanes, k)
             and has_fault(marked, fault)
-            and shows(color_at(old block, k), behind.color(k), fault, criteria) {
+            and shows(color_at(old block, k), judge.color_behind(k), fault, judge.criteria()) {
               mark_of(fault)
             } else {
               color_at(before, k)

@@ -1,11 +1,12 @@
 import ./empty_booth { EmptyBooth }
-import ./faults { Comparison, Levels }
+import ./faults { Levels }
+import ./judge { Comparison }
 import ./layout { Guide, HairMargin }
 import ./scan { scan_photo }
 import ../test/plain
 import ./samples {
   any_bands, any_empty_pixels, any_guide, any_pixels, between, booth_of, centered_guide,
-  gray_picture,
+  gray_picture, judge_of,
 }
 
 fn preview_of(
@@ -20,8 +21,8 @@ fn preview_of(
   empty_rgb = empty?.photo.rgb else []
   layout = Layout.new(photo.width, photo.height, guide, margin)
   criteria = plain.criteria_of(photo, guide, margin, levels, empty)
-  scan = scan_photo(photo, empty_rgb, bands, layout, criteria)
-  marked_copy(photo, empty_rgb, scan, bands, layout, criteria, marked)
+  scan = scan_photo(photo, bands, layout, judge_of(criteria, empty_rgb))
+  marked_copy(photo, scan, bands, layout, judge_of(criteria, empty_rgb), marked)
 }
 
 test "the preview is the plain version's" (margin: HairMargin, levels: Levels) {

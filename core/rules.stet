@@ -2,7 +2,8 @@
 // and it calls none of the package's code, so that a slip there can't change the rules too.
 
 import ./empty_booth { EmptyBooth }
-import ./faults { Color, Comparison, Criteria, Fault, Levels }
+import ./faults { Color, Fault, Levels }
+import ./judge { Comparison }
 import ./layout { Guide, Point, Region }
 import ./light { Light }
 import ./photo { Photo }
@@ -92,6 +93,9 @@ pub spec fn region_tested_for(fault: Fault) -> Region {
     :shadow | :color_cast => :wall
   }
 }
+
+// What a pixel is judged by. There's a comparison only if there's an empty picture.
+pub data Criteria { levels: Levels = Levels {}, comparison: Comparison? = none }
 
 // Whether a pixel of this color has `fault`, if it's tested for it. `behind` is the same pixel of
 // the empty picture.

@@ -3,11 +3,13 @@
 import random
 import sim
 import ./bands { Bands }
-import ./blocks { Planes, block_bytes }
+import ./blocks { Blocks, Lanes, Planes, block_bytes }
 import ./empty_booth { EmptyBooth }
-import ./faults { Color, Comparison, Levels }
+import ./faults { Color, Levels }
+import ./judge { Behind, BlockJudge, Comparison, EmptyPicture, Judge }
 import ./layout { Guide, Point }
 import ./photo { Photo }
+import ./rules { Criteria }
 
 pub fn between(low: Int, high: Int) -> Int { low + Sim.below(high - low + 1) }
 
@@ -54,6 +56,8 @@ pub fn centered_guide(width: Int, height: Int) -> Guide {
 
 // Returns the bytes of a flat picture of 30 by 20, whose regions are drawn in layout.tests.
 pub fn gray_picture(level: u8) -> List<u8> { List.filled(3 * 30 * 20, level) }
+
+pub fn has_lane(lanes: Lanes, lane: Int) -> Bool { ((lanes >> lane) & 1) == 1 }
 
 // Returns a block that's all one color.
 pub fn flat_planes(color: Color) -> Planes {
@@ -108,4 +112,16 @@ pub fn any_empty_pixels(shot: [u8]) -> List<u8> {
 pub fn booth_of(photo: Photo, comparison: Comparison) -> EmptyBooth {
   Comparison { shadow_percent, unfilled_level, .. } = comparison
   EmptyBooth { photo, shadow_percent, unfilled_level }
+}
+
+pub fn block_judge_of(criteria: Criteria, behind: Planes) -> BlockJudge {
+  BlockJudge {
+    levels: criteria.levels,
+    behind: criteria.comparison.map(comparison => Behind { planes: behind, comparison }),
+  }
+}
+
+pub fn judge_of(criteria: Criteria, empty: [u8]) -> Judge {
+  comparison = criteria.comparison else return Judge { levels: criteria.levels, empty: none }
+  Judge { levels: criteria.levels, empty: EmptyPicture { blocks: Blocks.new(empty), comparison } }
 }

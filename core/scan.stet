@@ -4,11 +4,13 @@
 
 import parallel
 import cpu/simd512
-import ./backdrop
-import ./bands { Band, Bands, specialize }
+import ./bands { Band, Bands }
 import ./blocks { BlockIndex, Blocks, Lanes, Planes, block_bytes, block_pixels, each_block }
-import ./faults { Criteria, Fault, FaultSet, each_fault_of, fault_count, has_fault }
-import ./layout { Layout, Region, Run, Span, end_before, is_next_run, region_count }
+import ./faults { Fault, FaultSet, each_fault_of, fault_count, has_fault }
+import ./judge { Judge }
+import ./layout {
+  Layout, Region, Run, Span, end_before, is_next_run, region_count, specialize_by_region,
+}
 import ./photo { Photo, max_pixels }
 import ./proofs/counting { has_totals_between, showing, showing_in_lanes }
 import ./rules { Scene, View, byte_at, color_at, region_tested_for, tally_of }
@@ -79,17 +81,10 @@ pub data Scan {
   found: List<FaultSet>,
 }
 
-// `empty` is the empty picture's bytes, of which there are none if there's no comparison.
-pub fn scan_photo(
-  photo: Photo,
-  empty: [u8],
-  bands: Bands,
-  layout: Layout,
-  criteria: Criteria,
-) -> Scan {
-  spec view = View { rgb: photo.rgb, empty, criteria }
+pub fn scan_photo(photo: Photo, bands: Bands, layout: Layout, judge: Judge) -> Scan {
+  spec view = judge.view_of(photo.rgb)
   spec scene = Scene { regions: layout.all_regions(), view }
-  proved require fits(empty, photo.rgb)
+  proved require judge.covers(bands.pixels)
   proved require bands.are_for(photo), layout.width == photo.width, layout.height == photo.height
   claim scene.has_totals(result.totals, scene.size())
   claim result.is_of(scene)
@@ -106,23 +101,16 @@ pub fn scan_photo(
     invariant is_copied(photo.rgb, rgb, min(k * blocks_each, found.size))
     invariant are_faults_noted(scene, found, bands.start(k))
 
-    spec part = Scene {
-      regions: bands.get(k).regions(layout),
-      view: View {
-        rgb: photo.rgb.chunk_up_to(k, bytes_each),
-        empty: bands.part_of_empty(k, empty),
-        criteria,
-      },
-    }
+    (source, band_judge) = (photo.rgb.chunk_up_to(k, bytes_each), judge.for_band(bands, k))
+    spec part = Scene { regions: bands.get(k).regions(layout), view: band_judge.view_of(source) }
 
     prove part.view.rgb.size == 3 * part.size()
     prove counting.is_part(part, scene, bands.start(k))
     band_totals[k] = scan_band(
-      Blocks.new(photo.rgb.chunk_up_to(k, bytes_each)),
-      Blocks.new(bands.part_of_empty(k, empty)),
+      Blocks.new(source),
       bands.get(k),
       layout,
-      criteria,
+      band_judge,
       edit rgb.chunk_up_to(k, bytes_each),
       edit found.chunk_up_to(k, blocks_each),
     )
@@ -142,22 +130,34 @@ pub fn scan_photo(
 
 simd fn scan_band(
   source: Blocks,
-  empty: Blocks,
   band: Band,
   layout: Layout,
-  criteria: Criteria,
+  judge: Judge,
   edit rgb: [u8],
   edit found: [FaultSet],
 ) -> Totals {
-  spec view = View { rgb: source.rgb, empty: empty.rgb, criteria }
+  simd512.enable()  // A processor without AVX-512 still gets the version for AVX2.
+
+  // If this were done inside the loops, the compiler would make no version for AVX-512.
+  judge.specialize_by_empty(known => scan_rows(source, band, layout, known, edit rgb, edit found))
+}
+
+inline fn scan_rows(
+  source: Blocks,
+  band: Band,
+  layout: Layout,
+  judge: Judge,
+  edit rgb: [u8],
+  edit found: [FaultSet],
+) -> Totals {
+  spec view = judge.view_of(source.rgb)
   spec scene = Scene { regions: band.regions(layout), view }
   require band.pixels.size() <= found.size * block_pixels, rgb.size == found.size * block_bytes
-  proved require band.is_in(layout), source.rgb.size == 3 * band.size()
+  proved require band.is_in(layout), source.rgb.size == 3 * band.size(), judge.covers(band.size())
   proved require has_room(source.rgb, rgb, found)
   claim scene.has_totals(result, band.size())
   claim is_copied(source.rgb, rgb, found.size) and are_faults_noted(scene, found, band.size())
 
-  simd512.enable()  // A processor without AVX-512 still gets the version for AVX2.
   var totals = Totals {}, copied: BlockIndex = 0
   for y in band.first_row()..=band.last_row() {
     invariant scene.has_totals(totals, band.row_start(y))
@@ -186,18 +186,16 @@ simd fn scan_band(
       // The blocks between runs are hair or clothing, and are only copied.
       copy_blocks(source, copied, pixels.start / block_pixels, edit rgb)
       copied = pixels.end.ceil_div(block_pixels)
-      specialize(run.region, region => {
-        criteria.specialize(known => {
-          in_run = scan_run(source, empty, pixels, region, known, edit rgb, edit found)
-          totals.add_off_color(region, in_run.off_color)
-          each_fault_of(region, fault => {
-            if known.can_test(fault) {
-              totals.counts.add(fault, Tally {
-                faulty: in_run.faulty[Int(fault)],
-                tested: pixels.size(),
-              })
-            }
-          })
+      specialize_by_region(run.region, region => {
+        in_run = scan_run(source, pixels, region, judge, edit rgb, edit found)
+        totals.add_off_color(region, in_run.off_color)
+        each_fault_of(region, fault => {
+          if judge.can_test(fault) {
+            totals.counts.add(fault, Tally {
+              faulty: in_run.faulty[Int(fault)],
+              tested: pixels.size(),
+            })
+          }
         })
       })
     }
@@ -227,17 +225,16 @@ inline fn add_lanes(edit count: Size, lanes: Lanes) {
 // Copies the blocks that have some of `pixels`, and counts those pixels.
 inline fn scan_run(
   source: Blocks,
-  empty: Blocks,
   pixels: Span,
   region: Region,
-  criteria: Criteria,
+  judge: Judge,
   edit rgb: [u8],
   edit found: [FaultSet],
 ) -> RunTotals {
-  spec view = View { rgb: source.rgb, empty: empty.rgb, criteria }
+  spec view = judge.view_of(source.rgb)
   require 0 <= pixels.start < pixels.end <= max_pixels
   require pixels.end <= found.size * block_pixels, rgb.size == found.size * block_bytes
-  proved require 3 * pixels.end <= source.rgb.size
+  proved require 3 * pixels.end <= source.rgb.size, judge.covers(pixels.end)
   proved require has_room(source.rgb, rgb, found),
     is_copied(source.rgb, rgb, pixels.start / block_pixels)
   claim is_copied(source.rgb, rgb, pixels.end.ceil_div(block_pixels))
@@ -268,7 +265,7 @@ inline fn scan_run(
     spec first = index * block_pixels
     spec end = min(first + block_pixels, pixels.end)
 
-    scan_block(source, empty, index, lanes, region, criteria, edit rgb, edit found, edit in_run)
+    scan_block(source, index, lanes, region, judge, edit rgb, edit found, edit in_run)
     prove every fault: Fault {
       if region_tested_for(fault) == region {
         in_run.faulty[Int(fault)] == showing(view, :of(fault), pixels.start, end)
@@ -286,18 +283,19 @@ inline fn scan_run(
 // Copies a block, notes the faults of its `lanes`, and adds them to `in_run`.
 inline fn scan_block(
   source: Blocks,
-  empty: Blocks,
   index: BlockIndex,
   lanes: Lanes,
   region: Region,
-  criteria: Criteria,
+  judge: Judge,
   edit rgb: [u8],
   edit found: [FaultSet],
   edit in_run: RunTotals,
 ) {
-  spec view = View { rgb: source.rgb, empty: empty.rgb, criteria }
+  spec view = judge.view_of(source.rgb)
   spec first = index * block_pixels
-  proved require first * 3 < source.rgb.size, is_copied(source.rgb, rgb, index)
+  proved require first * 3 < source.rgb.size,
+    judge.covers(first + 1),
+    is_copied(source.rgb, rgb, index)
   proved require index < found.size, rgb.size == found.size * block_bytes
   proved require every fault: Fault {
     region_tested_for(fault) != region or in_run.faulty[Int(fault)] <= max_pixels
@@ -326,12 +324,13 @@ inline fn scan_block(
 
   planes = Planes.new(source.get(index))
   prove every k in 0..block_pixels { planes.color(k) == color_at(source.rgb, first + k) }
-  behind = empty.behind(index, criteria)
+  block_judge = judge.for_block(index)
   source.copy_to(index, edit rgb)
-  off_color: Lanes = if criteria.comparison is none { 0 } else { backdrop.off_color(behind, lanes) }
+  off_color = block_judge.off_color(lanes)
   proof counting.count_mask(view, :off_color, index, lanes, off_color)
   add_lanes(edit in_run.off_color, off_color)
-  planes.each_fault(behind, lanes, region, criteria, (fault, faulty) => {
+  each_fault_of(region, fault => {
+    faulty = block_judge.faulty(planes, lanes, fault)
     proof counting.count_mask(view, :of(fault), index, lanes, faulty)
     prove every i in first..first + block_pixels {
       if has_bit(lanes, i - first) and view.shows(i, fault) { faulty != 0 }
@@ -364,9 +363,6 @@ pub spec fn Scan.is_of(self, scene: Scene) -> Bool {
     and is_copied(scene.view.rgb, @rgb, @found.size)
     and are_faults_noted(scene, @found, scene.size())
 }
-
-// There's no empty picture, or it's as large as the shot.
-pub spec fn fits(empty: [u8], source: [u8]) -> Bool { empty.size == 0 or empty.size == source.size }
 
 // There's a block of `rgb` and a note in `found` for each block of `source`.
 pub spec fn has_room(source: [u8], rgb: [u8], found: [FaultSet]) -> Bool {

@@ -3,11 +3,12 @@
 // which is how proved.stet shows that the two agree.
 
 import ../core/empty_booth { EmptyBooth, EmptyBoothError }
-import ../core/faults { Color, Comparison, Criteria, Fault, Levels }
+import ../core/faults { Color, Fault, Levels }
+import ../core/judge { Comparison }
 import ../core/layout { Guide, Point, Region }
 import ../core/light { Light }
 import ../core/photo { Photo }
-import ../core/rules
+import ../core/rules { Criteria }
 import ../core/scan { Counts }
 
 pub fn share(length: Int, percent: Int) -> Int { (length * percent + 99) / 100 }

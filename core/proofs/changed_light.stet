@@ -1,7 +1,7 @@
 // What the wall's pixels imply about the light that's measured from them.
 
-import ../faults { Color, Criteria }
-import ../rules { Walls, color_at }
+import ../faults { Color }
+import ../rules { Criteria, Walls, color_at }
 
 pub proof fn same_walls_show_the_same_light(a: Walls, b: Walls) {
   require a.regions == b.regions, a.empty == b.empty, a.shadow_percent == b.shadow_percent
