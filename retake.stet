@@ -13,12 +13,10 @@ must not panic
 
 import ./core/advice { Checks }
 import ./core/bands { Bands }
-import ./core/blocks { Blocks }
 import ./core/empty_booth
 import ./core/faults
-import ./core/judge { Comparison, EmptyPicture, Judge }
+import ./core/inspection { Inspection }
 import ./core/layout { Layout }
-import ./core/light
 import ./core/photo as photos
 import ./core/preview
 import ./core/rules { Scene }
@@ -90,9 +88,13 @@ pub fn advise(photo: Photo, guide: Guide, limits: Limits, tried: [Instruction] =
   claim if succeeds and result.verdict == :pass { result.preview == photo.rgb }
 
   regions = Layout.new(photo.width, photo.height, guide, limits.hair_margin)
-  judge = Judge { levels: limits.levels, empty: none }
-  scanned = scan.scan_photo(photo, Bands.new(photo), regions, judge)
-  report_on(photo, scanned, regions, judge, Checks { allowances: limits.allowances }, tried)
+  inspection = Inspection.new(photo, none, regions, Bands.new(photo), limits.levels)
+  report_on(
+    inspection,
+    scan.scan_photo(inspection),
+    Checks { allowances: limits.allowances },
+    tried,
+  )
 }
 
 // Checks a shot against the operator's limits, and against a picture of the same booth when it's
@@ -130,45 +132,31 @@ pub fn advise_against(
     fail EmptyBoothError.different_size
   }
 
-  comparison = Comparison {
-    shadow_percent: empty.shadow_percent,
-    unfilled_level: empty.unfilled_level,
-    light: light.measure(photo, empty.photo.rgb, Bands.new(photo), regions, empty.shadow_percent),
-  }
-
-  judge = Judge {
-    levels: limits.levels,
-    empty: EmptyPicture { blocks: Blocks.new(empty.photo.rgb), comparison },
-  }
-
-  scanned = scan.scan_photo(photo, Bands.new(photo), regions, judge)
+  inspection = Inspection.new(photo, empty, regions, Bands.new(photo), limits.levels)
+  scanned = scan.scan_photo(inspection)
   empty_booth.check_backdrop(scanned.totals)
   all_checks = Checks { allowances: limits.allowances, unfilled: empty.unfilled_allowance }
-  report_on(photo, scanned, regions, judge, all_checks, tried)
+  report_on(inspection, scanned, all_checks, tried)
 }
 
 fn report_on(
-  photo: Photo,
+  inspection: Inspection,
   take scanned: Scan,
-  regions: Layout,
-  judge: Judge,
   checks: Checks,
   tried: [Instruction],
 ) -> Report fails NothingToCheck {
-  spec view = judge.view_of(photo.rgb)
-  spec scene = Scene { regions: regions.all_regions(), view }
-  proved require regions.width == photo.width, regions.height == photo.height
-  proved require judge.covers(photo.width * photo.height), scanned.is_of(scene)
+  spec scene = inspection.scene()
+  proved require scanned.is_of(scene)
   proved require scene.has_counts(scanned.totals.counts, scene.size())
   claim fails == any fault: Fault { lacks_pixels(fault, scene, checks) }
   claim if fails NothingToCheck(e) { lacks_pixels(e.fault, scene, checks) }
   claim if succeeds { is_right(result, scene, checks, tried) }
-  claim if succeeds and result.verdict == :pass { result.preview == photo.rgb }
+  claim if succeeds and result.verdict == :pass { result.preview == inspection.photo.rgb }
 
   counts = scanned.totals.counts
   verdict = advice.decide(counts, checks, tried)
   failed = Fault.all.filter(fault => advice.has_failed(fault, counts, checks))
-  marked = preview.marked_copy(photo, scanned, Bands.new(photo), regions, judge, failed)
+  marked = preview.marked_copy(inspection, scanned, failed)
   Report { verdict, failed, counts, preview: marked }
 }
 

@@ -2,12 +2,13 @@
 
 import parallel
 import cpu/simd512
-import ./bands { Band, Bands }
+import ./bands { Band }
 import ./blocks { Lanes, Planes, block_bytes, block_pixels, each_block, paint }
 import ./faults { Color, Fault, FaultSet, each_fault_of, has_fault, set_of }
+import ./inspection { Inspection }
 import ./judge { BlockJudge, Judge }
 import ./layout { Layout, Region, Span, end_before, is_next_run, specialize_by_region }
-import ./photo { Photo, max_pixels }
+import ./photo { max_pixels }
 import ./rules { Criteria, Scene, View, color_at, mark_of, region_tested_for, shows }
 import ./scan { Scan, are_faults_noted }
 
@@ -26,21 +27,13 @@ pub table mark_color(fault: Fault) -> Color {
 
 // Returns the photo's bytes, with each pixel that has one of the `marked` faults painted over. If
 // it has several, the one that comes last in `Fault` shows.
-pub fn marked_copy(
-  photo: Photo,
-  take scan: Scan,
-  bands: Bands,
-  layout: Layout,
-  judge: Judge,
-  marked: [Fault],
-) -> List<u8> {
-  spec view = judge.view_of(photo.rgb)
-  spec scene = Scene { regions: layout.all_regions(), view }
-  proved require bands.are_for(photo), layout.width == photo.width, layout.height == photo.height
-  proved require scan.is_of(scene), judge.covers(bands.pixels)
+pub fn marked_copy(inspection: Inspection, take scan: Scan, marked: [Fault]) -> List<u8> {
+  spec scene = inspection.scene()
+  proved require scan.is_of(scene)
   claim scene.has_preview(result, marked)
-  claim if marked.is_empty() { result == photo.rgb }
+  claim if marked.is_empty() { result == inspection.photo.rgb }
 
+  Inspection { photo, layout, bands, judge } = inspection
   faults = set_of(marked)
   var rgb = take scan.rgb
   found = take scan.found
@@ -68,7 +61,7 @@ pub fn marked_copy(
       }
 
       prove every i in 0..size {
-        color_at(part.scene.view.empty, i) == color_at(view.empty, start + i)
+        color_at(part.scene.view.empty, i) == color_at(scene.view.empty, start + i)
       }
 
       prove every i in 0..size { part.color(i) == marking.color(start + i) }

@@ -1,12 +1,14 @@
+import ./bands { Bands }
 import ./empty_booth { EmptyBooth }
 import ./faults { Levels }
 import ./judge { Comparison }
 import ./layout { Guide, HairMargin }
+import ./photo { Photo }
 import ./scan { scan_photo }
 import ../test/plain
 import ./samples {
   any_bands, any_empty_pixels, any_guide, any_pixels, between, booth_of, centered_guide,
-  gray_picture, judge_of,
+  gray_picture,
 }
 
 fn preview_of(
@@ -18,11 +20,9 @@ fn preview_of(
   marked: [Fault],
   empty: EmptyBooth? = none,
 ) -> List<u8> {
-  empty_rgb = empty?.photo.rgb else []
   layout = Layout.new(photo.width, photo.height, guide, margin)
-  criteria = plain.criteria_of(photo, guide, margin, levels, empty)
-  scan = scan_photo(photo, bands, layout, judge_of(criteria, empty_rgb))
-  marked_copy(photo, scan, bands, layout, judge_of(criteria, empty_rgb), marked)
+  inspection = Inspection.new(photo, empty, layout, bands, levels)
+  marked_copy(inspection, scan_photo(inspection), marked)
 }
 
 test "the preview is the plain version's" (margin: HairMargin, levels: Levels) {

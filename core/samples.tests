@@ -3,10 +3,10 @@
 import random
 import sim
 import ./bands { Bands }
-import ./blocks { Blocks, Lanes, Planes, block_bytes }
+import ./blocks { Lanes, Planes, block_bytes }
 import ./empty_booth { EmptyBooth }
 import ./faults { Color, Levels }
-import ./judge { Behind, BlockJudge, Comparison, EmptyPicture, Judge }
+import ./judge { Behind, BlockJudge, Comparison }
 import ./layout { Guide, Point }
 import ./photo { Photo }
 import ./rules { Criteria }
@@ -119,9 +119,4 @@ pub fn block_judge_of(criteria: Criteria, behind: Planes) -> BlockJudge {
     levels: criteria.levels,
     behind: criteria.comparison.map(comparison => Behind { planes: behind, comparison }),
   }
-}
-
-pub fn judge_of(criteria: Criteria, empty: [u8]) -> Judge {
-  comparison = criteria.comparison else return Judge { levels: criteria.levels, empty: none }
-  Judge { levels: criteria.levels, empty: EmptyPicture { blocks: Blocks.new(empty), comparison } }
 }

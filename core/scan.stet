@@ -4,14 +4,15 @@
 
 import parallel
 import cpu/simd512
-import ./bands { Band, Bands }
+import ./bands { Band }
 import ./blocks { BlockIndex, Blocks, Lanes, Planes, block_bytes, block_pixels, each_block }
 import ./faults { Fault, FaultSet, each_fault_of, fault_count, has_fault }
+import ./inspection { Inspection }
 import ./judge { Judge }
 import ./layout {
   Layout, Region, Run, Span, end_before, is_next_run, region_count, specialize_by_region,
 }
-import ./photo { Photo, max_pixels }
+import ./photo { max_pixels }
 import ./proofs/counting { has_totals_between, showing, showing_in_lanes }
 import ./rules { Scene, View, byte_at, color_at, region_tested_for, tally_of }
 
@@ -81,14 +82,12 @@ pub data Scan {
   found: List<FaultSet>,
 }
 
-pub fn scan_photo(photo: Photo, bands: Bands, layout: Layout, judge: Judge) -> Scan {
-  spec view = judge.view_of(photo.rgb)
-  spec scene = Scene { regions: layout.all_regions(), view }
-  proved require judge.covers(bands.pixels)
-  proved require bands.are_for(photo), layout.width == photo.width, layout.height == photo.height
+pub fn scan_photo(inspection: Inspection) -> Scan {
+  spec scene = inspection.scene()
   claim scene.has_totals(result.totals, scene.size())
   claim result.is_of(scene)
 
+  Inspection { photo, layout, bands, judge } = inspection
   var found = List<FaultSet>.filled(photo.rgb.size.ceil_div(block_bytes), 0)
   var rgb = List.filled(found.size * block_bytes, u8(0))
   var band_totals = List.filled(bands.count(), Totals {})

@@ -1,11 +1,13 @@
+import ./bands { Bands }
 import ./empty_booth { EmptyBooth }
 import ./faults { Levels }
 import ./judge { Comparison }
 import ./layout { Guide, HairMargin }
+import ./photo { Photo }
 import ../test/plain
 import ./samples {
   any_bands, any_empty_pixels, any_guide, any_pixels, between, booth_of, centered_guide,
-  gray_picture, judge_of,
+  gray_picture,
 }
 
 fn checked_counts(
@@ -17,9 +19,7 @@ fn checked_counts(
   empty: EmptyBooth? = none,
 ) -> Counts {
   layout = Layout.new(photo.width, photo.height, guide, margin)
-  criteria = plain.criteria_of(photo, guide, margin, levels, empty)
-  counts =
-    scan_photo(photo, bands, layout, judge_of(criteria, empty?.photo.rgb else [])).totals.counts
+  counts = scan_photo(Inspection.new(photo, empty, layout, bands, levels)).totals.counts
   expect counts == plain.counts(photo, guide, margin, levels, empty)
   counts
 }
@@ -51,10 +51,8 @@ test "an empty picture is refused just when the plain version refuses it" (margi
   photo = Photo.new(width, height, rgb)
   guide = any_guide(width, height)
   layout = Layout.new(width, height, guide, margin)
-  criteria = plain.criteria_of(photo, guide, margin, Levels {}, EmptyBooth { photo })
-  shot = any_pixels(width, height, Levels {})
-  scan =
-    scan_photo(Photo.new(width, height, shot), any_bands(photo), layout, judge_of(criteria, rgb))
+  shot = Photo.new(width, height, any_pixels(width, height, Levels {}))
+  scan = scan_photo(Inspection.new(shot, EmptyBooth { photo }, layout, any_bands(photo), Levels {}))
   refusal = plain.refusal(photo, guide, margin)
   empty_booth.check_backdrop(scan.totals) catch e {
     expect refusal == e
@@ -88,6 +86,6 @@ test "a fault is noted only for the block that has it" {
   rgb.chunk(19 * 30, 3).fill(0)     // This is on the shoulder.
   photo = Photo.new(30, 20, rgb)
   layout = Layout.new(30, 20, centered_guide(30, 20), 25)
-  expect scan_photo(photo, Bands.new(photo), layout, Judge { levels: Levels {}, empty: none }).found
+  expect scan_photo(Inspection.new(photo, none, layout, Bands.new(photo), Levels {})).found
     == [0, Fault.shadow.bit(), 0, 0, 0, 0, 0, 0, 0, 0]
 }
