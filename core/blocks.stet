@@ -62,6 +62,7 @@ pub inline fn Blocks.copy_to(self, index: BlockIndex, edit target: [u8]) {
   prefetch_block(@rgb, at + prefetch_distance)
   prefetch_block(target, at + prefetch_distance)
 
+  // Loading and storing in separate loops makes each line one vector.
   block = @get(index)
   var lines = [[u8(0); line_bytes]; block_lines]
   for line in 0..block_lines {

@@ -1,6 +1,10 @@
 // Copies a picture, and tests its pixels with vector instructions on the way. The copy has to wait
 // for memory, so the tests add next to nothing to its time. An empty picture is read in the same
 // pass.
+//
+// The work goes from the photo to its bands, one for each thread, and then to rows, to runs of one
+// region and to blocks of 64 pixels. All that's below `scan_band` is inline, so that it's compiled
+// for that function's vector instructions.
 
 import parallel
 import cpu/simd512
@@ -9,9 +13,7 @@ import ./blocks { BlockIndex, Blocks, Lanes, Planes, block_bytes, block_pixels, 
 import ./faults { Fault, FaultSet, each_fault_of, fault_count, has_fault }
 import ./inspection { Inspection }
 import ./judge { Judge }
-import ./layout {
-  Layout, Region, Run, Span, end_before, is_next_run, region_count, specialize_by_region,
-}
+import ./layout { Layout, Region, Run, Span, end_before, region_count, specialize_by_region }
 import ./photo { max_pixels }
 import ./proofs/counting { has_totals_between, showing, showing_in_lanes }
 import ./rules { Scene, View, byte_at, color_at, region_tested_for, tally_of }
@@ -46,10 +48,16 @@ pub data Totals {
 
 pub fn Totals.off_color_in(self, region: Region) -> Size { @off_color[Int(region)] }
 
-inline fn Totals.add_off_color(edit self, region: Region, more: Size) {
-  proved require @off_color[Int(region)] + more <= max_pixels
+// How many of a run's pixels have each fault, and how many are off color in the empty picture.
+data RunTotals { faulty: [Size; fault_count] = [0; fault_count], off_color: Size = 0 }
 
-  @off_color[Int(region)] += more
+// Adds a run that has `size` pixels, each of which was tested for each of its region's faults.
+inline fn Totals.add_run(edit self, in_run: RunTotals, size: Size, region: Region, judge: Judge) {
+  @off_color[Int(region)] += in_run.off_color
+  each_fault_of(region, fault => {
+    tally = Tally { faulty: in_run.faulty[Int(fault)], tested: size }
+    if judge.can_test(fault) { @counts.add(fault, tally) }
+  })
 }
 
 fn Totals.add_all(edit self, more: Totals) {
@@ -141,6 +149,7 @@ simd fn scan_band(
   judge.specialize_by_empty(known => scan_rows(source, band, layout, known, edit rgb, edit found))
 }
 
+// Copies a band, and counts each run of each of its rows.
 inline fn scan_rows(
   source: Blocks,
   band: Band,
@@ -170,16 +179,8 @@ inline fn scan_rows(
       invariant scene.has_totals(totals, start)
       invariant is_copied(source.rgb, rgb, copied) and are_faults_noted(scene, found, start)
 
+      proof counting.add_run(scene, start, run)
       pixels = run.pixels
-      prove is_next_run(start, run, scene.regions)
-      prove every fault: Fault { counting.grows_by_run(scene, fault, start, run) } by {
-        counting.add_run(scene, fault, start, run)
-      }
-
-      prove every region: Region { counting.off_color_grows_by_run(scene, region, start, run) } by {
-        counting.add_off_color_run(scene, region, start, run)
-      }
-
       if pixels.size() == 0 { continue }
 
       // The blocks between runs are hair or clothing, and are only copied.
@@ -187,15 +188,7 @@ inline fn scan_rows(
       copied = pixels.end.ceil_div(block_pixels)
       specialize_by_region(run.region, region => {
         in_run = scan_run(source, pixels, region, judge, edit rgb, edit found)
-        totals.add_off_color(region, in_run.off_color)
-        each_fault_of(region, fault => {
-          if judge.can_test(fault) {
-            totals.counts.add(fault, Tally {
-              faulty: in_run.faulty[Int(fault)],
-              tested: pixels.size(),
-            })
-          }
-        })
+        totals.add_run(in_run, pixels.size(), region, judge)
       })
     }
   }
@@ -211,9 +204,6 @@ inline fn copy_blocks(source: Blocks, start: BlockIndex, end: BlockIndex, edit r
 
   for index in start..end { source.copy_to(index, edit rgb) }
 }
-
-// How many of a run's pixels have each fault, and how many are off color in the empty picture.
-data RunTotals { faulty: [Size; fault_count] = [0; fault_count], off_color: Size = 0 }
 
 inline fn add_lanes(edit count: Size, lanes: Lanes) {
   proved require count <= max_pixels

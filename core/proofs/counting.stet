@@ -74,7 +74,7 @@ pub proof fn add_block(view: View, sign: Sign, pixels: Span, block: Int, lanes: 
 }
 
 // The pixels from `start` up to the run add nothing, and the run adds to its region's faults.
-pub spec fn grows_by_run(scene: Scene, fault: Fault, start: Int, run: Run) -> Bool {
+spec fn grows_by_run(scene: Scene, fault: Fault, start: Int, run: Run) -> Bool {
   (first, end) = (run.pixels.start, run.pixels.end)
   (tested, faulty) = if run.region == region_tested_for(fault) and scene.view.can_test(fault) {
     (end - first, showing(scene.view, :of(fault), first, end))
@@ -86,7 +86,7 @@ pub spec fn grows_by_run(scene: Scene, fault: Fault, start: Int, run: Run) -> Bo
     and scene.faulty(fault, end) == scene.faulty(fault, start) + faulty
 }
 
-pub proof fn add_run(scene: Scene, fault: Fault, start: Int, run: Run) {
+proof fn add_fault_run(scene: Scene, fault: Fault, start: Int, run: Run) {
   require is_next_run(start, run, scene.regions)
   claim grows_by_run(scene, fault, start, run)
 
@@ -105,13 +105,13 @@ pub proof fn add_run(scene: Scene, fault: Fault, start: Int, run: Run) {
 }
 
 // The same for the off-color pixels of a region.
-pub spec fn off_color_grows_by_run(scene: Scene, region: Region, start: Int, run: Run) -> Bool {
+spec fn off_color_grows_by_run(scene: Scene, region: Region, start: Int, run: Run) -> Bool {
   (first, end) = (run.pixels.start, run.pixels.end)
   more = if run.region == region { showing(scene.view, :off_color, first, end) } else { 0 }
   scene.off_color(region, end) == scene.off_color(region, start) + more
 }
 
-pub proof fn add_off_color_run(scene: Scene, region: Region, start: Int, run: Run) {
+proof fn add_off_color_run(scene: Scene, region: Region, start: Int, run: Run) {
   require is_next_run(start, run, scene.regions)
   claim off_color_grows_by_run(scene, region, start, run)
 
@@ -123,6 +123,18 @@ pub proof fn add_off_color_run(scene: Scene, region: Region, start: Int, run: Ru
         } else {
           0
         }
+  }
+}
+
+// What a run adds to each of the totals.
+pub proof fn add_run(scene: Scene, start: Int, run: Run) {
+  require is_next_run(start, run, scene.regions)
+  claim every fault: Fault { grows_by_run(scene, fault, start, run) } by {
+    add_fault_run(scene, fault, start, run)
+  }
+
+  claim every region: Region { off_color_grows_by_run(scene, region, start, run) } by {
+    add_off_color_run(scene, region, start, run)
   }
 }
 
