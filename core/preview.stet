@@ -94,6 +94,9 @@ simd fn mark_band(
   judge: Judge,
   marked: FaultSet,
 ) {
+  require band.pixels.size() <= found.size * block_pixels, rgb.size == found.size * block_bytes
+  proved require band.is_in(layout), judge.covers(band.size())
+
   simd512.enable()
   judge.specialize_by_empty(known => mark_rows(edit rgb, found, band, layout, known, marked))
 }

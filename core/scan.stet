@@ -53,6 +53,8 @@ data RunTotals { faulty: [Size; fault_count] = [0; fault_count], off_color: Size
 
 // Adds a run that has `size` pixels, each of which was tested for each of its region's faults.
 inline fn Totals.add_run(edit self, in_run: RunTotals, size: Size, region: Region, judge: Judge) {
+  proved require @off_color[Int(region)] + in_run.off_color <= max_pixels
+
   @off_color[Int(region)] += in_run.off_color
   each_fault_of(region, fault => {
     tally = Tally { faulty: in_run.faulty[Int(fault)], tested: size }
@@ -143,6 +145,10 @@ simd fn scan_band(
   edit rgb: [u8],
   edit found: [FaultSet],
 ) -> Totals {
+  require band.pixels.size() <= found.size * block_pixels, rgb.size == found.size * block_bytes
+  proved require band.is_in(layout), source.rgb.size == 3 * band.size(), judge.covers(band.size())
+  proved require has_room(source.rgb, rgb, found)
+
   simd512.enable()  // A processor without AVX-512 still gets the version for AVX2.
 
   // If this were done inside the loops, the compiler would make no version for AVX-512.
