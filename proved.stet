@@ -1,5 +1,9 @@
-// Rules that compare calls, with an empty picture or without one. The rules about one call are
-// claims on `advise` and `advise_against` themselves.
+// The package's promises, for every photo, guide and setting. Each is a `pub proof fn`, whose
+// `require` and `claim` lines are the promise. What follows those lines is only for the prover.
+//
+// They're about the counts, dark skin, the eyes, the empty picture and the instructions, in that
+// order. They build on the claims of `advise` and `advise_against` in retake.stet, which say that
+// each report follows core/rules.stet.
 
 import ./core/advice { Checks }
 import ./core/proofs/counting
@@ -12,6 +16,10 @@ import ./retake {
 }
 import ./test/either { advise_either }
 import ./test/plain
+
+part core/proofs/toward_promises
+
+// ---- The counts and the preview ----
 
 // The counts and the preview are exactly those of the plain version.
 pub proof fn matches_the_plain_version(
@@ -41,6 +49,8 @@ pub proof fn matches_the_plain_version(
     }
   }
 }
+
+// ---- Dark skin ----
 
 spec fn is_dimmed(lighter: Color, darker: Color) -> Bool {
   darker.red <= lighter.red and darker.green <= lighter.green and darker.blue <= lighter.blue
@@ -117,7 +127,8 @@ pub proof fn dark_skin_fails_no_check(
   }
 }
 
-// The same goes for darkening anything but the wall, such as the hair in a wider margin.
+// The same goes for darkening anything but the wall, such as the hair in a wider margin. It adds
+// to no count either.
 pub proof fn only_the_wall_must_be_light(
   lighter: Photo,
   darker: Photo,
@@ -167,20 +178,45 @@ pub proof fn only_the_wall_must_be_light(
   }
 }
 
-proof fn fewer_faults_fail_less(
-  before: Report,
-  more: Scene,
-  after: Report,
-  fewer: Scene,
-  checks: Checks,
+// Only the wall is tested for shadow and tint. It never takes in the head, the ears, the neck or
+// the shoulders, however small the hair margin is.
+pub proof fn the_person_is_never_wall(x: Int, y: Int, guide: Guide, margin: HairMargin) {
+  require guide.head_radius_x >= 1, guide.head_radius_y >= 1
+  claim if is_on_person(x, y, guide) { rules.region_at(x, y, guide, margin) != :wall }
+
+  (person_x, person_y) =
+    (rules.share(guide.head_radius_x, 125), rules.share(guide.head_radius_y, 125))
+  (outline_x, outline_y) =
+    (rules.share(guide.head_radius_x, 100 + margin), rules.share(guide.head_radius_y, 100 + margin))
+  ovals.larger_oval_has_it(x, y, guide.head_center, person_x, person_y, outline_x, outline_y)
+}
+
+// Whatever the operator sets, a face is too dark only if over 5% of it has no channel above 15.
+pub proof fn only_near_black_is_too_dark(
+  photo: Photo,
+  empty: EmptyBooth?,
+  guide: Guide,
+  limits: Limits,
   tried: [Instruction],
 ) {
-  require is_right(before, more, checks, tried), is_right(after, fewer, checks, tried)
-  require every fault: Fault { counting.has_no_more(fewer, more, fault) }
-  claim every fault in after.failed { before.failed.has(fault) }
-  claim before.verdict != :pass or after.verdict == :pass
-  claim every fault: Fault {
-    after.counts.get(fault).faulty <= before.counts.get(fault).faulty
+  spec near_black = rules.scene(photo, guide, limits.hair_margin, Levels { blacked_out: 15 }, none)
+  spec pixels = near_black.size()
+  claim if advise_either(photo, empty, guide, limits, tried) returns report
+      and report.failed.has(:blacked_out) {
+    near_black.faulty(:blacked_out, pixels) * 20 > near_black.tested(:blacked_out, pixels)
+  }
+
+  scene = rules.scene(photo, guide, limits.hair_margin, limits.levels, empty)
+  counting.fewer_faults_count_less(scene, near_black, :blacked_out)
+
+  if advise_either(photo, empty, guide, limits, tried) returns report {
+    no_black_allowance_is_below_5_percent(
+      report,
+      scene,
+      near_black,
+      checks_of(limits, empty),
+      tried,
+    )
   }
 }
 
@@ -239,18 +275,7 @@ pub proof fn only_gray_or_blue_may_be_backdrop(
   changed_light.light_is_above_shadow(walls)
 }
 
-// Only the wall is tested for shadow and tint. It never takes in the head, the ears, the neck or
-// the shoulders, however small the hair margin is.
-pub proof fn the_person_is_never_wall(x: Int, y: Int, guide: Guide, margin: HairMargin) {
-  require guide.head_radius_x >= 1, guide.head_radius_y >= 1
-  claim if is_on_person(x, y, guide) { rules.region_at(x, y, guide, margin) != :wall }
-
-  (person_x, person_y) =
-    (rules.share(guide.head_radius_x, 125), rules.share(guide.head_radius_y, 125))
-  (outline_x, outline_y) =
-    (rules.share(guide.head_radius_x, 100 + margin), rules.share(guide.head_radius_y, 100 + margin))
-  ovals.larger_oval_has_it(x, y, guide.head_center, person_x, person_y, outline_x, outline_y)
-}
+// ---- The eyes ----
 
 // No guide that's accepted shrinks the test for `eye_glare` to a speck. Whatever is within a tenth
 // of the head's radius of an eye, and in the face's part of the picture, counts as the eyes.
@@ -277,125 +302,52 @@ pub proof fn an_eye_is_more_than_a_speck(
   }
 }
 
-// Whatever the operator sets, a face is too dark only if over 5% of it has no channel above 15.
-pub proof fn only_near_black_is_too_dark(
+// ---- The empty picture ----
+
+// With no empty picture, `unfilled` counts 0 of 0, and never fails.
+pub proof fn unfilled_needs_an_empty_picture(
   photo: Photo,
-  empty: EmptyBooth?,
   guide: Guide,
   limits: Limits,
   tried: [Instruction],
 ) {
-  spec near_black = rules.scene(photo, guide, limits.hair_margin, Levels { blacked_out: 15 }, none)
-  spec pixels = near_black.size()
-  claim if advise_either(photo, empty, guide, limits, tried) returns report
-      and report.failed.has(:blacked_out) {
-    near_black.faulty(:blacked_out, pixels) * 20 > near_black.tested(:blacked_out, pixels)
+  claim if advise(photo, guide, limits, tried) returns report {
+    tally = report.counts.get(:unfilled)
+    tally.faulty == 0 and tally.tested == 0 and not report.failed.has(:unfilled)
   }
 
-  scene = rules.scene(photo, guide, limits.hair_margin, limits.levels, empty)
-  counting.fewer_faults_count_less(scene, near_black, :blacked_out)
-
-  if advise_either(photo, empty, guide, limits, tried) returns report {
-    no_black_allowance_is_below_5_percent(
-      report,
-      scene,
-      near_black,
-      checks_of(limits, empty),
-      tried,
-    )
-  }
+  scene = rules.scene(photo, guide, limits.hair_margin, limits.levels, none)
+  prove every pixels in 0..scene.size() + 1 { scene.tested(:unfilled, pixels) == 0 }
 }
 
-proof fn no_black_allowance_is_below_5_percent(
-  report: Report,
-  scene: Scene,
-  near_black: Scene,
-  checks: Checks,
-  tried: [Instruction],
-) {
-  spec pixels = near_black.size()
-
-  require is_right(report, scene, checks, tried),
-    counting.has_no_more(scene, near_black, :blacked_out)
-  require not advice.is_on(:blacked_out, checks) or scene.tested(:blacked_out, scene.size()) > 0
-
-  claim if report.failed.has(:blacked_out) {
-    near_black.faulty(:blacked_out, pixels) * 20 > near_black.tested(:blacked_out, pixels)
-  }
-
-  tally = report.counts.get(:blacked_out)
-  if checks.allowances.blacked_out is :up_to(share) {
-    prove tally.tested * share >= tally.tested * 50
-  }
-}
-
-// Sitting back takes a customer farther from the lamp, and sitting forward brings them nearer. That
-// change in the light adds no pixel to a check that had failed.
-pub proof fn moving_worsens_no_failed_check(
-  near: Photo,
-  far: Photo,
-  empty: EmptyBooth?,
+// An empty picture changes no count of glare or of lost detail.
+pub proof fn glare_and_lost_detail_ignore_the_empty_picture(
+  photo: Photo,
+  empty: EmptyBooth,
   guide: Guide,
   limits: Limits,
   tried: [Instruction],
 ) {
-  require far.width == near.width, far.height == near.height
-  require every pixel in 0..near.width * near.height {
-    is_dimmed(color_at(near.rgb, pixel), color_at(far.rgb, pixel))
-  }
-
-  claim if advise_either(near, empty, guide, limits, tried) returns before
-      and advise_either(far, empty, guide, limits, tried) returns after
-      and before.verdict == :retake(:sit_back) {
-    every fault in before.failed {
-      after.counts.get(fault).faulty <= before.counts.get(fault).faulty
+  claim if advise(photo, guide, limits, tried) returns alone
+      and advise_against(photo, empty, guide, limits, tried) returns compared {
+    every fault: Fault {
+      if fault is :eye_glare | :face_glare | :washed_out | :blacked_out {
+        compared.counts.get(fault) == alone.counts.get(fault)
+      }
     }
   }
 
-  claim if advise_either(far, empty, guide, limits, tried) returns before
-      and advise_either(near, empty, guide, limits, tried) returns after
-      and before.verdict == :retake(:sit_forward) {
-    every fault in before.failed {
-      after.counts.get(fault).faulty <= before.counts.get(fault).faulty
+  without = rules.scene(photo, guide, limits.hair_margin, limits.levels, none)
+  against = rules.scene(photo, guide, limits.hair_margin, limits.levels, empty)
+  prove every fault: Fault {
+    if fault is :eye_glare | :face_glare | :washed_out | :blacked_out {
+      counting.has_no_more(without, against, fault)
+        and counting.has_no_more(against, without, fault)
     }
-  }
-
-  bright = rules.scene(near, guide, limits.hair_margin, limits.levels, empty)
-  dim = rules.scene(far, guide, limits.hair_margin, limits.levels, empty)
-  counting.fewer_faults_count_less(dim, bright, :eye_glare)
-  counting.fewer_faults_count_less(dim, bright, :face_glare)
-  counting.fewer_faults_count_less(dim, bright, :washed_out)
-  counting.fewer_faults_count_less(bright, dim, :shadow)
-  counting.fewer_faults_count_less(bright, dim, :blacked_out)
-
-  if advise_either(near, empty, guide, limits, tried) returns lit
-      and advise_either(far, empty, guide, limits, tried) returns dimmed {
-    a_move_adds_no_failed_fault(lit, bright, dimmed, dim, checks_of(limits, empty), tried)
-  }
-}
-
-proof fn a_move_adds_no_failed_fault(
-  near: Report,
-  bright: Scene,
-  far: Report,
-  dim: Scene,
-  checks: Checks,
-  tried: [Instruction],
-) {
-  require is_right(near, bright, checks, tried), is_right(far, dim, checks, tried)
-  require counting.has_no_more(dim, bright, :eye_glare),
-    counting.has_no_more(dim, bright, :face_glare)
-  require counting.has_no_more(dim, bright, :washed_out), counting.has_no_more(bright, dim, :shadow)
-  require counting.has_no_more(bright, dim, :blacked_out)
-  claim if near.verdict == :retake(:sit_back) {
-    every fault in near.failed {
-      far.counts.get(fault).faulty <= near.counts.get(fault).faulty
-    }
-  }
-
-  claim if far.verdict == :retake(:sit_forward) {
-    every fault in far.failed {
-      near.counts.get(fault).faulty <= far.counts.get(fault).faulty
+  } by {
+    if fault is :eye_glare | :face_glare | :washed_out | :blacked_out {
+      counting.fewer_faults_count_less(without, against, fault)
+      counting.fewer_faults_count_less(against, without, fault)
     }
   }
 }
@@ -467,36 +419,6 @@ pub proof fn an_empty_seat_fails_in_even_light(
   backdrop_in_the_face_fails(photo, empty, guide, limits, tried)
 }
 
-proof fn backdrop_in_the_face_fails(
-  photo: Photo,
-  empty: EmptyBooth,
-  guide: Guide,
-  limits: Limits,
-  tried: [Instruction],
-) {
-  spec scene = rules.scene(photo, guide, limits.hair_margin, limits.levels, empty)
-
-  require empty.unfilled_allowance != :off
-  require every pixel, region in scene.regions {
-    region != :face or scene.view.is_off_color(pixel) or scene.view.shows(pixel, :unfilled)
-  }
-
-  claim if advise_against(photo, empty, guide, limits, tried) returns report {
-    report.verdict == :retake(instruction_when_unfilled(report, tried))
-  }
-
-  // Each pixel of the face is unfilled, or counts toward refusing the picture.
-  prove every pixels in 0..scene.size() + 1 {
-    scene.faulty(:unfilled, pixels) + scene.off_color(:face, pixels)
-      >= scene.tested(:unfilled, pixels)
-  }
-
-  if empty.unfilled_allowance is :up_to(share) {
-    tested = scene.tested(:unfilled, scene.size())
-    prove tested * share <= tested * 500
-  }
-}
-
 // A backdrop color that matches the empty pixel as it is looks unfilled in any light. If the shot's
 // wall is the same as the empty picture's, nothing else does.
 pub proof fn light_only_adds_to_unfilled(
@@ -523,52 +445,51 @@ pub proof fn light_only_adds_to_unfilled(
   }
 }
 
-// An empty picture changes no count of glare or of lost detail.
-pub proof fn the_face_is_judged_as_before(
-  photo: Photo,
-  empty: EmptyBooth,
+// ---- The instructions ----
+
+// Sitting back takes a customer farther from the lamp, and sitting forward brings them nearer. That
+// change in the light adds no pixel to a check that had failed.
+pub proof fn moving_worsens_no_failed_check(
+  near: Photo,
+  far: Photo,
+  empty: EmptyBooth?,
   guide: Guide,
   limits: Limits,
   tried: [Instruction],
 ) {
-  claim if advise(photo, guide, limits, tried) returns alone
-      and advise_against(photo, empty, guide, limits, tried) returns compared {
-    every fault: Fault {
-      if fault is :eye_glare | :face_glare | :washed_out | :blacked_out {
-        compared.counts.get(fault) == alone.counts.get(fault)
-      }
+  require far.width == near.width, far.height == near.height
+  require every pixel in 0..near.width * near.height {
+    is_dimmed(color_at(near.rgb, pixel), color_at(far.rgb, pixel))
+  }
+
+  claim if advise_either(near, empty, guide, limits, tried) returns before
+      and advise_either(far, empty, guide, limits, tried) returns after
+      and before.verdict == :retake(:sit_back) {
+    every fault in before.failed {
+      after.counts.get(fault).faulty <= before.counts.get(fault).faulty
     }
   }
 
-  without = rules.scene(photo, guide, limits.hair_margin, limits.levels, none)
-  against = rules.scene(photo, guide, limits.hair_margin, limits.levels, empty)
-  prove every fault: Fault {
-    if fault is :eye_glare | :face_glare | :washed_out | :blacked_out {
-      counting.has_no_more(without, against, fault)
-        and counting.has_no_more(against, without, fault)
-    }
-  } by {
-    if fault is :eye_glare | :face_glare | :washed_out | :blacked_out {
-      counting.fewer_faults_count_less(without, against, fault)
-      counting.fewer_faults_count_less(against, without, fault)
+  claim if advise_either(far, empty, guide, limits, tried) returns before
+      and advise_either(near, empty, guide, limits, tried) returns after
+      and before.verdict == :retake(:sit_forward) {
+    every fault in before.failed {
+      after.counts.get(fault).faulty <= before.counts.get(fault).faulty
     }
   }
-}
 
-// With no empty picture, `unfilled` counts 0 of 0, and never fails.
-pub proof fn unfilled_needs_an_empty_picture(
-  photo: Photo,
-  guide: Guide,
-  limits: Limits,
-  tried: [Instruction],
-) {
-  claim if advise(photo, guide, limits, tried) returns report {
-    tally = report.counts.get(:unfilled)
-    tally.faulty == 0 and tally.tested == 0 and not report.failed.has(:unfilled)
+  bright = rules.scene(near, guide, limits.hair_margin, limits.levels, empty)
+  dim = rules.scene(far, guide, limits.hair_margin, limits.levels, empty)
+  counting.fewer_faults_count_less(dim, bright, :eye_glare)
+  counting.fewer_faults_count_less(dim, bright, :face_glare)
+  counting.fewer_faults_count_less(dim, bright, :washed_out)
+  counting.fewer_faults_count_less(bright, dim, :shadow)
+  counting.fewer_faults_count_less(bright, dim, :blacked_out)
+
+  if advise_either(near, empty, guide, limits, tried) returns lit
+      and advise_either(far, empty, guide, limits, tried) returns dimmed {
+    a_move_adds_no_failed_fault(lit, bright, dimmed, dim, checks_of(limits, empty), tried)
   }
-
-  scene = rules.scene(photo, guide, limits.hair_margin, limits.levels, none)
-  prove every pixels in 0..scene.size() + 1 { scene.tested(:unfilled, pixels) == 0 }
 }
 
 // A customer is never given an instruction that they've already tried, unless it's to call staff.
@@ -606,18 +527,6 @@ pub proof fn shine_is_blotted_before_giving_up(
   }
 }
 
-proof fn blotting_comes_before_staff(
-  report: Report,
-  scene: Scene,
-  checks: Checks,
-  tried: [Instruction],
-) {
-  require is_right(report, scene, checks, tried)
-  claim if report.verdict == :retake(:call_staff) and report.failed.has(:face_glare) {
-    tried.has(:blot_skin)
-  }
-}
-
 // What's been tried never changes whether a call is refused or a photo passes, or the failed
 // checks, the counts or the preview.
 pub proof fn trying_changes_only_the_instruction(
@@ -641,14 +550,4 @@ pub proof fn trying_changes_only_the_instruction(
       and advise_either(photo, empty, guide, limits, tried) returns later {
     same_colors(later.preview, first.preview, photo.width * photo.height)
   }
-}
-
-spec fn checks_of(limits: Limits, empty: EmptyBooth?) -> Checks {
-  Checks { allowances: limits.allowances, unfilled: empty?.unfilled_allowance else :off }
-}
-
-proof fn same_colors(a: [u8], b: [u8], pixels: Int) {
-  require a.size == 3 * pixels, b.size == 3 * pixels
-  require every pixel in 0..pixels { color_at(a, pixel) == color_at(b, pixel) }
-  claim a == b
 }
