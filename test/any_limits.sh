@@ -2,8 +2,8 @@
 # optimized.sh keeps to the default limits and the demo's guide. This tries all kinds of both, and of
 # empty picture, with each set of vector instructions, and on several numbers of cores.
 set -e
-stet build bench/compare.stet -o tmp/compare
-stet build bench/compare.stet --no-avx512 -o tmp/compare-no-avx512
+stet build tests/compare.stet -o tmp/compare
+stet build tests/compare.stet --no-avx512 -o tmp/compare-no-avx512
 
 # The plain version takes most of the time, on one core, so the runs go side by side.
 tmp/compare 1 & runs=$!

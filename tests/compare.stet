@@ -1,5 +1,6 @@
 // Compares an optimized build with the plain version, under limits, guides and empty pictures of
 // every kind. The argument is a seed, so that each run can try other shots.
+// test/any_limits.sh builds and runs it. In test/, it would be taken for a script of its own.
 
 import random { Rng }
 import retake {
