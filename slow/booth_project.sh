@@ -10,12 +10,14 @@ cd "$project"
 stet new . tool empty > /dev/null
 stet add "$package" booth/retake
 
-# The program is README.md's first example.
-printf 'must not panic\n\n' > src/main.stet
-awk '/^```/ && ++fences == 2 { exit } fences && !/^```/' "$package/README.md" >> src/main.stet
+# Prints the nth fenced block of README.md.
+block() { awk -v n="$1" '/^```/ { fences++; next } fences == 2 * n - 1' "$package/README.md"; }
+
+# The program is README.md's first example, and the next block is what it prints.
+{ printf 'must not panic\n\n'; block 1; } > src/main.stet
 stet prove --thorough
 stet release --no-tests
-[ "$(out/main)" = "Ảnh đạt yêu cầu." ]
+[ "$(out/main)" = "$(block 2)" ]
 
 # So is one that has every public call, with any arguments.
 sed 's|^import retake|import booth/retake|' "$package/test/importer.stet" > src/importer.stet
