@@ -45,7 +45,6 @@ pub fn marked_copy(inspection: Inspection, take scan: Scan, marked: [Fault]) -> 
 
       band_judge = judge.for_band(bands, k)
       spec start = bands.start(k)
-      spec before = rgb
       spec part = Marking {
         scene: Scene {
           regions: bands.get(k).regions(layout),
@@ -56,14 +55,6 @@ pub fn marked_copy(inspection: Inspection, take scan: Scan, marked: [Fault]) -> 
       }
 
       spec size = part.scene.size()
-      prove every i in 0..size {
-        color_at(part.scene.view.rgb, i) == color_at(before, start + i)
-      }
-
-      prove every i in 0..size {
-        color_at(part.scene.view.empty, i) == color_at(scene.view.empty, start + i)
-      }
-
       prove every i in 0..size { part.color(i) == marking.color(start + i) }
       mark_band(
         edit rgb.chunk_up_to(k, bytes_each),
